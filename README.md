@@ -1,0 +1,3 @@
+# txfs
+
+A file system with optimistic transactions, on a simulated volume. SPEC.md says what it's for.

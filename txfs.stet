@@ -1,0 +1,3 @@
+// A file system with optimistic transactions, on a simulated volume.
+
+pub module
