@@ -34,10 +34,21 @@ pub fn Spans.each_gap(self, start: Int, end: Int, visit: fn(Int, Int)) {
   if at < end { visit(at, end) }
 }
 
-pub fn Spans.each<E>(self, visit: fn(Span) fails E) fails E {
+pub fn Spans.each(self, visit: fn(Span)) {
   for page in @pages {
     for span in page { visit(span) }
   }
+}
+
+// Calls `search` with each span in order, and returns the first thing that it finds.
+pub fn Spans.find_map(self, search: fn(Span) -> Span?) -> Span? {
+  for page in @pages {
+    for span in page {
+      if search(span) is some(found) { return found }
+    }
+  }
+
+  none
 }
 
 // Covers the span's bytes with its tag, in place of any tag that they had.

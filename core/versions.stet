@@ -24,6 +24,13 @@ pub fn Versions.remembers(self, key: read K) -> Bool { @histories.has(key) }
 
 pub fn Versions.latest(self, key: read K) -> T? { (try @histories.get(key)).latest.value }
 
+// Whether the key has a value, and got it before `version`.
+pub fn Versions.was_set_before(self, key: read K, version: Version) -> Bool {
+  @histories.get(key) is some(history)
+    and history.latest.value is not none
+    and history.latest.since < version
+}
+
 pub fn Versions.at(self, key: read K, snapshot: Version) -> T? {
   (try @histories.get(key)).at(snapshot)
 }
