@@ -38,6 +38,14 @@ pub fn Volume.version(self) -> Int { @tree.version }
 
 pub fn Volume.open_runs(self) -> Size { @views.size }
 
+// Counts the blocks that aren't in a file, in a run's changes, or kept for a run that can see them.
+pub fn Volume.free_blocks(self) -> Int { @tree.pool.free_blocks() }
+
+// Counts the blocks that hold a run's changes.
+pub fn Volume.shadow_blocks(self, run: Run) -> Int fails RunEnded {
+  (@views.get(run) else fail RunEnded {}).shadow_blocks()
+}
+
 // Runs
 
 // Starts a run. End it with `commit` or `abandon`, since the volume keeps its version till then.
@@ -83,6 +91,40 @@ pub fn Volume.make_folder(edit self, run: Run, path: Str) fails Error | RunEnded
 // Removes a file or an empty folder. Removing a folder counts as listing it.
 pub fn Volume.remove(edit self, run: Run, path: Str) fails Error | RunEnded {
   view_of(edit @views, run).remove(edit @tree, path)
+}
+
+// Files. A read depends on the bytes that it asked for, apart from those that the run has written
+// itself. A write depends on none.
+
+pub fn Volume.size(edit self, run: Run, path: Str) -> Size fails Error | RunEnded {
+  view_of(edit @views, run).size(@tree, path)
+}
+
+pub fn Volume.read_file(edit self, run: Run, path: Str) -> List<u8> fails Error | RunEnded {
+  @read_at(run, path, 0, Size.largest())
+}
+
+// Returns `count` bytes, or fewer if the file ends first.
+pub fn Volume.read_at(edit self, run: Run, path: Str, offset: Size, count: Size) -> List<u8>
+    fails Error | RunEnded {
+  view_of(edit @views, run).read_at(@tree, path, offset, count)
+}
+
+// Like `read_at`, but fills the start of the caller's buffer, and returns how many bytes it read.
+pub fn Volume.read_into(edit self, run: Run, path: Str, offset: Size, edit buffer: [u8]) -> Size
+    fails Error | RunEnded {
+  view_of(edit @views, run).read_into(@tree, path, offset, edit buffer)
+}
+
+// Replaces all of a file's contents, and makes the file if it's missing.
+pub fn Volume.write_file(edit self, run: Run, path: Str, bytes: [u8]) fails Error | RunEnded {
+  view_of(edit @views, run).write_file(edit @tree, path, bytes)
+}
+
+// Writes into a file that exists. If that's past its end, the gap reads as zeros.
+pub fn Volume.write_at(edit self, run: Run, path: Str, offset: Size, bytes: [u8])
+    fails Error | RunEnded {
+  view_of(edit @views, run).write_at(edit @tree, path, offset, bytes)
 }
 
 fn view_of(edit views: Map<Run, View>, run: Run) -> edit View fails RunEnded {

@@ -27,13 +27,18 @@ pub fn View.commit(take self, edit tree: Tree) -> Version fails Conflict {
     if draft.is_removed { tree.remove_folder(folder) }
   }
 
+  for (_, draft) in take @files.into_list() { draft.publish(edit tree) }
   tree.version
 }
 
-pub fn View.abandon(take self, edit tree: Tree) { tree.close_snapshot(@snapshot) }
+pub fn View.abandon(take self, edit tree: Tree) {
+  for _, edit draft in @files { draft.clear(edit tree) }
+  tree.close_snapshot(@snapshot)
+}
 
 fn View.has_changes(self) -> Bool {
-  @folders.any((_, draft) => draft.names.any((_, binding) => binding.now != binding.before))
+  @files.any((_, draft) => draft.has_changes())
+    or @folders.any((_, draft) => draft.names.any((_, binding) => binding.now != binding.before))
 }
 
 // This looks only at what the run has read, and never at the other commits one by one. Names come
@@ -53,6 +58,10 @@ fn View.find_conflict(self, tree: Tree) -> Conflict? {
     if draft.is_listed and tree.is_listing_changed(folder, @snapshot) {
       return @conflict(:folder(folder), :listing)
     }
+  }
+
+  for file, draft in @files {
+    if draft.find_conflict(tree) is some(changed) { return @conflict(:file(file), changed) }
   }
 
   none

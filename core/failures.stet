@@ -7,9 +7,12 @@ pub table Reason | message: Str {
   missing        | "there's no such file or folder"
   exists         | "it already exists"
   not_a_folder   | "a file is where a folder is needed"
+  not_a_file     | "it's a folder, and a file is needed"
   not_empty      | "the folder isn't empty"
   is_root        | "the root can't be removed or renamed"
   bad_path       | "a path can't have . or .. in it"
+  too_large      | "a file can't be larger than its volume"
+  full           | "the volume has too few free blocks"
 }
 
 Error is Shown {
@@ -20,13 +23,16 @@ Error is Shown {
 // had when the refused run began.
 pub data Conflict { path: Text, changed: Changed }
 
-pub type Changed = name | listing
+// `bytes` has the start and the end of a range that one run read and another changed.
+pub type Changed = name | listing | size | bytes(Int, Int)
 
 Conflict is Shown {
   fn text(self) -> Text {
     match @changed {
       :name => "another run has made, removed or replaced {@path}"
       :listing => "another run has added or removed a name in {@path}"
+      :size => "another run has changed the size of {@path}"
+      :bytes(start, end) => "another run has changed bytes {start}..{end} of {@path}"
     }
   }
 }

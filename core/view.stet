@@ -1,12 +1,17 @@
 // A run's private view: a snapshot of the tree, what the run has read of it, and the run's changes.
 
-part commit
+part commit, files
 
+import ./draft { Draft }
 import ./failures { Changed, Conflict, Error }
 import ./tree { Id, Node, Tree, root }
 import ./versions { Version }
 
-pub type View { snapshot: Version, folders: Map<Id, FolderDraft> = Map() }
+pub type View {
+  snapshot: Version,
+  folders: Map<Id, FolderDraft> = Map(),
+  files: Map<Id, Draft> = Map(),
+}
 
 // `names` has every name that the run has looked up, including those that weren't there. A name is
 // always looked up before it's changed.
@@ -59,7 +64,7 @@ pub fn View.make_folder(edit self, edit tree: Tree, path: Str) {
 pub fn View.remove(edit self, edit tree: Tree, path: Str) {
   location = @locate(tree, path) else fail Error { path, reason: :is_root }
   match location.node else fail Error { path, reason: :missing } {
-    :file(_) => {}
+    :file(file) => @draft(tree, file).remove(edit tree)
     :folder(folder) => {
       if not @is_empty(tree, folder) { fail Error { path, reason: :not_empty } }
       @folders[folder].is_removed = true

@@ -16,3 +16,24 @@ pub fn names_in(edit volume: Volume, path: Str) -> Text {
   volume.abandon(run)
   names.join(" ")
 }
+
+// Returns a volume of 100 blocks of 4 bytes, with these files committed.
+pub fn volume_with_files(files: [(Str, Str)]) -> Volume {
+  var volume = Volume.new(100, 4)
+  for (path, text) in files { commit_file(edit volume, path, text) }
+  volume
+}
+
+pub fn commit_file(edit volume: Volume, path: Str, text: Str) {
+  run = volume.begin()
+  volume.write_file(run, path, text)
+  _ = volume.commit(run)
+}
+
+// Returns what a new run sees in a file, with a dot for each zero.
+pub fn text_of(edit volume: Volume, path: Str) -> Text {
+  run = volume.begin()
+  bytes = volume.read_file(run, path)
+  volume.abandon(run)
+  bytes.map(byte => if byte == 0 { '.' } else { byte }).utf8_lossy()
+}
