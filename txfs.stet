@@ -127,6 +127,18 @@ pub fn Volume.write_at(edit self, run: Run, path: Str, offset: Size, bytes: [u8]
   view_of(edit @views, run).write_at(edit @tree, path, offset, bytes)
 }
 
+// Writes at the end of a file that exists. This reads its size, so of two runs that append to the
+// same file, the second to commit is refused.
+pub fn Volume.append(edit self, run: Run, path: Str, bytes: [u8]) fails Error | RunEnded {
+  @write_at(run, path, @size(run, path), bytes)
+}
+
+// Cuts a file short, or extends it with zeros. If the new end is inside a block, that can take one
+// shadow block.
+pub fn Volume.resize(edit self, run: Run, path: Str, size: Size) fails Error | RunEnded {
+  view_of(edit @views, run).resize(edit @tree, path, size)
+}
+
 fn view_of(edit views: Map<Run, View>, run: Run) -> edit View fails RunEnded {
   views.get(run) else fail RunEnded {}
 }

@@ -123,6 +123,42 @@ pub fn Draft.write(edit self, edit tree: Tree, offset: Size, bytes: [u8]) {
   @own_size = max(@own_size, end)
 }
 
+// A cut inside a block needs a shadow of it, in which the commit zeroes what was cut off. The run
+// can't tell whether there will be anything there by then.
+fn Draft.needs_shadow_to_cut(self, size: Size, block_size: Int) -> Bool {
+  size % block_size != 0
+    and not (@cut is some(cut) and cut <= size)
+    and not @shadows.has(size / block_size)
+}
+
+// Returns 1 if resizing would leave the run with more blocks, and otherwise 0.
+pub fn Draft.blocks_to_resize(self, tree: Tree, size: Size) -> Int {
+  block_size = tree.pool.block_size
+  Int(@needs_shadow_to_cut(size, block_size) and @shadows_past(size, block_size).is_empty())
+}
+
+pub fn Draft.resize(edit self, edit tree: Tree, size: Size) {
+  block_size = tree.pool.block_size
+  for index in @shadows_past(size, block_size) {
+    tree.pool.release(@shadows.swap_remove(index) else panic("it was just found"))
+  }
+
+  if @needs_shadow_to_cut(size, block_size) { @shadows[size / block_size] = tree.pool.allocate() }
+  @written.remove_from(size)
+  @cut = @surviving(size)
+  @own_size = size
+}
+
+// Returns the positions of the shadow blocks that lie wholly past `offset`.
+fn Draft.shadows_past(self, offset: Size, block_size: Int) -> List<Int> {
+  first = offset.ceil_div(block_size)
+  end = @own_size.ceil_div(block_size)
+
+  // Whichever is shorter is searched, the positions or the blocks.
+  if end - first > @shadows.size { return @shadows.keys().filter(index => index >= first) }
+  List.filled_by(max(end - first, 0), n => first + n).filter(index => @shadows.has(index))
+}
+
 // Empties the file, and returns its shadow blocks. What the run has read still counts.
 pub fn Draft.clear(edit self, edit tree: Tree) {
   for _, shadow in @shadows { tree.pool.release(shadow) }

@@ -53,6 +53,12 @@ pub fn View.write_file(edit self, edit tree: Tree, path: Str, bytes: [u8]) {
   draft.write(edit tree, 0, bytes)
 }
 
+pub fn View.resize(edit self, edit tree: Tree, path: Str, size: Size) {
+  edit draft = @open_file(tree, path)
+  check_room(tree, path, size, draft.blocks_to_resize(tree, size))
+  draft.resize(edit tree, size)
+}
+
 // A sparse file could be larger than its volume, but one write at a wild offset would then make
 // every run that reads the whole file run out of memory.
 fn check_room(tree: Tree, path: Str, file_size: Int, more_blocks: Int) {
