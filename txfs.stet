@@ -93,6 +93,12 @@ pub fn Volume.remove(edit self, run: Run, path: Str) fails Error | RunEnded {
   view_of(edit @views, run).remove(edit @tree, path)
 }
 
+// Moves a file or a folder, without copying or reading what's in it. A file replaces any file at
+// the new path, and otherwise that has to be free.
+pub fn Volume.rename(edit self, run: Run, old_path: Str, new_path: Str) fails Error | RunEnded {
+  view_of(edit @views, run).rename(edit @tree, old_path, new_path)
+}
+
 // Files. A read depends on the bytes that it asked for, apart from those that the run has written
 // itself. A write depends on none.
 

@@ -10,6 +10,7 @@ pub table Reason | message: Str {
   not_a_file     | "it's a folder, and a file is needed"
   not_empty      | "the folder isn't empty"
   is_root        | "the root can't be removed or renamed"
+  inside_itself  | "a folder can't be moved inside itself"
   bad_path       | "a path can't have . or .. in it"
   too_large      | "a file can't be larger than its volume"
   full           | "the volume has too few free blocks"

@@ -74,6 +74,24 @@ pub fn View.remove(edit self, edit tree: Tree, path: Str) {
   @bind(location, none)
 }
 
+pub fn View.rename(edit self, edit tree: Tree, old_path: Str, new_path: Str) {
+  source = @locate(tree, old_path) else fail Error { path: old_path, reason: :is_root }
+  node = source.node else fail Error { path: old_path, reason: :missing }
+  target = @locate(tree, new_path) else fail Error { path: new_path, reason: :exists }
+  if target.node == node { return }
+
+  // The run has read every name on the new path, so no other run can move it inside the old one.
+  if is_inside(new_path, old_path) { fail Error { path: new_path, reason: :inside_itself } }
+  match (node, target.node) {
+    (_, none) => {}
+    (:file(_), some(:file(replaced))) => @draft(tree, replaced).remove(edit tree)
+    else => fail Error { path: new_path, reason: :exists }
+  }
+
+  @bind(source, none)
+  @bind(target, node)
+}
+
 // This counts as listing the folder, or a run could remove it from under another's new file.
 fn View.is_empty(edit self, tree: Tree, folder: Id) -> Bool {
   edit draft = @folders.get_or_insert(folder, FolderDraft {})
@@ -90,6 +108,12 @@ fn kind_of(node: Node) -> Kind {
 }
 
 // Paths
+
+fn is_inside(path: Str, folder: Str) -> Bool {
+  inner = path.split('/').filter(name => not name.is_empty())
+  outer = folder.split('/').filter(name => not name.is_empty())
+  inner.size > outer.size and inner[..outer.size] == outer
+}
 
 fn View.find(edit self, tree: Tree, path: Str) -> Node {
   location = @locate(tree, path) else return :folder(root)
