@@ -73,6 +73,8 @@ pub fn Pool.load(self, block: Block, at: Int, count: Int) -> [u8] {
 }
 
 pub fn Pool.store(edit self, block: Block, at: Int, bytes: [u8]) {
+  require bytes.size <= @block_size - at
+
   start = @address(block, at, bytes.size)
   @bytes[start..start + bytes.size].copy_from(bytes)
 }
