@@ -1,0 +1,247 @@
+// A plain model of the volume, which calls none of its code. A run copies the whole tree, notes
+// each byte and name that it reads, and is played again on the latest tree when it commits.
+
+import txfs { Changed, Entry, Kind, Reason }
+
+// The size of the modeled volume, and so of its largest file.
+pub const volume_bytes = 96
+
+pub type Call =
+  | kind(Text)
+  | list(Text)
+  | make_folder(Text)
+  | remove(Text)
+  | rename(Text, Text)
+  | size(Text)
+  | read_at(Text, Size, Size)
+  | write_file(Text, List<u8>)
+  | write_at(Text, Size, List<u8>)
+  | append(Text, List<u8>)
+  | resize(Text, Size)
+
+pub type Answer =
+  | done
+  | kind(Kind?)
+  | entries(List<Entry>)
+  | size(Int)
+  | bytes(List<u8>)
+  | refused(Reason)
+
+// Each call has a number, which marks the bytes that it writes and is the id of anything it makes.
+type Byte { value: u8, call: Int }
+type Item { kind: Kind, names: Map<Text, Int> = Map(), bytes: List<Byte> = [] }
+type Items = Map<Int, Item>
+
+type Fact = name(Int, Text) | listing(Int) | size(Int) | byte(Int, Int)
+
+pub type Model {
+  items: Items = Map.of_pairs([(0, Item { kind: :folder })]),
+
+  // The bytes and listings that each commit changed.
+  commits: List<Set<Fact>> = [],
+}
+
+pub type ModelRun {
+  pub readonly version: Int,
+  snapshot: Items,
+  items: Items,
+  calls: List<(Int, Call, Answer)> = [],
+  facts_read: Set<Fact> = Set(),
+
+  // The facts that the run has set for itself, and so can't learn from anyone else.
+  own: Set<Fact> = Set(),
+}
+
+pub fn Model.new() -> Model { Model {} }
+
+pub fn Model.version(self) -> Int { @commits.size }
+
+pub fn Model.begin(self) -> ModelRun {
+  ModelRun { version: @commits.size, snapshot: @items, items: @items }
+}
+
+pub fn ModelRun.call(edit self, number: Int, call: Call) -> Answer {
+  answer = @answer(number, call) catch reason { Answer.refused(reason) }
+  @calls.push((number, call, answer))
+  answer
+}
+
+// A call that found no room has read what it would have read, and has changed nothing.
+pub fn ModelRun.call_without_room(edit self, call: Call) -> Answer {
+  var trial = copy self
+  answer = trial.call(-1, call)
+  @facts_read = trial.facts_read
+  answer
+}
+
+fn ModelRun.answer(edit self, number: Int, call: Call) -> Answer fails Reason {
+  match call {
+    :kind(path) => return :kind(@items[@find(path) catch _ { return :kind(none) }].kind)
+    :list(path) => {
+      folder = @find(path)
+      if @items[folder].kind == :file { fail :not_a_folder }
+      @note(:listing(folder))
+      entries = @items[folder].names.map((name, id) => Entry { name, kind: @items[id].kind })
+      return :entries(entries.sorted_by(entry => entry.name[..]))
+    }
+    :make_folder(path) => {
+      (folder, name, found) = @locate(path)
+      if found is not none { fail :exists }
+      @items[number] = Item { kind: :folder }
+      @items[folder].names[name] = number
+    }
+    :remove(path) => {
+      (folder, name, found) = @locate(path)
+      id = found else fail :missing
+      if @items[id].kind == :folder { @note(:listing(id)) }
+      if not @items[id].names.is_empty() { fail :not_empty }
+      @items[folder].names.swap_remove(name)
+      @items.swap_remove(id)
+    }
+    :rename(old_path, new_path) => {
+      (old_folder, old_name, found) = @locate(old_path)
+      id = found else fail :missing
+      (new_folder, new_name, target) = @locate(new_path)
+      if old_path == new_path { return :done }
+      if new_path.starts_with("{old_path}/") { fail :inside_itself }
+      if target is some(replaced) {
+        if @items[id].kind == :folder or @items[replaced].kind == :folder { fail :exists }
+        @items.swap_remove(replaced)
+      }
+
+      @items[old_folder].names.swap_remove(old_name)
+      @items[new_folder].names[new_name] = id
+    }
+    :size(path) => return :size(@read_size(@find_file(path)))
+    :read_at(path, offset, count) => {
+      file = @find_file(path)
+      var bytes = List<u8>()
+      for at in offset..min(offset + count, volume_bytes) {
+        @note(:byte(file, at))
+        if @items[file].bytes.get(at) is some(byte) { bytes.push(byte.value) }
+      }
+
+      return :bytes(bytes)
+    }
+    :write_file(path, bytes) => {
+      (folder, name, found) = @locate(path)
+      if found is none {
+        @items[number] = Item { kind: :file }
+        @items[folder].names[name] = number
+      }
+
+      file = @find_file(path)
+      @resize(number, file, 0)
+      @write(number, file, 0, bytes)
+    }
+    :write_at(path, offset, bytes) => @write(number, @find_file(path), offset, bytes)
+    :append(path, bytes) => {
+      file = @find_file(path)
+      @write(number, file, @read_size(file), bytes)
+    }
+    :resize(path, size) => @resize(number, @find_file(path), size)
+  }
+
+  :done
+}
+
+fn ModelRun.note(edit self, fact: Fact) {
+  if not @own.has(fact) { @facts_read.add(fact) }
+}
+
+// Returns the folder of a path's last name, that name, and what has it.
+fn ModelRun.locate(edit self, path: Str) -> (Int, Text, Int?) fails Reason {
+  (parent, last) = path.cut_last('/')
+  name: Text = last else panic("a path begins with a /")
+  folder = @find(parent)
+  if @items[folder].kind == :file { fail :not_a_folder }
+  @note(:name(folder, name))
+  (folder, name, @items[folder].names.get(name))
+}
+
+fn ModelRun.find(edit self, path: Str) -> Int fails Reason {
+  if path == "" { 0 } else { @locate(path).2 else fail :missing }
+}
+
+fn ModelRun.find_file(edit self, path: Str) -> Int fails Reason {
+  id = @find(path)
+  if @items[id].kind == :folder { fail :not_a_file }
+  id
+}
+
+fn ModelRun.read_size(edit self, file: Int) -> Int {
+  @note(:size(file))
+  @items[file].bytes.size
+}
+
+fn ModelRun.write(edit self, call: Int, file: Int, offset: Int, bytes: [u8]) fails Reason {
+  if not bytes.is_empty() and offset + bytes.size > volume_bytes { fail :too_large }
+  for at, value in bytes {
+    @items[file].bytes.grow_to(offset + at + 1, Byte { value: 0, call })
+    @items[file].bytes[offset + at] = Byte { value, call }
+    @own.add(:byte(file, offset + at))
+  }
+}
+
+fn ModelRun.resize(edit self, call: Int, file: Int, size: Int) {
+  @items[file].bytes.truncate(size)
+  @items[file].bytes.grow_to(size, Byte { value: 0, call })
+  @own.add(:size(file))
+  for at in size..volume_bytes { @own.add(:byte(file, at)) }
+}
+
+pub fn ModelRun.has_changes(self) -> Bool {
+  @items != @snapshot or @own.keys().any(fact => fact is :byte(file, _) and @items.has(file))
+}
+
+fn Model.is_stale(self, run: ModelRun, fact: Fact) -> Bool {
+  match fact {
+    :name(folder, name) => lookup(run.snapshot, folder, name) != lookup(@items, folder, name)
+    :size(file) => run.snapshot.get(file)?.bytes.size != @items.get(file)?.bytes.size
+    :listing(_) | :byte(_, _) => @commits[run.version..].any(changed => changed.has(fact))
+  }
+}
+
+fn lookup(items: Items, folder: Int, name: Str) -> Int? { (try items.get(folder)).names.get(name) }
+
+pub fn Model.must_refuse(self, run: ModelRun) -> Bool {
+  run.has_changes() and run.facts_read.any(fact => @is_stale(run, fact))
+}
+
+// Whether the run really read what a conflict names, and all of it has really changed.
+pub fn Model.confirms(self, run: ModelRun, path: Str, changed: Changed) -> Bool {
+  var start = ModelRun { version: 0, snapshot: run.snapshot, items: run.snapshot }
+  facts: List<Fact> = match changed {
+    :name => {
+      (folder, name, _) = start.locate(path)
+      [:name(folder, name)]
+    }
+    :listing => [:listing(start.find(path.trim_suffix("/")))]
+    :size => [:size(start.find(path))]
+    :bytes(low, high) => List.filled_by(high - low, n => Fact.byte(start.find(path), low + n))
+  }
+
+  not facts.is_empty() and facts.all(fact => run.facts_read.has(fact) and @is_stale(run, fact))
+}
+
+// Plays the run alone on the latest tree, and returns whether it got the same answers as it did
+// among the others. That's the point of validating, and it's checked here without the rules above.
+pub fn Model.commit(edit self, run: ModelRun) -> Bool {
+  var alone = @begin()
+  for (number, call, answer) in run.calls {
+    if alone.call(number, call) != answer { return false }
+  }
+
+  var changed = Set<Fact>()
+  for id, before in @items {
+    after = alone.items.get(id) else continue
+    if before.names != after.names { changed.add(:listing(id)) }
+    for at in 0..max(before.bytes.size, after.bytes.size) {
+      if before.bytes.get(at) != after.bytes.get(at) { changed.add(:byte(id, at)) }
+    }
+  }
+
+  @items = alone.items
+  @commits.push(changed)
+  true
+}
