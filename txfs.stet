@@ -23,7 +23,9 @@ pub type Kind = view.Kind
 pub type Reason = failures.Reason
 pub type RunEnded = failures.RunEnded
 
-pub type Volume { tree: Tree, views: Map<Run, View> = Map(), runs_begun: Int = 0 }
+// One owner can use a Volume as a plain value. For tasks or cores to share one, declare a port from
+// it, as in `locked port Bank = txfs.Volume`.
+pub port type Volume { tree: Tree, views: Map<Run, View> = Map(), runs_begun: Int = 0 }
 
 // Refers to a transaction. Use it only with the volume that it came from.
 pub type Run { number: Int }
@@ -69,6 +71,19 @@ pub fn Volume.commit(edit self, run: Run) -> Int fails Conflict | RunEnded {
 pub fn Volume.abandon(edit self, run: Run) {
   ended = @views.swap_remove(run) else return
   ended.abandon(edit @tree)
+}
+
+// Calls `work` with a new run on a shared volume, and commits it, or abandons it if `work` fails.
+// Returns what `commit` does. After a Conflict, calling this again starts from the latest version.
+pub fn transact<E>(volume: port Volume, work: fn(Run) fails E) -> Int
+    fails E | Conflict | RunEnded {
+  run = volume.begin()
+  work(run) catch failure {
+    volume.abandon(run)
+    fail failure
+  }
+
+  volume.commit(run)
 }
 
 // Names and folders. Every call that takes a path reads each name on it, even if the call fails.
