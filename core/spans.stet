@@ -13,8 +13,6 @@ pub type Spans { pages: List<List<Span>> = [], pub readonly count: Int = 0 }
 
 pub fn Spans.new() -> Spans { Spans {} }
 
-pub fn Spans.is_empty(self) -> Bool { @pages.is_empty() }
-
 // Returns the first span that has any bytes between `start` and `end`, cut down to those bytes.
 pub fn Spans.first_in(self, start: Int, end: Int) -> Span? {
   page = try @pages.get(@pages.partition_point(page => end_of(page) <= start))
