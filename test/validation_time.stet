@@ -1,0 +1,54 @@
+// Checks that a small run's commit doesn't slow down with anything that the run didn't touch.
+import txfs { Run, Volume }
+
+const samples = 200
+const crowd = 100_000
+
+// Work for each of the crowd would take thousands of times as long, and cache misses only a few.
+const allowed_ratio = 20.0
+
+fn main() -> u8 {
+  alone = commit_time(0)
+  crowded = commit_time(crowd)
+  Console.print(
+    "a commit takes {alone.to_fixed(0)} ns alone, and {crowded.to_fixed(0)} ns in a crowd"
+  )
+  if crowded <= allowed_ratio * alone { 0 } else { 1 }
+}
+
+// Returns the median time in nanoseconds. `others` is the number of other files in the runs'
+// folder, of commits since they began, of ranges that those changed in a file that the runs read,
+// and of other runs that are open, each on its own version.
+fn commit_time(others: Size) -> F64 {
+  var volume = Volume.new(1 << 20, 64)
+  setup = volume.begin()
+  volume.make_folder(setup, "/listed")
+  volume.write_file(setup, "/shared", List.filled(1000 + 2 * others, u8(1)))
+  for n in 0..others { volume.write_file(setup, "/other{n}", "old") }
+  _ = volume.commit(setup)
+
+  runs = List.filled_by(samples, n => small_run(edit volume, n))
+  for n in 0..=others {
+    _ = volume.begin()
+    other = volume.begin()
+    volume.write_at(other, "/shared", 1000 + 2 * n, "x")
+    volume.write_file(other, "/other{n}", "new")
+    _ = volume.commit(other)
+  }
+
+  times = runs.map(run => {
+    start = Clock.monotonic()
+    _ = volume.commit(run)
+    (Clock.monotonic() - start).float_seconds() * 1e9
+  })
+
+  times.sorted_by(time => time)[samples / 2]
+}
+
+fn small_run(edit volume: Volume, number: Int) -> Run {
+  run = volume.begin()
+  _ = volume.list(run, "/listed")
+  for n in 0..50 { _ = volume.read_at(run, "/shared", 20 * n, 10) }
+  for n in 0..10 { volume.write_file(run, "/result{number}-{n}", "forecast") }
+  run
+}
