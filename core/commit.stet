@@ -4,6 +4,12 @@ part of view
 
 // Publishes all of the run's changes, or none of them, and returns the version that has them.
 pub fn View.commit(take self, edit tree: Tree) -> Version fails Conflict {
+  claim before Tree.next_version(_) { last View.find_conflict(_, _) returned none }
+  claim before Tree.set_name(_, _, _, _) { Tree.next_version(_) returned _ }
+  claim before Tree.set_size(_, _, _) { Tree.next_version(_) returned _ }
+  claim before Tree.set_block(_, _, _, _) { Tree.next_version(_) returned _ }
+  claim if fails { Tree.next_version never called }
+
   // A run that only read saw one whole version, which was right at the time.
   snapshot = @snapshot
   if not @has_changes() {
@@ -32,6 +38,8 @@ pub fn View.commit(take self, edit tree: Tree) -> Version fails Conflict {
 }
 
 pub fn View.abandon(take self, edit tree: Tree) {
+  claim Tree.set_name never called and Tree.set_size never called and Tree.set_block never called
+
   for _, edit draft in @files { draft.clear(edit tree) }
   tree.close_snapshot(@snapshot)
 }
