@@ -12,3 +12,17 @@
 4. Runs that read nothing of each other's all commit, and none loses its bytes, even where they share a block.
 5. An abandoned or refused run returns exactly the blocks it took. No block is lost, or has two owners.
 6. Validation time depends only on what the runs touched, and not on the size of the volume.
+
+## Other rules
+- Bytes and listings conflict if they were changed at all, even back to what they were. A name conflicts only if it now means a different file or folder, and a size only if it's now different.
+- A name that a run makes and removes again is no change. Putting a new file in an old one's place, by `rename` or by `remove` and `write_file`, changes the name and the listing. Rewriting a file changes neither.
+- A run doesn't depend on bytes that it wrote before reading them, or on a size that it set.
+- A call that fails has still read what it looked at, so finding a name missing can lead to a conflict.
+- A conflict's path is the one from when the refused run began. If there are several, names come first, then listings, then files.
+- Removing or renaming a file doesn't read its bytes, so it doesn't conflict with an earlier commit's write to it.
+- The last run to leave an old version frees the blocks that were kept for it, as well as its own.
+- Names are compared byte for byte. Extra slashes are ignored, and `.` and `..` are refused.
+- A gap in a file takes no blocks, but no file can be larger than its volume. Names and sizes take no blocks.
+- `resize` to the middle of a block can need one free block, even to shrink a file.
+- `rename` replaces only a file with a file. `write_at`, `append` and `resize` don't make a missing file, and no call makes missing folders.
+- A volume has up to 2^32 blocks of up to 16 MB, which is the most that an offset can address.
