@@ -1,0 +1,58 @@
+import random
+import ./spans { Span }
+
+// The model has every byte, and the age of each block.
+type Flat { bytes: List<u8> = [], ages: Map<Int, Version> = Map() }
+
+fn Flat.write(edit self, block_size: Int, offset: Int, bytes: [u8], version: Version) {
+  for at, byte in bytes {
+    @bytes.grow_to(offset + at + 1, 0)
+    @bytes[offset + at] = byte
+    @ages[(offset + at) / block_size] = version
+  }
+}
+
+fn Contents.agrees_with(self, layout: Layout, flat: Flat) -> Bool {
+  var bytes = List.filled(@size, u8(0)), ages = List<Version>()
+  @each_part(layout, 0, @size + 99, (at, part) => bytes[at..at + part.size].copy_from(part))
+  @each_age_past(layout, 0, (age, count) => ages.grow_by(count, age))
+  bytes == flat.bytes
+    and ages.sorted() == flat.ages.values().sorted()
+    and @block_count == flat.ages.size
+    and @missing_blocks(layout, 0, @size) == @size.ceil_div(layout.block_size) - flat.ages.size
+}
+
+test "a file and each of its copies agree with a list of bytes" (seed: u32) {
+  var rng = random.new(seed), contents = Contents.new(), flat = Flat {}
+  var copies = List<(Contents, Flat)>()
+  block_size = 1 + rng.below(5)
+  layout = Layout.new(block_size)
+  reach = [30, 400][rng.below(2)]
+  contents.date(1)
+  for version in 2..40 {
+    offset = rng.below(reach)
+    bytes = List.filled_by(1 + rng.below(25), _ => u8(1 + rng.below(255)))
+    if rng.below(5) == 0 {
+      contents.resize(layout, offset)
+      flat.bytes.truncate(offset)
+      flat.bytes.grow_to(offset, 0)
+      flat.ages.retain((index, _) => index * block_size < offset)
+    } else if version < 20 {
+      contents.write(layout, offset, bytes)
+      flat.write(block_size, offset, bytes, 1)
+    } else {
+      var shadows = Contents.new(), written = Spans.new(), replaced = 0
+      shadows.write(layout, offset, bytes)
+      written.add(Span { start: offset, end: offset + bytes.size })
+      contents.resize(layout, max(contents.size, shadows.size))
+      blocks = contents.block_count + shadows.block_count
+      contents.patch(layout, shadows, written, version, _ => { replaced += 1 })
+      flat.write(block_size, offset, bytes, version)
+      expect contents.block_count + replaced == blocks
+    }
+
+    copies.push((contents, flat))
+  }
+
+  for (kept, expected) in copies { expect kept.agrees_with(layout, expected) }
+}
