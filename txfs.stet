@@ -8,13 +8,14 @@
 
 pub module
 
+import ./core/contents
 import ./core/failures
-import ./core/pool { Pool }
-import ./core/tree { Tree }
+import ./core/space
+import ./core/store { Store }
 import ./core/view { View }
 
-pub type BlockCount = pool.BlockCount
-pub type BlockSize = pool.BlockSize
+pub type BlockCount = space.BlockCount
+pub type BlockSize = contents.BlockSize
 pub type Changed = failures.Changed
 pub type Conflict = failures.Conflict
 pub type Entry = view.Entry
@@ -25,27 +26,27 @@ pub type RunEnded = failures.RunEnded
 
 // One owner can use a Volume as a plain value. For tasks or cores to share one, declare a port from
 // it, as in `locked port Bank = txfs.Volume`.
-pub port type Volume { tree: Tree, views: Map<Run, View> = Map(), runs_begun: Int = 0 }
+pub port type Volume { store: Store, views: Map<Run, View> = Map(), runs_begun: Int = 0 }
 
 // Refers to a transaction. Use it only with the volume that it came from.
 pub type Run { number: Int }
 
 // Returns a volume with an empty root folder.
 pub fn Volume.new(blocks: BlockCount, block_size: BlockSize = 4096) -> Volume {
-  Volume { tree: Tree.new(Pool.new(blocks, block_size)) }
+  Volume { store: Store.new(blocks, block_size) }
 }
 
 // Counts the commits that have changed something.
-pub fn Volume.version(self) -> Int { @tree.version }
+pub fn Volume.version(self) -> Int { @store.latest.version }
 
 pub fn Volume.open_runs(self) -> Size { @views.size }
 
 // Counts the blocks that aren't in a file, in a run's changes, or kept for a run that can see them.
-pub fn Volume.free_blocks(self) -> Int { @tree.pool.free_blocks() }
+pub fn Volume.free_blocks(self) -> Int { @store.space.free }
 
 // Counts the blocks that hold a run's changes.
 pub fn Volume.shadow_blocks(self, run: Run) -> Int fails RunEnded {
-  (@views.get(run) else fail RunEnded {}).shadow_blocks()
+  (@views.get(run) else fail RunEnded {}).shadow_blocks
 }
 
 // Runs
@@ -54,7 +55,7 @@ pub fn Volume.shadow_blocks(self, run: Run) -> Int fails RunEnded {
 pub fn Volume.begin(edit self) -> Run {
   @runs_begun += 1
   run = Run { number: @runs_begun }
-  @views[run] = View.open(edit @tree)
+  @views[run] = View.open(edit @store)
   run
 }
 
@@ -63,14 +64,14 @@ pub fn Volume.begin(edit self) -> Run {
 // returns the version that it saw.
 pub fn Volume.commit(edit self, run: Run) -> Int fails Conflict | RunEnded {
   ended = @views.swap_remove(run) else fail RunEnded {}
-  ended.commit(edit @tree)
+  ended.commit(edit @store)
 }
 
 // Throws away the run's changes. It does nothing if the run has already ended, so it's safe in any
 // code that cleans up.
 pub fn Volume.abandon(edit self, run: Run) {
   ended = @views.swap_remove(run) else return
-  ended.abandon(edit @tree)
+  ended.abandon(edit @store)
 }
 
 // Calls `work` with a new run on a shared volume, and commits it, or abandons it if `work` fails.
@@ -90,35 +91,35 @@ pub fn transact<E>(volume: port Volume, work: fn(Run) fails E) -> Int
 
 // Says what's at the path, or returns none if nothing is.
 pub fn Volume.kind(edit self, run: Run, path: Str) -> Kind? fails Error | RunEnded {
-  view_of(edit @views, run).kind(@tree, path)
+  view_of(edit @views, run).kind(path)
 }
 
 // Returns a folder's entries, sorted by the bytes of their names.
 pub fn Volume.list(edit self, run: Run, path: Str) -> List<Entry> fails Error | RunEnded {
-  view_of(edit @views, run).list(@tree, path)
+  view_of(edit @views, run).list(path)
 }
 
 // Makes an empty folder inside one that exists.
 pub fn Volume.make_folder(edit self, run: Run, path: Str) fails Error | RunEnded {
-  view_of(edit @views, run).make_folder(edit @tree, path)
+  view_of(edit @views, run).make_folder(path)
 }
 
 // Removes a file or an empty folder. Removing a folder counts as listing it.
 pub fn Volume.remove(edit self, run: Run, path: Str) fails Error | RunEnded {
-  view_of(edit @views, run).remove(edit @tree, path)
+  view_of(edit @views, run).remove(path, blocks => @store.space.charge(blocks))
 }
 
 // Moves a file or a folder, without copying or reading what's in it. A file replaces any file at
 // the new path, and otherwise that has to be free.
 pub fn Volume.rename(edit self, run: Run, old_path: Str, new_path: Str) fails Error | RunEnded {
-  view_of(edit @views, run).rename(edit @tree, old_path, new_path)
+  view_of(edit @views, run).rename(old_path, new_path, blocks => @store.space.charge(blocks))
 }
 
 // Files. A read depends on the bytes that it asked for, apart from those that the run has written
 // itself. A write depends on none.
 
 pub fn Volume.size(edit self, run: Run, path: Str) -> Size fails Error | RunEnded {
-  view_of(edit @views, run).size(@tree, path)
+  view_of(edit @views, run).size(path)
 }
 
 pub fn Volume.read_file(edit self, run: Run, path: Str) -> List<u8> fails Error | RunEnded {
@@ -128,36 +129,36 @@ pub fn Volume.read_file(edit self, run: Run, path: Str) -> List<u8> fails Error 
 // Returns `count` bytes, or fewer if the file ends first.
 pub fn Volume.read_at(edit self, run: Run, path: Str, offset: Size, count: Size) -> List<u8>
     fails Error | RunEnded {
-  view_of(edit @views, run).read_at(@tree, path, offset, count)
+  view_of(edit @views, run).read_at(path, offset, count)
 }
 
 // Like `read_at`, but fills the start of the caller's buffer, and returns how many bytes it read.
 pub fn Volume.read_into(edit self, run: Run, path: Str, offset: Size, edit buffer: [u8]) -> Size
     fails Error | RunEnded {
-  view_of(edit @views, run).read_into(@tree, path, offset, edit buffer)
+  view_of(edit @views, run).read_into(path, offset, edit buffer)
 }
 
 // Replaces all of a file's contents, and makes the file if it's missing.
 pub fn Volume.write_file(edit self, run: Run, path: Str, bytes: [u8]) fails Error | RunEnded {
-  view_of(edit @views, run).write_file(edit @tree, path, bytes)
+  view_of(edit @views, run).write_file(path, bytes, blocks => @store.space.charge(blocks))
 }
 
 // Writes into a file that exists. If that's past its end, the gap reads as zeros.
 pub fn Volume.write_at(edit self, run: Run, path: Str, offset: Size, bytes: [u8])
     fails Error | RunEnded {
-  view_of(edit @views, run).write_at(edit @tree, path, offset, bytes)
+  view_of(edit @views, run).write_at(path, offset, bytes, blocks => @store.space.charge(blocks))
 }
 
 // Writes at the end of a file that exists. This reads its size, so of two runs that append to the
 // same file, the second to commit is refused.
 pub fn Volume.append(edit self, run: Run, path: Str, bytes: [u8]) fails Error | RunEnded {
-  @write_at(run, path, @size(run, path), bytes)
+  view_of(edit @views, run).append(path, bytes, blocks => @store.space.charge(blocks))
 }
 
 // Cuts a file short, or extends it with zeros. If the new end is inside a block, that can take one
 // shadow block.
 pub fn Volume.resize(edit self, run: Run, path: Str, size: Size) fails Error | RunEnded {
-  view_of(edit @views, run).resize(edit @tree, path, size)
+  view_of(edit @views, run).resize(path, size, blocks => @store.space.charge(blocks))
 }
 
 fn view_of(edit views: Map<Run, View>, run: Run) -> edit View fails RunEnded {

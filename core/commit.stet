@@ -3,45 +3,83 @@
 part of view
 
 // Publishes all of the run's changes, or none of them, and returns the version that has them.
-pub fn View.commit(take self, edit tree: Tree) -> Version fails Conflict {
-  claim before Tree.next_version(_) { last View.find_conflict(_, _) returned none }
-  claim before Tree.set_name(_, _, _, _) { Tree.next_version(_) returned _ }
-  claim before Tree.set_size(_, _, _) { Tree.next_version(_) returned _ }
-  claim before Tree.set_block(_, _, _, _) { Tree.next_version(_) returned _ }
-  claim if fails { Tree.next_version never called }
+pub fn View.commit(take self, edit store: Store) -> Version fails Conflict {
+  tested claim before Tree.next_version(_, _, _) { last View.find_conflict(_, _) returned none }
+  tested claim before Tree.set_name(_, _, _, _) { Tree.next_version(_, _, _) returned _ }
+  tested claim before Tree.set_file(_, _, _, _) { Tree.next_version(_, _, _) returned _ }
+  tested claim before Tree.patch_file(_, _, _, _, _, _, _) { Tree.next_version(_, _, _) returned _ }
+  tested claim if fails { Tree.next_version never called }
 
   // A run that only read saw one whole version, which was right at the time.
-  snapshot = @snapshot
+  version = @snapshot.version
   if not @has_changes() {
-    @abandon(edit tree)
-    return snapshot
+    @abandon(edit store)
+    return version
   }
 
-  if @find_conflict(tree) is some(conflict) {
-    @abandon(edit tree)
+  if @find_conflict(store) is some(conflict) {
+    @abandon(edit store)
     fail conflict
   }
 
-  // Nothing from here on can fail. The snapshot closes first, so that nothing is kept for it.
-  tree.close_snapshot(snapshot)
-  tree.next_version()
-  for folder, draft in @folders {
-    for name, binding in draft.names {
-      if binding.now != binding.before { tree.set_name(folder, name, binding.now) }
-    }
-
-    if draft.is_removed { tree.remove_folder(folder) }
-  }
-
-  for (_, draft) in take @files.into_list() { draft.publish(edit tree) }
-  tree.version
+  @publish(edit store)
+  store.latest.version
 }
 
-pub fn View.abandon(take self, edit tree: Tree) {
-  claim Tree.set_name never called and Tree.set_size never called and Tree.set_block never called
+pub fn View.abandon(take self, edit store: Store) {
+  tested claim Tree.set_name never called
+    and Tree.set_file never called
+    and Tree.patch_file never called
 
-  for _, edit draft in @files { draft.clear(edit tree) }
-  tree.close_snapshot(@snapshot)
+  store.space.release(@shadow_blocks)
+  store.space.close_snapshot(@snapshot.version)
+}
+
+// Nothing here can fail.
+fn View.publish(take self, edit store: Store) {
+  // The snapshot goes first, so that nothing is kept or copied for it.
+  store.space.close_snapshot(@snapshot.version)
+  _ = take @snapshot
+
+  oldest = store.space.oldest_snapshot()
+  ids = NewIds { last_folder: store.latest.last_folder, last_file: store.latest.last_file }
+  var retired = Retired.new(), files = @files.into_list()
+  store.latest.edit_value(tree => {
+    tree.next_version(@new_folders, @new_files)
+    for folder, draft in @folders {
+      for name, binding in draft.names {
+        if binding.now != binding.before {
+          tree.set_name(ids.folder(folder), Name.new(name), binding.now.map(node => ids.node(node)))
+        }
+      }
+
+      if draft.is_removed { tree.remove_folder(ids.folder(folder)) }
+    }
+
+    for (file, draft) in take files.take() {
+      draft.publish(ids.file(file), edit tree, edit store.changes, edit retired, oldest)
+    }
+  })
+
+  store.space.retire(retired)
+}
+
+// Gives the folders and the files that a run has made the ids after the tree's last ones.
+type NewIds { last_folder: Id, last_file: Id }
+
+fn NewIds.folder(self, id: Id) -> Id {
+  if id < 0 { @last_folder - id } else { id }
+}
+
+fn NewIds.file(self, id: Id) -> Id {
+  if id < 0 { @last_file - id } else { id }
+}
+
+fn NewIds.node(self, node: Node) -> Node {
+  match node {
+    :folder(id) => :folder(@folder(id))
+    :file(id) => :file(@file(id))
+  }
 }
 
 fn View.has_changes(self) -> Bool {
@@ -51,25 +89,28 @@ fn View.has_changes(self) -> Bool {
 
 // This looks only at what the run has read, and never at the other commits one by one. Names come
 // first, since the rest means little for a file or a folder that's gone.
-fn View.find_conflict(self, tree: Tree) -> Conflict? {
-  if tree.version == @snapshot { return none }
+fn View.find_conflict(self, store: Store) -> Conflict? {
+  tree = store.latest.value
+  if tree.version == @snapshot.version { return none }
 
   for folder, draft in @folders {
     for name, binding in draft.names {
-      if tree.node_at(folder, name, tree.version) != binding.before {
+      if tree.node_at(folder, Name.new(name)) != binding.before {
         return Conflict { path: "{@snapshot_path(:folder(folder))}/{name}", changed: :name }
       }
     }
   }
 
   for folder, draft in @folders {
-    if draft.is_listed and tree.is_listing_changed(folder, @snapshot) {
+    if draft.is_listed and tree.is_listing_changed(folder, @snapshot.version) {
       return @conflict(:folder(folder), :listing)
     }
   }
 
   for file, draft in @files {
-    if draft.find_conflict(tree) is some(changed) { return @conflict(:file(file), changed) }
+    if draft.find_conflict(@snapshot, tree, store.changes) is some(changed) {
+      return @conflict(:file(file), changed)
+    }
   }
 
   none

@@ -4,234 +4,190 @@
 // latest version and not from the snapshot, so runs can change different bytes of the same block.
 // That needs no further block, so a commit never runs out of space.
 
+import ./changes { Changes }
+import ./contents { Contents, Layout, Version }
 import ./failures { Changed }
-import ./pool { Block }
+import ./names { Id }
+import ./space { Retired }
 import ./spans { Span, Spans }
-import ./tree { Id, Tree }
-import ./versions { Version }
+import ./tree { Tree }
 
 pub type Draft {
   file: Id,
-  snapshot: Version,
-  snapshot_size: Int,
-
-  // The smallest size that the run has given the file. No committed byte from there on survives.
-  cut: Int? = none,
-
-  // The file's size if it has been cut, and otherwise the end of the furthest write.
-  own_size: Int = 0,
-
-  // The blocks that the run has taken, by position in the file. They cover `written`.
-  shadows: Map<Int, Block> = Map(),
-  written: Spans = Spans.new(),
 
   // What the run's answers have depended on. A read counts past the end of the file too, since
   // finding nothing there is an answer.
   bytes_read: Spans = Spans.new(),
   is_size_read: Bool = false,
   is_removed: Bool = false,
+  edits: Box<Edits>? = none,
 }
 
-pub fn Draft.open(tree: Tree, file: Id, snapshot: Version) -> Draft {
-  Draft { file, snapshot, snapshot_size: tree.size_at(file, snapshot) }
+type Edits {
+  // The smallest size that the run has given the file. No committed byte from there on survives.
+  cut: Int? = none,
+
+  // Their size is the file's if it has been cut, and otherwise the end of the furthest write.
+  shadows: Contents = Contents.new(),
+
+  // This stays empty once the file has been cut to nothing, since every byte is then the run's own.
+  written: Spans = Spans.new(),
 }
 
-pub fn Draft.shadow_count(self) -> Size { @shadows.size }
+pub fn Draft.new(file: Id) -> Draft { Draft { file } }
 
-pub fn Draft.has_changes(self) -> Bool { not @is_removed and (@cut is not none or @own_size > 0) }
+pub fn Draft.shadow_count(self) -> Int { @edits?.shadows.block_count else 0 }
+
+pub fn Draft.has_changes(self) -> Bool { @edits is not none and not @is_removed }
 
 // The file's size, with the run's changes laid over a version that has `committed_size` bytes.
-fn Draft.size_over(self, committed_size: Int) -> Int {
-  if @cut is none { max(committed_size, @own_size) } else { @own_size }
+fn Edits.size_over(self, committed_size: Int) -> Int {
+  if @cut is none { max(committed_size, @shadows.size) } else { @shadows.size }
 }
 
 // How many of the first `committed_size` bytes are left by the run's cut.
-fn Draft.surviving(self, committed_size: Int) -> Int {
+fn Edits.surviving(self, committed_size: Int) -> Int {
   if @cut is some(cut) { min(cut, committed_size) } else { committed_size }
 }
 
 // Reading
 
-pub fn Draft.read_size(edit self) -> Int {
-  if @cut is none { @is_size_read = true }
-  @size_over(@snapshot_size)
+fn Draft.size(self, tree: Tree) -> Int {
+  edits = @edits else return tree.contents(@file).size
+  if edits.cut is none { edits.size_over(tree.contents(@file).size) } else { edits.shadows.size }
+}
+
+pub fn Draft.read_size(edit self, tree: Tree) -> Int {
+  if @edits?.cut is none { @is_size_read = true }
+  @size(tree)
 }
 
 // Notes a read of `count` bytes, and returns how many of them the file has.
-pub fn Draft.note_read(edit self, offset: Size, count: Size) -> Size {
-  @written.each_gap(offset, @surviving(offset + count), (start, end) => {
-    @bytes_read.add(Span { start, end })
-  })
-
-  (@size_over(@snapshot_size) - offset).clamp(0, count)
-}
-
-// Fills `out` with bytes that `note_read` has said are there.
-pub fn Draft.copy_out(self, tree: Tree, offset: Int, edit out: [u8]) {
-  end = offset + out.size
-  var at = offset
-  while @written.first_in(at, end) is some(own) {
-    @copy_committed(tree, at, edit out[at - offset..own.start - offset])
-    each_piece(own.start, own.end, tree.pool.block_size, piece => {
-      out[piece.start - offset..piece.end - offset].copy_from(
-        tree.pool.load(@shadows[piece.index], piece.at, piece.size())
-      )
+pub fn Draft.note_read(edit self, tree: Tree, offset: Size, count: Size) -> Size {
+  if @edits is some(edits) {
+    edits.written.each_gap(offset, edits.surviving(offset + count), (start, end) => {
+      @bytes_read.add(Span { start, end })
     })
-
-    at = own.end
+  } else {
+    @bytes_read.add(Span { start: offset, end: offset + count })
   }
 
-  @copy_committed(tree, at, edit out[at - offset..])
+  (@size(tree) - offset).clamp(0, count)
 }
 
-fn Draft.copy_committed(self, tree: Tree, offset: Int, edit out: [u8]) {
-  end = @surviving(@snapshot_size).clamp(offset, offset + out.size)
-  each_piece(offset, end, tree.pool.block_size, piece => {
-    edit part = out[piece.start - offset..piece.end - offset]
-    if tree.block_at(@file, piece.index, @snapshot) is some(block) {
-      part.copy_from(tree.pool.load(block, piece.at, piece.size()))
-    } else {
-      part.fill(0)
-    }
-  })
+// Like `Contents.each_part`, for the file as the run sees it.
+pub inline fn Draft.each_part(self, tree: Tree, start: Int, end: Int, visit: fn(Int, [u8])) {
+  edits = @edits else return tree.contents(@file).each_part(tree.layout, start, end, visit)
+  if edits.cut == 0 {
+    return edits.shadows.each_part(tree.layout, start, end, visit)
+  }
 
-  out[end - offset..].fill(0)
+  var at = start
+  while at < end {
+    own = edits.written.first_in(at, end) else Span { start: end, end }
+    tree.contents(@file).each_part(tree.layout, at, edits.surviving(own.start), visit)
+    edits.shadows.each_part(tree.layout, own.start, own.end, visit)
+    at = own.end
+  }
 }
 
-// Changing. The caller checks first that there are enough free blocks.
+// Changing. The caller first takes the blocks that a change needs.
 
-pub fn Draft.blocks_to_write(self, tree: Tree, offset: Size, count: Size) -> Int {
-  var needed = 0
-  each_piece(offset, offset + count, tree.pool.block_size, piece => {
-    if not @shadows.has(piece.index) { needed += 1 }
-  })
-
-  needed
+fn Draft.edits_to_change(edit self) -> edit Edits {
+  if @edits is none { @edits = Box.of(Edits {}) }
+  (@edits else panic("it was just made")).value
 }
 
-pub fn Draft.write(edit self, edit tree: Tree, offset: Size, bytes: [u8]) {
-  if bytes.is_empty() { return }
+pub fn Draft.blocks_to_write(self, layout: Layout, offset: Size, count: Size) -> Int {
+  if @edits is some(edits) {
+    return edits.shadows.missing_blocks(layout, offset, offset + count)
+  }
 
-  end = offset + bytes.size
-  block_size = tree.pool.block_size
-  each_piece(offset, end, block_size, piece => {
-    shadow: Block = @shadows.get_or_insert_by(piece.index, () => tree.pool.allocate())
-    tree.pool.store(shadow, piece.at, bytes[piece.start - offset..piece.end - offset])
-  })
+  (offset + count).ceil_div(layout.block_size) - offset / layout.block_size
+}
 
-  @written.add(Span { start: offset, end })
-  @own_size = max(@own_size, end)
+pub fn Draft.write(edit self, layout: Layout, offset: Size, bytes: [u8]) {
+  edit edits = @edits_to_change()
+  edits.shadows.write(layout, offset, bytes)
+  if edits.cut != 0 {
+    edits.written.add(Span { start: offset, end: offset + bytes.size })
+  }
 }
 
 // A cut inside a block needs a shadow of it, in which the commit zeroes what was cut off. The run
 // can't tell whether there will be anything there by then.
-fn Draft.needs_shadow_to_cut(self, size: Size, block_size: Int) -> Bool {
-  size % block_size != 0
-    and not (@cut is some(cut) and cut <= size)
-    and not @shadows.has(size / block_size)
+fn Draft.needs_shadow_to_cut(self, layout: Layout, size: Size) -> Bool {
+  size % layout.block_size != 0
+    and not (@edits?.cut is some(cut) and cut <= size)
+    and @blocks_to_write(layout, size, 1) == 1
 }
 
-// Returns 1 if resizing would leave the run with more blocks, and otherwise 0.
-pub fn Draft.blocks_to_resize(self, tree: Tree, size: Size) -> Int {
-  block_size = tree.pool.block_size
-  Int(@needs_shadow_to_cut(size, block_size) and @shadows_past(size, block_size).is_empty())
+// This is negative if resizing would leave the run with fewer blocks.
+pub fn Draft.blocks_to_resize(self, layout: Layout, size: Size) -> Int {
+  freed = if @edits is some(edits) { edits.shadows.blocks_past(layout, size) } else { 0 }
+  Int(@needs_shadow_to_cut(layout, size)) - freed
 }
 
-pub fn Draft.resize(edit self, edit tree: Tree, size: Size) {
-  block_size = tree.pool.block_size
-  for index in @shadows_past(size, block_size) {
-    tree.pool.release(@shadows.swap_remove(index) else panic("it was just found"))
-  }
-
-  if @needs_shadow_to_cut(size, block_size) { @shadows[size / block_size] = tree.pool.allocate() }
-  @written.remove_from(size)
-  @cut = @surviving(size)
-  @own_size = size
+pub fn Draft.resize(edit self, layout: Layout, size: Size) {
+  needs_shadow = @needs_shadow_to_cut(layout, size)
+  edit edits = @edits_to_change()
+  edits.shadows.resize(layout, size)
+  if needs_shadow { edits.shadows.take_block(layout, size - 1) }
+  edits.written.remove_from(size)
+  edits.cut = edits.surviving(size)
 }
 
-// Returns the positions of the shadow blocks that lie wholly past `offset`.
-fn Draft.shadows_past(self, offset: Size, block_size: Int) -> List<Int> {
-  first = offset.ceil_div(block_size)
-  end = @own_size.ceil_div(block_size)
+// Empties the file, and drops its shadow blocks. What the run has read still counts.
+pub fn Draft.clear(edit self) { @edits = Box.of(Edits { cut: 0 }) }
 
-  // Whichever is shorter is searched, the positions or the blocks.
-  if end - first > @shadows.size { return @shadows.keys().filter(index => index >= first) }
-  List.filled_by(max(end - first, 0), n => first + n).filter(index => @shadows.has(index))
-}
-
-// Empties the file, and returns its shadow blocks. What the run has read still counts.
-pub fn Draft.clear(edit self, edit tree: Tree) {
-  for _, shadow in @shadows { tree.pool.release(shadow) }
-  @shadows = Map()
-  @written = Spans.new()
-  @cut = 0
-  @own_size = 0
-}
-
-pub fn Draft.remove(edit self, edit tree: Tree) {
-  @clear(edit tree)
+pub fn Draft.remove(edit self) {
+  @edits = none
   @is_removed = true
 }
 
 // Committing
 
-pub fn Draft.find_conflict(self, tree: Tree) -> Changed? {
-  if tree.first_change(@file, @bytes_read, @snapshot) is some(change) {
+pub fn Draft.find_conflict(self, snapshot: Tree, latest: Tree, changes: Changes) -> Changed? {
+  if not changes.is_changed(@file, snapshot.version) { return none }
+  if @bytes_read.find_map(span => changes.first(@file, span.start, span.end, snapshot.version))
+      is some(change) {
     return :bytes(change.start, change.end)
   }
 
-  if @is_size_read and tree.size_at(@file, tree.version) != @snapshot_size { :size } else { none }
+  is_resized = latest.contents(@file).size != snapshot.contents(@file).size
+  if @is_size_read and is_resized { :size } else { none }
 }
 
-// Lays the run's changes over the latest version, and hands its shadow blocks to the tree.
-pub fn Draft.publish(take self, edit tree: Tree) {
-  if @is_removed { tree.remove_file(@file) }
-  if not @has_changes() { return }
-
-  size_before = tree.size_at(@file, tree.version)
-  surviving = @surviving(size_before)
-  size = @size_over(size_before)
-  for index, shadow in @shadows {
-    @fill_gaps(edit tree, index, shadow, surviving)
-    tree.set_block(@file, index, shadow)
+// Lays the run's changes over the latest version, and hands its shadow blocks to the tree. `file`
+// is the id that the file has there.
+pub fn Draft.publish(
+  take self,
+  file: Id,
+  edit tree: Tree,
+  edit changes: Changes,
+  edit retired: Retired,
+  oldest_snapshot: Version?,
+) {
+  if @is_removed {
+    _ = tree.set_file(file, none, edit retired)
+    changes.forget(file)
   }
 
-  if surviving < size_before { tree.remove_blocks_past(@file, surviving) }
-  tree.set_size(@file, size)
+  var edits = @edits.take() else return
+  tag = tree.version
+  if edits.cut == 0 {
+    size = edits.shadows.size
+    size_before = tree.set_file(file, take edits.shadows, edit retired)
+    changes.record(file, Span { start: 0, end: max(size_before, size), tag }, oldest_snapshot)
+    return
+  }
+
+  size_before = tree.contents(file).size
+  surviving = edits.surviving(size_before)
+  size = edits.size_over(size_before)
+  tree.patch_file(file, surviving, size, take edits.shadows, edits.written, edit retired)
 
   // A byte that comes or goes has changed too, even if it's only a zero in a gap.
-  @written.add(Span { start: surviving, end: max(size_before, size) })
-  tree.record_changes(@file, @written)
-}
-
-// Completes a shadow block with the latest version's first `surviving` bytes, and then zeros.
-fn Draft.fill_gaps(self, edit tree: Tree, index: Int, shadow: Block, surviving: Int) {
-  block_size = tree.pool.block_size
-  base = index * block_size
-  @written.each_gap(base, base + block_size, (start, end) => {
-    var zeros_start = start
-    if start < surviving and tree.block_at(@file, index, tree.version) is some(latest) {
-      zeros_start = min(end, surviving)
-      tree.pool.copy_part(latest, shadow, start - base, zeros_start - start)
-    }
-
-    tree.pool.zero(shadow, zeros_start - base, end - zeros_start)
-  })
-}
-
-// The bytes of a file from `start` to `end`, which begin `at` bytes into its block at `index`.
-type Piece { start: Int, end: Int, index: Int, at: Int }
-
-fn Piece.size(self) -> Int { @end - @start }
-
-// Splits a range of a file's bytes where it crosses from one block to the next.
-fn each_piece(start: Int, end: Int, block_size: Int, visit: fn(Piece)) {
-  if start >= end { return }
-
-  var piece = Piece { start, end: start, index: start / block_size, at: start % block_size }
-  while piece.start < end {
-    piece.end = min(end, piece.start + block_size - piece.at)
-    visit(piece)
-    piece = Piece { start: piece.end, end: piece.end, index: piece.index + 1, at: 0 }
-  }
+  edits.written.add(Span { start: surviving, end: max(size_before, size) })
+  edits.written.each(span => changes.record(file, Span { ..span, tag }, oldest_snapshot))
 }

@@ -1,80 +1,118 @@
 // A run's calls on files. Each checks everything first, so that a refusal changes nothing.
+//
+// A call that takes or returns blocks is given `charge`, which does what `Space.charge` does.
 
 part of view
 
-pub fn View.shadow_blocks(self) -> Int {
-  var count = 0
-  for _, draft in @files { count += draft.shadow_count() }
-  count
+pub fn View.size(edit self, path: Str) -> Size {
+  at = @open_file(path)
+  @files.value_at(at).read_size(@snapshot)
 }
 
-pub fn View.size(edit self, tree: Tree, path: Str) -> Size { @open_file(tree, path).read_size() }
+pub fn View.read_at(edit self, path: Str, offset: Size, count: Size) -> List<u8> {
+  at = @open_file(path)
+  edit draft = @files.value_at(at)
+  size = draft.note_read(@snapshot, offset, count)
+  var bytes = List<u8>()
+  bytes.reserve_exact(size)
+  draft.each_part(@snapshot, offset, offset + size, (start, part) => {
+    bytes.grow_to(start - offset, 0)
+    bytes.extend(part)
+  })
 
-pub fn View.read_at(edit self, tree: Tree, path: Str, offset: Size, count: Size) -> List<u8> {
-  edit draft = @open_file(tree, path)
-  var bytes = List.filled(draft.note_read(offset, count), u8(0))
-  draft.copy_out(tree, offset, edit bytes)
+  bytes.grow_to(size, 0)
   bytes
 }
 
-pub fn View.read_into(edit self, tree: Tree, path: Str, offset: Size, edit buffer: [u8]) -> Size {
-  edit draft = @open_file(tree, path)
-  count = draft.note_read(offset, buffer.size)
-  draft.copy_out(tree, offset, edit buffer[..count])
-  count
+pub fn View.read_into(edit self, path: Str, offset: Size, edit buffer: [u8]) -> Size {
+  at = @open_file(path)
+  edit draft = @files.value_at(at)
+  size = draft.note_read(@snapshot, offset, buffer.size)
+  var filled = 0
+  draft.each_part(@snapshot, offset, offset + size, (start, part) => {
+    buffer[filled..start - offset].fill(0)
+    filled = start - offset + part.size
+    buffer[start - offset..filled].copy_from(part)
+  })
+
+  buffer[filled..size].fill(0)
+  size
 }
 
-pub fn View.write_at(edit self, edit tree: Tree, path: Str, offset: Size, bytes: [u8]) {
-  edit draft = @open_file(tree, path)
+pub fn View.write_at(edit self, path: Str, offset: Size, bytes: [u8], charge: fn(Int) -> Bool) {
+  @write(@open_file(path), path, offset, bytes, charge)
+}
+
+pub fn View.append(edit self, path: Str, bytes: [u8], charge: fn(Int) -> Bool) {
+  at = @open_file(path)
+  size = @files.value_at(at).read_size(@snapshot)
+  @write(at, path, size, bytes, charge)
+}
+
+fn View.write(edit self, at: Int, path: Str, offset: Size, bytes: [u8], charge: fn(Int) -> Bool) {
   if bytes.is_empty() { return }
-  check_room(tree, path, offset + bytes.size, draft.blocks_to_write(tree, offset, bytes.size))
-  draft.write(edit tree, offset, bytes)
+
+  layout = @snapshot.layout
+  blocks = @files.value_at(at).blocks_to_write(layout, offset, bytes.size)
+  @make_room(path, offset + bytes.size, blocks, charge)
+  @files.value_at(at).write(layout, offset, bytes)
 }
 
-pub fn View.write_file(edit self, edit tree: Tree, path: Str, bytes: [u8]) {
-  location = @locate(tree, path) else fail Error { path, reason: :not_a_file }
-  blocks = bytes.size.ceil_div(tree.pool.block_size)
-  file = match location.node {
+pub fn View.write_file(edit self, path: Str, bytes: [u8], charge: fn(Int) -> Bool) {
+  location = @locate(path) else fail Error { path, reason: :not_a_file }
+  layout = @snapshot.layout
+  blocks = bytes.size.ceil_div(layout.block_size)
+  at = match location.node {
     some(:file(file)) => {
-      check_room(tree, path, bytes.size, blocks - @draft(tree, file).shadow_count())
-      file
+      existing = @draft_of(file)
+      @make_room(path, bytes.size, blocks - @files.value_at(existing).shadow_count(), charge)
+      existing
     }
     some(:folder(_)) => fail Error { path, reason: :not_a_file }
     none => {
-      check_room(tree, path, bytes.size, blocks)
-      file = tree.new_id()
-      @bind(location, :file(file))
-      file
+      @make_room(path, bytes.size, blocks, charge)
+      @new_files += 1
+      @bind(location, :file(-@new_files))
+      @draft_of(-@new_files)
     }
   }
 
-  edit draft = @draft(tree, file)
-  draft.clear(edit tree)
-  draft.write(edit tree, 0, bytes)
+  edit draft = @files.value_at(at)
+  draft.clear()
+  draft.write(layout, 0, bytes)
 }
 
-pub fn View.resize(edit self, edit tree: Tree, path: Str, size: Size) {
-  edit draft = @open_file(tree, path)
-  check_room(tree, path, size, draft.blocks_to_resize(tree, size))
-  draft.resize(edit tree, size)
+pub fn View.resize(edit self, path: Str, size: Size, charge: fn(Int) -> Bool) {
+  at = @open_file(path)
+  layout = @snapshot.layout
+  @make_room(path, size, @files.value_at(at).blocks_to_resize(layout, size), charge)
+  @files.value_at(at).resize(layout, size)
+}
+
+fn View.remove_file(edit self, file: Id, charge: fn(Int) -> Bool) {
+  at = @draft_of(file)
+  _ = @take_blocks(-@files.value_at(at).shadow_count(), charge)
+  @files.value_at(at).remove()
 }
 
 // A sparse file could be larger than its volume, but one write at a wild offset would then make
 // every run that reads the whole file run out of memory.
-fn check_room(tree: Tree, path: Str, file_size: Int, more_blocks: Int) {
-  if file_size > tree.pool.capacity * tree.pool.block_size {
-    fail Error { path, reason: :too_large }
-  }
-
-  if more_blocks > tree.pool.free_blocks() { fail Error { path, reason: :full } }
+fn View.make_room(edit self, path: Str, file_size: Int, more_blocks: Int, charge: fn(Int) -> Bool) {
+  if file_size > @snapshot.largest_file { fail Error { path, reason: :too_large } }
+  if not @take_blocks(more_blocks, charge) { fail Error { path, reason: :full } }
 }
 
-fn View.open_file(edit self, tree: Tree, path: Str) -> edit Draft fails Error {
-  :file(file) = @find(tree, path) else fail Error { path, reason: :not_a_file }
-  @draft(tree, file)
+// A negative number returns blocks, which always succeeds.
+fn View.take_blocks(edit self, blocks: Int, charge: fn(Int) -> Bool) -> Bool {
+  if blocks != 0 and not charge(blocks) { return false }
+  @shadow_blocks += blocks
+  true
 }
 
-fn View.draft(edit self, tree: Tree, file: Id) -> edit Draft {
-  snapshot = @snapshot
-  @files.get_or_insert_by(file, () => Draft.open(tree, file, snapshot))
+// Returns the position of the file's draft.
+fn View.open_file(edit self, path: Str) -> Int {
+  :file(file) = @find(path) else fail Error { path, reason: :not_a_file }
+  @draft_of(file)
 }
+
+fn View.draft_of(edit self, file: Id) -> Int { @files.position_or_insert(file, Draft.new(file)) }

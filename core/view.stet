@@ -2,15 +2,22 @@
 
 part commit, files
 
+import ./contents { Version }
 import ./draft { Draft }
 import ./failures { Changed, Conflict, Error }
-import ./tree { Id, Node, Tree, root }
-import ./versions { Version }
+import ./names { Id, Name, Node }
+import ./space { Retired }
+import ./store { Store }
+import ./tree { Tree, root }
 
+// The folders and the files that the run makes are numbered -1, -2 and so on, until it commits.
 pub type View {
-  snapshot: Version,
+  snapshot: Frozen<Tree>,
   folders: Map<Id, FolderDraft> = Map(),
   files: Map<Id, Draft> = Map(),
+  new_folders: Int = 0,
+  new_files: Int = 0,
+  pub readonly shadow_blocks: Int = 0,
 }
 
 // `names` has every name that the run has looked up, including those that weren't there. A name is
@@ -30,22 +37,27 @@ type Location { folder: Id, name: Str, node: Node? }
 pub type Kind = file | folder
 pub data Entry { name: Text, kind: Kind }
 
-pub fn View.open(edit tree: Tree) -> View { View { snapshot: tree.open_snapshot() } }
+pub fn View.open(edit store: Store) -> View {
+  store.space.open_snapshot(store.latest.version)
+  View { snapshot: store.latest }
+}
 
-pub fn View.kind(edit self, tree: Tree, path: Str) -> Kind? {
-  node = @find(tree, path) catch Error { reason: :missing | :not_a_folder, .. } { return none }
+pub fn View.kind(edit self, path: Str) -> Kind? {
+  node = @find(path) catch Error { reason: :missing | :not_a_folder, .. } { return none }
   kind_of(node)
 }
 
-pub fn View.list(edit self, tree: Tree, path: Str) -> List<Entry> {
-  :folder(folder) = @find(tree, path) else fail Error { path, reason: :not_a_folder }
+pub fn View.list(edit self, path: Str) -> List<Entry> {
+  :folder(folder) = @find(path) else fail Error { path, reason: :not_a_folder }
   edit draft = @folders.get_or_insert(folder, FolderDraft {})
   draft.is_listed = true
 
   var entries = List<Entry>()
-  tree.each_name(folder, @snapshot, (name, node) => {
-    if not draft.names.has(name) { entries.push(Entry { name, kind: kind_of(node) }) }
-  })
+  if @snapshot.names(folder) is some(committed) {
+    committed.each((name, node) => {
+      if not draft.names.has(name) { entries.push(Entry { name, kind: kind_of(node) }) }
+    })
+  }
 
   for name, binding in draft.names {
     if binding.now is some(node) { entries.push(Entry { name, kind: kind_of(node) }) }
@@ -55,18 +67,19 @@ pub fn View.list(edit self, tree: Tree, path: Str) -> List<Entry> {
   entries
 }
 
-pub fn View.make_folder(edit self, edit tree: Tree, path: Str) {
-  location = @locate(tree, path) else fail Error { path, reason: :exists }
+pub fn View.make_folder(edit self, path: Str) {
+  location = @locate(path) else fail Error { path, reason: :exists }
   if location.node is not none { fail Error { path, reason: :exists } }
-  @bind(location, :folder(tree.new_id()))
+  @new_folders += 1
+  @bind(location, :folder(-@new_folders))
 }
 
-pub fn View.remove(edit self, edit tree: Tree, path: Str) {
-  location = @locate(tree, path) else fail Error { path, reason: :is_root }
+pub fn View.remove(edit self, path: Str, charge: fn(Int) -> Bool) {
+  location = @locate(path) else fail Error { path, reason: :is_root }
   match location.node else fail Error { path, reason: :missing } {
-    :file(file) => @draft(tree, file).remove(edit tree)
+    :file(file) => @remove_file(file, charge)
     :folder(folder) => {
-      if not @is_empty(tree, folder) { fail Error { path, reason: :not_empty } }
+      if not @is_empty(folder) { fail Error { path, reason: :not_empty } }
       @folders[folder].is_removed = true
     }
   }
@@ -74,17 +87,17 @@ pub fn View.remove(edit self, edit tree: Tree, path: Str) {
   @bind(location, none)
 }
 
-pub fn View.rename(edit self, edit tree: Tree, old_path: Str, new_path: Str) {
-  source = @locate(tree, old_path) else fail Error { path: old_path, reason: :is_root }
+pub fn View.rename(edit self, old_path: Str, new_path: Str, charge: fn(Int) -> Bool) {
+  source = @locate(old_path) else fail Error { path: old_path, reason: :is_root }
   node = source.node else fail Error { path: old_path, reason: :missing }
-  target = @locate(tree, new_path) else fail Error { path: new_path, reason: :exists }
+  target = @locate(new_path) else fail Error { path: new_path, reason: :exists }
   if target.node == node { return }
 
   // The run has read every name on the new path, so no other run can move it inside the old one.
   if is_inside(new_path, old_path) { fail Error { path: new_path, reason: :inside_itself } }
   match (node, target.node) {
     (_, none) => {}
-    (:file(_), some(:file(replaced))) => @draft(tree, replaced).remove(edit tree)
+    (:file(_), some(:file(replaced))) => @remove_file(replaced, charge)
     else => fail Error { path: new_path, reason: :exists }
   }
 
@@ -93,11 +106,12 @@ pub fn View.rename(edit self, edit tree: Tree, old_path: Str, new_path: Str) {
 }
 
 // This counts as listing the folder, or a run could remove it from under another's new file.
-fn View.is_empty(edit self, tree: Tree, folder: Id) -> Bool {
+fn View.is_empty(edit self, folder: Id) -> Bool {
   edit draft = @folders.get_or_insert(folder, FolderDraft {})
   draft.is_listed = true
   draft.names.all((_, binding) => binding.now is none)
-    and not tree.any_name(folder, @snapshot, name => not draft.names.has(name))
+    and draft.names.count((_, binding) => binding.before is not none)
+      == (@snapshot.names(folder)?.count else 0)
 }
 
 fn kind_of(node: Node) -> Kind {
@@ -115,13 +129,13 @@ fn is_inside(path: Str, folder: Str) -> Bool {
   inner.size > outer.size and inner[..outer.size] == outer
 }
 
-fn View.find(edit self, tree: Tree, path: Str) -> Node {
-  location = @locate(tree, path) else return :folder(root)
+fn View.find(edit self, path: Str) -> Node {
+  location = @locate(path) else return :folder(root)
   location.node else fail Error { path, reason: :missing }
 }
 
 // Follows a path to its last name, which needn't exist. Returns none for the root.
-fn View.locate(edit self, tree: Tree, path: Str) -> Location? {
+fn View.locate(edit self, path: Str) -> Location? {
   from path
 
   var location: Location? = none
@@ -136,19 +150,18 @@ fn View.locate(edit self, tree: Tree, path: Str) -> Location? {
       folder = id
     }
 
-    location = Location { folder, name, node: @look_up(tree, folder, name) }
+    location = Location { folder, name, node: @look_up(folder, name) }
   }
 
   location
 }
 
-fn View.look_up(edit self, tree: Tree, folder: Id, name: Str) -> Node? {
+fn View.look_up(edit self, folder: Id, name: Str) -> Node? {
   edit draft = @folders.get_or_insert(folder, FolderDraft {})
   if draft.names.get(name) is some(binding) { return binding.now }
 
-  key: Text = name
-  node = tree.node_at(folder, key, @snapshot)
-  draft.names.put(key, Binding { before: node, now: node })
+  node = @snapshot.node_at(folder, Name.new(name))
+  draft.names.put(name, Binding { before: node, now: node })
   node
 }
 

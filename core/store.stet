@@ -1,0 +1,15 @@
+// What all of a volume's runs share. A run needs it only to begin, to take blocks and to end.
+
+import ./changes { Changes }
+import ./contents { BlockSize, Layout }
+import ./space { BlockCount, Space }
+import ./tree { Tree }
+
+pub data Store { latest: Frozen<Tree>, space: Space, changes: Changes = Changes.new() }
+
+pub fn Store.new(blocks: BlockCount, block_size: BlockSize) -> Store {
+  Store {
+    latest: Frozen.of(Tree.new(Layout.new(block_size), blocks * block_size)),
+    space: Space.new(blocks),
+  }
+}
