@@ -107,9 +107,31 @@ fn View.find_conflict(self, store: Store) -> Conflict? {
     }
   }
 
-  for file, draft in @files {
-    if draft.find_conflict(@snapshot, tree, store.changes) is some(changed) {
-      return @conflict(:file(file), changed)
+  @find_file_conflict(store)
+}
+
+fn View.find_file_conflict(self, store: Store) -> Conflict? {
+  version = @snapshot.version
+  is_changed = @files.map((file, _) => store.changes.is_changed(file, version))
+  if not is_changed.has(true) { return none }
+
+  ranges = @reads.of_files(at => is_changed[at])
+  var next = 0
+  for at, has_changed in is_changed {
+    if not has_changed { continue }
+
+    file = @files.key_at(at)
+    while ranges.get(next) is some(range) and range.file == at {
+      if store.changes.first(file, range.start, range.end, version) is some(change) {
+        return @conflict(:file(file), :bytes(change.start, change.end))
+      }
+
+      next += 1
+    }
+
+    if @files.value_at(at).is_size_read
+        and store.latest.contents(file).size != @snapshot.contents(file).size {
+      return @conflict(:file(file), :size)
     }
   }
 

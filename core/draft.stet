@@ -1,4 +1,4 @@
-// One file as one run has it: what the run has read of it, and its changes in shadow blocks.
+// One file as one run has it, with the run's changes in shadow blocks.
 //
 // A shadow block holds only the bytes that the run wrote. The rest is filled in at commit, from the
 // latest version and not from the snapshot, so runs can change different bytes of the same block.
@@ -6,7 +6,6 @@
 
 import ./changes { Changes }
 import ./contents { Contents, Layout, Version }
-import ./failures { Changed }
 import ./names { Id }
 import ./space { Retired }
 import ./spans { Span, Spans }
@@ -14,11 +13,7 @@ import ./tree { Tree }
 
 pub type Draft {
   file: Id,
-
-  // What the run's answers have depended on. A read counts past the end of the file too, since
-  // finding nothing there is an answer.
-  bytes_read: Spans = Spans.new(),
-  is_size_read: Bool = false,
+  pub readonly is_size_read: Bool = false,
   is_removed: Bool = false,
   edits: Box<Edits>? = none,
 }
@@ -52,7 +47,7 @@ fn Edits.surviving(self, committed_size: Int) -> Int {
 
 // Reading
 
-fn Draft.size(self, tree: Tree) -> Int {
+pub inline fn Draft.size(self, tree: Tree) -> Int {
   edits = @edits else return tree.contents(@file).size
   if edits.cut is none { edits.size_over(tree.contents(@file).size) } else { edits.shadows.size }
 }
@@ -62,17 +57,11 @@ pub fn Draft.read_size(edit self, tree: Tree) -> Int {
   @size(tree)
 }
 
-// Notes a read of `count` bytes, and returns how many of them the file has.
-pub fn Draft.note_read(edit self, tree: Tree, offset: Size, count: Size) -> Size {
-  if @edits is some(edits) {
-    edits.written.each_gap(offset, edits.surviving(offset + count), (start, end) => {
-      @bytes_read.add(Span { start, end })
-    })
-  } else {
-    @bytes_read.add(Span { start: offset, end: offset + count })
-  }
-
-  (@size(tree) - offset).clamp(0, count)
+// Calls `visit` with each stretch between `start` and `end` that the run hasn't decided for itself.
+// That goes past the end of the file too, since finding nothing there is an answer.
+pub inline fn Draft.each_dependency(self, start: Int, end: Int, visit: fn(Int, Int)) {
+  edits = @edits else return visit(start, end)
+  edits.written.each_gap(start, edits.surviving(end), visit)
 }
 
 // Like `Contents.each_part`, for the file as the run sees it.
@@ -146,17 +135,6 @@ pub fn Draft.remove(edit self) {
 }
 
 // Committing
-
-pub fn Draft.find_conflict(self, snapshot: Tree, latest: Tree, changes: Changes) -> Changed? {
-  if not changes.is_changed(@file, snapshot.version) { return none }
-  if @bytes_read.find_map(span => changes.first(@file, span.start, span.end, snapshot.version))
-      is some(change) {
-    return :bytes(change.start, change.end)
-  }
-
-  is_resized = latest.contents(@file).size != snapshot.contents(@file).size
-  if @is_size_read and is_resized { :size } else { none }
-}
 
 // Lays the run's changes over the latest version, and hands its shadow blocks to the tree. `file`
 // is the id that the file has there.

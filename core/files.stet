@@ -11,11 +11,10 @@ pub fn View.size(edit self, path: Str) -> Size {
 
 pub fn View.read_at(edit self, path: Str, offset: Size, count: Size) -> List<u8> {
   at = @open_file(path)
-  edit draft = @files.value_at(at)
-  size = draft.note_read(@snapshot, offset, count)
+  size = @note_read(at, offset, count)
   var bytes = List<u8>()
   bytes.reserve_exact(size)
-  draft.each_part(@snapshot, offset, offset + size, (start, part) => {
+  @files.value_at(at).each_part(@snapshot, offset, offset + size, (start, part) => {
     bytes.grow_to(start - offset, 0)
     bytes.extend(part)
   })
@@ -26,10 +25,9 @@ pub fn View.read_at(edit self, path: Str, offset: Size, count: Size) -> List<u8>
 
 pub fn View.read_into(edit self, path: Str, offset: Size, edit buffer: [u8]) -> Size {
   at = @open_file(path)
-  edit draft = @files.value_at(at)
-  size = draft.note_read(@snapshot, offset, buffer.size)
+  size = @note_read(at, offset, buffer.size)
   var filled = 0
-  draft.each_part(@snapshot, offset, offset + size, (start, part) => {
+  @files.value_at(at).each_part(@snapshot, offset, offset + size, (start, part) => {
     buffer[filled..start - offset].fill(0)
     filled = start - offset + part.size
     buffer[start - offset..filled].copy_from(part)
@@ -37,6 +35,13 @@ pub fn View.read_into(edit self, path: Str, offset: Size, edit buffer: [u8]) -> 
 
   buffer[filled..size].fill(0)
   size
+}
+
+// Returns how many of the bytes the file has.
+inline fn View.note_read(edit self, at: Int, offset: Size, count: Size) -> Size {
+  draft = @files.value_at(at)
+  draft.each_dependency(offset, offset + count, (start, end) => @reads.add(at, start, end))
+  (draft.size(@snapshot) - offset).clamp(0, count)
 }
 
 pub fn View.write_at(edit self, path: Str, offset: Size, bytes: [u8], charge: fn(Int) -> Bool) {

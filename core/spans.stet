@@ -1,4 +1,4 @@
-// Sets of byte ranges. They record what a run has read and written, and which commit last changed
+// Sets of byte ranges. They record what a run has written, and which commit last changed
 // each part of a file.
 
 // Spans are kept in short sorted pages, so that adding one to a million moves only a few.
@@ -36,17 +36,6 @@ pub fn Spans.each(self, visit: fn(Span)) {
   for page in @pages {
     for span in page { visit(span) }
   }
-}
-
-// Calls `search` with each span in order, and returns the first thing that it finds.
-pub fn Spans.find_map(self, search: fn(Span) -> Span?) -> Span? {
-  for page in @pages {
-    for span in page {
-      if search(span) is some(found) { return found }
-    }
-  }
-
-  none
 }
 
 // Covers the span's bytes with its tag, in place of any tag that they had.

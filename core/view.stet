@@ -6,6 +6,7 @@ import ./contents { Version }
 import ./draft { Draft }
 import ./failures { Changed, Conflict, Error }
 import ./names { Id, Name, Node }
+import ./reads { Reads }
 import ./space { Retired }
 import ./store { Store }
 import ./tree { Tree, root }
@@ -15,6 +16,9 @@ pub type View {
   snapshot: Frozen<Tree>,
   folders: Map<Id, FolderDraft> = Map(),
   files: Map<Id, Draft> = Map(),
+
+  // This knows each file by its position in `files`.
+  reads: Reads = Reads.new(),
   new_folders: Int = 0,
   new_files: Int = 0,
   pub readonly shadow_blocks: Int = 0,
