@@ -47,10 +47,11 @@ fn View.publish(take self, edit store: Store) {
   store.latest.edit_value(tree => {
     tree.next_version(@new_folders, @new_files)
     for folder, draft in @folders {
-      for name, binding in draft.names {
-        if binding.now != binding.before {
-          tree.set_name(ids.folder(folder), Name.new(name), binding.now.map(node => ids.node(node)))
-        }
+      for at in draft.bound {
+        binding = @names.value_at(at)
+        if binding.now == binding.before { continue }
+        node = binding.now.map(own => ids.node(own))
+        tree.set_name(ids.folder(folder), Name.new(@names.name_at(at)), node)
       }
 
       if draft.is_removed { tree.remove_folder(ids.folder(folder)) }
@@ -83,8 +84,9 @@ fn NewIds.node(self, node: Node) -> Node {
 }
 
 fn View.has_changes(self) -> Bool {
-  @files.any((_, draft) => draft.has_changes())
-    or @folders.any((_, draft) => draft.names.any((_, binding) => binding.now != binding.before))
+  @files.any((_, draft) => draft.has_changes()) or @folders.any((_, draft) => {
+    draft.bound.any(at => @names.value_at(at).now != @names.value_at(at).before)
+  })
 }
 
 // This looks only at what the run has read, and never at the other commits one by one. Names come
@@ -93,21 +95,38 @@ fn View.find_conflict(self, store: Store) -> Conflict? {
   tree = store.latest.value
   if tree.version == @snapshot.version { return none }
 
-  for folder, draft in @folders {
-    for name, binding in draft.names {
-      if tree.node_at(folder, Name.new(name)) != binding.before {
-        return Conflict { path: "{@snapshot_path(:folder(folder))}/{name}", changed: :name }
+  is_changed = @folders.map((folder, _) => tree.is_listing_changed(folder, @snapshot.version))
+  if is_changed.has(true) {
+    if @find_name_conflict(tree, is_changed) is some(conflict) { return conflict }
+    for at, has_changed in is_changed {
+      if has_changed and @folders.value_at(at).is_listed {
+        return @conflict(:folder(@folders.key_at(at)), :listing)
       }
     }
   }
 
-  for folder, draft in @folders {
-    if draft.is_listed and tree.is_listing_changed(folder, @snapshot.version) {
-      return @conflict(:folder(folder), :listing)
+  @find_file_conflict(store)
+}
+
+// Finds a name that now means something else, in the first folder that has one. A folder that's
+// gone doesn't count as changed, but the run read a name on the way to it, which has.
+fn View.find_name_conflict(self, latest: Tree, is_changed: [Bool]) -> Conflict? {
+  var first_folder = is_changed.size, first_name: Int? = none
+  for at in 0..@names.count() {
+    folder = @names.group_at(at)
+    position = @folders.position(folder) else panic("a folder gets its draft with its first lookup")
+    if position < first_folder
+        and is_changed[position]
+        and latest.node_at(folder, Name.new(@names.name_at(at))) != @names.value_at(at).before {
+      (first_folder, first_name) = (position, at)
     }
   }
 
-  @find_file_conflict(store)
+  name = @names.name_at(try first_name)
+  Conflict {
+    path: "{@snapshot_path(:folder(@folders.key_at(first_folder)))}/{name}",
+    changed: :name,
+  }
 }
 
 fn View.find_file_conflict(self, store: Store) -> Conflict? {
@@ -147,10 +166,9 @@ fn View.conflict(self, node: Node, changed: Changed) -> Conflict {
 // have reached the node by looking up each name on that path.
 fn View.snapshot_path(self, node: Node) -> Text {
   var parents = Map<Node, (Id, Str)>()
-  for folder, draft in @folders {
-    for name, binding in draft.names {
-      if binding.before is some(child) { parents[child] = (folder, name) }
-    }
+  for at in 0..@names.count() {
+    child = @names.value_at(at).before else continue
+    parents[child] = (@names.group_at(at), @names.name_at(at))
   }
 
   var names = List<Str>(), at = node

@@ -5,6 +5,7 @@ part commit, files
 import ./contents { Version }
 import ./draft { Draft }
 import ./failures { Changed, Conflict, Error }
+import ./lookups { Lookups }
 import ./names { Id, Name, Node }
 import ./reads { Reads }
 import ./space { Retired }
@@ -14,6 +15,10 @@ import ./tree { Tree, root }
 // The folders and the files that the run makes are numbered -1, -2 and so on, until it commits.
 pub type View {
   snapshot: Frozen<Tree>,
+
+  // Every name that the run has looked up, by folder, including those that weren't there. A name is
+  // always looked up before it's changed.
+  names: Lookups<Binding> = Lookups.new(),
   folders: Map<Id, FolderDraft> = Map(),
   files: Map<Id, Draft> = Map(),
 
@@ -24,19 +29,20 @@ pub type View {
   pub readonly shadow_blocks: Int = 0,
 }
 
-// `names` has every name that the run has looked up, including those that weren't there. A name is
-// always looked up before it's changed.
+// `bound` has the positions of the names in the folder that the run has set, even if it set them
+// back.
 type FolderDraft {
-  names: Map<Text, Binding> = Map(),
+  bound: List<Int> = [],
+  names_gained: Int = 0,
   is_listed: Bool = false,
   is_removed: Bool = false,
 }
 
 // What a name means in the snapshot, and what it means to the run now.
-type Binding { before: Node?, now: Node? }
+type Binding { before: Node?, now: Node?, is_bound: Bool = false }
 
-// The last name of a path, the folder that it's in, and what it means to the run now.
-type Location { folder: Id, name: Str, node: Node? }
+// The last name of a path: its position in `names`, and what it means to the run now.
+type Location { at: Int, node: Node? }
 
 pub type Kind = file | folder
 pub data Entry { name: Text, kind: Kind }
@@ -56,18 +62,25 @@ pub fn View.list(edit self, path: Str) -> List<Entry> {
   edit draft = @folders.get_or_insert(folder, FolderDraft {})
   draft.is_listed = true
 
-  var entries = List<Entry>()
+  var entries = List<Entry>(), is_sorted = draft.bound.is_empty()
   if @snapshot.names(folder) is some(committed) {
+    is_sorted = is_sorted and committed.is_sorted()
+    entries.reserve_exact(committed.count + draft.names_gained)
     committed.each((name, node) => {
-      if not draft.names.has(name) { entries.push(Entry { name, kind: kind_of(node) }) }
+      is_bound = not draft.bound.is_empty()
+        and @names.position(folder, Name.new(name)) is some(at)
+        and @names.value_at(at).is_bound
+
+      if not is_bound { entries.push(Entry { name, kind: kind_of(node) }) }
     })
   }
 
-  for name, binding in draft.names {
-    if binding.now is some(node) { entries.push(Entry { name, kind: kind_of(node) }) }
+  for at in draft.bound {
+    node = @names.value_at(at).now else continue
+    entries.push(Entry { name: @names.name_at(at), kind: kind_of(node) })
   }
 
-  entries.sort_by(entry => entry.name[..])
+  if not is_sorted { entries.sort_by(entry => entry.name[..]) }
   entries
 }
 
@@ -113,9 +126,7 @@ pub fn View.rename(edit self, old_path: Str, new_path: Str, charge: fn(Int) -> B
 fn View.is_empty(edit self, folder: Id) -> Bool {
   edit draft = @folders.get_or_insert(folder, FolderDraft {})
   draft.is_listed = true
-  draft.names.all((_, binding) => binding.now is none)
-    and draft.names.count((_, binding) => binding.before is not none)
-      == (@snapshot.names(folder)?.count else 0)
+  (@snapshot.names(folder)?.count else 0) + draft.names_gained == 0
 }
 
 fn kind_of(node: Node) -> Kind {
@@ -140,8 +151,6 @@ fn View.find(edit self, path: Str) -> Node {
 
 // Follows a path to its last name, which needn't exist. Returns none for the root.
 fn View.locate(edit self, path: Str) -> Location? {
-  from path
-
   var location: Location? = none
   for name in path.split('/') {
     if name.is_empty() { continue }
@@ -154,21 +163,27 @@ fn View.locate(edit self, path: Str) -> Location? {
       folder = id
     }
 
-    location = Location { folder, name, node: @look_up(folder, name) }
+    location = @look_up(folder, Name.new(name))
   }
 
   location
 }
 
-fn View.look_up(edit self, folder: Id, name: Str) -> Node? {
-  edit draft = @folders.get_or_insert(folder, FolderDraft {})
-  if draft.names.get(name) is some(binding) { return binding.now }
+fn View.look_up(edit self, folder: Id, name: Name) -> Location {
+  if @names.position(folder, name) is some(at) {
+    return Location { at, node: @names.value_at(at).now }
+  }
 
-  node = @snapshot.node_at(folder, Name.new(name))
-  draft.names.put(name, Binding { before: node, now: node })
-  node
+  _ = @folders.position_or_insert(folder, FolderDraft {})
+  node = @snapshot.node_at(folder, name)
+  Location { at: @names.add(folder, name, Binding { before: node, now: node }), node }
 }
 
 fn View.bind(edit self, location: Location, node: Node?) {
-  @folders[location.folder].names[location.name].now = node
+  edit draft = @folders[@names.group_at(location.at)]
+  edit binding = @names.value_at(location.at)
+  if not binding.is_bound { draft.bound.push(location.at) }
+  draft.names_gained += Int(node is not none) - Int(binding.now is not none)
+  binding.now = node
+  binding.is_bound = true
 }
