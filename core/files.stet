@@ -4,6 +4,9 @@
 
 part of view
 
+// The cache of paths starts again at this size, which still fits in the processor's own.
+const most_cached_paths = 4096
+
 pub fn View.size(edit self, path: Str) -> Size {
   at = @open_file(path)
   @files.value_at(at).read_size(@snapshot)
@@ -114,10 +117,19 @@ fn View.take_blocks(edit self, blocks: Int, charge: fn(Int) -> Bool) -> Bool {
   true
 }
 
-// Returns the position of the file's draft.
-fn View.open_file(edit self, path: Str) -> Int {
+// Returns the position of the file's draft. A cached path's names have all been read already.
+inline fn View.open_file(edit self, path: Str) -> Int {
+  if not @paths.has_name_at(@last_path, path) { @last_path = @cache_path(path) }
+  @paths.value_at(@last_path)
+}
+
+fn View.cache_path(edit self, path: Str) -> Int {
+  key = Name.new(path)
+  if @paths.position(0, key) is some(cached) { return cached }
+
   :file(file) = @find(path) else fail Error { path, reason: :not_a_file }
-  @draft_of(file)
+  if @paths.count() == most_cached_paths { @paths = Lookups.new() }
+  @paths.add(0, key, @draft_of(file))
 }
 
 fn View.draft_of(edit self, file: Id) -> Int { @files.position_or_insert(file, Draft.new(file)) }

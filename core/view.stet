@@ -22,8 +22,10 @@ pub type View {
   folders: Map<Id, FolderDraft> = Map(),
   files: Map<Id, Draft> = Map(),
 
-  // This knows each file by its position in `files`.
+  // These know each file by its position in `files`. `paths` is a cache, with every key in group 0.
   reads: Reads = Reads.new(),
+  paths: Lookups<Int> = Lookups.new(),
+  last_path: Int = 0,
   new_folders: Int = 0,
   new_files: Int = 0,
   pub readonly shadow_blocks: Int = 0,
@@ -180,6 +182,9 @@ fn View.look_up(edit self, folder: Id, name: Name) -> Location {
 }
 
 fn View.bind(edit self, location: Location, node: Node?) {
+  // Only a name that meant something can be on a cached path.
+  if location.node is not none { @paths = Lookups.new() }
+
   edit draft = @folders[@names.group_at(location.at)]
   edit binding = @names.value_at(location.at)
   if not binding.is_bound { draft.bound.push(location.at) }

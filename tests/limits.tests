@@ -49,3 +49,11 @@ test "a conflict can be named at the bottom of a very deep tree" {
   _ = volume.commit(runs[0])
   expect volume.commit(runs[1]) fails txfs.Conflict { path: path, changed: :name }
 }
+
+test "a run can go back and forth among thousands of files" {
+  var volume = Volume.new(10_000, 8)
+  run = volume.begin()
+  for n in 0..5000 { volume.write_file(run, "/{n}", "{n}") }
+  for n in 0..5000 { volume.append(run, "/{n}", "!") }
+  for n in reverse 0..5000 { expect volume.read_file(run, "/{n}") == "{n}!".bytes }
+}

@@ -61,3 +61,15 @@ test "a rename says why it's refused" {
   volume.rename(run, "/a", "/ab")
   expect volume.read_file(run, "/f") == "x".bytes and volume.kind(run, "/ab/b") == :folder
 }
+
+test "a path that a run has used follows the run's own renames and removals" {
+  var volume = volume_with_folders(["/d"])
+  commit_file(edit volume, "/d/a", "first")
+  commit_file(edit volume, "/b", "second")
+  run = volume.begin()
+  expect volume.read_file(run, "/d/a") == "first".bytes
+  volume.rename(run, "/b", "/d/a")
+  expect volume.read_file(run, "/d/a") == "second".bytes
+  if each(true, false) { volume.rename(run, "/d", "/e") } else { volume.remove(run, "d//a") }
+  expect volume.read_file(run, "/d/a") fails Error { reason: :missing, .. }
+}
