@@ -44,6 +44,8 @@ type Page {
 const absent = -1
 const unpatched = 0
 
+const cache_line = 64
+
 pub fn Contents.new() -> Contents { Contents {} }
 
 // Calls `visit` in order with each stretch of stored bytes between `start` and `end`, and its
@@ -56,6 +58,21 @@ pub inline fn Contents.each_part(self, layout: Layout, start: Int, end: Int, vis
     if first < last {
       visit(base + first, page.bytes[first - page.start..last - page.start])
     }
+  })
+}
+
+// Starts fetching these bytes into the processor's cache.
+pub fn Contents.prefetch(self, layout: Layout, start: Int, end: Int) {
+  @each_part(layout, start, end, (_, part) => {
+    for at in 0..part.size by cache_line { part.prefetch(at) }
+  })
+}
+
+// Starts fetching just the ends of each page, so that a copy doesn't wait for them one by one.
+pub fn Contents.prefetch_pages(self, layout: Layout, start: Int, end: Int) {
+  @each_part(layout, start, end, (_, part) => {
+    part.prefetch(0)
+    part.prefetch(part.size - 1)
   })
 }
 

@@ -16,6 +16,9 @@ pub type Draft {
   pub readonly is_size_read: Bool = false,
   is_removed: Bool = false,
   edits: Box<Edits>? = none,
+
+  // How far `read_ahead` has got.
+  fetched: Int = 0,
 }
 
 type Edits {
@@ -28,6 +31,11 @@ type Edits {
   // This stays empty once the file has been cut to nothing, since every byte is then the run's own.
   written: Spans = Spans.new(),
 }
+
+// This is about as much as memory can deliver while the processor waits for one small read. A file
+// of many more steps would seldom be fetched in time to help.
+const read_ahead_step = 2 << 10
+const most_read_ahead = 64 * read_ahead_step
 
 pub fn Draft.new(file: Id) -> Draft { Draft { file } }
 
@@ -62,6 +70,21 @@ pub fn Draft.read_size(edit self, tree: Tree) -> Int {
 pub inline fn Draft.each_dependency(self, start: Int, end: Int, visit: fn(Int, Int)) {
   edits = @edits else return visit(start, end)
   edits.written.each_gap(start, edits.surviving(end), visit)
+}
+
+// A small read spends nearly all of its time waiting for memory. So each one also fetches the next
+// part of a small file, and after a few of them the rest don't wait. This changes no answer.
+pub inline fn Draft.read_ahead(edit self, tree: Tree, offset: Int, count: Int) {
+  if @edits is not none { return }
+
+  contents = tree.contents(@file)
+  if count > read_ahead_step {
+    contents.prefetch_pages(tree.layout, offset, offset + min(count, most_read_ahead))
+  } else if @fetched < contents.size <= most_read_ahead {
+    if @fetched == 0 { contents.prefetch_pages(tree.layout, 0, contents.size) }
+    contents.prefetch(tree.layout, @fetched, @fetched + read_ahead_step)
+    @fetched += read_ahead_step
+  }
 }
 
 // Like `Contents.each_part`, for the file as the run sees it.

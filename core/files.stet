@@ -42,9 +42,11 @@ pub fn View.read_into(edit self, path: Str, offset: Size, edit buffer: [u8]) -> 
 
 // Returns how many of the bytes the file has.
 inline fn View.note_read(edit self, at: Int, offset: Size, count: Size) -> Size {
-  draft = @files.value_at(at)
+  edit draft = @files.value_at(at)
   draft.each_dependency(offset, offset + count, (start, end) => @reads.add(at, start, end))
-  (draft.size(@snapshot) - offset).clamp(0, count)
+  size = (draft.size(@snapshot) - offset).clamp(0, count)
+  draft.read_ahead(@snapshot, offset, size)
+  size
 }
 
 pub fn View.write_at(edit self, path: Str, offset: Size, bytes: [u8], charge: fn(Int) -> Bool) {
