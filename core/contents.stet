@@ -117,9 +117,9 @@ pub fn Contents.each_age_past(self, layout: Layout, offset: Int, visit: fn(Versi
 
 pub fn Contents.write(edit self, layout: Layout, offset: Int, bytes: [u8]) {
   each_page(layout, offset, offset + bytes.size, (index, base, low, high) => {
-    @block_count += edit_page(edit @pages, index, (edit page) => {
+    @pages.update(index, Page.new, (edit page) => {
+      @block_count += page.take_blocks(low / layout.block_size, (high - 1) / layout.block_size)
       page.write(layout, low, bytes[base + low - offset..base + high - offset])
-      page.take_blocks(low / layout.block_size, (high - 1) / layout.block_size)
     })
 
     @size = max(@size, base + high)
@@ -131,11 +131,9 @@ pub fn Contents.take_block(edit self, layout: Layout, offset: Int) {
   require offset < @size
 
   at = offset % layout.page_size / layout.block_size
-  @block_count += edit_page(
-    edit @pages,
-    offset / layout.page_size,
-    (edit page) => page.take_blocks(at, at),
-  )
+  @pages.update(offset / layout.page_size, Page.new, (edit page) => {
+    @block_count += page.take_blocks(at, at)
+  })
 }
 
 pub fn Contents.resize(edit self, layout: Layout, size: Int) {
@@ -143,9 +141,12 @@ pub fn Contents.resize(edit self, layout: Layout, size: Int) {
     @block_count -= @blocks_past(layout, size)
     for index in @pages.keys_from(size / layout.page_size) {
       kept = size - index * layout.page_size
-      if kept <= 0 or edit_page(edit @pages, index, (edit page) => page.cut(layout, kept)) == 0 {
-        @pages.remove(index)
+      var blocks_left = 0
+      if kept > 0 {
+        @pages.update(index, Page.new, (edit page) => { blocks_left = page.cut(layout, kept) })
       }
+
+      if blocks_left == 0 { @pages.remove(index) }
     }
   }
 
@@ -169,8 +170,10 @@ pub fn Contents.patch(
 ) {
   @is_patched = true
   for index in shadows.pages.keys_from(0) {
-    shadow = shadows.pages.remove(index) else panic("it was just found")
-    var stamps = @pages.get(index)?.stamps else [absent; most_blocks_in_page]
+    shadow = (shadows.pages.remove(index) else panic("it was just found")).into_owned()
+    base = index * layout.page_size
+    var page = if @pages.remove(index) is some(found) { found.into_owned() } else { Page.new() }
+    var stamps = page.stamps
     for at, stamp in shadow.stamps {
       if stamp == absent { continue }
       if stamps[at] == absent {
@@ -182,38 +185,10 @@ pub fn Contents.patch(
       stamps[at] = version
     }
 
-    base = index * layout.page_size
-    end = min(base + layout.page_size, @size)
-    var is_kept = false
-    if @pages.get(index) is not none {
-      written.each_gap(base, end, (_, _) => { is_kept = true })
-    }
-
-    if is_kept {
-      @patch_page(layout, index, shadow.value, written)
-    } else {
-      @pages.set(index, shadow.into_owned())
-    }
-
-    edit_page(edit @pages, index, (edit page) => {
-      page.stamps = stamps
-      0
-    })
+    page.lay_over(layout, shadow, written, base)
+    page.stamps = stamps
+    @pages.set(index, page)
   }
-}
-
-fn Contents.patch_page(edit self, layout: Layout, index: Int, shadow: Page, written: Spans) {
-  base = index * layout.page_size
-  edit_page(edit @pages, index, (edit page) => {
-    var at = base
-    while written.first_in(at, base + layout.page_size) is some(span) {
-      first = span.start - base - shadow.start
-      page.write(layout, span.start - base, shadow.bytes[first..first + span.end - span.start])
-      at = span.end
-    }
-
-    0
-  })
 }
 
 // Pages
@@ -229,21 +204,7 @@ inline fn each_page(layout: Layout, start: Int, end: Int, visit: fn(Int, Int, In
   }
 }
 
-// Makes the page if it's missing, and returns what `change` does.
-inline fn edit_page(
-  edit pages: Trie<Page>,
-  index: Int,
-  change: nonblocking fn(edit Page) -> Int,
-) -> ignorable Int {
-  var answer = 0
-  pages.update(index, (edit slot) => {
-    if slot is none { slot = Frozen.of(Page {}) }
-    edit page = slot else panic("it was just made")
-    answer = page.edit_value(change)
-  })
-
-  answer
-}
+fn Page.new() -> Page { Page {} }
 
 // Returns how many of the blocks from `first` to `last` are new.
 fn Page.take_blocks(edit self, first: Int, last: Int) -> Int {
@@ -280,6 +241,23 @@ fn Page.write(edit self, layout: Layout, at: Int, bytes: [u8]) {
     overlap = min(end, stored_end) - at
     @bytes[at - @start..at - @start + overlap].copy_from(bytes[..overlap])
     @bytes.extend(bytes[overlap..])
+  }
+}
+
+// Takes the bytes of `shadow` that are in `written`, where the page is at the offset `base`.
+fn Page.lay_over(edit self, layout: Layout, take shadow: Page, written: Spans, base: Int) {
+  var is_hidden = true
+  written.each_gap(base + @start, base + @start + @bytes.size, (_, _) => { is_hidden = false })
+  if is_hidden {
+    self = shadow
+    return
+  }
+
+  var at = base
+  while written.first_in(at, base + layout.page_size) is some(span) {
+    first = span.start - base - shadow.start
+    @write(layout, span.start - base, shadow.bytes[first..first + span.end - span.start])
+    at = span.end
   }
 }
 

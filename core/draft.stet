@@ -30,6 +30,12 @@ type Edits {
 
   // This stays empty once the file has been cut to nothing, since every byte is then the run's own.
   written: Spans = Spans.new(),
+
+  // Appends that fit in the file's last shadow block wait here until `flush`, which has to come
+  // before any other use of the file. `tail_room` is how many more bytes fit, if the last call
+  // appended.
+  tail: List<u8> = [],
+  tail_room: Int = 0,
 }
 
 // This is about as much as memory can deliver while the processor waits for one small read. A file
@@ -119,11 +125,41 @@ pub fn Draft.blocks_to_write(self, layout: Layout, offset: Size, count: Size) ->
 }
 
 pub fn Draft.write(edit self, layout: Layout, offset: Size, bytes: [u8]) {
-  edit edits = @edits_to_change()
-  edits.shadows.write(layout, offset, bytes)
-  if edits.cut != 0 {
-    edits.written.add(Span { start: offset, end: offset + bytes.size })
+  @edits_to_change().write(layout, offset, bytes)
+}
+
+fn Edits.write(edit self, layout: Layout, offset: Size, bytes: [u8]) {
+  @shadows.write(layout, offset, bytes)
+  if @cut != 0 {
+    @written.add(Span { start: offset, end: offset + bytes.size })
   }
+}
+
+// Call this after writing at the file's end, so that the next appends can use the rest of that
+// block.
+pub fn Draft.open_tail(edit self, layout: Layout) {
+  edit edits = @edits_to_change()
+  edits.tail_room = edits.shadows.size.round_up(layout.block_size) - edits.shadows.size
+}
+
+// Returns false, and does nothing, if the bytes don't fit in the tail.
+pub inline fn Draft.append_to_tail(edit self, bytes: [u8]) -> Bool {
+  edit edits = @edits else return false
+  if not (0 < bytes.size <= edits.tail_room) { return false }
+  edits.tail.extend(bytes)
+  edits.tail_room -= bytes.size
+  true
+}
+
+pub inline fn Draft.flush(edit self, layout: Layout) {
+  edit edits = @edits else return
+  edits.tail_room = 0
+  if not edits.tail.is_empty() { edits.write_tail(layout) }
+}
+
+fn Edits.write_tail(edit self, layout: Layout) {
+  tail = @tail.take()
+  @write(layout, @shadows.size, tail)
 }
 
 // A cut inside a block needs a shadow of it, in which the commit zeroes what was cut off. The run
@@ -174,6 +210,7 @@ pub fn Draft.publish(
     changes.forget(file)
   }
 
+  @flush(tree.layout)
   var edits = @edits.take() else return
   tag = tree.version
   if edits.cut == 0 {

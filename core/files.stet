@@ -54,9 +54,14 @@ pub fn View.write_at(edit self, path: Str, offset: Size, bytes: [u8], charge: fn
 }
 
 pub fn View.append(edit self, path: Str, bytes: [u8], charge: fn(Int) -> Bool) {
-  at = @open_file(path)
-  size = @files.value_at(at).read_size(@snapshot)
+  at = @find_draft(path)
+  edit draft = @files.value_at(at)
+  if draft.append_to_tail(bytes) { return }
+
+  draft.flush(@snapshot.layout)
+  size = draft.read_size(@snapshot)
   @write(at, path, size, bytes, charge)
+  if not bytes.is_empty() { @files.value_at(at).open_tail(@snapshot.layout) }
 }
 
 fn View.write(edit self, at: Int, path: Str, offset: Size, bytes: [u8], charge: fn(Int) -> Bool) {
@@ -119,8 +124,15 @@ fn View.take_blocks(edit self, blocks: Int, charge: fn(Int) -> Bool) -> Bool {
   true
 }
 
-// Returns the position of the file's draft. A cached path's names have all been read already.
+// Returns the position of the file's draft, which is ready for any use.
 inline fn View.open_file(edit self, path: Str) -> Int {
+  at = @find_draft(path)
+  @files.value_at(at).flush(@snapshot.layout)
+  at
+}
+
+// A cached path's names have all been read already.
+inline fn View.find_draft(edit self, path: Str) -> Int {
   if not @paths.has_name_at(@last_path, path) { @last_path = @cache_path(path) }
   @paths.value_at(@last_path)
 }

@@ -58,14 +58,18 @@ pub fn Names.each(self, visit: fn(Str, Node)) {
 }
 
 pub fn Names.set(edit self, name: Name, node: Node?) {
-  var added = 0
-  @buckets.update(@bucket_of(name), (edit slot) => {
-    var bucket = slot.take() else Frozen.of(Bucket {})
-    added = bucket.edit_value(value => value.set(name, node))
-    if not bucket.slots.is_empty() { slot = bucket }
-  })
+  key = @bucket_of(name)
+  var is_emptied = false
+  @buckets.update(
+    key,
+    () => Bucket {},
+    (edit bucket) => {
+      @count += bucket.set(name, node)
+      is_emptied = bucket.slots.is_empty()
+    },
+  )
 
-  @count += added
+  if is_emptied { @buckets.remove(key) }
   if @count > names_per_bucket * @bucket_count { @split_next_bucket() }
 }
 

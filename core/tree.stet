@@ -45,15 +45,14 @@ pub fn Tree.next_version(edit self, new_folders: Int, new_files: Int) {
 }
 
 pub fn Tree.set_name(edit self, folder: Id, name: Name, node: Node?) {
-  version = @version
-  @folders.update(folder, (edit slot) => {
-    if slot is none { slot = Frozen.of(Folder {}) }
-    edit found = slot else panic("it was just made")
-    found.edit_value(value => {
-      value.changed_in = version
-      value.names.set(name, node)
-    })
-  })
+  @folders.update(
+    folder,
+    () => Folder {},
+    (edit found) => {
+      found.changed_in = @version
+      found.names.set(name, node)
+    },
+  )
 }
 
 pub fn Tree.remove_folder(edit self, folder: Id) { @folders.remove(folder) }
@@ -61,10 +60,8 @@ pub fn Tree.remove_folder(edit self, folder: Id) { @folders.remove(folder) }
 // Makes, replaces or removes a whole file, and returns the size that it had.
 pub fn Tree.set_file(edit self, file: Id, take contents: Contents?, edit retired: Retired) -> Int {
   if edit contents is some(whole) { whole.date(@version) }
-  var other: Frozen<Contents>? = if take contents is some(whole) { Frozen.of(whole) } else { none }
-  @files.update(file, (edit slot) => swap(edit slot, edit other))
-
-  replaced = other else return 0
+  frozen: Frozen<Contents>? = if take contents is some(whole) { Frozen.of(whole) } else { none }
+  replaced = @files.put(file, frozen) else return 0
   replaced.each_age_past(@layout, 0, (since, blocks) => retired.add(since, blocks))
   replaced.size
 }

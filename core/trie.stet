@@ -27,8 +27,33 @@ pub inline fn Trie.get(self, key: Int) -> read T? {
   }
 }
 
-// Lets `change` add, edit or remove the key's value.
-pub inline fn Trie.update(edit self, key: Int, change: nonblocking fn(edit Frozen<T>?)) {
+// Returns the value that the key had.
+pub fn Trie.put(edit self, key: Int, take value: Frozen<T>?) -> ignorable Frozen<T>? {
+  @update_slot(key, (edit slot) => swap(edit slot, edit value))
+  value
+}
+
+pub fn Trie.set(edit self, key: Int, take value: T) { @put(key, Frozen.of(value)) }
+
+pub fn Trie.remove(edit self, key: Int) -> ignorable Frozen<T>? {
+  if @get(key) is none { none } else { @put(key, none) }
+}
+
+// Edits the key's value, which starts as `blank` if there is none.
+pub inline fn Trie.update(
+  edit self,
+  key: Int,
+  blank: nonblocking fn() -> T,
+  change: nonblocking fn(edit T),
+) {
+  @update_slot(key, (edit slot) => {
+    var value = if slot.take() is some(frozen) { frozen.into_owned() } else { blank() }
+    change(edit value)
+    slot = Frozen.of(value)
+  })
+}
+
+inline fn Trie.update_slot(edit self, key: Int, change: nonblocking fn(edit Frozen<T>?)) {
   require key >= 0
 
   while not @has_room_for(key) { @add_level() }
@@ -37,17 +62,6 @@ pub inline fn Trie.update(edit self, key: Int, change: nonblocking fn(edit Froze
   } else {
     @root.update(key, @shift, change)
   }
-}
-
-pub fn Trie.set(edit self, key: Int, take value: T) {
-  var frozen: Frozen<T>? = Frozen.of(value)
-  @update(key, (edit slot) => swap(edit slot, edit frozen))
-}
-
-pub fn Trie.remove(edit self, key: Int) -> ignorable Frozen<T>? {
-  var removed: Frozen<T>? = none
-  if @get(key) is not none { @update(key, (edit slot) => swap(edit slot, edit removed)) }
-  removed
 }
 
 // Calls `visit` with each key from `first` on, in order.

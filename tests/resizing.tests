@@ -62,3 +62,32 @@ test "on a full volume, a cut inside a block needs one of the run's own to come 
   _ = volume.commit(run)
   expect text_of(edit volume, "/a") == "xx" and volume.free_blocks() == 99
 }
+
+test "small appends are seen by whatever the run does next" {
+  var volume = volume_with_files([("/log", "0123")])
+  run = volume.begin()
+  for letter in ["a", "b", "c"] { volume.append(run, "/log", letter) }
+  expected = match each(0..5) {
+    0 => "0123abc"
+    1 => {
+      expect volume.size(run, "/log") == 7 and volume.read_at(run, "/log", 5, 9) == "bc".bytes
+      "0123abc"
+    }
+    2 => {
+      volume.write_at(run, "/log", 5, "X")
+      "0123aXc"
+    }
+    3 => {
+      volume.resize(run, "/log", 6)
+      "0123ab"
+    }
+    else => {
+      volume.write_file(run, "/log", "new")
+      "new"
+    }
+  }
+
+  volume.append(run, "/log", "!")
+  _ = volume.commit(run)
+  expect text_of(edit volume, "/log") == "{expected}!"
+}
