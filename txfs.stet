@@ -8,6 +8,8 @@
 
 pub module
 
+part local
+
 import ./core/contents
 import ./core/failures
 import ./core/space
@@ -26,7 +28,12 @@ pub type RunEnded = failures.RunEnded
 
 // One owner can use a Volume as a plain value. For tasks or cores to share one, declare a port from
 // it, as in `locked port Bank = txfs.Volume`.
-pub port type Volume { store: Store, views: Map<Run, View> = Map(), runs_begun: Int = 0 }
+pub port type Volume {
+  store: Store,
+  views: Map<Run, View> = Map(),
+  runs_begun: Int = 0,
+  local_runs: Size = 0,
+}
 
 // Refers to a transaction. Use it only with the volume that it came from.
 pub type Run { number: Int }
@@ -39,7 +46,7 @@ pub fn Volume.new(blocks: BlockCount, block_size: BlockSize = 4096) -> Volume {
 // Counts the commits that have changed something.
 pub fn Volume.version(self) -> Int { @store.latest.version }
 
-pub fn Volume.open_runs(self) -> Size { @views.size }
+pub fn Volume.open_runs(self) -> Size { @views.size + @local_runs }
 
 // Counts the blocks that aren't in a file, in a run's changes, or kept for a run that can see them.
 pub fn Volume.free_blocks(self) -> Int { @store.space.free }

@@ -2,9 +2,10 @@
 //
 //     forecasts owner     One owner has the volume.
 //     forecasts shared    The cores share it, and make every call through a locked port.
+//     forecasts local     The cores share it, and each holds its own runs.
 import cores
 import random
-import txfs { Conflict, Run, Volume }
+import txfs { Conflict, LocalRun, Run, Volume }
 
 const run_count = 10_000
 const open_count = 32
@@ -26,7 +27,7 @@ type Model { folder: Text, results: List<Text>, logs: List<Text> }
 type Load { folders: List<Text>, data: List<DataFile>, models: List<Model>, noise: List<u8> }
 
 // `checksum` covers what the runs were told, so that two builds can be compared.
-type Tally { committed: Int = 0, refused: Int = 0, checksum: u64 = 0 }
+type Tally { refused: Int = 0, checksum: u64 = 0 }
 
 fn main() -> u8 {
   cores.use_huge_pages()
@@ -34,15 +35,14 @@ fn main() -> u8 {
   var volume = Volume.new(1024 * megabyte / 4096)
   load.set_up(edit volume)
 
+  count = min(cores.count(), open_count)
   start = Clock.monotonic()
   match Env.args().map(arg => "{arg}").join(" ") {
     "owner" => with Owned = volume { load.play(Owned, 0, 1) }
-    "shared" => {
-      count = min(cores.count(), open_count)
-      with Bank = volume { cores.each(count, core => load.play(Bank, core, count)) }
-    }
+    "shared" => with Bank = volume { cores.each(count, core => load.play(Bank, core, count)) }
+    "local" => with Bank = volume { cores.each(count, core => load.play_local(core, count)) }
     else => {
-      Log.line("usage: forecasts owner|shared")
+      Log.line("usage: forecasts owner|shared|local")
       return 2
     }
   }
@@ -95,7 +95,10 @@ fn Load.play(self, volume: port Volume, core: Int, core_count: Int) {
   for number in 0..run_count + open_count {
     model = number % open_count
     if model % core_count != core { continue }
-    if open[model].take() is some(run) { tally.count(() => volume.commit(run)) }
+    if open[model].take() is some(run) {
+      _ = volume.commit(run) catch Conflict(_) { tally.refused += 1 }
+    }
+
     if number >= run_count { continue }
 
     var rng = random.new(number)
@@ -105,7 +108,7 @@ fn Load.play(self, volume: port Volume, core: Int, core_count: Int) {
     if (number + 1) % runs_per_revision == 0 { @revise(volume, edit rng) }
   }
 
-  Console.print("{tally.committed} committed, {tally.refused} refused, {tally.checksum}")
+  Console.print("{tally.refused} refused, checksum {tally.checksum}")
 }
 
 fn Load.forecast(
@@ -142,6 +145,61 @@ fn Load.forecast(
   }
 }
 
+// These two make the same calls as the two above.
+fn Load.play_local(self, core: Int, core_count: Int) {
+  var tally = Tally {}, open = List<LocalRun?>.filled_by(open_count, _ => none)
+  for number in 0..run_count + open_count {
+    model = number % open_count
+    if model % core_count != core { continue }
+    if open[model].take() is some(run) {
+      _ = run.commit(Bank) catch Conflict(_) { tally.refused += 1 }
+    }
+
+    if number >= run_count { continue }
+
+    var rng = random.new(number)
+    var run = LocalRun.begin(Bank)
+    @forecast_local(edit run, @models[model], edit rng, edit tally)
+    open[model] = run
+    if (number + 1) % runs_per_revision == 0 { @revise(Bank, edit rng) }
+  }
+
+  Console.print("{tally.refused} refused, checksum {tally.checksum}")
+}
+
+fn Load.forecast_local(
+  self,
+  edit run: LocalRun,
+  model: Model,
+  edit rng: random.Rng,
+  edit tally: Tally,
+) {
+  for _ in 0..2 {
+    tally.add(u64(run.list(@folders[rng.below(data_folders)]).size))
+  }
+
+  for _ in 0..24 {
+    bytes = run.read_file(@data[rng.below(data_files)].path)
+    tally.add(bytes.load_le64(bytes.size - 8))
+  }
+
+  for _ in 0..24 {
+    file = @data[rng.below(data_files)]
+    for _ in 0..40 {
+      tally.add(run.read_at(file.path, 8 * rng.below(file.size / 8), 8).load_le64(0))
+    }
+  }
+
+  for path in model.results {
+    run.write_file(Bank, path, @bytes(edit rng, usual_size(edit rng)))
+  }
+
+  for path in model.logs {
+    run.write_file(Bank, path, "")
+    for line in 0..100 { run.append(Bank, path, @noise[80 * line..80 * (line + 1)]) }
+  }
+}
+
 fn Load.revise(self, volume: port Volume, edit rng: random.Rng) {
   run = volume.begin()
   for _ in 0..3 {
@@ -153,12 +211,3 @@ fn Load.revise(self, volume: port Volume, edit rng: random.Rng) {
 }
 
 fn Tally.add(edit self, number: u64) { @checksum = @checksum.rotate_left(1) ^ number }
-
-fn Tally.count<E>(edit self, commit: fn() -> Int fails Conflict | E) fails E {
-  _ = commit() catch Conflict(_) {
-    @refused += 1
-    return
-  }
-
-  @committed += 1
-}

@@ -3,9 +3,11 @@
 // on everything.
 
 import random
-import txfs { Conflict, Error, Run, Volume }
+import txfs { Conflict, Error, LocalRun, Run, Volume }
 import ./model { Answer, Call }
 import ./plain/volume as plain
+
+locked port Bank = Volume
 
 type Outcome = answered(Answer) | refused(Error) | committed(Int) | conflicted(Conflict)
 
@@ -51,6 +53,45 @@ test "random runs get the plain version's answers" (seed: u32) {
   }
 
   while not pair.runs.is_empty() { pair.commit(0) }
+}
+
+test "local runs get the plain version's answers" (seed: u32) with Bank = Volume.new(30, 4) {
+  var rng = random.new(seed), volume = plain.Volume.new(30, 4)
+  var runs = List<(LocalRun, plain.Run)>()
+  style = Style { block_size: 4, blocks: 30, reach: 24, names: 3, names_in_ten: 3 }
+  noise = List.filled_by(50, _ => u8(1 + rng.below(255)))
+  for _ in 0..300 {
+    if runs.size < 3 { runs.push((LocalRun.begin(Bank), volume.begin())) }
+    var (local, slow) = runs.remove(rng.below(runs.size))
+    match rng.below(24) {
+      0 => {
+        local.abandon(Bank)
+        volume.abandon(slow)
+      }
+      1..=4 => {
+        outcome = Outcome.committed(local.commit(Bank)) catch c { :conflicted(c) }
+        expected = Outcome.committed(volume.commit(slow)) catch Conflict(c) { :conflicted(c) }
+        expect outcome == expected
+      }
+      else => {
+        call = if rng.below(20) == 0 {
+          Call.make_folder("/d")
+        } else {
+          random_call(edit rng, style, noise)
+        }
+
+        outcome = Outcome.answered(call_local(edit local, call)) catch e { :refused(e) }
+        expected = Outcome.answered(call_plain(edit volume, slow, call)) catch Error(e) {
+          :refused(e)
+        }
+
+        expect outcome == expected and local.shadow_blocks() == volume.shadow_blocks(slow)
+        runs.push((local, slow))
+      }
+    }
+
+    expect Bank.free_blocks() == volume.free_blocks() and Bank.open_runs() == volume.open_runs()
+  }
 }
 
 // This is bench/forecasts.stet, with fewer files and runs.
@@ -218,6 +259,30 @@ fn call_plain(edit volume: plain.Volume, run: plain.Run, call: Call) -> Answer {
     :write_at(path, offset, bytes) => volume.write_at(run, path, offset, bytes)
     :append(path, bytes) => volume.append(run, path, bytes)
     :resize(path, size) => volume.resize(run, path, size)
+  }
+
+  :done
+}
+
+// Half of its reads go into a buffer, to test `read_into` too.
+fn call_local(edit run: LocalRun, call: Call) -> Answer {
+  match call {
+    :kind(path) => return :kind(run.kind(path))
+    :list(path) => return :entries(run.list(path))
+    :size(path) => return :size(run.size(path))
+    :read_at(path, offset, count) => {
+      if count % 2 == 1 { return :bytes(run.read_at(path, offset, count)) }
+      var buffer = List.filled(count, u8(255))
+      buffer.truncate(run.read_into(path, offset, edit buffer))
+      return :bytes(buffer)
+    }
+    :make_folder(path) => run.make_folder(path)
+    :remove(path) => run.remove(Bank, path)
+    :rename(old_path, new_path) => run.rename(Bank, old_path, new_path)
+    :write_file(path, bytes) => run.write_file(Bank, path, bytes)
+    :write_at(path, offset, bytes) => run.write_at(Bank, path, offset, bytes)
+    :append(path, bytes) => run.append(Bank, path, bytes)
+    :resize(path, size) => run.resize(Bank, path, size)
   }
 
   :done

@@ -34,6 +34,36 @@ fn transfer(source: Int) -> Int {
   panic("each conflict means that another transfer has finished")
 }
 
+fn local_transfer(source: Int) -> Int {
+  target = (source + 1) % accounts
+  for tries in 1..=10 {
+    _ = txfs.transact_local(Bank, (edit run) => {
+      run.write_at(Bank, "/{source}", 0, [run.read_file("/{source}")[0] - 10])
+      _ = tasks.sleep(1ms)
+      run.write_at(Bank, "/{target}", 0, [run.read_file("/{target}")[0] + 10])
+      run.append(Bank, "/log", "{source}")
+    }) catch Conflict(_) {
+      continue
+    }
+
+    return tries
+  }
+
+  panic("each conflict means that another transfer has finished")
+}
+
+fn local_audit() -> Int {
+  var total = 0
+  _ = txfs.transact_local(Bank, (edit run) => {
+    for account in 0..accounts {
+      total += run.read_file("/{account}")[0]
+      _ = tasks.sleep(1ms)
+    }
+  })
+
+  total
+}
+
 fn audit() -> Int {
   var total = 0
   _ = txfs.transact(Bank, run => {
@@ -63,6 +93,27 @@ test "no transfer is lost, and no audit sees half of one" with Bank = Volume.new
   expect Bank.open_runs() == 0 and Bank.free_blocks() == 36
 }
 
+test "local runs and others can work at the same time" with Bank = Volume.new(40, 4) {
+  open_accounts()
+  simulate(only: [], () => {
+    results = cores.map([0, 1, 2, 3, 4, 5], job => match job {
+      0 => transfer(0)
+      1..=3 => local_transfer(job - 1)
+      4 => audit()
+      else => local_audit()
+    })
+
+    expect results[4..] == [300, 300]
+  })
+
+  _ = txfs.transact(Bank, run => {
+    expect List.filled_by(accounts, account => balance(run, account)) == [90, 110, 100]
+    expect Bank.read_file(run, "/log").sorted() == "0012".bytes
+  })
+
+  expect Bank.open_runs() == 0 and Bank.free_blocks() == 36
+}
+
 test "tasks that overlap take turns at winning" with Bank = Volume.new(40, 4) {
   open_accounts()
   expect tasks.map([0, 1, 2], source => transfer(source)).sorted() == [1, 2, 3]
@@ -72,6 +123,15 @@ test "work that fails is abandoned" with Bank = Volume.new(40, 4) {
   expect txfs.transact(Bank, run => {
     Bank.write_file(run, "/half", "done")
     _ = Bank.read_file(run, "/absent")
+  }) fails Error { path: "/absent", reason: :missing }
+
+  expect Bank.open_runs() == 0 and Bank.free_blocks() == 40 and Bank.version() == 0
+}
+
+test "local work that fails is abandoned" with Bank = Volume.new(40, 4) {
+  expect txfs.transact_local(Bank, (edit run) => {
+    run.write_file(Bank, "/half", "done")
+    _ = run.read_file("/absent")
   }) fails Error { path: "/absent", reason: :missing }
 
   expect Bank.open_runs() == 0 and Bank.free_blocks() == 40 and Bank.version() == 0
