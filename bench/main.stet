@@ -8,6 +8,7 @@ fn main() {
   forecasts()
   scattered_cells()
   many_files()
+  tiny_volumes()
 }
 
 fn report<E>(label: Str, count: Int, work: fn() fails E) fails E {
@@ -91,6 +92,17 @@ fn scattered_cells() {
 
   report("cells: commit, for each write", count, () => _ = volume.commit(runs[0]))
   report("cells: validate and merge, for each write", count, () => _ = volume.commit(runs[1]))
+
+  report(
+    "cells: a whole run that revises one",
+    count / 10,
+    () => for _ in 0..count / 10 {
+      (reader, writer) = (volume.begin(), volume.begin())
+      volume.write_at(writer, "/grid", 8 * rng.below(size / 8), cell)
+      _ = volume.commit(writer)
+      volume.abandon(reader)
+    },
+  )
 }
 
 fn many_files() {
@@ -119,4 +131,21 @@ fn many_files() {
   )
 
   report("files: abandon the run that outlived those", 1, () => volume.abandon(slow))
+}
+
+fn tiny_volumes() {
+  count = 100_000
+  report(
+    "tiny: a volume with one file and two runs",
+    count,
+    () => for _ in 0..count {
+      var volume = Volume.new(10)
+      writer = volume.begin()
+      volume.write_file(writer, "/cpi", "2.1 2.4 2.9")
+      _ = volume.commit(writer)
+      reader = volume.begin()
+      _ = volume.read_at(reader, "/cpi", 8, 3)
+      volume.abandon(reader)
+    },
+  )
 }
