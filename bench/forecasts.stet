@@ -30,7 +30,6 @@ type Load { folders: List<Text>, data: List<DataFile>, models: List<Model>, nois
 type Tally { refused: Int = 0, checksum: u64 = 0 }
 
 fn main() -> u8 {
-  cores.use_huge_pages()
   load = Load.new()
   var volume = Volume.new(1024 * megabyte / 4096)
   load.set_up(edit volume)

@@ -12,9 +12,9 @@ pub type Version = Int
 pub type BlockSize = Int where 1 <= it <= 1 << 24
 pub type Layout { pub readonly block_size: BlockSize, page_size: BlockSize }
 
-// Larger pages are no faster to copy. Their last, partial pages also come in so many sizes that
-// they fragment the heap: with 64 KB, the same files take a quarter more memory.
-const best_page_size = 16 << 10
+// This was chosen by timing. Smaller pages take longer to allocate and free. Larger ones gain
+// little, fragment the heap, and make a commit that changes one byte copy more.
+const best_page_size = 12 << 10
 const most_blocks_in_page = 4
 
 pub fn Layout.new(block_size: BlockSize) -> Layout {
