@@ -4,11 +4,12 @@ part of view
 
 // Publishes all of the run's changes, or none of them, and returns the version that has them.
 pub fn View.commit(take self, edit store: Store) -> Version fails Conflict {
-  tested claim before Tree.next_version(_, _, _) { last View.find_conflict(_, _) returned none }
-  tested claim before Tree.set_name(_, _, _, _) { Tree.next_version(_, _, _) returned _ }
-  tested claim before Tree.set_file(_, _, _, _) { Tree.next_version(_, _, _) returned _ }
-  tested claim before Tree.patch_file(_, _, _, _, _, _, _) { Tree.next_version(_, _, _) returned _ }
-  tested claim if fails { Tree.next_version never called }
+  claim before Tree.next_version(_, _, _) { last View.find_conflict(_, _) returned none }
+  claim before Tree.set_name(_, _, _, _) { Tree.next_version(_, _, _) returned _ }
+  claim before Tree.remove_folder(_, _) { Tree.next_version(_, _, _) returned _ }
+  claim before Tree.set_file(_, _, _, _) { Tree.next_version(_, _, _) returned _ }
+  claim before Tree.patch_file(_, _, _, _, _, _, _) { Tree.next_version(_, _, _) returned _ }
+  claim if fails { Tree.next_version never called }
 
   // A run that only read saw one whole version, which was right at the time.
   version = @snapshot.version
@@ -27,9 +28,7 @@ pub fn View.commit(take self, edit store: Store) -> Version fails Conflict {
 }
 
 pub fn View.abandon(take self, edit store: Store) {
-  tested claim Tree.set_name never called
-    and Tree.set_file never called
-    and Tree.patch_file never called
+  claim Tree.set_name never called and Tree.set_file never called and Tree.patch_file never called
 
   store.space.release(@shadow_blocks)
   store.space.close_snapshot(@snapshot.version)

@@ -24,12 +24,19 @@ pub fn Space.new(capacity: BlockCount) -> Space { Space { capacity, free: capaci
 // Takes this many blocks, or returns them if it's negative. If too few are free, it takes none and
 // returns false.
 pub fn Space.charge(edit self, blocks: Int) -> Bool {
+  claim result == (blocks <= old @free)
+  claim @free == old @free - (if result { blocks } else { 0 })
+
   if blocks > @free { return false }
   @free -= blocks
   true
 }
 
-pub fn Space.release(edit self, blocks: Int) { @free += blocks }
+pub fn Space.release(edit self, blocks: Int) {
+  claim @free == old @free + blocks
+
+  @free += blocks
+}
 
 pub fn Space.oldest_snapshot(self) -> Version? { @snapshots.first()?.key }
 
