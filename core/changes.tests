@@ -1,3 +1,5 @@
+import random
+
 test "a snapshot is told only of the changes after it" {
   var changes = Changes.new()
   changes.record(1, Span { start: 0, end: 10, tag: 1 }, 0)
@@ -24,4 +26,27 @@ test "nothing is recorded if no run is open" {
   changes.record(1, Span { start: 0, end: 10, tag: 1 }, 0)
   changes.record(1, Span { start: 0, end: 10, tag: 2 }, none)
   expect changes.files.is_empty()
+}
+
+test "changes agree with a version for each byte" (seed: u32) {
+  size = 12
+  var rng = random.new(seed), changes = Changes.new(), tags = List.filled(size, 0), oldest = 0
+  for tag in 1..40 {
+    oldest = min(oldest + rng.below(2), tag - 1)
+    start = rng.below(size)
+    end = start + 1 + rng.below(size - start)
+    changes.record(1, Span { start, end, tag }, oldest)
+    tags[start..end].fill(tag)
+
+    snapshot = oldest + rng.below(tag - oldest)
+    for low in 0..size {
+      expected = tags[low..].find_where(each => each > snapshot).map(skipped => {
+        first = low + skipped
+        length = tags[first..].find_where(each => each != tags[first]) else (size - first)
+        Span { start: first, end: first + length, tag: tags[first] }
+      })
+
+      expect changes.first(1, low, size, snapshot) == expected
+    }
+  }
 }
