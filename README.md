@@ -29,6 +29,15 @@ fn main() {
 }
 ```
 
+Each of those calls holds the volume's lock, so cores take turns at them. To have cores work at the same time, use a `LocalRun`. It has the same calls and rules, and takes the lock only to begin, to take or return blocks, and to end. The calls that may do so are given the port.
+
+```stet
+versions = cores.map(["growth", "inflation"], model => txfs.transact_local(Bank, (edit run) => {
+  latest = run.read_at("/cpi", 8, 3)
+  run.write_file(Bank, "/{model}", latest)
+}))
+```
+
 With a single owner, a `Volume` is also a plain value. demo/main.stet uses one that way, with forecasts that overlap and conflict. To run it, use `stet build demo/main.stet -o tmp/demo && tmp/demo`.
 
 ## Calls
@@ -54,31 +63,44 @@ With a single owner, a `Volume` is also a plain value. demo/main.stet uses one t
 
 - A `Conflict` has a path and what changed there: `:name`, `:listing`, `:size` or `:bytes(start, end)`. An `Error` has a path and a reason, such as `:missing` or `:full`. It changes nothing, and the run can carry on.
 - Runs that change different bytes of a file both commit, even within one block. A run that changed nothing always commits, and no commit fails for lack of space.
-- A rewritten file takes room twice until the commit, and until the runs that can see its old blocks have ended. So end every run. `transact` does, unless the work panics.
-- Use a `Run` only with the volume that it came from. Nothing checks that.
+- A rewritten file takes room twice until the commit, and until the runs that can see its old blocks have ended. So end every run. `transact` and `transact_local` do, unless the work panics.
+- A `LocalRun` has the calls above as its own methods, as in `run.list(path)`, and starts with `LocalRun.begin(Bank)`. `commit`, `abandon`, `write_file`, `write_at`, `append`, `resize`, `remove` and `rename` take the port first. Both kinds of run can be open on one volume.
+- Use a run only with the volume that it came from. Nothing checks that.
 
 ## How sure it is
 
 **Proved**
-- The pool never hands out a block that's in use, and taking or returning one changes the free count by exactly one and no other block's state. That a block is in use when it's read, written or returned is checked at run time.
+- A request for blocks succeeds exactly when that many are free, and then lowers the free count by that many. Returning blocks raises it by that many. That the count stays within the volume's size is checked on every call.
 - A commit sets no name, size or block in the tree unless validation has just found no conflict. A refused or abandoned run sets none.
 
 **Only tested**
 - That runs see a consistent tree, that validation finds every conflict and no false one, and that a commit publishes the right bytes. Random overlapping runs are compared with a plain model (tests/model.tests), which also replays each committed run alone and expects the same answers.
 - That an abandoned or refused run returns exactly the blocks it took, and that none is ever lost.
+- That every answer, conflict and count of blocks is the same as in the plain, untuned version in tests/plain/, for both kinds of run.
 - That tasks and cores can share a volume.
 - That commit time doesn't grow with other files, commits or open runs (test/validation_time.stet).
 
 ## Speed
 
-Validation takes one lookup for each name, listing and size that the run read. Each range that it read takes a search of the changes in that file, and a step for each change inside the range. After that, a commit takes time for each block and range that it publishes, and for each old block that it frees.
+Validation takes one lookup for each folder and file that the run used. Only if one of those has changed does it go through the run's names or ranges. Each range in a changed file then takes a search of that file's changes, and a step for each change inside the range. A rewritten file is published in one step, and other changes take time for each block and range.
+
+bench/forecasts.stet plays 10,000 forecasts, 32 open at a time, on a 1 GB volume. Each reads about 1 MB in whole files and 960 scattered cells, and writes about 1 MB. Over half of one core's time is spent waiting for those bytes to move through memory. These are medians on a four-core machine whose speed drifts by about 20%:
+
+| Who has the volume | Time | Peak memory |
+|-|-|-|
+| One owner | 3.9 s | 210 MiB |
+| Four cores, with `Run`s | 5.3 s | 230 MiB |
+| Four cores, with `LocalRun`s | 1.4 s | 240 MiB |
 
 These times are from bench/main.stet and test/validation_time.stet, on one core:
 
 | Work | Time |
 |-|-|
-| Read or rewrite 1 MB | 0.2 ms, or 1.3 ms in blocks that have never been used |
-| Commit a forecast that read 48 files of 1 MB and rewrote 36 | under 1 ms |
-| Commit a run that read 50 ranges and made 10 files | 7 µs |
-| The same, among 100,000 other files, commits and open runs | 10 µs |
-| Read 8 bytes of a 256 MB file | 70 ns in order, and 2.5 µs for each of a million at random |
+| Read or rewrite 1 MB | under 0.1 ms, or 0.4 ms in memory that has never been used |
+| Commit a forecast that read 48 files of 1 MB and rewrote 36 | 20 µs, besides freeing the old files |
+| Commit a run that read 50 ranges and made 10 files | 5 µs |
+| The same, among 100,000 other files, commits and open runs | 19 µs |
+| Read 8 bytes of a 256 MB file | 20 ns in order, and 250 ns for each of a million at random |
+| A whole run that revises 8 bytes of that file | 3 µs |
+
+Memory is kept in pages of up to 12 KB, or of one block if that's larger, and a commit that changes part of a page copies it for any older run. So while old runs stay open, scattered changes can take up to four times the memory of the blocks that are counted for them.
