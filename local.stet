@@ -4,17 +4,32 @@ part of txfs
 
 // A run with the same calls, answers and rules as a Run. It holds its own snapshot and shadow
 // blocks, so it locks the volume only to begin, to take or return blocks, and to end. The calls
-// that may do so are given the port, which has to be the one that the run began on.
-pub unique type LocalRun { view: View }
+// that may do so are given the port. If that's another volume's, a call that would take or return
+// blocks fails with RunEnded. `commit` and `abandon` panic, since they can't hand the run back.
+pub unique type LocalRun { run: Run, view: View }
+
+// What a volume knows of a LocalRun: the version that it keeps for it, and the blocks that it has
+// given it.
+type Loan { version: Int, blocks: Int = 0 }
 
 // End the run with `commit` or `abandon`, since the volume keeps its version till then.
-pub fn LocalRun.begin(volume: port Volume) -> LocalRun { LocalRun { view: volume.lend_view() } }
-
-pub fn LocalRun.commit(take self, volume: port Volume) -> Int fails Conflict {
-  volume.commit_view(take @view)
+pub fn LocalRun.begin(volume: port Volume) -> LocalRun {
+  (run, view) = volume.lend_view()
+  LocalRun { run, view }
 }
 
-pub fn LocalRun.abandon(take self, volume: port Volume) { volume.abandon_view(take @view) }
+pub fn LocalRun.commit(take self, volume: port Volume) -> Int fails Conflict {
+  volume.commit_view(@run, take @view) catch RunEnded(_) { wrong_volume() }
+}
+
+pub fn LocalRun.abandon(take self, volume: port Volume) {
+  volume.abandon_view(@run, take @view) catch RunEnded(_) { wrong_volume() }
+}
+
+// This comes after the lock is released, since a panic under it would end the whole program.
+fn wrong_volume() -> never {
+  panic("a local run has to end on the volume that it began on")
+}
 
 // Like `transact`, with a LocalRun.
 pub fn transact_local<E>(volume: port Volume, work: fn(edit LocalRun) fails E) -> Int
@@ -36,12 +51,13 @@ pub fn LocalRun.list(edit self, path: Str) -> List<Entry> fails Error { @view.li
 
 pub fn LocalRun.make_folder(edit self, path: Str) fails Error { @view.make_folder(path) }
 
-pub fn LocalRun.remove(edit self, volume: port Volume, path: Str) fails Error {
-  @view.remove(path, blocks => volume.charge(blocks))
+pub fn LocalRun.remove(edit self, volume: port Volume, path: Str) fails Error | RunEnded {
+  @view.remove(path, blocks => volume.charge(@run, blocks))
 }
 
-pub fn LocalRun.rename(edit self, volume: port Volume, old_path: Str, new_path: Str) fails Error {
-  @view.rename(old_path, new_path, blocks => volume.charge(blocks))
+pub fn LocalRun.rename(edit self, volume: port Volume, old_path: Str, new_path: Str)
+    fails Error | RunEnded {
+  @view.rename(old_path, new_path, blocks => volume.charge(@run, blocks))
 }
 
 pub fn LocalRun.size(edit self, path: Str) -> Size fails Error { @view.size(path) }
@@ -59,38 +75,57 @@ pub fn LocalRun.read_into(edit self, path: Str, offset: Size, edit buffer: [u8])
   @view.read_into(path, offset, edit buffer)
 }
 
-pub fn LocalRun.write_file(edit self, volume: port Volume, path: Str, bytes: [u8]) fails Error {
-  @view.write_file(path, bytes, blocks => volume.charge(blocks))
+pub fn LocalRun.write_file(edit self, volume: port Volume, path: Str, bytes: [u8])
+    fails Error | RunEnded {
+  @view.write_file(path, bytes, blocks => volume.charge(@run, blocks))
 }
 
 pub fn LocalRun.write_at(edit self, volume: port Volume, path: Str, offset: Size, bytes: [u8])
-    fails Error {
-  @view.write_at(path, offset, bytes, blocks => volume.charge(blocks))
+    fails Error | RunEnded {
+  @view.write_at(path, offset, bytes, blocks => volume.charge(@run, blocks))
 }
 
-pub fn LocalRun.append(edit self, volume: port Volume, path: Str, bytes: [u8]) fails Error {
-  @view.append(path, bytes, blocks => volume.charge(blocks))
+pub fn LocalRun.append(edit self, volume: port Volume, path: Str, bytes: [u8])
+    fails Error | RunEnded {
+  @view.append(path, bytes, blocks => volume.charge(@run, blocks))
 }
 
-pub fn LocalRun.resize(edit self, volume: port Volume, path: Str, size: Size) fails Error {
-  @view.resize(path, size, blocks => volume.charge(blocks))
+pub fn LocalRun.resize(edit self, volume: port Volume, path: Str, size: Size)
+    fails Error | RunEnded {
+  @view.resize(path, size, blocks => volume.charge(@run, blocks))
 }
 
 // The steps that hold the volume's lock
 
-internal fn Volume.lend_view(edit self) -> View {
-  @local_runs += 1
-  View.open(edit @store)
+internal fn Volume.lend_view(edit self) -> (Run, View) uses Random {
+  run = @next_run()
+  @loans[run] = Loan { version: @version() }
+  (run, View.open(edit @store))
 }
 
-internal fn Volume.charge(edit self, blocks: Int) -> Bool { @store.space.charge(blocks) }
+internal fn Volume.charge(edit self, run: Run, blocks: Int) -> Bool fails RunEnded {
+  edit loan = @loans.get(run) else fail RunEnded {}
+  if not @store.space.charge(blocks) { return false }
+  loan.blocks += blocks
+  true
+}
 
-internal fn Volume.commit_view(edit self, take ended: View) -> Int fails Conflict {
-  @local_runs -= 1
+internal fn Volume.commit_view(edit self, run: Run, take ended: View) -> Int
+    fails Conflict | RunEnded {
+  end_loan(edit @loans, run, ended)
   ended.commit(edit @store)
 }
 
-internal fn Volume.abandon_view(edit self, take ended: View) {
-  @local_runs -= 1
+internal fn Volume.abandon_view(edit self, run: Run, take ended: View) fails RunEnded {
+  end_loan(edit @loans, run, ended)
   ended.abandon(edit @store)
+}
+
+// A view has to come back with just what was lent for it.
+fn end_loan(edit loans: Map<Run, Loan>, run: Run, ended: View) fails RunEnded {
+  if loans.get(run) != Loan { version: ended.snapshot.version, blocks: ended.shadow_blocks } {
+    fail RunEnded {}
+  }
+
+  loans.swap_remove(run)
 }

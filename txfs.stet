@@ -32,11 +32,12 @@ pub port type Volume {
   store: Store,
   views: Map<Run, View> = Map(),
   runs_begun: Int = 0,
-  local_runs: Size = 0,
+  loans: Map<Run, Loan> = Map(),
 }
 
-// Refers to a transaction. Use it only with the volume that it came from.
-pub type Run { number: Int }
+// Refers to a transaction. `token` is random, so that no other volume knows the run, even one that
+// has begun as many or that started as a copy of this one.
+pub type Run { number: Int, token: Int }
 
 // Returns a volume with an empty root folder.
 pub fn Volume.new(blocks: BlockCount, block_size: BlockSize = 4096) -> Volume {
@@ -46,7 +47,7 @@ pub fn Volume.new(blocks: BlockCount, block_size: BlockSize = 4096) -> Volume {
 // Counts the commits that have changed something.
 pub fn Volume.version(self) -> Int { @store.latest.version }
 
-pub fn Volume.open_runs(self) -> Size { @views.size + @local_runs }
+pub fn Volume.open_runs(self) -> Size { @views.size + @loans.size }
 
 // Counts the blocks that aren't in a file, in a run's changes, or kept for a run that can see them.
 pub fn Volume.free_blocks(self) -> Int { @store.space.free }
@@ -59,11 +60,15 @@ pub fn Volume.shadow_blocks(self, run: Run) -> Int fails RunEnded {
 // Runs
 
 // Starts a run. End it with `commit` or `abandon`, since the volume keeps its version till then.
-pub fn Volume.begin(edit self) -> Run {
-  @runs_begun += 1
-  run = Run { number: @runs_begun }
+pub fn Volume.begin(edit self) -> Run uses Random {
+  run = @next_run()
   @views[run] = View.open(edit @store)
   run
+}
+
+fn Volume.next_run(edit self) -> Run {
+  @runs_begun += 1
+  Run { number: @runs_begun, token: Random.below(Int.max_value()) }
 }
 
 // Publishes all of the run's changes and returns the new version, or fails with a Conflict and
@@ -74,8 +79,8 @@ pub fn Volume.commit(edit self, run: Run) -> Int fails Conflict | RunEnded {
   ended.commit(edit @store)
 }
 
-// Throws away the run's changes. It does nothing if the run has already ended, so it's safe in any
-// code that cleans up.
+// Throws away the run's changes. It does nothing if the run isn't open on this volume, so it's safe
+// in any code that cleans up.
 pub fn Volume.abandon(edit self, run: Run) {
   ended = @views.swap_remove(run) else return
   ended.abandon(edit @store)

@@ -38,9 +38,10 @@ Conflict is Shown {
   }
 }
 
-// The run has already been committed, refused or abandoned.
+// The run isn't open on this volume. It has been committed, refused or abandoned, or it began on
+// another.
 pub data RunEnded {}
 
 RunEnded is Shown {
-  fn text(self) -> Text { "the run has already ended" }
+  fn text(self) -> Text { "the run has already ended, or is another volume's" }
 }

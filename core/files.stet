@@ -1,6 +1,7 @@
 // A run's calls on files. Each checks everything first, so that a refusal changes nothing.
 //
-// A call that takes or returns blocks is given `charge`, which does what `Space.charge` does.
+// A call that takes or returns blocks is given `charge`, which does what `Space.charge` does, or
+// fails if the volume doesn't know the run.
 
 part of view
 
@@ -49,11 +50,17 @@ inline fn View.note_read(edit self, at: Int, offset: Size, count: Size) -> Size 
   size
 }
 
-pub fn View.write_at(edit self, path: Str, offset: Size, bytes: [u8], charge: fn(Int) -> Bool) {
+pub fn View.write_at(
+  edit self,
+  path: Str,
+  offset: Size,
+  bytes: [u8],
+  charge: fn(Int) -> Bool fails RunEnded,
+) {
   @write(@open_file(path), path, offset, bytes, charge)
 }
 
-pub fn View.append(edit self, path: Str, bytes: [u8], charge: fn(Int) -> Bool) {
+pub fn View.append(edit self, path: Str, bytes: [u8], charge: fn(Int) -> Bool fails RunEnded) {
   at = @find_draft(path)
   edit draft = @files.value_at(at)
   if draft.append_to_tail(bytes) { return }
@@ -64,7 +71,14 @@ pub fn View.append(edit self, path: Str, bytes: [u8], charge: fn(Int) -> Bool) {
   if not bytes.is_empty() { @files.value_at(at).open_tail(@snapshot.layout) }
 }
 
-fn View.write(edit self, at: Int, path: Str, offset: Size, bytes: [u8], charge: fn(Int) -> Bool) {
+fn View.write(
+  edit self,
+  at: Int,
+  path: Str,
+  offset: Size,
+  bytes: [u8],
+  charge: fn(Int) -> Bool fails RunEnded,
+) {
   if bytes.is_empty() { return }
 
   layout = @snapshot.layout
@@ -73,7 +87,7 @@ fn View.write(edit self, at: Int, path: Str, offset: Size, bytes: [u8], charge: 
   @files.value_at(at).write(layout, offset, bytes)
 }
 
-pub fn View.write_file(edit self, path: Str, bytes: [u8], charge: fn(Int) -> Bool) {
+pub fn View.write_file(edit self, path: Str, bytes: [u8], charge: fn(Int) -> Bool fails RunEnded) {
   location = @locate(path) else fail Error { path, reason: :not_a_file }
   layout = @snapshot.layout
   blocks = bytes.size.ceil_div(layout.block_size)
@@ -97,14 +111,14 @@ pub fn View.write_file(edit self, path: Str, bytes: [u8], charge: fn(Int) -> Boo
   draft.write(layout, 0, bytes)
 }
 
-pub fn View.resize(edit self, path: Str, size: Size, charge: fn(Int) -> Bool) {
+pub fn View.resize(edit self, path: Str, size: Size, charge: fn(Int) -> Bool fails RunEnded) {
   at = @open_file(path)
   layout = @snapshot.layout
   @make_room(path, size, @files.value_at(at).blocks_to_resize(layout, size), charge)
   @files.value_at(at).resize(layout, size)
 }
 
-fn View.remove_file(edit self, file: Id, charge: fn(Int) -> Bool) {
+fn View.remove_file(edit self, file: Id, charge: fn(Int) -> Bool fails RunEnded) {
   at = @draft_of(file)
   _ = @take_blocks(-@files.value_at(at).shadow_count(), charge)
   @files.value_at(at).remove()
@@ -112,13 +126,19 @@ fn View.remove_file(edit self, file: Id, charge: fn(Int) -> Bool) {
 
 // A sparse file could be larger than its volume, but one write at a wild offset would then make
 // every run that reads the whole file run out of memory.
-fn View.make_room(edit self, path: Str, file_size: Int, more_blocks: Int, charge: fn(Int) -> Bool) {
+fn View.make_room(
+  edit self,
+  path: Str,
+  file_size: Int,
+  more_blocks: Int,
+  charge: fn(Int) -> Bool fails RunEnded,
+) {
   if file_size > @snapshot.largest_file { fail Error { path, reason: :too_large } }
   if not @take_blocks(more_blocks, charge) { fail Error { path, reason: :full } }
 }
 
 // A negative number returns blocks, which always succeeds.
-fn View.take_blocks(edit self, blocks: Int, charge: fn(Int) -> Bool) -> Bool {
+fn View.take_blocks(edit self, blocks: Int, charge: fn(Int) -> Bool fails RunEnded) -> Bool {
   if blocks != 0 and not charge(blocks) { return false }
   @shadow_blocks += blocks
   true

@@ -4,7 +4,7 @@ part commit, files
 
 import ./contents { Version }
 import ./draft { Draft }
-import ./failures { Changed, Conflict, Error }
+import ./failures { Changed, Conflict, Error, RunEnded }
 import ./lookups { Lookups }
 import ./names { Id, Name, Node }
 import ./reads { Reads }
@@ -14,7 +14,7 @@ import ./tree { Tree, root }
 
 // The folders and the files that the run makes are numbered -1, -2 and so on, until it commits.
 pub type View {
-  snapshot: Frozen<Tree>,
+  pub readonly snapshot: Frozen<Tree>,
 
   // Every name that the run has looked up, by folder, including those that weren't there. A name is
   // always looked up before it's changed.
@@ -93,7 +93,7 @@ pub fn View.make_folder(edit self, path: Str) {
   @bind(location, :folder(-@new_folders))
 }
 
-pub fn View.remove(edit self, path: Str, charge: fn(Int) -> Bool) {
+pub fn View.remove(edit self, path: Str, charge: fn(Int) -> Bool fails RunEnded) {
   location = @locate(path) else fail Error { path, reason: :is_root }
   match location.node else fail Error { path, reason: :missing } {
     :file(file) => @remove_file(file, charge)
@@ -106,7 +106,12 @@ pub fn View.remove(edit self, path: Str, charge: fn(Int) -> Bool) {
   @bind(location, none)
 }
 
-pub fn View.rename(edit self, old_path: Str, new_path: Str, charge: fn(Int) -> Bool) {
+pub fn View.rename(
+  edit self,
+  old_path: Str,
+  new_path: Str,
+  charge: fn(Int) -> Bool fails RunEnded,
+) {
   source = @locate(old_path) else fail Error { path: old_path, reason: :is_root }
   node = source.node else fail Error { path: old_path, reason: :missing }
   target = @locate(new_path) else fail Error { path: new_path, reason: :exists }

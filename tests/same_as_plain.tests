@@ -80,7 +80,7 @@ test "local runs get the plain version's answers" (seed: u32) with Bank = Volume
           random_call(edit rng, style, noise)
         }
 
-        outcome = Outcome.answered(call_local(edit local, call)) catch e { :refused(e) }
+        outcome = Outcome.answered(call_local(edit local, call)) catch Error(e) { :refused(e) }
         expected = Outcome.answered(call_plain(edit volume, slow, call)) catch Error(e) {
           :refused(e)
         }
