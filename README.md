@@ -63,7 +63,7 @@ With a single owner, a `Volume` is also a plain value. demo/main.stet uses one t
 
 - A `Conflict` has a path and what changed there: `:name`, `:listing`, `:size` or `:bytes(start, end)`. An `Error` has a path and a reason, such as `:missing` or `:full`. It changes nothing, and the run can carry on.
 - Runs that change different bytes of a file both commit, even within one block. A run that changed nothing always commits, and no commit fails for lack of space.
-- A rewritten file takes room twice until the commit, and until the runs that can see its old blocks have ended. So end every run. `transact` and `transact_local` do, unless the work panics.
+- A rewritten file takes room twice until the commit, and until the runs that can see its old blocks have ended. So end every run. `transact` and `transact_local` do, unless the work panics. Code that could drop a `LocalRun` without ending it, even when a call fails, doesn't compile.
 - A `LocalRun` has the calls above as its own methods, as in `run.list(path)`, and starts with `LocalRun.begin(Bank)`. `commit`, `abandon`, `write_file`, `write_at`, `append`, `resize`, `remove` and `rename` take the port first. Both kinds of run can be open on one volume.
 - A run belongs to the volume that it began on. Another volume fails with `RunEnded` and changes nothing, and its `abandon` does nothing. A `LocalRun` finds that out when it takes or returns blocks, and panics if it's committed or abandoned there. Runs are told apart by a random 63-bit number, so beginning one uses the `Random` port.
 

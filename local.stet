@@ -6,7 +6,10 @@ part of txfs
 // blocks, so it locks the volume only to begin, to take or return blocks, and to end. The calls
 // that may do so are given the port. If that's another volume's, a call that would take or return
 // blocks fails with RunEnded. `commit` and `abandon` panic, since they can't hand the run back.
-pub unique type LocalRun { run: Run, view: View }
+//
+// Nothing else could give back its blocks, so code that drops one without ending it doesn't
+// compile.
+pub unique type LocalRun { run: Run, view: View } must finish
 
 // What a volume knows of a LocalRun: the version that it keeps for it, and the blocks that it has
 // given it.
@@ -19,11 +22,13 @@ pub fn LocalRun.begin(volume: port Volume) -> LocalRun {
 }
 
 pub fn LocalRun.commit(take self, volume: port Volume) -> Int fails Conflict {
-  volume.commit_view(@run, take @view) catch RunEnded(_) { wrong_volume() }
+  LocalRun { run, view } = take self
+  volume.commit_view(run, view) catch RunEnded(_) { wrong_volume() }
 }
 
 pub fn LocalRun.abandon(take self, volume: port Volume) {
-  volume.abandon_view(@run, take @view) catch RunEnded(_) { wrong_volume() }
+  LocalRun { run, view } = take self
+  volume.abandon_view(run, view) catch RunEnded(_) { wrong_volume() }
 }
 
 // This comes after the lock is released, since a panic under it would end the whole program.

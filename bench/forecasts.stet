@@ -146,23 +146,22 @@ fn Load.forecast(
 
 // These two make the same calls as the two above.
 fn Load.play_local(self, core: Int, core_count: Int) {
-  var tally = Tally {}, open = List<LocalRun?>.filled_by(open_count, _ => none)
-  for number in 0..run_count + open_count {
+  var tally = Tally {}, open = List<LocalRun>()
+  for number in 0..run_count {
     model = number % open_count
     if model % core_count != core { continue }
-    if open[model].take() is some(run) {
-      _ = run.commit(Bank) catch Conflict(_) { tally.refused += 1 }
-    }
-
-    if number >= run_count { continue }
+    if number >= open_count { commit_local(open.remove(0), edit tally) }
 
     var rng = random.new(number)
     var run = LocalRun.begin(Bank)
-    @forecast_local(edit run, @models[model], edit rng, edit tally)
-    open[model] = run
-    if (number + 1) % runs_per_revision == 0 { @revise(Bank, edit rng) }
+    @forecast_local(edit run, @models[model], edit rng, edit tally) catch e { panic("{e}") }
+    open.push(run)
+    if (number + 1) % runs_per_revision == 0 {
+      @revise(Bank, edit rng) catch e { panic("{e}") }
+    }
   }
 
+  for run in take open { commit_local(run, edit tally) }
   Console.print("{tally.refused} refused, checksum {tally.checksum}")
 }
 
@@ -197,6 +196,10 @@ fn Load.forecast_local(
     run.write_file(Bank, path, "")
     for line in 0..100 { run.append(Bank, path, @noise[80 * line..80 * (line + 1)]) }
   }
+}
+
+fn commit_local(take run: LocalRun, edit tally: Tally) {
+  _ = run.commit(Bank) catch Conflict(_) { tally.refused += 1 }
 }
 
 fn Load.revise(self, volume: port Volume, edit rng: random.Rng) {

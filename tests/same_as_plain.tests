@@ -3,7 +3,7 @@
 // on everything.
 
 import random
-import txfs { Conflict, Error, LocalRun, Run, Volume }
+import txfs { Conflict, Error, LocalRun, Run, RunEnded, Volume }
 import ./model { Answer, Call }
 import ./plain/volume as plain
 
@@ -70,7 +70,7 @@ test "local runs get the plain version's answers" (seed: u32) with Bank = Volume
       }
       1..=4 => {
         outcome = Outcome.committed(local.commit(Bank)) catch c { :conflicted(c) }
-        expected = Outcome.committed(volume.commit(slow)) catch Conflict(c) { :conflicted(c) }
+        expected = outcome_of(() => :committed(volume.commit(slow)))
         expect outcome == expected
       }
       else => {
@@ -80,17 +80,32 @@ test "local runs get the plain version's answers" (seed: u32) with Bank = Volume
           random_call(edit rng, style, noise)
         }
 
-        outcome = Outcome.answered(call_local(edit local, call)) catch Error(e) { :refused(e) }
-        expected = Outcome.answered(call_plain(edit volume, slow, call)) catch Error(e) {
-          :refused(e)
-        }
-
-        expect outcome == expected and local.shadow_blocks() == volume.shadow_blocks(slow)
+        outcome = outcome_of(() => :answered(call_local(edit local, call)))
+        expected = outcome_of(() => :answered(call_plain(edit volume, slow, call)))
+        expect outcome == expected
+        expect local.shadow_blocks() == (volume.shadow_blocks(slow) catch e { panic("{e}") })
         runs.push((local, slow))
       }
     }
 
     expect Bank.free_blocks() == volume.free_blocks() and Bank.open_runs() == volume.open_runs()
+  }
+
+  for (local, slow) in take runs {
+    local.abandon(Bank)
+    volume.abandon(slow)
+  }
+
+  expect Bank.free_blocks() == volume.free_blocks() and Bank.open_runs() == 0
+}
+
+fn outcome_of(work: fn() -> Outcome fails Error | Conflict | RunEnded) -> Outcome {
+  work() catch failure {
+    match failure {
+      Error(error) => :refused(error)
+      Conflict(conflict) => :conflicted(conflict)
+      RunEnded(_) => panic("the test uses only open runs")
+    }
   }
 }
 

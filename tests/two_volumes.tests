@@ -26,7 +26,7 @@ test "a volume refuses another's run, even if it started as a copy of that one" 
 
 test "a local run takes no blocks from another volume, and gives it none"
     with Home = Volume.new(10, 4), Away = Volume.new(10, 4) {
-  theirs = LocalRun.begin(Away)
+  theirs = Away.begin()
   _ = txfs.transact_local(Home, (edit run) => {
     run.write_file(Home, "/a", "12345")
     run.write_file(Home, "/b", "1")
@@ -39,7 +39,7 @@ test "a local run takes no blocks from another volume, and gives it none"
     expect run.read_file("/a") == "12345".bytes and run.list("/").size == 2
   })
 
-  theirs.abandon(Away)
+  Away.abandon(theirs)
   expect Home.free_blocks() == 7 and Away.free_blocks() == 10
 }
 
@@ -47,13 +47,13 @@ test "a local run can't end on another volume"
     with Home = Volume.new(10, 4), Away = Volume.new(10, 4) {
   sim.allow_panics(1)
   is_commit = each(true, false)
-  theirs = LocalRun.begin(Away)
+  theirs = Away.begin()
   expect tasks.isolated(() => {
     var run = LocalRun.begin(Home)
-    run.make_folder("/stray")
+    run.make_folder("/stray") catch e { panic("{e}") }
     if is_commit { _ = run.commit(Away) } else { run.abandon(Away) }
   }) fails tasks.StopReport { .. }
 
   expect Away.version() == 0 and Away.open_runs() == 1
-  theirs.abandon(Away)
+  Away.abandon(theirs)
 }
