@@ -6,6 +6,7 @@
 
 import ./changes { Changes }
 import ./contents { Contents, Layout, Version }
+import ./history { Change }
 import ./names { Id }
 import ./space { Retired }
 import ./spans { Span, Spans }
@@ -212,11 +213,11 @@ pub fn Draft.publish(
 
   @flush(tree.layout)
   var edits = @edits.take() else return
-  tag = tree.version
+  version = tree.version
   if edits.cut == 0 {
     size = edits.shadows.size
     size_before = tree.set_file(file, take edits.shadows, edit retired)
-    changes.record(file, Span { start: 0, end: max(size_before, size), tag }, oldest_snapshot)
+    changes.record(file, Change { start: 0, end: max(size_before, size), version }, oldest_snapshot)
     return
   }
 
@@ -227,5 +228,11 @@ pub fn Draft.publish(
 
   // A byte that comes or goes has changed too, even if it's only a zero in a gap.
   edits.written.add(Span { start: surviving, end: max(size_before, size) })
-  edits.written.each(span => changes.record(file, Span { ..span, tag }, oldest_snapshot))
+  edits.written.each(
+    span => changes.record(
+      file,
+      Change { start: span.start, end: span.end, version },
+      oldest_snapshot,
+    )
+  )
 }

@@ -8,12 +8,17 @@ const crowd = 100_000
 const allowed_ratio = 20.0
 
 fn main() -> u8 {
-  alone = commit_time(0)
-  crowded = commit_time(crowd)
-  Console.print(
-    "a commit takes {alone.to_fixed(0)} ns alone, and {crowded.to_fixed(0)} ns in a crowd"
-  )
-  if crowded <= allowed_ratio * alone { 0 } else { 1 }
+  ratios = [
+    slowdown("among other files, commits and runs", commit_time(0), commit_time(crowd)),
+    slowdown("after earlier revisions", time_after_revisions(0), time_after_revisions(crowd)),
+  ]
+
+  if ratios.all(ratio => ratio <= allowed_ratio) { 0 } else { 1 }
+}
+
+fn slowdown(label: Str, alone: F64, crowded: F64) -> F64 {
+  Console.print("a commit takes {alone.to_fixed(0)} ns alone, and {crowded.to_fixed(0)} ns {label}")
+  crowded / alone
 }
 
 // Returns the median time in nanoseconds. `others` is the number of other files in the runs'
@@ -36,6 +41,38 @@ fn commit_time(others: Size) -> F64 {
     _ = volume.commit(other)
   }
 
+  median_commit_time(edit volume, runs)
+}
+
+// The runs read a range that had this many revisions before they began, which an older run keeps on
+// record. A later commit changes a byte in the middle of the file, which they didn't read.
+fn time_after_revisions(revisions: Size) -> F64 {
+  var volume = Volume.new(1 << 20, 64)
+  setup = volume.begin()
+  volume.write_file(setup, "/revised", List.filled(2 * crowd, u8(1)))
+  _ = volume.commit(setup)
+
+  _ = volume.begin()
+  for n in 0..revisions { revise(edit volume, 2 * n) }
+  runs = List.filled_by(samples, n => {
+    run = volume.begin()
+    _ = volume.read_at(run, "/revised", 0, crowd)
+    _ = volume.read_at(run, "/revised", crowd + 1, crowd)
+    volume.write_file(run, "/result{n}", "forecast")
+    run
+  })
+
+  revise(edit volume, crowd)
+  median_commit_time(edit volume, runs)
+}
+
+fn revise(edit volume: Volume, offset: Size) {
+  run = volume.begin()
+  volume.write_at(run, "/revised", offset, "x")
+  _ = volume.commit(run)
+}
+
+fn median_commit_time(edit volume: Volume, runs: [Run]) -> F64 {
   times = runs.map(run => {
     start = Clock.monotonic()
     _ = volume.commit(run)
