@@ -1,15 +1,13 @@
-// Sets of byte ranges. They record what a run has written, and which commit last changed
-// each part of a file.
+// Sets of byte ranges, which record what a run has written.
 
 // Spans are kept in short sorted pages, so that adding one to a million moves only a few.
 const page_size = 64
 
-// The bytes from `start` up to, but not including, `end`. The tag means what its owner likes.
-pub data Span { start: Int, end: Int, tag: Int = 0 }
+// The bytes from `start` up to, but not including, `end`.
+pub data Span { start: Int, end: Int }
 
-// Sorted spans that don't overlap. No span or page is empty, and spans that touch have different
-// tags.
-pub type Spans { pages: List<List<Span>> = [], pub readonly count: Int = 0 }
+// Sorted spans that don't overlap or touch. No span or page is empty.
+pub type Spans { pages: List<List<Span>> = [] }
 
 pub fn Spans.new() -> Spans { Spans {} }
 
@@ -17,7 +15,7 @@ pub fn Spans.new() -> Spans { Spans {} }
 pub fn Spans.first_in(self, start: Int, end: Int) -> Span? {
   page = try @pages.get(@pages.partition_point(page => end_of(page) <= start))
   span = page[page.partition_point(span => span.end <= start)]
-  part = Span { start: max(span.start, start), end: min(span.end, end), tag: span.tag }
+  part = Span { start: max(span.start, start), end: min(span.end, end) }
   if part.start < part.end { part } else { none }
 }
 
@@ -38,12 +36,10 @@ pub fn Spans.each(self, visit: fn(Span)) {
   }
 }
 
-// Covers the span's bytes with its tag, in place of any tag that they had.
 pub fn Spans.add(edit self, span: Span) {
   if span.start >= span.end { return }
   if @pages.is_empty() {
     @pages.push([span])
-    @count = 1
     return
   }
 
@@ -58,9 +54,7 @@ pub fn Spans.add(edit self, span: Span) {
 
   if after > first + 1 { @pages.remove_range(first + 1, after) }
 
-  @count -= @pages[first].size
   paint(edit @pages[first], span)
-  @count += @pages[first].size
   while @pages[first].size > page_size {
     upper = @pages[first].split_off(@pages[first].size - page_size / 2)
     @pages.insert(first + 1, upper)
@@ -79,20 +73,12 @@ pub fn Spans.remove_from(edit self, offset: Int) {
 
     _ = page.pop()
     if page.is_empty() { _ = @pages.pop() }
-    @count -= 1
   }
-}
-
-pub fn Spans.with_tags_above(self, tag: Int) -> Spans {
-  var kept = Spans.new()
-  @each(span => if span.tag > tag { kept.add(span) })
-  kept
 }
 
 fn end_of(page: [Span]) -> Int { page[page.size - 1].end }
 
-// Adds a span to one page. Those that it touches are joined to it if their tag is the same, and
-// otherwise keep only the parts that stick out.
+// Adds a span to one page, and joins it to those that it touches.
 fn paint(edit page: List<Span>, span: Span) {
   first = page.partition_point(other => other.end < span.start)
   var after = first
@@ -102,20 +88,10 @@ fn paint(edit page: List<Span>, span: Span) {
     return
   }
 
-  left = page[first]
-  right = page[after - 1]
-  if after > first + 1 { page.remove_range(first + 1, after) }
   page[first] = Span {
-    start: if left.tag == span.tag { min(left.start, span.start) } else { span.start },
-    end: if right.tag == span.tag { max(right.end, span.end) } else { span.end },
-    tag: span.tag,
+    start: min(page[first].start, span.start),
+    end: max(page[after - 1].end, span.end),
   }
 
-  if right.tag != span.tag and right.end > span.end {
-    page.insert(first + 1, Span { ..right, start: span.end })
-  }
-
-  if left.tag != span.tag and left.start < span.start {
-    page.insert(first, Span { ..left, end: span.start })
-  }
+  if after > first + 1 { page.remove_range(first + 1, after) }
 }
