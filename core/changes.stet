@@ -7,9 +7,26 @@ import ./names { Id }
 
 pub type Changes { files: Map<Id, History> = Map() }
 
+pub spec fn Changes.has_changed(self, file: Id, at: Int, snapshot: Version) -> Bool {
+  @files.get(file) is some(history) and history.has_changed(at, snapshot)
+}
+
 pub fn Changes.new() -> Changes { Changes {} }
 
 pub fn Changes.record(edit self, file: Id, change: Change, oldest_snapshot: Version?) {
+  // Each open snapshot learns of just this change, and forgets none.
+  claim every id: Id {
+    every at: Size {
+      every snapshot: Version {
+        if oldest_snapshot is some(oldest) and snapshot >= oldest {
+          @has_changed(id, at, snapshot)
+            == ((old self).has_changed(id, at, snapshot)
+              or (id == file and change.is_news(at, snapshot)))
+        }
+      }
+    }
+  }
+
   if change.start >= change.end { return }
   oldest = oldest_snapshot else return @forget(file)
   @files.get_or_insert(file, History.new()).add(change, oldest)
@@ -18,10 +35,17 @@ pub fn Changes.record(edit self, file: Id, change: Change, oldest_snapshot: Vers
 pub fn Changes.forget(edit self, file: Id) { @files.swap_remove(file) }
 
 pub fn Changes.is_changed(self, file: Id, snapshot: Version) -> Bool {
+  claim result or every at: Int { not @has_changed(file, at, snapshot) }
+
   @files.get(file) is some(history) and history.newest > snapshot
 }
 
 // Returns the first stretch of these bytes that one commit has changed since an open snapshot.
 pub fn Changes.first(self, file: Id, start: Int, end: Int, snapshot: Version) -> Change? {
+  claim every at in start..(result?.start else end) { not @has_changed(file, at, snapshot) }
+  claim if result is some(change) {
+    start <= change.start < change.end <= end and @has_changed(file, change.start, snapshot)
+  }
+
   (try @files.get(file)).first(start, end, snapshot)
 }

@@ -7,6 +7,11 @@ import ./contents { Version }
 pub data Change { start: Int, end: Int, version: Version }
 
 pub type History { pub readonly newest: Version = 0, parts: Parts = :few([]) }
+  claim @newest >= 0
+  claim match @parts {
+    :few(changes) => every change in changes { change.version <= @newest }
+    :split(split) => split.lower.newest <= @newest and split.upper.newest <= @newest
+  }
 
 // The `few` changes are oldest first. They may overlap, and may stick out of their node's range.
 type Parts = few(List<Change>) | split(Box<Split>)
@@ -15,16 +20,60 @@ type Split { middle: Int, lower: History, upper: History }
 // A node is split when it has more changes than this.
 const most_changes = 16
 
-pub fn History.new() -> History { History {} }
+// Whether it has a change to this byte that came after the snapshot.
+pub spec fn History.has_changed(self, at: Int, snapshot: Version) -> Bool {
+  claim if result { @newest > snapshot }
+
+  match @parts {
+    :few(changes) => any change in changes { change.is_news(at, snapshot) }
+    :split(split) => if at < split.middle {
+      split.lower.has_changed(at, snapshot)
+    } else {
+      split.upper.has_changed(at, snapshot)
+    }
+  }
+}
+
+pub spec fn Change.is_news(self, at: Int, snapshot: Version) -> Bool {
+  @start <= at < @end and @version > snapshot
+}
+
+pub fn History.new() -> History {
+  claim every at: Int {
+    every snapshot: Version { not result.has_changed(at, snapshot) }
+  }
+
+  History {}
+}
 
 // Adds a change, and may drop those that the `oldest` open snapshot already has.
 pub fn History.add(edit self, change: Change, oldest: Version) {
+  claim every at: Size {
+    every snapshot: Version {
+      if snapshot >= oldest {
+        @has_changed(at, snapshot)
+          == ((old self).has_changed(at, snapshot) or change.is_news(at, snapshot))
+      }
+    }
+  }
+
   @add_within(0, Size.largest() + 1, change, oldest)
 }
 
 // The node has the bytes from `low` up to `high`.
 // allow(may-not-terminate): each split narrows the range, and a node of one byte keeps one change
 fn History.add_within(edit self, low: Int, high: Int, change: Change, oldest: Version) {
+  claim every at in low..high {
+    every snapshot: Version {
+      if snapshot >= oldest {
+        @has_changed(at, snapshot)
+          == ((old self).has_changed(at, snapshot) or change.is_news(at, snapshot))
+      }
+    }
+  }
+
+  claim @newest <= max(old @newest, change.version)
+
   if @newest <= oldest or change.hides(Change { start: low, end: high, version: @newest }) {
     self = History {}
   }
@@ -46,9 +95,40 @@ fn History.add_within(edit self, low: Int, high: Int, change: Change, oldest: Ve
 }
 
 fn History.split(low: Int, high: Int, changes: [Change], oldest: Version) -> History {
+  claim every at in low..high {
+    every snapshot: Version {
+      if snapshot >= oldest {
+        result.has_changed(at, snapshot) == any change in changes { change.is_news(at, snapshot) }
+      }
+    }
+  }
+
+  claim result.newest <= 0 or any change in changes { result.newest <= change.version }
+
   middle = middle_of(low, high)
   var lower = History {}, upper = History {}
-  for change in changes {
+  for done, change in changes {
+    invariant every at in low..middle {
+      every snapshot: Version {
+        if snapshot >= oldest {
+          lower.has_changed(at, snapshot)
+            == any each in changes[..done] { each.is_news(at, snapshot) }
+        }
+      }
+    }
+
+    invariant every at in middle..high {
+      every snapshot: Version {
+        if snapshot >= oldest {
+          upper.has_changed(at, snapshot)
+            == any each in changes[..done] { each.is_news(at, snapshot) }
+        }
+      }
+    }
+
+    invariant lower.newest <= 0 or any each in changes { lower.newest <= each.version }
+    invariant upper.newest <= 0 or any each in changes { upper.newest <= each.version }
+
     lower.add_within(low, middle, change, oldest)
     upper.add_within(middle, high, change, oldest)
   }
@@ -70,6 +150,11 @@ fn middle_of(low: Int, high: Int) -> Int { min((low + high) / 2, 16 * low + 4096
 // Returns the first stretch of these bytes that one commit was the last to change, if any has
 // changed since the snapshot.
 pub fn History.first(self, start: Int, end: Int, snapshot: Version) -> Change? {
+  claim every at in start..(result?.start else end) { not @has_changed(at, snapshot) }
+  claim if result is some(change) {
+    start <= change.start < change.end <= end and @has_changed(change.start, snapshot)
+  }
+
   found = try @find(start, end, snapshot)
   next = @find(found.start + 1, min(found.end, end), found.version)
   Change { ..found, end: next?.start else min(found.end, end) }
@@ -78,6 +163,11 @@ pub fn History.first(self, start: Int, end: Int, snapshot: Version) -> Change? {
 // Finds the first of these bytes that has changed since the snapshot, and returns the last change
 // to it, from that byte on.
 fn History.find(self, start: Int, end: Int, snapshot: Version) -> Change? {
+  claim every at in start..(result?.start else end) { not @has_changed(at, snapshot) }
+  claim if result is some(change) {
+    start <= change.start < min(change.end, end) and @has_changed(change.start, snapshot)
+  }
+
   if @newest <= snapshot or start >= end { return none }
 
   match @parts {
@@ -85,7 +175,15 @@ fn History.find(self, start: Int, end: Int, snapshot: Version) -> Change? {
       else split.upper.find(max(start, split.middle), end, snapshot)
     :few(changes) => {
       var found: Change? = none
-      for change in changes {
+      for done, change in changes {
+        invariant every at in start..(found?.start else end) {
+          every each in changes[..done] { not each.is_news(at, snapshot) }
+        }
+
+        invariant if found is some(best) {
+          start <= best.start < min(best.end, end) and @has_changed(best.start, snapshot)
+        }
+
         first = max(change.start, start)
         if change.version <= snapshot or first >= min(change.end, end) { continue }
         if found is some(earlier) and earlier.start < first { continue }
