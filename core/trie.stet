@@ -29,7 +29,10 @@ pub inline fn Trie.get(self, key: Int) -> read T? {
 
 // Returns the value that the key had.
 pub fn Trie.put(edit self, key: Int, take value: Frozen<T>?) -> ignorable Frozen<T>? {
-  @update_slot(key, (edit slot) => swap(edit slot, edit value))
+  require key >= 0
+
+  while not @has_room_for(key) { @add_level() }
+  @root.swap(key, @shift, edit value)
   value
 }
 
@@ -46,27 +49,25 @@ pub inline fn Trie.update(
   blank: nonblocking fn() -> T,
   change: nonblocking fn(edit T),
 ) {
-  @update_slot(key, (edit slot) => {
-    var value = if slot.take() is some(frozen) { frozen.into_owned() } else { blank() }
-    change(edit value)
-    slot = Frozen.of(value)
-  })
+  var value = if @remove(key) is some(frozen) { frozen.into_owned() } else { blank() }
+  change(edit value)
+  @set(key, value)
 }
 
-inline fn Trie.update_slot(edit self, key: Int, change: nonblocking fn(edit Frozen<T>?)) {
-  require key >= 0
+// Returns the lowest key from `first` on.
+pub fn Trie.next_key(self, first: Int) -> Int? {
+  require first >= 0
 
-  while not @has_room_for(key) { @add_level() }
-  if edit @root is :leaf(values) {
-    change(edit values[digit(key, 0)])
-  } else {
-    @root.update(key, @shift, change)
-  }
+  if @has_room_for(first) { @root.next_key(first, @shift) } else { none }
 }
 
 // Calls `visit` with each key from `first` on, in order.
-pub fn Trie.each_from(self, first: Int, visit: fn(Int, T)) {
-  @root.each_from(0, @shift, first, visit)
+pub inline fn Trie.each_from(self, first: Int, visit: fn(Int, T)) {
+  var next = @next_key(first)
+  while next is some(key) {
+    visit(key, @get(key) else panic("it was just found"))
+    next = if key == Int.max_value() { none } else { @next_key(key + 1) }
+  }
 }
 
 pub fn Trie.keys_from(self, first: Int) -> List<Int> {
@@ -87,24 +88,19 @@ fn Trie.add_level(edit self) {
 
 fn digit(key: Int, shift: Int) -> Int { (key >> shift) & (width - 1) }
 
-// Returns whether that has left the node empty.
+// Swaps the key's value with `value`, and returns whether that has left the node empty.
 // allow(may-not-terminate): each level uses up one of the key's 16 digits
-fn Node.update(
-  edit self,
-  key: Int,
-  shift: Int,
-  change: nonblocking fn(edit Frozen<T>?),
-) -> ignorable Bool {
+fn Node.swap(edit self, key: Int, shift: Int, edit value: Frozen<T>?) -> ignorable Bool {
   at = digit(key, shift)
   match edit self {
     :leaf(values) => {
-      change(edit values[at])
+      swap(edit values[at], edit value)
       if values[at] is not none { return false }
     }
     :branch(children) => {
       if children[at] is none { children[at] = Frozen.of(Node<T>.empty(shift - bits)) }
       edit child = children[at] else panic("it was just made")
-      if not child.edit_value(node => node.update(key, shift - bits, change)) { return false }
+      if not child.edit_value(node => node.swap(key, shift - bits, edit value)) { return false }
       children[at] = none
     }
   }
@@ -123,14 +119,20 @@ fn Node.is_empty(self) -> Bool {
   }
 }
 
-// `base` is the lowest key that the node could hold.
-fn Node.each_from(self, base: Int, shift: Int, first: Int, visit: fn(Int, T)) {
-  for at in (max(first - base, 0) >> shift)..width {
+// Returns the node's lowest key from `first` on, where `first` is one that it could hold.
+fn Node.next_key(self, first: Int, shift: Int) -> Int? {
+  var key = first
+  loop {
+    at = digit(key, shift)
     match self {
-      :leaf(values) => if values[at] is some(value) { visit(base + at, value.value) }
+      :leaf(values) => if values[at] is not none { return key }
       :branch(children) => if children[at] is some(child) {
-        child.each_from(base + (at << shift), shift - bits, first, visit)
+        if child.next_key(key, shift - bits) is some(found) { return found }
       }
     }
+
+    last = key | ((1 << shift) - 1)
+    if at == width - 1 or last == Int.max_value() { return none }
+    key = last + 1
   }
 }
