@@ -3,6 +3,9 @@
 // A few blocks in a row are kept together as a page, which is one piece of memory. Copies share
 // their pages, and a change copies only the shared pages that it touches.
 
+part proofs/contents
+
+import ./space { Retired }
 import ./spans { Spans }
 import ./trie { Trie }
 
@@ -10,7 +13,12 @@ import ./trie { Trie }
 pub type Version = Int
 
 pub type BlockSize = Int where 1 <= it <= 1 << 24
+
 pub type Layout { pub readonly block_size: BlockSize, page_size: BlockSize }
+  claim @page_size == @block_size
+    or @page_size == 2 * @block_size
+    or @page_size == 3 * @block_size
+    or @page_size == 4 * @block_size
 
 // This was chosen by timing. Smaller pages take longer to allocate and free. Larger ones gain
 // little, fragment the heap, and make a commit that changes one byte copy more.
@@ -32,6 +40,8 @@ pub type Contents {
   is_patched: Bool = false,
   pages: Trie<Page> = Trie.new(),
 }
+  // The count is of the blocks that the pages really have.
+  claim @block_count == blocks_from(@pages, 0)
 
 // `bytes` begins `start` bytes into the page, and all else is zeros. For each block, `stamps` has
 // the version that patched it, or one of the two values below. A page has at least one block.
@@ -46,7 +56,13 @@ const unpatched = 0
 
 const cache_line = 64
 
-pub fn Contents.new() -> Contents { Contents {} }
+pub fn Contents.new() -> Contents {
+  claim result.size == 0 and result.block_count == 0 and result.is_blank()
+
+  contents = Contents {}
+  proof no_blocks_from(contents.pages, 0)
+  contents
+}
 
 // Calls `visit` in order with each stretch of stored bytes between `start` and `end`, and its
 // offset in the file. The bytes that it skips are zeros.
@@ -77,77 +93,111 @@ pub fn Contents.prefetch_pages(self, layout: Layout, start: Int, end: Int) {
 }
 
 // Counts the positions between two offsets that have no block.
-pub fn Contents.missing_blocks(self, layout: Layout, start: Int, end: Int) -> Int {
+pub fn Contents.missing_blocks(self, layout: Layout, start: Size, end: Int) -> Int {
+  claim result == @missing(layout, start, end)
+
   var count = 0
   each_page(layout, start, end, (index, _, low, high) => {
-    page = @pages.get(index)
-    for at in low / layout.block_size..=(high - 1) / layout.block_size {
-      count += Int(not (page is some(found) and found.stamps[at] != absent))
-    }
+    invariant count + missing_from(@pages, layout, index, start, end)
+      == @missing(layout, start, end)
+
+    (first, last) = (low / layout.block_size, (high - 1) / layout.block_size)
+    count += last + 1 - first
+    if @pages.get(index) is some(page) { count -= held(page.stamps[first..=last]) }
   })
 
   count
 }
 
 // Counts the blocks that lie wholly past `offset`.
-pub fn Contents.blocks_past(self, layout: Layout, offset: Int) -> Int {
-  var count = 0
-  @each_age_past(layout, offset, (_, blocks) => { count += blocks })
-  count
-}
+pub fn Contents.blocks_past(self, layout: Layout, offset: Size) -> Int {
+  claim result == @past(layout, offset)
 
-// Calls `visit` with the version that the blocks wholly past `offset` date from, and how many do.
-// It may be given a version more than once.
-pub fn Contents.each_age_past(self, layout: Layout, offset: Int, visit: fn(Version, Int)) {
-  if offset == 0 and not @is_patched {
-    if @block_count > 0 { visit(@rewritten_in, @block_count) }
-    return
+  if offset >= @size { return 0 }
+
+  var index = offset / layout.page_size, count = 0
+  if @pages.get(index) is some(page) { count = held(page.stamps[layout.blocks_before(offset)..]) }
+  while @pages.next_key(index + 1) is some(next) {
+    invariant index >= 0 and count + blocks_from(@pages, index + 1) == @past(layout, offset)
+
+    proof skips_to(@pages, index + 1, next)
+    count += held(page_at(@pages, next).stamps)
+    index = next
   }
 
-  @pages.each_from(offset / layout.page_size, (index, page) => {
-    for at, stamp in page.stamps {
-      if stamp != absent and index * layout.page_size + at * layout.block_size >= offset {
-        visit(max(stamp, @rewritten_in), 1)
-      }
-    }
-  })
+  proof no_blocks_from(@pages, index + 1)
+  count
 }
 
 // Changes that a run makes to its shadow blocks
 
-pub fn Contents.write(edit self, layout: Layout, offset: Int, bytes: [u8]) {
-  each_page(layout, offset, offset + bytes.size, (index, base, low, high) => {
-    @pages.update(index, Page.new, (edit page) => {
-      @block_count += page.take_blocks(low / layout.block_size, (high - 1) / layout.block_size)
-      page.write(layout, low, bytes[base + low - offset..base + high - offset])
-    })
+pub fn Contents.write(edit self, layout: Layout, offset: Size, bytes: [u8]) {
+  spec end = offset + bytes.size
+  claim @block_count == old @block_count + (old self).missing(layout, offset, end)
+  claim @size == if bytes.is_empty() { old @size } else { max(old @size, end) }
+  claim bytes.is_empty() or @has_block(layout, end - 1)
 
-    @size = max(@size, base + high)
+  if bytes.is_empty() { return }
+
+  each_page(layout, offset, offset + bytes.size, (index, base, low, high) => {
+    invariant @block_count == blocks_from(@pages, 0)
+    invariant @block_count + missing_from(old @pages, layout, index, offset, end)
+      == old @block_count + (old self).missing(layout, offset, end)
+    invariant every later: Int {
+      later < index or identical(@pages.at(later), (old @pages).at(later))
+    }
+
+    invariant index <= (end - 1) / layout.page_size or has_block_in(@pages, layout, end - 1)
+
+    var page = take_page(edit @pages, index)
+    @block_count += page.take_blocks(low / layout.block_size, (high - 1) / layout.block_size)
+    page.write(layout, low, bytes[base + low - offset..base + high - offset])
+    put_page(edit @pages, index, page)
   })
+
+  @size = max(@size, offset + bytes.size)
 }
 
 // Gives the byte at `offset` a block, without changing it.
-pub fn Contents.take_block(edit self, layout: Layout, offset: Int) {
+pub fn Contents.take_block(edit self, layout: Layout, offset: Size) {
   require offset < @size
+  claim @block_count == old @block_count + Int(not (old self).has_block(layout, offset))
+  claim @size == old @size
 
   at = offset % layout.page_size / layout.block_size
-  @pages.update(offset / layout.page_size, Page.new, (edit page) => {
-    @block_count += page.take_blocks(at, at)
-  })
+  var page = take_page(edit @pages, offset / layout.page_size)
+  @block_count += page.take_blocks(at, at)
+  put_page(edit @pages, offset / layout.page_size, page)
 }
 
-pub fn Contents.resize(edit self, layout: Layout, size: Int) {
+pub fn Contents.resize(edit self, layout: Layout, size: Size) {
+  claim @block_count == old @block_count - (old self).past(layout, size) and @size == size
+  claim every offset: Size {
+    (old self).has_block(layout, offset) or not @has_block(layout, offset)
+  }
+
   if size < @size {
     @block_count -= @blocks_past(layout, size)
-    for index in @pages.keys_from(size / layout.page_size) {
-      kept = size - index * layout.page_size
-      var blocks_left = 0
-      if kept > 0 {
-        @pages.update(index, Page.new, (edit page) => { blocks_left = page.cut(layout, kept) })
+    last = size / layout.page_size
+    if size % layout.page_size == 0 {
+      drop_page(edit @pages, last)
+    } else {
+      var page = take_page(edit @pages, last)
+      page.cut(layout, size)
+      if held(page.stamps) > 0 { put_page(edit @pages, last, page) }
+    }
+
+    spec cut = @pages
+    while @pages.next_key(last + 1) is some(index) {
+      invariant @block_count == blocks_from(@pages, 0) - blocks_from(@pages, last + 1)
+      invariant every key: Int {
+        identical(@pages.at(key), cut.at(key)) or (key > last and @pages.at(key) is none)
       }
 
-      if blocks_left == 0 { @pages.remove(index) }
+      drop_page(edit @pages, index)
     }
+
+    proof no_blocks_from(@pages, last + 1)
   }
 
   @size = size
@@ -158,37 +208,98 @@ pub fn Contents.resize(edit self, layout: Layout, size: Int) {
 // Turns shadow blocks into a whole file.
 pub fn Contents.date(edit self, version: Version) { @rewritten_in = version }
 
+// Adds all of the blocks to `retired`, with the versions that they date from.
+pub fn Contents.retire(self, edit retired: Retired) {
+  claim retired.blocks() == (old retired).blocks() + @block_count
+
+  if @is_patched {
+    @retire_pages(0, edit retired)
+  } else if @block_count != 0 {
+    retired.add(@rewritten_in, @block_count)
+  }
+}
+
+// The same, for the blocks that lie wholly past `offset`.
+pub fn Contents.retire_past(self, layout: Layout, offset: Size, edit retired: Retired) {
+  claim retired.blocks() == (old retired).blocks() + @past(layout, offset)
+
+  if offset >= @size { return }
+
+  if @pages.get(offset / layout.page_size) is some(page) {
+    retire_blocks(page.stamps[layout.blocks_before(offset)..], @rewritten_in, edit retired)
+  }
+
+  @retire_pages(offset / layout.page_size + 1, edit retired)
+}
+
+fn Contents.retire_pages(self, first: Int, edit retired: Retired) {
+  claim retired.blocks() == (old retired).blocks() + blocks_from(@pages, first)
+
+  var rest = first
+  while @pages.next_key(rest) is some(index) {
+    invariant retired.blocks() + blocks_from(@pages, rest)
+      == (old retired).blocks() + blocks_from(@pages, first)
+
+    proof skips_to(@pages, rest, index)
+    retire_blocks(page_at(@pages, index).stamps, @rewritten_in, edit retired)
+    rest = index + 1
+  }
+
+  proof no_blocks_from(@pages, rest)
+}
+
+fn retire_blocks(stamps: [Version], rewritten_in: Version, edit retired: Retired) {
+  claim retired.blocks() == (old retired).blocks() + held(stamps)
+
+  for done, stamp in stamps {
+    invariant retired.blocks() == (old retired).blocks() + held(stamps[..done])
+
+    if stamp != absent { retired.add(max(stamp, rewritten_in), 1) }
+  }
+}
+
 // Lays the `written` bytes of `shadows` over the file, which already reaches that far. Each shadow
-// block takes the place of the file's, and `replaced` is told the age of any that was there.
+// block takes the place of the file's, and any that was there is retired.
 pub fn Contents.patch(
   edit self,
   layout: Layout,
   take shadows: Contents,
   written: Spans,
   version: Version,
-  replaced: fn(Version),
+  edit retired: Retired,
 ) {
-  @is_patched = true
-  for index in shadows.pages.keys_from(0) {
-    shadow = (shadows.pages.remove(index) else panic("it was just found")).into_owned()
-    base = index * layout.page_size
-    var page = if @pages.remove(index) is some(found) { found.into_owned() } else { Page.new() }
-    var stamps = page.stamps
-    for at, stamp in shadow.stamps {
-      if stamp == absent { continue }
-      if stamps[at] == absent {
-        @block_count += 1
-      } else {
-        replaced(max(stamps[at], @rewritten_in))
-      }
+  require version != absent
+  spec blocks = old @block_count + (old retired).blocks() + old shadows.block_count
+  claim @block_count + retired.blocks() == blocks and @size == old @size
 
+  @is_patched = true
+  var rest = take shadows.pages
+  while rest.next_key(0) is some(index) {
+    invariant @block_count == blocks_from(@pages, 0)
+    invariant @block_count + retired.blocks() + blocks_from(rest, 0) == blocks
+
+    shadow = take_page(edit rest, index)
+    var page = take_page(edit @pages, index), stamps = page.stamps
+    for at, stamp in shadow.stamps {
+      invariant held(stamps)
+          + retired.blocks()
+          + blocks_from(@pages, 0)
+          + blocks_from(rest, 0)
+          + held(shadow.stamps[at..])
+        == blocks
+
+      if stamp == absent { continue }
+      if stamps[at] != absent { retired.add(max(stamps[at], @rewritten_in), 1) }
       stamps[at] = version
     }
 
-    page.lay_over(layout, shadow, written, base)
+    @block_count += held(stamps) - held(page.stamps)
+    page.lay_over(layout, shadow, written, index * layout.page_size)
     page.stamps = stamps
-    @pages.set(index, page)
+    put_page(edit @pages, index, page)
   }
+
+  proof no_blocks_from(rest, 0)
 }
 
 // Pages
@@ -204,16 +315,52 @@ inline fn each_page(layout: Layout, start: Int, end: Int, visit: fn(Int, Int, In
   }
 }
 
-fn Page.new() -> Page { Page {} }
+// Counts the positions in an offset's page that start before it.
+fn Layout.blocks_before(self, offset: Size) -> Int {
+  claim result == (offset % @page_size).ceil_div(@block_size) and 0 <= result <= most_blocks_in_page
+
+  (offset % @page_size).ceil_div(@block_size)
+}
+
+fn held(stamps: [Version]) -> Int { stamps.count(stamp => stamp != absent) }
+
+fn page_at(pages: Trie<Page>, index: Int) -> read Page {
+  pages.get(index) else panic("it was just found")
+}
+
+// Takes a page out to change it, or returns an empty one if there is none.
+inline fn take_page(edit pages: Trie<Page>, index: Int) -> Page {
+  claim identical(result, (old pages).at(index) else Page {})
+  claim is_without(pages, old pages, index)
+
+  taken = pages.remove(index)
+  proof blocks_after_change(old pages, pages, index)
+  if take taken is some(page) { page.into_owned() } else { Page {} }
+}
+
+fn drop_page(edit pages: Trie<Page>, index: Int) {
+  claim is_without(pages, old pages, index)
+
+  pages.remove(index)
+  proof blocks_after_change(old pages, pages, index)
+}
+
+inline fn put_page(edit pages: Trie<Page>, index: Int, take page: Page) {
+  proved require pages.at(index) is none
+  claim identical(pages.at(index), some(page)) and is_without(old pages, pages, index)
+
+  pages.set(index, page)
+  proof blocks_after_change(old pages, pages, index)
+}
 
 // Returns how many of the blocks from `first` to `last` are new.
 fn Page.take_blocks(edit self, first: Int, last: Int) -> Int {
-  var count = 0
-  for edit stamp in @stamps[first..=last] {
-    count += Int(stamp == absent)
-    stamp = unpatched
-  }
+  claim result == last + 1 - first - held((old @stamps)[first..=last])
+  claim held(@stamps) == held(old @stamps) + result
+  claim every at in first..=last { @stamps[at] != absent }
 
+  count = last + 1 - first - held(@stamps[first..=last])
+  @stamps[first..=last].fill(unpatched)
   count
 }
 
@@ -261,9 +408,13 @@ fn Page.lay_over(edit self, layout: Layout, take shadow: Page, written: Spans, b
   }
 }
 
-// Keeps the first `size` bytes, and returns how many blocks are left.
-fn Page.cut(edit self, layout: Layout, size: Int) -> Int {
-  @bytes.truncate(max(size - @start, 0))
-  @stamps[size.ceil_div(layout.block_size)..].fill(absent)
-  @stamps.count(stamp => stamp != absent)
+// Keeps the bytes and the blocks that come before `offset` in the file, which is in this page.
+fn Page.cut(edit self, layout: Layout, offset: Size) {
+  spec kept = (offset % layout.page_size).ceil_div(layout.block_size)
+  claim every at, stamp in @stamps {
+    stamp == if at < kept { (old @stamps)[at] } else { absent }
+  }
+
+  @bytes.truncate(max(offset % layout.page_size - @start, 0))
+  @stamps[layout.blocks_before(offset)..].fill(absent)
 }

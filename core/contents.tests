@@ -13,9 +13,10 @@ fn Flat.write(edit self, block_size: Int, offset: Int, bytes: [u8], version: Ver
 }
 
 fn Contents.agrees_with(self, layout: Layout, flat: Flat) -> Bool {
-  var bytes = List.filled(@size, u8(0)), ages = List<Version>()
+  var bytes = List.filled(@size, u8(0)), ages = List<Version>(), retired = Retired.new()
   @each_part(layout, 0, @size + 99, (at, part) => bytes[at..at + part.size].copy_from(part))
-  @each_age_past(layout, 0, (age, count) => ages.grow_by(count, age))
+  @retire(edit retired)
+  for group in retired.groups { ages.grow_by(group.blocks, group.since) }
   bytes == flat.bytes
     and ages.sorted() == flat.ages.values().sorted()
     and @block_count == flat.ages.size
@@ -41,14 +42,14 @@ test "a file and each of its copies agree with a list of bytes" (seed: u32) {
       contents.write(layout, offset, bytes)
       flat.write(block_size, offset, bytes, 1)
     } else {
-      var shadows = Contents.new(), written = Spans.new(), replaced = 0
+      var shadows = Contents.new(), written = Spans.new(), retired = Retired.new()
       shadows.write(layout, offset, bytes)
       written.add(Span { start: offset, end: offset + bytes.size })
       contents.resize(layout, max(contents.size, shadows.size))
       blocks = contents.block_count + shadows.block_count
-      contents.patch(layout, shadows, written, version, _ => { replaced += 1 })
+      contents.patch(layout, shadows, written, version, edit retired)
       flat.write(block_size, offset, bytes, version)
-      expect contents.block_count + replaced == blocks
+      expect contents.block_count + retired.groups.sum(group => group.blocks) == blocks
     }
 
     copies.push((contents, flat))

@@ -17,7 +17,7 @@ pub type Space {
 } where free <= capacity
 
 type Snapshot { runs: Int = 0, kept: Heap<Kept> = Heap() }
-type Kept { since: Version, blocks: Int }
+pub data Kept { since: Version, blocks: Int }
 
 pub fn Space.new(capacity: BlockCount) -> Space { Space { capacity, free: capacity } }
 
@@ -68,11 +68,15 @@ pub fn Space.close_snapshot(edit self, version: Version) {
 }
 
 // The blocks that one commit has replaced or removed, counted by the version that they date from.
-pub type Retired { groups: List<Kept> = [] }
+pub type Retired { pub readonly groups: List<Kept> = [] }
+
+pub spec fn Retired.blocks(self) -> Int { @groups.sum(group => group.blocks) }
 
 pub fn Retired.new() -> Retired { Retired {} }
 
 pub fn Retired.add(edit self, since: Version, blocks: Int) {
+  claim @blocks() == (old self).blocks() + blocks
+
   if edit @groups.last() is some(last) and last.since == since {
     last.blocks += blocks
   } else {

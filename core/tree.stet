@@ -62,7 +62,7 @@ pub fn Tree.set_file(edit self, file: Id, take contents: Contents?, edit retired
   if edit contents is some(whole) { whole.date(@version) }
   frozen: Frozen<Contents>? = if take contents is some(whole) { Frozen.of(whole) } else { none }
   replaced = @files.put(file, frozen) else return 0
-  replaced.each_age_past(@layout, 0, (since, blocks) => retired.add(since, blocks))
+  replaced.retire(edit retired)
   replaced.size
 }
 
@@ -78,9 +78,9 @@ pub fn Tree.patch_file(
   edit retired: Retired,
 ) {
   var contents = (@files.remove(file) else panic("a run's names were validated")).into_owned()
-  contents.each_age_past(@layout, surviving, (since, blocks) => retired.add(since, blocks))
+  contents.retire_past(@layout, surviving, edit retired)
   contents.resize(@layout, surviving)
   contents.resize(@layout, size)
-  contents.patch(@layout, shadows, written, @version, since => retired.add(since, 1))
+  contents.patch(@layout, shadows, written, @version, edit retired)
   @files.set(file, contents)
 }

@@ -25,6 +25,21 @@ pub spec fn Trie.at(self, key: Int) -> T? {
   }
 }
 
+// Adds up a weight for each value whose key is at least `first`.
+pub spec fn Trie.total_from(self, first: Int, weight: fn(T) -> Int) -> Int {
+  decreases Int.max_value() + 1 - first
+
+  if first > Int.max_value() {
+    0
+  } else {
+    weight_of(@at(first), weight) + @total_from(first + 1, weight)
+  }
+}
+
+pub spec fn weight_of<T: Owned + Copy>(value: T?, weight: fn(T) -> Int) -> Int {
+  if value is some(found) { weight(found) } else { 0 }
+}
+
 pub fn Trie.new() -> Trie<T> {
   claim every key: Int { result.at(key) is none }
 

@@ -49,3 +49,46 @@ proof fn child_ends_at(key: Int, shift: Int, last: Int) {
   claim (last + 1) >> shift == (key >> shift) + 1 by { cases shift }
   claim every other: Int { other <= last or other >> shift > key >> shift } by { cases shift }
 }
+
+// Keys that have no value add nothing to a total.
+pub proof fn total_skips<T: Owned + Copy>(
+  trie: Trie<T>,
+  first: Int,
+  next: Int,
+  weight: fn(T) -> Int,
+) {
+  require first <= next <= Int.max_value() + 1, every key in first..next { trie.at(key) is none }
+  decreases next - first
+  claim trie.total_from(first, weight) == trie.total_from(next, weight)
+
+  if first < next { total_skips(trie, first + 1, next, weight) }
+}
+
+pub proof fn total_of_none<T: Owned + Copy>(trie: Trie<T>, first: Int, weight: fn(T) -> Int) {
+  require every key: Int { key < first or trie.at(key) is none }
+  require first >= 0
+  claim trie.total_from(first, weight) == 0
+
+  if first <= Int.max_value() { total_skips(trie, first, Int.max_value() + 1, weight) }
+}
+
+// A change to one key's value changes a total by as much as that value's weight.
+pub proof fn total_after_change<T: Owned + Copy>(
+  was: Trie<T>,
+  now: Trie<T>,
+  key: Int,
+  first: Int,
+  weight: fn(T) -> Int,
+) {
+  require first >= 0, key <= Int.max_value()
+  require every other: Int { other == key or identical(now.at(other), was.at(other)) }
+  decreases Int.max_value() + 1 - first
+  claim now.total_from(first, weight) - was.total_from(first, weight)
+    == if key >= first {
+      weight_of(now.at(key), weight) - weight_of(was.at(key), weight)
+    } else {
+      0
+    }
+
+  if first <= Int.max_value() { total_after_change(was, now, key, first + 1, weight) }
+}

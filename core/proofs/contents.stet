@@ -1,0 +1,116 @@
+// What the counts of blocks mean, in terms of a file's pages.
+
+part of contents
+
+pub spec fn Contents.is_blank(self) -> Bool {
+  every index: Int { @pages.at(index) is none }
+}
+
+// Whether the byte at this offset has a block.
+pub spec fn Contents.has_block(self, layout: Layout, offset: Int) -> Bool {
+  has_block_in(@pages, layout, offset)
+}
+
+// The number of positions between two offsets that have no block.
+pub spec fn Contents.missing(self, layout: Layout, start: Int, end: Int) -> Int {
+  if 0 <= start < end {
+    missing_from(@pages, layout, start / layout.page_size, start, end)
+  } else {
+    0
+  }
+}
+
+// The number of blocks that lie wholly past an offset.
+pub spec fn Contents.past(self, layout: Layout, offset: Size) -> Int {
+  if offset >= @size { return 0 }
+
+  index = offset / layout.page_size
+  kept = (offset % layout.page_size).ceil_div(layout.block_size)
+  held_between(@pages.at(index), kept, most_blocks_in_page) + blocks_from(@pages, index + 1)
+}
+
+spec fn has_block_in(pages: Trie<Page>, layout: Layout, offset: Int) -> Bool {
+  at = offset % layout.page_size / layout.block_size
+  held_between(pages.at(offset / layout.page_size), at, at + 1) == 1
+}
+
+// The number of blocks that a page has at the positions from `first` up to `end`.
+spec fn held_between(slot: Page?, first: Int, end: Int) -> Int {
+  page = slot else return 0
+  stamps = page.stamps
+  Int(first <= 0 < end and stamps[0] != absent)
+    + Int(first <= 1 < end and stamps[1] != absent)
+    + Int(first <= 2 < end and stamps[2] != absent)
+    + Int(first <= 3 < end and stamps[3] != absent)
+}
+
+spec fn blocks_in(page: Page) -> Int { held_between(page, 0, most_blocks_in_page) }
+
+// The number of blocks in the pages from this one on.
+spec fn blocks_from(pages: Trie<Page>, first: Int) -> Int {
+  opaque
+
+  pages.total_from(first, blocks_in)
+}
+
+// The same as `missing`, for the pages from this one on.
+spec fn missing_from(pages: Trie<Page>, layout: Layout, index: Int, start: Int, end: Int) -> Int {
+  decreases (end - 1) / layout.page_size + 1 - index
+
+  if index > (end - 1) / layout.page_size { return 0 }
+
+  base = index * layout.page_size
+  first = max(start - base, 0) / layout.block_size
+  last = (min(end - base, layout.page_size) - 1) / layout.block_size
+  last
+    + 1
+    - first
+    - held_between(pages.at(index), first, last + 1)
+    + missing_from(pages, layout, index + 1, start, end)
+}
+
+// Whether `fewer` is `more` without one page.
+spec fn is_without(fewer: Trie<Page>, more: Trie<Page>, index: Int) -> Bool {
+  fewer.at(index) is none
+    and every other: Int { other == index or identical(fewer.at(other), more.at(other)) }
+    and every first: Int {
+      if first >= 0 {
+        blocks_from(more, first)
+          == blocks_from(fewer, first)
+            + if first <= index { held_between(more.at(index), 0, most_blocks_in_page) } else { 0 }
+      }
+    }
+}
+
+proof fn blocks_after_change(was: Trie<Page>, now: Trie<Page>, index: Int) {
+  require index <= Int.max_value()
+  require every other: Int { other == index or identical(now.at(other), was.at(other)) }
+  claim every first: Int {
+    if first >= 0 {
+      blocks_from(now, first) - blocks_from(was, first)
+        == if first <= index {
+          held_between(now.at(index), 0, most_blocks_in_page)
+            - held_between(was.at(index), 0, most_blocks_in_page)
+        } else {
+          0
+        }
+    }
+  } by {
+    trie.total_after_change(was, now, index, first, blocks_in)
+  }
+}
+
+proof fn skips_to(pages: Trie<Page>, first: Int, next: Int) {
+  require first <= next <= Int.max_value(), every index in first..next { pages.at(index) is none }
+  claim blocks_from(pages, first)
+    == held_between(pages.at(next), 0, most_blocks_in_page) + blocks_from(pages, next + 1)
+
+  trie.total_skips(pages, first, next, blocks_in)
+}
+
+proof fn no_blocks_from(pages: Trie<Page>, first: Int) {
+  require first >= 0, every index: Int { index < first or pages.at(index) is none }
+  claim blocks_from(pages, first) == 0
+
+  trie.total_of_none(pages, first, blocks_in)
+}
