@@ -15,11 +15,47 @@ pub type Space {
   pub readonly free: BlockCount,
   snapshots: SortedMap<Version, Snapshot> = SortedMap.new(),
 } where free <= capacity
+  claim @snapshots.is_valid()
+  claim every entry in @snapshots.entries() { entry.value.runs > 0 }
 
 type Snapshot { runs: Int = 0, kept: Heap<Kept> = Heap() }
 pub data Kept { since: Version, blocks: Int }
 
-pub fn Space.new(capacity: BlockCount) -> Space { Space { capacity, free: capacity } }
+// The number of open runs that began on this version.
+pub spec fn Space.runs_on(self, version: Version) -> Int {
+  claim result >= 0
+
+  @snapshots.get(version)?.runs else 0
+}
+
+// The number of old blocks that are kept.
+pub spec fn Space.kept(self) -> Int {
+  @snapshots.entries().sum(entry => entry.value.kept.items().sum(group => group.blocks))
+}
+
+// The number of those that this version had: they date from no later, and were still there.
+pub spec fn Space.kept_for(self, version: Version) -> Int {
+  @snapshots.entries()
+    .sum(entry => if entry.key >= version { seen_by(entry.value.kept.items(), version) } else { 0 })
+}
+
+pub spec fn seen_by(groups: [Kept], version: Version) -> Int {
+  groups.sum(group => if group.since <= version { group.blocks } else { 0 })
+}
+
+pub proof fn nothing_is_kept_without_runs(space: Space) {
+  require every version: Version { space.runs_on(version) == 0 }
+  claim space.kept() == 0
+
+  if space.snapshots.entries().first() is some(entry) { prove space.runs_on(entry.key) > 0 }
+}
+
+pub fn Space.new(capacity: BlockCount) -> Space {
+  claim result.capacity == capacity and result.free == capacity and result.kept() == 0
+  claim every version: Version { result.runs_on(version) == 0 }
+
+  Space { capacity, free: capacity }
+}
 
 // Takes this many blocks, or returns them if it's negative. If too few are free, it takes none and
 // returns false.
@@ -38,33 +74,103 @@ pub fn Space.release(edit self, blocks: Int) {
   @free += blocks
 }
 
-pub fn Space.oldest_snapshot(self) -> Version? { @snapshots.first()?.key }
+pub fn Space.oldest_snapshot(self) -> Version? {
+  claim every version: Version {
+    if @runs_on(version) > 0 { result is some(oldest) and oldest <= version }
+  }
+
+  @snapshots.first()?.key
+}
 
 pub fn Space.open_snapshot(edit self, version: Version) {
+  claim @free == old @free and @kept() == (old self).kept()
+  claim every other: Version {
+    @runs_on(other) == (old self).runs_on(other) + Int(other == version)
+  }
+
+  claim every other: Version { @kept_for(other) == (old self).kept_for(other) }
+
   @snapshots.get_or_insert(version, Snapshot {}).runs += 1
 }
 
 pub fn Space.close_snapshot(edit self, version: Version) {
-  edit snapshot = @snapshots.get(version) else panic("a run's snapshot is open")
-  snapshot.runs -= 1
-  if snapshot.runs > 0 { return }
+  claim @free + @kept() == old @free + (old self).kept()
+  claim if (old self).runs_on(version) > 1 { @free == old @free }
+  claim every other: Version {
+    @runs_on(other) == (old self).runs_on(other) - Int(other == version)
+  }
 
-  var kept = replace(edit snapshot.kept, Heap())
-  _ = @snapshots.remove(version)
-  previous = @snapshots.iter().less_than(version).descending().first()?.key else {
-    @release(kept.unordered().sum(old_blocks => old_blocks.blocks))
+  // No block is freed while an open run can see it.
+  claim every other: Version {
+    if @runs_on(other) > 0 { @kept_for(other) == (old self).kept_for(other) }
+  }
+
+  edit snapshot = @snapshots.get(version) else panic("a run's snapshot is open")
+  if snapshot.runs > 1 {
+    snapshot.runs -= 1
     return
   }
 
-  while kept.peek() is some(newest) and newest.since > previous {
-    @release(newest.blocks)
+  var kept = (@snapshots.remove(version) else panic("it was just found")).kept
+  previous = @snapshot_before(version) else {
+    @release(kept.unordered().sum(group => group.blocks))
+    return
+  }
+
+  @release(remove_after(edit kept, previous))
+  edit heir = @snapshots.get(previous) else panic("it was just found")
+  merge(edit heir.kept, kept)
+}
+
+fn Space.snapshot_before(self, version: Version) -> Version? {
+  claim if result is some(previous) { previous < version and @runs_on(previous) > 0 }
+  claim every other: Version {
+    if other < version and @runs_on(other) > 0 { result is some(previous) and other <= previous }
+  }
+
+  @snapshots.iter().less_than(version).descending().first()?.key
+}
+
+// Removes the blocks that are too new for this version, and returns how many there were.
+fn remove_after(edit kept: Heap<Kept>, version: Version) -> Int {
+  claim kept.items().sum(group => group.blocks) + result
+    == (old kept).items().sum(group => group.blocks)
+  claim every other: Version {
+    other > version or seen_by(kept.items(), other) == seen_by((old kept).items(), other)
+  }
+
+  var blocks = 0
+  while kept.peek() is some(newest) and newest.since > version {
+    invariant kept.items().sum(group => group.blocks) + blocks
+      == (old kept).items().sum(group => group.blocks)
+    invariant every other: Version {
+      other > version or seen_by(kept.items(), other) == seen_by((old kept).items(), other)
+    }
+
+    blocks += newest.blocks
     kept.pop(is_newer)
   }
 
-  // Moving the smaller heap into the larger keeps a value from being moved once for each snapshot.
-  edit heir = @snapshots.get(previous) else panic("it was just found")
-  if heir.kept.size < kept.size { swap(edit heir.kept, edit kept) }
-  for value in kept.unordered() { heir.kept.push(value, is_newer) }
+  blocks
+}
+
+// Moving the smaller heap into the larger keeps a value from being moved once for each snapshot.
+fn merge(edit kept: Heap<Kept>, take more: Heap<Kept>) {
+  spec both = (old kept).items() + (old more).items()
+  claim kept.items().sum(group => group.blocks) == both.sum(group => group.blocks)
+  claim every version: Version { seen_by(kept.items(), version) == seen_by(both, version) }
+
+  if kept.size < more.size { swap(edit kept, edit more) }
+  for done, group in more.unordered() {
+    invariant (kept.items() + more.items()[done..]).sum(each => each.blocks)
+      == both.sum(each => each.blocks)
+    invariant every version: Version {
+      seen_by(kept.items(), version) + seen_by(more.items()[done..], version)
+        == seen_by(both, version)
+    }
+
+    kept.push(group, is_newer)
+  }
 }
 
 // The blocks that one commit has replaced or removed, counted by the version that they date from.
@@ -86,8 +192,33 @@ pub fn Retired.add(edit self, since: Version, blocks: Int) {
 
 // If the newest snapshot can't see a block, no other can.
 pub fn Space.retire(edit self, retired: Retired) {
+  claim @free + @kept() == old @free + (old self).kept() + retired.blocks()
+  claim every version: Version { @runs_on(version) == (old self).runs_on(version) }
+
+  // Every block that an open run can see is kept.
+  claim every version: Version {
+    if @runs_on(version) > 0 {
+      @kept_for(version) == (old self).kept_for(version) + seen_by(retired.groups, version)
+    }
+  }
+
   newest = @snapshots.last()?.key
-  for group in retired.groups {
+  prove every version: Version {
+    if @runs_on(version) > 0 { newest is some(last) and version <= last }
+  }
+
+  for done, group in retired.groups {
+    invariant @snapshots.is_valid() and every entry in @snapshots.entries() { entry.value.runs > 0 }
+    invariant @free + @kept()
+      == old @free + (old self).kept() + retired.groups[..done].sum(each => each.blocks)
+    invariant every version: Version { @runs_on(version) == (old self).runs_on(version) }
+    invariant every version: Version {
+      if @runs_on(version) > 0 {
+        @kept_for(version)
+          == (old self).kept_for(version) + seen_by(retired.groups[..done], version)
+      }
+    }
+
     if newest is some(version) and version >= group.since {
       edit snapshot = @snapshots.get(version) else panic("it was just found")
       snapshot.kept.push(group, is_newer)
