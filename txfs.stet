@@ -34,6 +34,19 @@ pub port type Volume {
   runs_begun: Int = 0,
   loans: Map<Run, Loan> = Map(),
 }
+  // No block is lost or counted twice. Each is free, in a file, kept for a snapshot, or one run's.
+  claim @store.lent()
+    == @views.values().sum(open => open.shadow_blocks) + @loans.values().sum(loan => loan.blocks)
+
+  // A version is kept for just the runs that are open on it.
+  claim every version: Int {
+    @store.space.runs_on(version)
+      == @views.values().count(open => open.snapshot.version == version)
+        + @loans.values().count(loan => loan.version == version)
+  }
+
+  claim every run, _ in @views { run.number <= @runs_begun }
+  claim every run, _ in @loans { run.number <= @runs_begun }
 
 // Refers to a transaction. `token` is random, so that no other volume knows the run, even one that
 // has begun as many or that started as a copy of this one.

@@ -4,12 +4,14 @@ part of view
 
 // Publishes all of the run's changes, or none of them, and returns the version that has them.
 pub fn View.commit(take self, edit store: Store) -> Version fails Conflict {
+  require @snapshot.layout == store.latest.layout
   claim before Tree.next_version(_, _, _) { last View.find_conflict(_, _) returned none }
   claim before Tree.set_name(_, _, _, _) { Tree.next_version(_, _, _) returned _ }
   claim before Tree.remove_folder(_, _) { Tree.next_version(_, _, _) returned _ }
   claim before Tree.set_file(_, _, _, _) { Tree.next_version(_, _, _) returned _ }
   claim before Tree.patch_file(_, _, _, _, _, _, _) { Tree.next_version(_, _, _) returned _ }
   claim if fails { Tree.next_version never called }
+  claim has_ended(self, old store, store)
 
   // A run that only read saw one whole version, which was right at the time.
   version = @snapshot.version
@@ -29,13 +31,27 @@ pub fn View.commit(take self, edit store: Store) -> Version fails Conflict {
 
 pub fn View.abandon(take self, edit store: Store) {
   claim Tree.set_name never called and Tree.set_file never called and Tree.patch_file never called
+  claim has_ended(self, old store, store)
 
   store.space.release(@shadow_blocks)
   store.space.close_snapshot(@snapshot.version)
 }
 
+// Whether the store now has all of the run's blocks, and no longer keeps a version for it.
+pub spec fn has_ended(view: View, was: Store, now: Store) -> Bool {
+  now.lent() == was.lent() - view.shadow_blocks
+    and now.space.capacity == was.space.capacity
+    and every version: Version {
+      now.space.runs_on(version)
+        == was.space.runs_on(version) - Int(version == view.snapshot.version)
+    }
+}
+
 // Nothing here can fail.
 fn View.publish(take self, edit store: Store) {
+  proved require @snapshot.layout == store.latest.layout
+  claim has_ended(self, old store, store)
+
   // The snapshot goes first, so that nothing is kept or copied for it.
   store.space.close_snapshot(@snapshot.version)
   _ = take @snapshot
@@ -45,23 +61,51 @@ fn View.publish(take self, edit store: Store) {
   var retired = Retired.new(), files = @files.into_list()
   store.latest.edit_value(tree => {
     tree.next_version(@new_folders, @new_files)
-    for folder, draft in @folders {
-      for at in draft.bound {
-        binding = @names.value_at(at)
-        if binding.now == binding.before { continue }
-        node = binding.now.map(own => ids.node(own))
-        tree.set_name(ids.folder(folder), Name.new(@names.name_at(at)), node)
-      }
-
-      if draft.is_removed { tree.remove_folder(ids.folder(folder)) }
-    }
-
-    for (file, draft) in take files.take() {
-      draft.publish(ids.file(file), edit tree, edit store.changes, edit retired, oldest)
-    }
+    publish_names(@folders, @names, ids, edit tree)
+    publish_files(files.take(), ids, oldest, edit tree, edit store.changes, edit retired)
   })
 
   store.space.retire(retired)
+}
+
+fn publish_names(
+  folders: Map<Id, FolderDraft>,
+  names: Lookups<Binding>,
+  ids: NewIds,
+  edit tree: Tree,
+) {
+  claim tree.blocks() == (old tree).blocks()
+
+  for folder, draft in folders {
+    for at in draft.bound {
+      binding = names.value_at(at)
+      if binding.now == binding.before { continue }
+      node = binding.now.map(own => ids.node(own))
+      tree.set_name(ids.folder(folder), Name.new(names.name_at(at)), node)
+    }
+
+    if draft.is_removed { tree.remove_folder(ids.folder(folder)) }
+  }
+}
+
+fn publish_files(
+  take files: List<(Id, Draft)>,
+  ids: NewIds,
+  oldest_snapshot: Version?,
+  edit tree: Tree,
+  edit changes: Changes,
+  edit retired: Retired,
+) {
+  spec blocks = (old tree).blocks() + (old retired).blocks()
+  proved require every entry in files { entry.1.is_tail_in_block(tree.layout) }
+  claim tree.blocks() + retired.blocks() == blocks + files.sum(entry => entry.1.shadow_count())
+
+  for done, (file, draft) in take files {
+    invariant tree.blocks() + retired.blocks()
+      == blocks + (old files)[..done].sum(entry => entry.1.shadow_count())
+
+    draft.publish(ids.file(file), edit tree, edit changes, edit retired, oldest_snapshot)
+  }
 }
 
 // Gives the folders and the files that a run has made the ids after the tree's last ones.

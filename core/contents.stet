@@ -32,7 +32,7 @@ pub fn Layout.new(block_size: BlockSize) -> Layout {
 
 // A position with no block reads as zeros. No block lies wholly past `size`.
 pub type Contents {
-  pub readonly size: Int = 0,
+  pub readonly size: Size = 0,
   pub readonly block_count: Int = 0,
 
   // The version that last replaced the whole file, and whether any has changed a block since.

@@ -44,6 +44,47 @@ type Edits {
 const read_ahead_step = 2 << 10
 const most_read_ahead = 64 * read_ahead_step
 
+// Whether the appends that are waiting, and any more that there's room for, need no further block.
+pub spec fn Draft.is_tail_in_block(self, layout: Layout) -> Bool {
+  edits = @edits else return true
+  size = edits.shadows.size
+  @is_flushed()
+    or (edits.tail_room >= 0
+      and size > 0
+      and edits.shadows.has_block(layout, size - 1)
+      and size + edits.tail.size + edits.tail_room <= size.round_up(layout.block_size))
+}
+
+pub spec fn Draft.is_flushed(self) -> Bool {
+  edits = @edits else return true
+  edits.tail.size == 0 and edits.tail_room == 0
+}
+
+// The number of blocks that a write would take, and that resizing would take or return.
+pub spec fn Draft.write_cost(self, layout: Layout, offset: Size, count: Size) -> Int {
+  if count == 0 { return 0 }
+  edits =
+    @edits else return (offset + count).ceil_div(layout.block_size) - offset / layout.block_size
+  edits.shadows.missing(layout, offset, offset + count)
+}
+
+pub spec fn Draft.resize_cost(self, layout: Layout, size: Size) -> Int {
+  Int(@is_cut_bare(layout, size))
+    - if @edits is some(edits) { edits.shadows.past(layout, size) } else { 0 }
+}
+
+spec fn Draft.is_cut_bare(self, layout: Layout, size: Size) -> Bool {
+  size % layout.block_size != 0
+    and not (@edits is some(edits)
+      and (edits.shadows.has_block(layout, size - 1) or (edits.cut is some(cut) and cut <= size)))
+}
+
+pub spec fn Draft.ends_in_block(self, layout: Layout) -> Bool {
+  @edits is some(edits)
+    and edits.shadows.size > 0
+    and edits.shadows.has_block(layout, edits.shadows.size - 1)
+}
+
 pub fn Draft.new(file: Id) -> Draft { Draft { file } }
 
 pub fn Draft.shadow_count(self) -> Int { @edits?.shadows.block_count else 0 }
@@ -118,6 +159,8 @@ fn Draft.edits_to_change(edit self) -> edit Edits {
 }
 
 pub fn Draft.blocks_to_write(self, layout: Layout, offset: Size, count: Size) -> Int {
+  claim count == 0 or result == @write_cost(layout, offset, count)
+
   if @edits is some(edits) {
     return edits.shadows.missing_blocks(layout, offset, offset + count)
   }
@@ -126,7 +169,19 @@ pub fn Draft.blocks_to_write(self, layout: Layout, offset: Size, count: Size) ->
 }
 
 pub fn Draft.write(edit self, layout: Layout, offset: Size, bytes: [u8]) {
-  @edits_to_change().write(layout, offset, bytes)
+  claim @shadow_count()
+    == (old self).shadow_count() + (old self).write_cost(layout, offset, bytes.size)
+  claim @is_flushed() == (old self).is_flushed()
+  claim if not bytes.is_empty() and offset >= (old @edits?.shadows.size else 0) {
+    @ends_in_block(layout)
+  }
+
+  edit edits = @edits_to_change()
+  proof if old @edits is none and not bytes.is_empty() {
+    contents.blank_misses_all(edits.shadows, layout, offset, offset + bytes.size)
+  }
+
+  edits.write(layout, offset, bytes)
 }
 
 fn Edits.write(edit self, layout: Layout, offset: Size, bytes: [u8]) {
@@ -139,6 +194,9 @@ fn Edits.write(edit self, layout: Layout, offset: Size, bytes: [u8]) {
 // Call this after writing at the file's end, so that the next appends can use the rest of that
 // block.
 pub fn Draft.open_tail(edit self, layout: Layout) {
+  proved require @is_flushed() and @ends_in_block(layout)
+  claim @is_tail_in_block(layout) and @shadow_count() == (old self).shadow_count()
+
   edit edits = @edits_to_change()
   edits.tail_room = edits.shadows.size.round_up(layout.block_size) - edits.shadows.size
 }
@@ -153,9 +211,16 @@ pub inline fn Draft.append_to_tail(edit self, bytes: [u8]) -> Bool {
 }
 
 pub inline fn Draft.flush(edit self, layout: Layout) {
+  proved require @is_tail_in_block(layout)
+  claim @is_flushed() and @shadow_count() == (old self).shadow_count()
+
   edit edits = @edits else return
   edits.tail_room = 0
-  if not edits.tail.is_empty() { edits.write_tail(layout) }
+  if edits.tail.is_empty() { return }
+
+  spec size = edits.shadows.size
+  proof contents.misses_one_at_most(edits.shadows, layout, size - 1, size, size + edits.tail.size)
+  edits.write_tail(layout)
 }
 
 fn Edits.write_tail(edit self, layout: Layout) {
@@ -166,18 +231,27 @@ fn Edits.write_tail(edit self, layout: Layout) {
 // A cut inside a block needs a shadow of it, in which the commit zeroes what was cut off. The run
 // can't tell whether there will be anything there by then.
 fn Draft.needs_shadow_to_cut(self, layout: Layout, size: Size) -> Bool {
-  size % layout.block_size != 0
-    and not (@edits?.cut is some(cut) and cut <= size)
-    and @blocks_to_write(layout, size, 1) == 1
+  claim result == @is_cut_bare(layout, size)
+
+  if size % layout.block_size == 0 { return false }
+  edits = @edits else return true
+  proof contents.misses_one_at_most(edits.shadows, layout, size - 1, size, size + 1)
+  not (edits.cut is some(cut) and cut <= size)
+    and edits.shadows.missing_blocks(layout, size, size + 1) == 1
 }
 
 // This is negative if resizing would leave the run with fewer blocks.
 pub fn Draft.blocks_to_resize(self, layout: Layout, size: Size) -> Int {
+  claim result == @resize_cost(layout, size)
+
   freed = if @edits is some(edits) { edits.shadows.blocks_past(layout, size) } else { 0 }
   Int(@needs_shadow_to_cut(layout, size)) - freed
 }
 
 pub fn Draft.resize(edit self, layout: Layout, size: Size) {
+  claim @shadow_count() == (old self).shadow_count() + (old self).resize_cost(layout, size)
+  claim @is_flushed() == (old self).is_flushed()
+
   needs_shadow = @needs_shadow_to_cut(layout, size)
   edit edits = @edits_to_change()
   edits.shadows.resize(layout, size)
@@ -186,8 +260,15 @@ pub fn Draft.resize(edit self, layout: Layout, size: Size) {
   edits.cut = edits.surviving(size)
 }
 
-// Empties the file, and drops its shadow blocks. What the run has read still counts.
-pub fn Draft.clear(edit self) { @edits = Box.of(Edits { cut: 0 }) }
+// Replaces the file's contents, and drops its shadow blocks. What the run has read still counts.
+pub fn Draft.rewrite(edit self, layout: Layout, bytes: [u8]) {
+  claim @shadow_count() == bytes.size.ceil_div(layout.block_size) and @is_flushed()
+
+  var shadows = Contents.new()
+  proof if not bytes.is_empty() { contents.blank_misses_all(shadows, layout, 0, bytes.size) }
+  shadows.write(layout, 0, bytes)
+  @edits = Box.of(Edits { cut: 0, shadows })
+}
 
 pub fn Draft.remove(edit self) {
   @edits = none
@@ -206,6 +287,10 @@ pub fn Draft.publish(
   edit retired: Retired,
   oldest_snapshot: Version?,
 ) {
+  proved require @is_tail_in_block(tree.layout)
+  claim tree.blocks() + retired.blocks()
+    == (old tree).blocks() + (old retired).blocks() + @shadow_count()
+
   if @is_removed {
     _ = tree.set_file(file, none, edit retired)
     changes.forget(file)

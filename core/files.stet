@@ -79,73 +79,96 @@ fn View.write(
   bytes: [u8],
   charge: fn(Int) -> Bool fails RunEnded,
 ) {
+  proved require 0 <= at < @files.size and @files.value_at(at).is_flushed()
+
   if bytes.is_empty() { return }
 
   layout = @snapshot.layout
   blocks = @files.value_at(at).blocks_to_write(layout, offset, bytes.size)
   @make_room(path, offset + bytes.size, blocks, charge)
   @files.value_at(at).write(layout, offset, bytes)
+  @shadow_blocks += blocks
 }
 
 pub fn View.write_file(edit self, path: Str, bytes: [u8], charge: fn(Int) -> Bool fails RunEnded) {
   location = @locate(path) else fail Error { path, reason: :not_a_file }
-  layout = @snapshot.layout
-  blocks = bytes.size.ceil_div(layout.block_size)
-  at = match location.node {
+  blocks = bytes.size.ceil_div(@snapshot.layout.block_size)
+  match location.node {
     some(:file(file)) => {
-      existing = @draft_of(file)
-      @make_room(path, bytes.size, blocks - @files.value_at(existing).shadow_count(), charge)
-      existing
+      at = @draft_of(file)
+      @make_room(path, bytes.size, blocks - @files.value_at(at).shadow_count(), charge)
+      @rewrite(at, bytes)
     }
     some(:folder(_)) => fail Error { path, reason: :not_a_file }
     none => {
       @make_room(path, bytes.size, blocks, charge)
-      @new_files += 1
-      @bind(location, :file(-@new_files))
-      @draft_of(-@new_files)
+      @rewrite(@make_file(location), bytes)
     }
   }
+}
+
+// Returns the position of the new file's draft.
+fn View.make_file(edit self, location: Location) -> Int {
+  claim 0 <= result < @files.size and @files.value_at(result).shadow_count() == 0
+
+  @new_files += 1
+  @bind(location, :file(-@new_files))
+  at = @draft_of(-@new_files)
+  if @files.value_at(at).shadow_count() != 0 { panic("a new file's number hasn't been used") }
+  at
+}
+
+fn View.rewrite(edit self, at: Int, bytes: [u8]) {
+  require 0 <= at < @files.size
+  claim @shadow_blocks
+    == old @shadow_blocks
+      - (old @files).value_at(at).shadow_count()
+      + bytes.size.ceil_div(@snapshot.layout.block_size)
 
   edit draft = @files.value_at(at)
-  draft.clear()
-  draft.write(layout, 0, bytes)
+  replaced = draft.shadow_count()
+  draft.rewrite(@snapshot.layout, bytes)
+  @shadow_blocks += draft.shadow_count() - replaced
 }
 
 pub fn View.resize(edit self, path: Str, size: Size, charge: fn(Int) -> Bool fails RunEnded) {
   at = @open_file(path)
   layout = @snapshot.layout
-  @make_room(path, size, @files.value_at(at).blocks_to_resize(layout, size), charge)
+  blocks = @files.value_at(at).blocks_to_resize(layout, size)
+  @make_room(path, size, blocks, charge)
   @files.value_at(at).resize(layout, size)
+  @shadow_blocks += blocks
 }
 
 fn View.remove_file(edit self, file: Id, charge: fn(Int) -> Bool fails RunEnded) {
   at = @draft_of(file)
-  _ = @take_blocks(-@files.value_at(at).shadow_count(), charge)
+  blocks = @files.value_at(at).shadow_count()
+  if blocks != 0 and not charge(-blocks) { panic("returning blocks always succeeds") }
   @files.value_at(at).remove()
+  @shadow_blocks -= blocks
 }
 
 // A sparse file could be larger than its volume, but one write at a wild offset would then make
 // every run that reads the whole file run out of memory.
 fn View.make_room(
-  edit self,
+  self,
   path: Str,
   file_size: Int,
   more_blocks: Int,
   charge: fn(Int) -> Bool fails RunEnded,
 ) {
   if file_size > @snapshot.largest_file { fail Error { path, reason: :too_large } }
-  if not @take_blocks(more_blocks, charge) { fail Error { path, reason: :full } }
-}
-
-// A negative number returns blocks, which always succeeds.
-fn View.take_blocks(edit self, blocks: Int, charge: fn(Int) -> Bool fails RunEnded) -> Bool {
-  if blocks != 0 and not charge(blocks) { return false }
-  @shadow_blocks += blocks
-  true
+  if more_blocks != 0 and not charge(more_blocks) { fail Error { path, reason: :full } }
 }
 
 // Returns the position of the file's draft, which is ready for any use.
 inline fn View.open_file(edit self, path: Str) -> Int {
+  claim if succeeds {
+    0 <= result < @files.size and @files.value_at(result).is_flushed()
+  }
+
+  claim @shadow_blocks == old @shadow_blocks
+
   at = @find_draft(path)
   @files.value_at(at).flush(@snapshot.layout)
   at

@@ -7,6 +7,11 @@ import ./tree { Tree }
 
 pub data Store { latest: Frozen<Tree>, space: Space, changes: Changes = Changes.new() }
 
+// The number of blocks that open runs have: all that aren't free, in a file or kept for a snapshot.
+pub spec fn Store.lent(self) -> Int {
+  @space.capacity - @space.free - @latest.blocks() - @space.kept()
+}
+
 pub fn Store.new(blocks: BlockCount, block_size: BlockSize) -> Store {
   Store {
     latest: Frozen.of(Tree.new(Layout.new(block_size), blocks * block_size)),

@@ -22,7 +22,18 @@ pub type Tree {
 
 type Folder { names: Names = Names.new(), changed_in: Version = 0 }
 
-pub fn Tree.new(layout: Layout, largest_file: Size) -> Tree { Tree { layout, largest_file } }
+// The number of blocks that the files have.
+pub spec fn Tree.blocks(self) -> Int { @files.total_from(0, blocks_in) }
+
+spec fn blocks_in(contents: Contents) -> Int { contents.block_count }
+
+pub fn Tree.new(layout: Layout, largest_file: Size) -> Tree {
+  claim result.blocks() == 0 and result.version == 0
+
+  tree = Tree { layout, largest_file }
+  proof trie.total_of_none(tree.files, 0, blocks_in)
+  tree
+}
 
 pub fn Tree.names(self, folder: Id) -> read Names? { (try @folders.get(folder)).names }
 
@@ -59,9 +70,14 @@ pub fn Tree.remove_folder(edit self, folder: Id) { @folders.remove(folder) }
 
 // Makes, replaces or removes a whole file, and returns the size that it had.
 pub fn Tree.set_file(edit self, file: Id, take contents: Contents?, edit retired: Retired) -> Int {
+  claim @blocks() + retired.blocks()
+    == (old self).blocks() + (old retired).blocks() + (contents?.block_count else 0)
+
   if edit contents is some(whole) { whole.date(@version) }
   frozen: Frozen<Contents>? = if take contents is some(whole) { Frozen.of(whole) } else { none }
-  replaced = @files.put(file, frozen) else return 0
+  previous = @files.put(file, frozen)
+  proof trie.total_after_change(old @files, @files, file, 0, blocks_in)
+  replaced = previous else return 0
   replaced.retire(edit retired)
   replaced.size
 }
@@ -77,10 +93,14 @@ pub fn Tree.patch_file(
   written: Spans,
   edit retired: Retired,
 ) {
+  claim @blocks() + retired.blocks()
+    == (old self).blocks() + (old retired).blocks() + shadows.block_count
+
   var contents = (@files.remove(file) else panic("a run's names were validated")).into_owned()
   contents.retire_past(@layout, surviving, edit retired)
   contents.resize(@layout, surviving)
-  contents.resize(@layout, size)
+  if size > surviving { contents.resize(@layout, size) }
   contents.patch(@layout, shadows, written, @version, edit retired)
   @files.set(file, contents)
+  proof trie.total_after_change(old @files, @files, file, 0, blocks_in)
 }

@@ -2,6 +2,7 @@
 
 part commit, files
 
+import ./changes { Changes }
 import ./contents { Version }
 import ./draft { Draft }
 import ./failures { Changed, Conflict, Error, RunEnded }
@@ -30,6 +31,12 @@ pub type View {
   new_files: Int = 0,
   pub readonly shadow_blocks: Int = 0,
 }
+  // The count is of the blocks that the run's files really have.
+  claim @shadow_blocks == @files.values().sum(draft => draft.shadow_count())
+  claim every _, draft in @files { draft.is_tail_in_block(@snapshot.layout) }
+
+  // No call changes the version that a run sees.
+  claim every method { identical(@snapshot, old @snapshot) }
 
 // `bound` has the positions of the names in the folder that the run has set, even if it set them
 // back.

@@ -114,3 +114,63 @@ proof fn no_blocks_from(pages: Trie<Page>, first: Int) {
 
   trie.total_of_none(pages, first, blocks_in)
 }
+
+// Where there are no blocks yet, a range needs one for each position that it reaches.
+pub proof fn blank_misses_all(contents: Contents, layout: Layout, start: Size, end: Int) {
+  require contents.is_blank(), start < end <= Int.max_value()
+  claim contents.missing(layout, start, end)
+    == end.ceil_div(layout.block_size) - start / layout.block_size
+
+  blank_misses_from(contents.pages, layout, start / layout.page_size, start, end)
+}
+
+proof fn blank_misses_from(pages: Trie<Page>, layout: Layout, index: Int, start: Size, end: Int) {
+  require every key: Int { pages.at(key) is none }
+  require start < end,
+    start / layout.page_size <= index <= (end - 1) / layout.page_size,
+    index <= Int.max_value()
+  require end <= Int.max_value()
+  decreases (end - 1) / layout.page_size - index
+  claim missing_from(pages, layout, index, start, end)
+    == (end - 1) / layout.block_size + 1 - max(start, index * layout.page_size) / layout.block_size
+
+  base = index * layout.page_size
+  pages_are_whole_blocks(layout, index, max(start - base, 0))
+  pages_are_whole_blocks(layout, index, min(end - base, layout.page_size) - 1)
+  pages_are_whole_blocks(layout, index + 1, 0)
+  if index < (end - 1) / layout.page_size {
+    blank_misses_from(pages, layout, index + 1, start, end)
+  }
+}
+
+proof fn pages_are_whole_blocks(layout: Layout, index: Int, at: Int) {
+  require index >= 0, at >= 0
+  claim (index * layout.page_size + at) / layout.block_size
+    == index * (layout.page_size / layout.block_size) + at / layout.block_size
+  claim (layout.page_size - 1) / layout.block_size + 1 == layout.page_size / layout.block_size
+}
+
+// A range within the block of the byte at `offset` needs just that block.
+pub proof fn misses_one_at_most(
+  contents: Contents,
+  layout: Layout,
+  offset: Size,
+  start: Size,
+  end: Int,
+) {
+  require start < end
+  require start / layout.block_size == offset / layout.block_size == (end - 1) / layout.block_size
+  claim contents.missing(layout, start, end) == Int(not contents.has_block(layout, offset))
+
+  same_block(layout, offset, start)
+  same_block(layout, offset, end - 1)
+}
+
+proof fn same_block(layout: Layout, a: Int, b: Int) {
+  require a >= 0, b >= 0, a / layout.block_size == b / layout.block_size
+  claim a / layout.page_size == b / layout.page_size
+  claim a % layout.page_size / layout.block_size == b % layout.page_size / layout.block_size
+
+  pages_are_whole_blocks(layout, a / layout.page_size, a % layout.page_size)
+  pages_are_whole_blocks(layout, b / layout.page_size, b % layout.page_size)
+}
