@@ -103,12 +103,19 @@ pub fn LocalRun.resize(edit self, volume: port Volume, path: Str, size: Size)
 // The steps that hold the volume's lock
 
 internal fn Volume.lend_view(edit self) -> (Run, View) uses Random {
+  claim not (old @loans).has(result.0) and @has_left_others(old self, result.0)
+  claim identical(result.1.snapshot, @store.latest) and result.1.shadow_blocks == 0
+
   run = @next_run()
   @loans[run] = Loan { version: @version() }
   (run, View.open(edit @store))
 }
 
 internal fn Volume.charge(edit self, run: Run, blocks: Int) -> Bool fails RunEnded {
+  claim @has_left_others(old self, run)
+  claim fails == not (old @loans).has(run)
+  claim succeeds or identical(self, old self)
+
   edit loan = @loans.get(run) else fail RunEnded {}
   if not @store.space.charge(blocks) { return false }
   loan.blocks += blocks
@@ -117,11 +124,22 @@ internal fn Volume.charge(edit self, run: Run, blocks: Int) -> Bool fails RunEnd
 
 internal fn Volume.commit_view(edit self, run: Run, take ended: View) -> Int
     fails Conflict | RunEnded {
+  claim @has_left_others(old self, run)
+  claim if fails Conflict(_) { view.has_left_no_trace(ended, old @store, @store) }
+  claim if fails RunEnded(_) { identical(self, old self) }
+
   end_loan(edit @loans, run, ended)
   ended.commit(edit @store)
 }
 
 internal fn Volume.abandon_view(edit self, run: Run, take ended: View) fails RunEnded {
+  claim @has_left_others(old self, run)
+  claim if succeeds {
+    view.has_left_no_trace(ended, old @store, @store)
+  } else {
+    identical(self, old self)
+  }
+
   end_loan(edit @loans, run, ended)
   ended.abandon(edit @store)
 }

@@ -45,6 +45,17 @@ pub port type Volume {
         + @loans.values().count(loan => loan.version == version)
   }
 
+  // Only a commit changes the committed tree, and nothing changes the version that a run sees.
+  claim every method except [commit, commit_view] {
+    identical(@store.latest, old @store.latest) and identical(@store.changes, old @store.changes)
+  }
+  claim every method {
+    every run, open in old @views {
+      if @views.get(run) is some(now) { identical(now.snapshot, open.snapshot) }
+    }
+  }
+
+  claim @store.is_in_order()
   claim every run, _ in @views { run.number <= @runs_begun }
   claim every run, _ in @loans { run.number <= @runs_begun }
 
@@ -52,8 +63,19 @@ pub port type Volume {
 // has begun as many or that started as a copy of this one.
 pub type Run { number: Int, token: Int }
 
+// Whether every other run is just as it was, with the same snapshot, reads and changes.
+spec fn Volume.has_left_others(self, was: Volume, run: Run) -> Bool {
+  every other: Run {
+    other == run
+      or (identical(@views.get(other), was.views.get(other))
+        and @loans.get(other) == was.loans.get(other))
+  }
+}
+
 // Returns a volume with an empty root folder.
 pub fn Volume.new(blocks: BlockCount, block_size: BlockSize = 4096) -> Volume {
+  claim result.free_blocks() == blocks and result.store.space.capacity == blocks
+
   Volume { store: Store.new(blocks, block_size) }
 }
 
@@ -63,7 +85,14 @@ pub fn Volume.version(self) -> Int { @store.latest.version }
 pub fn Volume.open_runs(self) -> Size { @views.size + @loans.size }
 
 // Counts the blocks that aren't in a file, in a run's changes, or kept for a run that can see them.
-pub fn Volume.free_blocks(self) -> Int { @store.space.free }
+pub fn Volume.free_blocks(self) -> Int {
+  // Once every run has ended, each block is free or in a file.
+  claim if @open_runs() == 0 { result == @store.space.capacity - @store.latest.blocks() } by {
+    space.nothing_is_kept_without_runs(@store.space)
+  }
+
+  @store.space.free
+}
 
 // Counts the blocks that hold a run's changes.
 pub fn Volume.shadow_blocks(self, run: Run) -> Int fails RunEnded {
@@ -74,6 +103,11 @@ pub fn Volume.shadow_blocks(self, run: Run) -> Int fails RunEnded {
 
 // Starts a run. End it with `commit` or `abandon`, since the volume keeps its version till then.
 pub fn Volume.begin(edit self) -> Run uses Random {
+  claim not (old @views).has(result) and @has_left_others(old self, result)
+  claim @views.get(result) is some(open)
+    and identical(open.snapshot, @store.latest)
+    and open.shadow_blocks == 0
+
   run = @next_run()
   @views[run] = View.open(edit @store)
   run
@@ -88,6 +122,13 @@ fn Volume.next_run(edit self) -> Run {
 // publishes none. Either way the run has ended. A run that changed nothing never conflicts, and
 // returns the version that it saw.
 pub fn Volume.commit(edit self, run: Run) -> Int fails Conflict | RunEnded {
+  claim not @views.has(run) and @has_left_others(old self, run)
+  claim match (old @views).get(run) {
+    some(open) =>
+      succeeds or (fails Conflict(_) and view.has_left_no_trace(open, old @store, @store))
+    none => fails RunEnded(_) and identical(self, old self)
+  }
+
   ended = @views.swap_remove(run) else fail RunEnded {}
   ended.commit(edit @store)
 }
@@ -95,6 +136,12 @@ pub fn Volume.commit(edit self, run: Run) -> Int fails Conflict | RunEnded {
 // Throws away the run's changes. It does nothing if the run isn't open on this volume, so it's safe
 // in any code that cleans up.
 pub fn Volume.abandon(edit self, run: Run) {
+  claim not @views.has(run) and @has_left_others(old self, run)
+  claim match (old @views).get(run) {
+    some(open) => view.has_left_no_trace(open, old @store, @store)
+    none => identical(self, old self)
+  }
+
   ended = @views.swap_remove(run) else return
   ended.abandon(edit @store)
 }
@@ -116,27 +163,37 @@ pub fn transact<E>(volume: port Volume, work: fn(Run) fails E) -> Int
 
 // Says what's at the path, or returns none if nothing is.
 pub fn Volume.kind(edit self, run: Run, path: Str) -> Kind? fails Error | RunEnded {
+  claim @has_left_others(old self, run)
+
   view_of(edit @views, run).kind(path)
 }
 
 // Returns a folder's entries, sorted by the bytes of their names.
 pub fn Volume.list(edit self, run: Run, path: Str) -> List<Entry> fails Error | RunEnded {
+  claim @has_left_others(old self, run)
+
   view_of(edit @views, run).list(path)
 }
 
 // Makes an empty folder inside one that exists.
 pub fn Volume.make_folder(edit self, run: Run, path: Str) fails Error | RunEnded {
+  claim @has_left_others(old self, run)
+
   view_of(edit @views, run).make_folder(path)
 }
 
 // Removes a file or an empty folder. Removing a folder counts as listing it.
 pub fn Volume.remove(edit self, run: Run, path: Str) fails Error | RunEnded {
+  claim @has_left_others(old self, run)
+
   view_of(edit @views, run).remove(path, blocks => @store.space.charge(blocks))
 }
 
 // Moves a file or a folder, without copying or reading what's in it. A file replaces any file at
 // the new path, and otherwise that has to be free.
 pub fn Volume.rename(edit self, run: Run, old_path: Str, new_path: Str) fails Error | RunEnded {
+  claim @has_left_others(old self, run)
+
   view_of(edit @views, run).rename(old_path, new_path, blocks => @store.space.charge(blocks))
 }
 
@@ -144,6 +201,8 @@ pub fn Volume.rename(edit self, run: Run, old_path: Str, new_path: Str) fails Er
 // itself. A write depends on none.
 
 pub fn Volume.size(edit self, run: Run, path: Str) -> Size fails Error | RunEnded {
+  claim @has_left_others(old self, run)
+
   view_of(edit @views, run).size(path)
 }
 
@@ -154,35 +213,47 @@ pub fn Volume.read_file(edit self, run: Run, path: Str) -> List<u8> fails Error 
 // Returns `count` bytes, or fewer if the file ends first.
 pub fn Volume.read_at(edit self, run: Run, path: Str, offset: Size, count: Size) -> List<u8>
     fails Error | RunEnded {
+  claim @has_left_others(old self, run)
+
   view_of(edit @views, run).read_at(path, offset, count)
 }
 
 // Like `read_at`, but fills the start of the caller's buffer, and returns how many bytes it read.
 pub fn Volume.read_into(edit self, run: Run, path: Str, offset: Size, edit buffer: [u8]) -> Size
     fails Error | RunEnded {
+  claim @has_left_others(old self, run)
+
   view_of(edit @views, run).read_into(path, offset, edit buffer)
 }
 
 // Replaces all of a file's contents, and makes the file if it's missing.
 pub fn Volume.write_file(edit self, run: Run, path: Str, bytes: [u8]) fails Error | RunEnded {
+  claim @has_left_others(old self, run)
+
   view_of(edit @views, run).write_file(path, bytes, blocks => @store.space.charge(blocks))
 }
 
 // Writes into a file that exists. If that's past its end, the gap reads as zeros.
 pub fn Volume.write_at(edit self, run: Run, path: Str, offset: Size, bytes: [u8])
     fails Error | RunEnded {
+  claim @has_left_others(old self, run)
+
   view_of(edit @views, run).write_at(path, offset, bytes, blocks => @store.space.charge(blocks))
 }
 
 // Writes at the end of a file that exists. This reads its size, so of two runs that append to the
 // same file, the second to commit is refused.
 pub fn Volume.append(edit self, run: Run, path: Str, bytes: [u8]) fails Error | RunEnded {
+  claim @has_left_others(old self, run)
+
   view_of(edit @views, run).append(path, bytes, blocks => @store.space.charge(blocks))
 }
 
 // Cuts a file short, or extends it with zeros. If the new end is inside a block, that can take one
 // shadow block.
 pub fn Volume.resize(edit self, run: Run, path: Str, size: Size) fails Error | RunEnded {
+  claim @has_left_others(old self, run)
+
   view_of(edit @views, run).resize(path, size, blocks => @store.space.charge(blocks))
 }
 

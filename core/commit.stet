@@ -12,6 +12,7 @@ pub fn View.commit(take self, edit store: Store) -> Version fails Conflict {
   claim before Tree.patch_file(_, _, _, _, _, _, _) { Tree.next_version(_, _, _) returned _ }
   claim if fails { Tree.next_version never called }
   claim has_ended(self, old store, store)
+  claim if fails { has_left_no_trace(self, old store, store) }
 
   // A run that only read saw one whole version, which was right at the time.
   version = @snapshot.version
@@ -31,7 +32,7 @@ pub fn View.commit(take self, edit store: Store) -> Version fails Conflict {
 
 pub fn View.abandon(take self, edit store: Store) {
   claim Tree.set_name never called and Tree.set_file never called and Tree.patch_file never called
-  claim has_ended(self, old store, store)
+  claim has_ended(self, old store, store) and has_left_no_trace(self, old store, store)
 
   store.space.release(@shadow_blocks)
   store.space.close_snapshot(@snapshot.version)
@@ -40,10 +41,26 @@ pub fn View.abandon(take self, edit store: Store) {
 // Whether the store now has all of the run's blocks, and no longer keeps a version for it.
 pub spec fn has_ended(view: View, was: Store, now: Store) -> Bool {
   now.lent() == was.lent() - view.shadow_blocks
+    and (now.is_in_order() or not was.is_in_order())
     and now.space.capacity == was.space.capacity
     and every version: Version {
       now.space.runs_on(version)
         == was.space.runs_on(version) - Int(version == view.snapshot.version)
+    }
+}
+
+// Whether everything that's committed is as it was, and the run has returned exactly the blocks it
+// took. The last run on an old version also frees what was kept for it, but nothing that another
+// open run can see.
+pub spec fn has_left_no_trace(view: View, was: Store, now: Store) -> Bool {
+  version = view.snapshot.version
+  is_last_on_old_version = was.space.runs_on(version) == 1 and was.space.keeps_any_from(version)
+  identical(now.latest, was.latest)
+    and identical(now.changes, was.changes)
+    and now.space.free == was.space.free + view.shadow_blocks + was.space.kept() - now.space.kept()
+    and (is_last_on_old_version or now.space.free == was.space.free + view.shadow_blocks)
+    and every open: Version {
+      now.space.runs_on(open) == 0 or now.space.kept_for(open) == was.space.kept_for(open)
     }
 }
 

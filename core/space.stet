@@ -39,6 +39,11 @@ pub spec fn Space.kept_for(self, version: Version) -> Int {
     .sum(entry => if entry.key >= version { seen_by(entry.value.kept.items(), version) } else { 0 })
 }
 
+// Whether anything is kept for this version or a later one.
+pub spec fn Space.keeps_any_from(self, version: Version) -> Bool {
+  any entry in @snapshots.entries() { entry.key >= version and entry.value.kept.size > 0 }
+}
+
 pub spec fn seen_by(groups: [Kept], version: Version) -> Int {
   groups.sum(group => if group.since <= version { group.blocks } else { 0 })
 }
@@ -52,7 +57,9 @@ pub proof fn nothing_is_kept_without_runs(space: Space) {
 
 pub fn Space.new(capacity: BlockCount) -> Space {
   claim result.capacity == capacity and result.free == capacity and result.kept() == 0
-  claim every version: Version { result.runs_on(version) == 0 }
+  claim every version: Version {
+    result.runs_on(version) == 0 and not result.keeps_any_from(version)
+  }
 
   Space { capacity, free: capacity }
 }
@@ -89,13 +96,24 @@ pub fn Space.open_snapshot(edit self, version: Version) {
   }
 
   claim every other: Version { @kept_for(other) == (old self).kept_for(other) }
+  claim every other: Version {
+    (old self).keeps_any_from(other) or not @keeps_any_from(other)
+  }
 
   @snapshots.get_or_insert(version, Snapshot {}).runs += 1
 }
 
 pub fn Space.close_snapshot(edit self, version: Version) {
   claim @free + @kept() == old @free + (old self).kept()
-  claim if (old self).runs_on(version) > 1 { @free == old @free }
+  claim if (old self).runs_on(version) > 1 or not (old self).keeps_any_from(version) {
+    @free == old @free
+  }
+
+  claim every other: Version {
+    other < version or (old self).keeps_any_from(other) or not @keeps_any_from(other)
+  }
+
+  claim (old self).runs_on(version) > 0
   claim every other: Version {
     @runs_on(other) == (old self).runs_on(other) - Int(other == version)
   }
@@ -139,8 +157,11 @@ fn remove_after(edit kept: Heap<Kept>, version: Version) -> Int {
     other > version or seen_by(kept.items(), other) == seen_by((old kept).items(), other)
   }
 
+  claim (old kept).size > 0 or result == 0
+
   var blocks = 0
   while kept.peek() is some(newest) and newest.since > version {
+    invariant (old kept).size > 0 or (blocks == 0 and kept.size == 0)
     invariant kept.items().sum(group => group.blocks) + blocks
       == (old kept).items().sum(group => group.blocks)
     invariant every other: Version {
@@ -195,6 +216,12 @@ pub fn Space.retire(edit self, retired: Retired) {
   claim @free + @kept() == old @free + (old self).kept() + retired.blocks()
   claim every version: Version { @runs_on(version) == (old self).runs_on(version) }
 
+  claim every version: Version {
+    (old self).keeps_any_from(version)
+      or not @keeps_any_from(version)
+      or any open: Version { open >= version and @runs_on(open) > 0 }
+  }
+
   // Every block that an open run can see is kept.
   claim every version: Version {
     if @runs_on(version) > 0 {
@@ -212,6 +239,12 @@ pub fn Space.retire(edit self, retired: Retired) {
     invariant @free + @kept()
       == old @free + (old self).kept() + retired.groups[..done].sum(each => each.blocks)
     invariant every version: Version { @runs_on(version) == (old self).runs_on(version) }
+    invariant every version: Version {
+      (old self).keeps_any_from(version)
+        or not @keeps_any_from(version)
+        or (newest is some(last) and last >= version and @runs_on(last) > 0)
+    }
+
     invariant every version: Version {
       if @runs_on(version) > 0 {
         @kept_for(version)

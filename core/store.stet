@@ -1,7 +1,7 @@
 // What all of a volume's runs share. A run needs it only to begin, to take blocks and to end.
 
 import ./changes { Changes }
-import ./contents { BlockSize, Layout }
+import ./contents { BlockSize, Layout, Version }
 import ./space { BlockCount, Space }
 import ./tree { Tree }
 
@@ -10,6 +10,12 @@ pub data Store { latest: Frozen<Tree>, space: Space, changes: Changes = Changes.
 // The number of blocks that open runs have: all that aren't free, in a file or kept for a snapshot.
 pub spec fn Store.lent(self) -> Int {
   @space.capacity - @space.free - @latest.blocks() - @space.kept()
+}
+
+// No run is on a version that's still to come, and no block of the latest one is old.
+pub spec fn Store.is_in_order(self) -> Bool {
+  not @space.keeps_any_from(@latest.version)
+    and every version: Version { version <= @latest.version or @space.runs_on(version) == 0 }
 }
 
 pub fn Store.new(blocks: BlockCount, block_size: BlockSize) -> Store {
