@@ -393,9 +393,7 @@ fn Page.write(edit self, layout: Layout, at: Int, bytes: [u8]) {
 
 // Takes the bytes of `shadow` that are in `written`, where the page is at the offset `base`.
 fn Page.lay_over(edit self, layout: Layout, take shadow: Page, written: Spans, base: Int) {
-  var is_hidden = true
-  written.each_gap(base + @start, base + @start + @bytes.size, (_, _) => { is_hidden = false })
-  if is_hidden {
+  if written.first_gap(base + @start, base + @start + @bytes.size) is none {
     self = shadow
     return
   }

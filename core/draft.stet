@@ -117,7 +117,11 @@ pub fn Draft.read_size(edit self, tree: Tree) -> Int {
 // That goes past the end of the file too, since finding nothing there is an answer.
 pub inline fn Draft.each_dependency(self, start: Int, end: Int, visit: fn(Int, Int)) {
   edits = @edits else return visit(start, end)
-  edits.written.each_gap(start, edits.surviving(end), visit)
+  var at = start
+  while edits.written.first_gap(at, edits.surviving(end)) is some(gap) {
+    visit(gap.start, gap.end)
+    at = gap.end
+  }
 }
 
 // A small read spends nearly all of its time waiting for memory. So each one also fetches the next
@@ -313,11 +317,9 @@ pub fn Draft.publish(
 
   // A byte that comes or goes has changed too, even if it's only a zero in a gap.
   edits.written.add(Span { start: surviving, end: max(size_before, size) })
-  edits.written.each(
-    span => changes.record(
-      file,
-      Change { start: span.start, end: span.end, version },
-      oldest_snapshot,
-    )
-  )
+  var at = 0
+  while edits.written.first_in(at, Size.largest()) is some(span) {
+    changes.record(file, Change { start: span.start, end: span.end, version }, oldest_snapshot)
+    at = span.end
+  }
 }

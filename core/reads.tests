@@ -12,7 +12,11 @@ test "the log agrees with sets of spans, and stays small when bytes are read aga
 
   var expected = List<Read>()
   for file in [0, 2] {
-    spans[file].each(span => expected.push(Read { file, start: span.start, end: span.end }))
+    var at = 0
+    while spans[file].first_in(at, Size.largest()) is some(span) {
+      expected.push(Read { file, start: span.start, end: span.end })
+      at = span.end
+    }
   }
 
   expect reads.of_files(file => file != 1) == expected

@@ -8,81 +8,139 @@ pub data Span { start: Int, end: Int }
 
 // Sorted spans that don't overlap or touch. No span or page is empty.
 pub type Spans { pages: List<List<Span>> = [] }
+  claim are_in_order(@pages)
 
-pub fn Spans.new() -> Spans { Spans {} }
+spec fn are_in_order(pages: [List<Span>]) -> Bool {
+  (every page in pages { page.size > 0 and is_in_order(page) }) and every later in 0..pages.size {
+    every earlier in 0..later {
+      pages[earlier][pages[earlier].size - 1].end < pages[later][0].start
+    }
+  }
+}
+
+spec fn is_in_order(page: [Span]) -> Bool {
+  every later, span in page {
+    span.start < span.end and every earlier in 0..later { page[earlier].end < span.start }
+  }
+}
+
+pub spec fn Spans.covers(self, at: Int) -> Bool {
+  opaque
+
+  any page in @pages { page_covers(page, at) }
+}
+
+spec fn page_covers(page: [Span], at: Int) -> Bool {
+  any span in page { span.start <= at < span.end }
+}
+
+pub fn Spans.new() -> Spans {
+  claim every at: Int { not result.covers(at) }
+
+  Spans {}
+}
 
 // Returns the first span that has any bytes between `start` and `end`, cut down to those bytes.
 pub fn Spans.first_in(self, start: Int, end: Int) -> Span? {
+  claim every at in start..(result?.start else end) { not @covers(at) }
+  claim if result is some(found) {
+    start <= found.start < found.end <= end and every at in found.start..found.end { @covers(at) }
+  }
+
   page = try @pages.get(@pages.partition_point(page => end_of(page) <= start))
   span = page[page.partition_point(span => span.end <= start)]
   part = Span { start: max(span.start, start), end: min(span.end, end) }
   if part.start < part.end { part } else { none }
 }
 
-// Calls `visit` with each stretch between `start` and `end` that no span covers.
-pub fn Spans.each_gap(self, start: Int, end: Int, visit: fn(Int, Int)) {
+// Returns the first stretch between `start` and `end` that no span covers.
+pub fn Spans.first_gap(self, start: Int, end: Int) -> Span? {
+  claim every at in start..(result?.start else end) { @covers(at) }
+  claim if result is some(gap) {
+    start <= gap.start < gap.end <= end and every at in gap.start..gap.end { not @covers(at) }
+  }
+
   var at = start
   while @first_in(at, end) is some(span) {
-    if at < span.start { visit(at, span.start) }
+    invariant start <= at and every earlier in start..at { @covers(earlier) }
+
+    if at < span.start { return Span { start: at, end: span.start } }
     at = span.end
   }
 
-  if at < end { visit(at, end) }
-}
-
-pub fn Spans.each(self, visit: fn(Span)) {
-  for page in @pages {
-    for span in page { visit(span) }
-  }
+  if at < end { Span { start: at, end } } else { none }
 }
 
 pub fn Spans.add(edit self, span: Span) {
+  claim every at: Int {
+    @covers(at) == ((old self).covers(at) or span.start <= at < span.end)
+  }
+
   if span.start >= span.end { return }
   if @pages.is_empty() {
     @pages.push([span])
     return
   }
 
-  // First gather every span that the new one touches into one page.
+  // The span touches the pages from `first` to `last`, and covers any that lie between those two.
   first = min(@pages.partition_point(page => end_of(page) < span.start), @pages.size - 1)
-  var after = first + 1
-  while after < @pages.size and @pages[after][0].start <= span.end {
-    moved = replace(edit @pages[after], [])
-    @pages[first].append(moved)
-    after += 1
+  var last = first
+  while last + 1 < @pages.size and @pages[last + 1][0].start <= span.end {
+    invariant first <= last < @pages.size and (last == first or @pages[last][0].start <= span.end)
+
+    last += 1
   }
 
-  if after > first + 1 { @pages.remove_range(first + 1, after) }
-
-  paint(edit @pages[first], span)
-  while @pages[first].size > page_size {
-    upper = @pages[first].split_off(@pages[first].size - page_size / 2)
-    @pages.insert(first + 1, upper)
+  var page = replace(edit @pages[first], [])
+  if last > first {
+    page.append(replace(edit @pages[last], []))
+    @pages.remove_range(first + 1, last + 1)
   }
+
+  paint(edit page, span)
+  @pages[first] = page
+  if @pages[first].size > page_size { @split(first) }
+}
+
+fn Spans.split(edit self, at: Int) {
+  require 0 <= at < @pages.size and @pages[at].size >= 2
+  claim every offset: Int { @covers(offset) == (old self).covers(offset) }
+
+  upper = @pages[at].split_off(@pages[at].size / 2)
+  @pages.insert(at + 1, upper)
 }
 
 // Uncovers every byte from `offset` on.
 pub fn Spans.remove_from(edit self, offset: Int) {
-  while not @pages.is_empty() {
-    edit page = @pages[@pages.size - 1]
-    edit last = page[page.size - 1]
-    if last.start < offset {
-      last.end = min(last.end, offset)
-      return
-    }
+  claim every at: Int { @covers(at) == ((old self).covers(at) and at < offset) }
 
-    _ = page.pop()
-    if page.is_empty() { _ = @pages.pop() }
-  }
+  @pages.truncate(@pages.partition_point(page => page[0].start < offset))
+  edit page = @pages.last() else return
+  page.truncate(page.partition_point(span => span.start < offset))
+  edit last = page[page.size - 1]
+  last.end = min(last.end, offset)
 }
 
 fn end_of(page: [Span]) -> Int { page[page.size - 1].end }
 
 // Adds a span to one page, and joins it to those that it touches.
 fn paint(edit page: List<Span>, span: Span) {
+  proved require page.size > 0, is_in_order(page), span.start < span.end
+  claim page.size > 0 and is_in_order(page)
+  claim page[0].start == min((old page)[0].start, span.start)
+  claim page[page.size - 1].end == max((old page)[old page.size - 1].end, span.end)
+  claim every at: Int {
+    page_covers(page, at) == (page_covers(old page, at) or span.start <= at < span.end)
+  }
+
   first = page.partition_point(other => other.end < span.start)
   var after = first
-  while after < page.size and page[after].start <= span.end { after += 1 }
+  while after < page.size and page[after].start <= span.end {
+    invariant first <= after <= page.size and (after == first or page[after - 1].start <= span.end)
+
+    after += 1
+  }
+
   if after == first {
     page.insert(first, span)
     return

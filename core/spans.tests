@@ -35,7 +35,10 @@ test "spans agree with a flag for each byte" (seed: u32) {
       expect spans.to_list() == spans_of(flags)
 
       var gaps = List<Int>()
-      spans.each_gap(start, size, (low, high) => for at in low..high { gaps.push(at) })
+      while spans.first_gap(gaps.last().map(at => at + 1) else start, size) is some(gap) {
+        for at in gap.start..gap.end { gaps.push(at) }
+      }
+
       expect gaps == List.filled_by(size, at => at).filter(at => at >= start and not flags[at])
     }
   }
