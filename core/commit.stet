@@ -194,7 +194,7 @@ fn View.find_file_conflict(self, store: Store) -> Conflict? {
   is_changed = @files.map((file, _) => store.changes.is_changed(file, version))
   if not is_changed.has(true) { return none }
 
-  ranges = @reads.of_files(at => is_changed[at])
+  ranges = @reads.of_files(is_changed)
   var next = 0
   for at, has_changed in is_changed {
     if not has_changed { continue }

@@ -19,7 +19,7 @@ test "the log agrees with sets of spans, and stays small when bytes are read aga
     }
   }
 
-  expect reads.of_files(file => file != 1) == expected
+  expect reads.of_files([true, false, true]) == expected
 
   for _ in 0..2 * least_to_merge { reads.add(0, 0, 1) }
   expect reads.log.size <= least_to_merge
