@@ -152,6 +152,9 @@ fn View.has_changes(self) -> Bool {
 // This looks only at what the run has read, and never at the other commits one by one. Names come
 // first, since the rest means little for a file or a folder that's gone.
 fn View.find_conflict(self, store: Store) -> Conflict? {
+  claim result is not none or store.latest.version == @snapshot.version or not @is_stale(store)
+  claim if result is some(conflict) { @is_stale_in(store, conflict.changed) }
+
   tree = store.latest.value
   if tree.version == @snapshot.version { return none }
 
@@ -171,13 +174,28 @@ fn View.find_conflict(self, store: Store) -> Conflict? {
 // Finds a name that now means something else, in the first folder that has one. A folder that's
 // gone doesn't count as changed, but the run read a name on the way to it, which has.
 fn View.find_name_conflict(self, latest: Tree, is_changed: [Bool]) -> Conflict? {
+  proved require is_changed.size == @folders.size
+  proved require every at, has_changed in is_changed {
+    has_changed == latest.is_listing_changed(@folders.key_at(at), @snapshot.version)
+  }
+
+  claim (result is not none) == @has_stale_name(latest)
+  claim result is none or result?.changed == :name
+
   var first_folder = is_changed.size, first_name: Int? = none
   for at in 0..@names.count() {
+    invariant if first_name is some(stale) {
+      @is_name_stale(latest, stale)
+    } else {
+      first_folder == is_changed.size
+        and every earlier in 0..at { not @is_name_stale(latest, earlier) }
+    }
+
     folder = @names.group_at(at)
     position = @folders.position(folder) else panic("a folder gets its draft with its first lookup")
     if position < first_folder
         and is_changed[position]
-        and latest.node_at(folder, Name.new(@names.name_at(at))) != @names.value_at(at).before {
+        and latest.node_named(folder, @names.name_at(at)) != @names.value_at(at).before {
       (first_folder, first_name) = (position, at)
     }
   }
@@ -190,6 +208,9 @@ fn View.find_name_conflict(self, latest: Tree, is_changed: [Bool]) -> Conflict? 
 }
 
 fn View.find_file_conflict(self, store: Store) -> Conflict? {
+  claim result is not none or every at in 0..@files.size { not @is_file_stale(store, at) }
+  claim if result is some(conflict) { @is_stale_in(store, conflict.changed) }
+
   version = @snapshot.version
   is_changed = @files.map((file, _) => store.changes.is_changed(file, version))
   if not is_changed.has(true) { return none }
@@ -197,10 +218,25 @@ fn View.find_file_conflict(self, store: Store) -> Conflict? {
   ranges = @reads.of_files(is_changed)
   var next = 0
   for at, has_changed in is_changed {
+    invariant 0 <= next <= ranges.size
+    invariant every range in ranges[..next] {
+      range.file < at and is_untouched(range, @files, store, version)
+    }
+
+    invariant every range in ranges[next..] { range.file >= at }
+    invariant every earlier in 0..at { not @is_size_stale(store, earlier) }
+
     if not has_changed { continue }
 
     file = @files.key_at(at)
     while ranges.get(next) is some(range) and range.file == at {
+      invariant 0 <= next <= ranges.size
+      invariant every done in ranges[..next] {
+        done.file <= at and is_untouched(done, @files, store, version)
+      }
+
+      invariant every later in ranges[next..] { later.file >= at }
+
       if store.changes.first(file, range.start, range.end, version) is some(change) {
         return @conflict(:file(file), :bytes(change.start, change.end))
       }

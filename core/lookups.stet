@@ -10,7 +10,10 @@ pub type Lookups<T: Plain> {
   spelling: Text = "",
   index: List<Int> = [],
 }
-  claim every entry in @entries { 0 <= entry.start <= entry.end <= @spelling.size }
+  claim every entry in @entries {
+    0 <= entry.start <= entry.end <= @spelling.size
+      and is_utf8(@spelling.bytes[entry.start..entry.end])
+  }
 
 type Entry<T: Plain> { hash: u64, group: Int, start: Int, end: Int, value: T }
 
@@ -18,14 +21,14 @@ const vacant = -1
 const first_index_size = 32
 
 // Whether the entry at this position has this key.
-pub spec fn Lookups.has_key_at(self, at: Int, group: Int, name: [u8]) -> Bool {
+pub spec fn Lookups.has_key_at(self, at: Int, group: Int, name: Str) -> Bool {
   0 <= at < @count() and @group_at(at) == group and @spelling_at(at) == name
 }
 
-pub spec fn Lookups.spelling_at(self, at: Int) -> [u8] {
+pub spec fn Lookups.spelling_at(self, at: Int) -> Str {
   opaque
 
-  entry = @entries.get(at) else return []
+  entry = @entries.get(at) else return ""
   @spelling.bytes[entry.start..entry.end]
 }
 
@@ -36,7 +39,7 @@ pub fn Lookups.count(self) -> Size { @entries.size }
 pub fn Lookups.group_at(self, at: Int) -> Int { @entries[at].group }
 
 pub inline fn Lookups.name_at(self, at: Int) -> Str {
-  claim result.bytes == @spelling_at(at)
+  claim result == @spelling_at(at)
 
   @spelling[@entries[at].start..@entries[at].end]
 }
@@ -48,7 +51,7 @@ pub inline fn Lookups.has_name_at(self, at: Int, name: Str) -> Bool {
 }
 
 pub fn Lookups.position(self, group: Int, name: Name) -> Int? {
-  claim if result is some(at) { @has_key_at(at, group, name.text.bytes) }
+  claim if result is some(at) { @has_key_at(at, group, name.text) }
 
   if @index.is_empty() { return none }
 
@@ -67,7 +70,7 @@ pub fn Lookups.position(self, group: Int, name: Name) -> Int? {
 // Adds a key that isn't there yet, and returns its position.
 pub fn Lookups.add(edit self, group: Int, name: Name, value: T) -> Int {
   claim result == (old self).count() and @count() == result + 1
-  claim @has_key_at(result, group, name.text.bytes) and identical(@value_at(result), value)
+  claim @has_key_at(result, group, name.text) and identical(@value_at(result), value)
   claim every at in 0..result {
     @has_key_at(at, (old self).group_at(at), (old self).spelling_at(at))
       and identical(@value_at(at), (old self).value_at(at))

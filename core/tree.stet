@@ -39,10 +39,14 @@ pub fn Tree.names(self, folder: Id) -> read Names? { (try @folders.get(folder)).
 
 pub fn Tree.node_at(self, folder: Id, name: Name) -> Node? { (try @names(folder)).get(name) }
 
+pub fn Tree.node_named(self, folder: Id, text: Str) -> Node? { @node_at(folder, Name.new(text)) }
+
 // Whether a name has been added to the folder or removed from it, even if that was later undone.
 pub fn Tree.is_listing_changed(self, folder: Id, snapshot: Version) -> Bool {
   @folders.get(folder) is some(found) and found.changed_in > snapshot
 }
+
+pub spec fn Tree.file(self, file: Id) -> Contents? { @files.at(file) }
 
 pub inline fn Tree.contents(self, file: Id) -> read Contents {
   @files.get(file) else panic("a name leads only to a file that exists")

@@ -1,6 +1,6 @@
 // A run's private view: a snapshot of the tree, what the run has read of it, and the run's changes.
 
-part commit, files
+part commit, files, proofs/staleness
 
 import ./changes { Changes }
 import ./contents { Version }
@@ -8,7 +8,7 @@ import ./draft { Draft }
 import ./failures { Changed, Conflict, Error, RunEnded }
 import ./lookups { Lookups }
 import ./names { Id, Name, Node }
-import ./reads { Reads }
+import ./reads { Read, Reads }
 import ./space { Retired }
 import ./store { Store }
 import ./tree { Tree, root }
@@ -35,8 +35,15 @@ pub type View {
   claim @shadow_blocks == @files.values().sum(draft => draft.shadow_count())
   claim every _, draft in @files { draft.is_tail_in_block(@snapshot.layout) }
 
-  // No call changes the version that a run sees.
-  claim every method { identical(@snapshot, old @snapshot) }
+  // What the run has noted of a name is what the snapshot says.
+  claim every at in 0..@names.count() {
+    @folders.has(@names.group_at(at))
+      and @names.value_at(at).before
+        == @snapshot.node_named(@names.group_at(at), @names.spelling_at(at))
+  }
+
+  // No call changes the version that a run sees, or forgets anything that it has read.
+  claim every method { identical(@snapshot, old @snapshot) and @remembers(old self) }
 
 // `bound` has the positions of the names in the folder that the run has set, even if it set them
 // back.
@@ -55,6 +62,40 @@ type Location { at: Int, node: Node? }
 
 pub type Kind = file | folder
 pub data Entry { name: Text, kind: Kind }
+
+// What the run has read, and so depends on
+
+pub spec fn View.has_looked_up(self, folder: Id, name: Str) -> Bool {
+  any at in 0..@names.count() { @names.has_key_at(at, folder, name) }
+}
+
+pub spec fn View.has_listed(self, folder: Id) -> Bool {
+  @folders.get(folder) is some(draft) and draft.is_listed
+}
+
+pub spec fn View.has_read_size(self, file: Id) -> Bool {
+  @files.get(file) is some(draft) and draft.is_size_read
+}
+
+pub spec fn View.has_read_byte(self, file: Id, offset: Int) -> Bool {
+  @files.position(file) is some(at) and @reads.has(at, offset)
+}
+
+spec fn View.remembers(self, was: View) -> Bool {
+  (every at in 0..was.names.count() {
+    @names.has_key_at(at, was.names.group_at(at), was.names.spelling_at(at))
+  })
+    and (every folder: Id { @has_listed(folder) or not was.has_listed(folder) })
+    and (every file: Id { @has_read_size(file) or not was.has_read_size(file) })
+    and (every file: Id {
+      not was.files.has(file) or @files.position(file) == was.files.position(file)
+    })
+    and every at: Int {
+      every offset: Int { @reads.has(at, offset) or not was.reads.has(at, offset) }
+    }
+}
+
+// Calls
 
 pub fn View.open(edit store: Store) -> View {
   store.space.open_snapshot(store.latest.version)
@@ -177,13 +218,16 @@ fn View.locate(edit self, path: Str) -> Location? {
       folder = id
     }
 
-    location = @look_up(folder, Name.new(name))
+    location = @look_up(folder, name)
   }
 
   location
 }
 
-fn View.look_up(edit self, folder: Id, name: Name) -> Location {
+fn View.look_up(edit self, folder: Id, text: Str) -> Location {
+  claim @names.has_key_at(result.at, folder, text) and result.node == @names.value_at(result.at).now
+
+  name = Name.new(text)
   if @names.position(folder, name) is some(at) {
     return Location { at, node: @names.value_at(at).now }
   }
