@@ -64,17 +64,48 @@ pub fn Contents.new() -> Contents {
   contents
 }
 
-// Calls `visit` in order with each stretch of stored bytes between `start` and `end`, and its
-// offset in the file. The bytes that it skips are zeros.
-pub inline fn Contents.each_part(self, layout: Layout, start: Int, end: Int, visit: fn(Int, [u8])) {
-  each_page(layout, start, end, (index, base, low, high) => {
-    page = @pages.get(index) else return
-    first = max(low, page.start)
-    last = min(high, page.start + page.bytes.size)
-    if first < last {
-      visit(base + first, page.bytes[first - page.start..last - page.start])
+// A stretch of stored bytes, and its offset in the file.
+pub data Part { start: Int, bytes: [u8] }
+
+// Returns the first stretch of stored bytes between `start` and `end`. Those before it are zeros.
+pub inline fn Contents.first_part(self, layout: Layout, start: Size, end: Int) -> Part? {
+  claim every offset in start..(result?.start else end) { @byte(layout, offset) == 0 }
+  claim if result is some(part) {
+    start <= part.start < part.start + part.bytes.size <= end
+      and every at, byte in part.bytes { byte == @byte(layout, part.start + at) }
+  }
+
+  var at: Int = start
+  while at < end {
+    invariant at >= start and every offset in start..min(at, end) { @byte(layout, offset) == 0 }
+
+    index = at / layout.page_size
+    base = index * layout.page_size
+    proof is_one_page(layout, index)
+    if @pages.get(index) is some(page) {
+      first = max(at - base, page.start)
+      last = min(min(end - base, layout.page_size), page.start + page.bytes.size)
+      if first < last {
+        return Part {
+          start: base + first,
+          bytes: page.bytes[first - page.start..last - page.start],
+        }
+      }
     }
-  })
+
+    at = base + layout.page_size
+  }
+
+  none
+}
+
+// Calls `visit` in order with each stretch of stored bytes between `start` and `end`.
+pub inline fn Contents.each_part(self, layout: Layout, start: Int, end: Int, visit: fn(Int, [u8])) {
+  var at = start
+  while at < end and @first_part(layout, at, end) is some(part) {
+    visit(part.start, part.bytes)
+    at = part.start + part.bytes.size
+  }
 }
 
 // Starts fetching these bytes into the processor's cache.
@@ -135,7 +166,15 @@ pub fn Contents.write(edit self, layout: Layout, offset: Size, bytes: [u8]) {
   spec end = offset + bytes.size
   claim @block_count == old @block_count + (old self).missing(layout, offset, end)
   claim @size == if bytes.is_empty() { old @size } else { max(old @size, end) }
+  claim every at: Size {
+    if offset <= at < end or (old self).has_block(layout, at) { @has_block(layout, at) }
+  }
+
   claim bytes.is_empty() or @has_block(layout, end - 1)
+  claim every at: Size {
+    @byte(layout, at)
+      == if offset <= at < end { bytes[at - offset] } else { (old self).byte(layout, at) }
+  }
 
   if bytes.is_empty() { return }
 
@@ -147,8 +186,22 @@ pub fn Contents.write(edit self, layout: Layout, offset: Size, bytes: [u8]) {
       later < index or identical(@pages.at(later), (old @pages).at(later))
     }
 
-    invariant index <= (end - 1) / layout.page_size or has_block_in(@pages, layout, end - 1)
+    invariant every at: Size {
+      if offset <= at < min(end, index * layout.page_size) or (old self).has_block(layout, at) {
+        has_block_in(@pages, layout, at)
+      }
+    }
 
+    invariant every at: Size {
+      byte_in(@pages, layout, at)
+        == if offset <= at < min(end, index * layout.page_size) {
+          bytes[at - offset]
+        } else {
+          (old self).byte(layout, at)
+        }
+    }
+
+    proof is_one_page(layout, index)
     var page = take_page(edit @pages, index)
     @block_count += page.take_blocks(low / layout.block_size, (high - 1) / layout.block_size)
     page.write(layout, low, bytes[base + low - offset..base + high - offset])
@@ -162,7 +215,11 @@ pub fn Contents.write(edit self, layout: Layout, offset: Size, bytes: [u8]) {
 pub fn Contents.take_block(edit self, layout: Layout, offset: Size) {
   require offset < @size
   claim @block_count == old @block_count + Int(not (old self).has_block(layout, offset))
-  claim @size == old @size
+  claim every at: Size {
+    @has_block(layout, at) or not (old self).has_block(layout, at)
+  }
+
+  claim @size == old @size and every at: Size { @byte(layout, at) == (old self).byte(layout, at) }
 
   at = offset % layout.page_size / layout.block_size
   var page = take_page(edit @pages, offset / layout.page_size)
@@ -176,6 +233,15 @@ pub fn Contents.resize(edit self, layout: Layout, size: Size) {
     (old self).has_block(layout, offset) or not @has_block(layout, offset)
   }
 
+  claim every offset in 0..size {
+    @has_block(layout, offset) == (old self).has_block(layout, offset)
+  }
+
+  claim every offset: Size {
+    @byte(layout, offset)
+      == if size < old @size and offset >= size { 0 } else { (old self).byte(layout, offset) }
+  }
+
   if size < @size {
     @block_count -= @blocks_past(layout, size)
     last = size / layout.page_size
@@ -184,9 +250,10 @@ pub fn Contents.resize(edit self, layout: Layout, size: Size) {
     } else {
       var page = take_page(edit @pages, last)
       page.cut(layout, size)
-      if held(page.stamps) > 0 { put_page(edit @pages, last, page) }
+      if held(page.stamps) > 0 or not page.bytes.is_empty() { put_page(edit @pages, last, page) }
     }
 
+    proof is_one_page(layout, last)
     spec cut = @pages
     while @pages.next_key(last + 1) is some(index) {
       invariant @block_count == blocks_from(@pages, 0) - blocks_from(@pages, last + 1)
@@ -268,35 +335,63 @@ pub fn Contents.patch(
   version: Version,
   edit retired: Retired,
 ) {
-  require version != absent
   spec blocks = old @block_count + (old retired).blocks() + old shadows.block_count
   claim @block_count + retired.blocks() == blocks and @size == old @size
+  claim if shadows.holds_only(layout, written) {
+    every offset: Size {
+      @byte(layout, offset)
+        == if written.covers(offset) {
+          shadows.byte(layout, offset)
+        } else {
+          (old self).byte(layout, offset)
+        }
+    }
+  }
 
   @is_patched = true
   var rest = take shadows.pages
   while rest.next_key(0) is some(index) {
     invariant @block_count == blocks_from(@pages, 0)
     invariant @block_count + retired.blocks() + blocks_from(rest, 0) == blocks
-
-    shadow = take_page(edit rest, index)
-    var page = take_page(edit @pages, index), stamps = page.stamps
-    for at, stamp in shadow.stamps {
-      invariant held(stamps)
-          + retired.blocks()
-          + blocks_from(@pages, 0)
-          + blocks_from(rest, 0)
-          + held(shadow.stamps[at..])
-        == blocks
-
-      if stamp == absent { continue }
-      if stamps[at] != absent { retired.add(max(stamps[at], @rewritten_in), 1) }
-      stamps[at] = version
+    invariant if (old shadows).holds_only(layout, written) {
+      every offset: Size {
+        key = offset / layout.page_size
+        if rest.at(key) is none and written.covers(offset) {
+          byte_in(@pages, layout, offset) == (old shadows).byte(layout, offset)
+        } else {
+          byte_in(@pages, layout, offset) == (old self).byte(layout, offset)
+        }
+      }
     }
 
+    invariant every key: Int {
+      rest.at(key) is none or identical(rest.at(key), (old shadows).pages.at(key))
+    }
+
+    spec was = @pages
+    shadow = take_page(edit rest, index)
+    var page = take_page(edit @pages, index)
+    stamps = page.restamped(shadow, version, @rewritten_in, edit retired)
     @block_count += held(stamps) - held(page.stamps)
+    proof if (old shadows).holds_only(layout, written) {
+      page_holds_only(old shadows, layout, written, index)
+    }
+
     page.lay_over(layout, shadow, written, index * layout.page_size)
     page.stamps = stamps
     put_page(edit @pages, index, page)
+    prove if (old shadows).holds_only(layout, written) {
+      every offset: Size {
+        byte_in(@pages, layout, offset)
+          == if offset / layout.page_size == index and written.covers(offset) {
+            (old shadows).byte(layout, offset)
+          } else {
+            byte_in(was, layout, offset)
+          }
+      }
+    } by {
+      is_one_page(layout, index)
+    }
   }
 
   proof no_blocks_from(rest, 0)
@@ -357,15 +452,46 @@ inline fn put_page(edit pages: Trie<Page>, index: Int, take page: Page) {
 fn Page.take_blocks(edit self, first: Int, last: Int) -> Int {
   claim result == last + 1 - first - held((old @stamps)[first..=last])
   claim held(@stamps) == held(old @stamps) + result
-  claim every at in first..=last { @stamps[at] != absent }
+  claim every at, stamp in @stamps {
+    stamp == if first <= at <= last { unpatched } else { (old @stamps)[at] }
+  }
 
   count = last + 1 - first - held(@stamps[first..=last])
   @stamps[first..=last].fill(unpatched)
   count
 }
 
+// Returns the stamps that the page has once the shadow's blocks have taken the place of its own.
+fn Page.restamped(
+  self,
+  shadow: Page,
+  version: Version,
+  rewritten_in: Version,
+  edit retired: Retired,
+) -> [Version; most_blocks_in_page] {
+  require version != absent
+  spec blocks = held(@stamps) + held(shadow.stamps) + (old retired).blocks()
+  claim held(result) + retired.blocks() == blocks
+
+  var stamps = @stamps
+  for at, stamp in shadow.stamps {
+    invariant held(stamps) + held(shadow.stamps[at..]) + retired.blocks() == blocks
+
+    if stamp == absent { continue }
+    if stamps[at] != absent { retired.add(max(stamps[at], rewritten_in), 1) }
+    stamps[at] = version
+  }
+
+  stamps
+}
+
 // A page's first write gets just the memory that it needs. After that it grows a block at a time.
 fn Page.write(edit self, layout: Layout, at: Int, bytes: [u8]) {
+  claim every offset: Int {
+    @byte(offset)
+      == if at <= offset < at + bytes.size { bytes[offset - at] } else { (old self).byte(offset) }
+  }
+
   end = at + bytes.size
   if @bytes.is_empty() {
     @start = at - at % layout.block_size
@@ -393,6 +519,14 @@ fn Page.write(edit self, layout: Layout, at: Int, bytes: [u8]) {
 
 // Takes the bytes of `shadow` that are in `written`, where the page is at the offset `base`.
 fn Page.lay_over(edit self, layout: Layout, take shadow: Page, written: Spans, base: Int) {
+  claim every at in 0..layout.page_size {
+    if written.covers(base + at) {
+      @byte(at) == shadow.byte(at)
+    } else {
+      shadow.byte(at) != 0 or @byte(at) == (old self).byte(at)
+    }
+  }
+
   if written.first_gap(base + @start, base + @start + @bytes.size) is none {
     self = shadow
     return
@@ -400,6 +534,15 @@ fn Page.lay_over(edit self, layout: Layout, take shadow: Page, written: Spans, b
 
   var at = base
   while written.first_in(at, base + layout.page_size) is some(span) {
+    invariant at >= base and every offset in 0..layout.page_size {
+      @byte(offset)
+        == if base + offset < at and written.covers(base + offset) {
+          shadow.byte(offset)
+        } else {
+          (old self).byte(offset)
+        }
+    }
+
     first = span.start - base - shadow.start
     @write(layout, span.start - base, shadow.bytes[first..first + span.end - span.start])
     at = span.end
@@ -411,6 +554,10 @@ fn Page.cut(edit self, layout: Layout, offset: Size) {
   spec kept = (offset % layout.page_size).ceil_div(layout.block_size)
   claim every at, stamp in @stamps {
     stamp == if at < kept { (old @stamps)[at] } else { absent }
+  }
+
+  claim every at: Int {
+    @byte(at) == if at < offset % layout.page_size { (old self).byte(at) } else { 0 }
   }
 
   @bytes.truncate(max(offset % layout.page_size - @start, 0))

@@ -1,10 +1,34 @@
-// What the counts of blocks mean, in terms of a file's pages.
+// What a file's bytes and its counts of blocks mean, in terms of its pages.
 
 part of contents
 
 pub spec fn Contents.is_blank(self) -> Bool {
   every index: Int { @pages.at(index) is none }
 }
+
+// The byte at this offset, which is 0 if none is stored.
+pub spec fn Contents.byte(self, layout: Layout, offset: Int) -> u8 {
+  byte_in(@pages, layout, offset)
+}
+
+// Whether nothing is stored past the end, where it would show if the file grew.
+pub spec fn Contents.is_clean(self, layout: Layout) -> Bool {
+  every offset: Size { offset < @size or @byte(layout, offset) == 0 }
+}
+
+// Whether it has a block for every byte in `written`, and stores no other byte.
+pub spec fn Contents.holds_only(self, layout: Layout, written: Spans) -> Bool {
+  every offset: Size {
+    if written.covers(offset) { @has_block(layout, offset) } else { @byte(layout, offset) == 0 }
+  }
+}
+
+spec fn byte_in(pages: Trie<Page>, layout: Layout, offset: Int) -> u8 {
+  page = pages.at(offset / layout.page_size) else return 0
+  page.byte(offset % layout.page_size)
+}
+
+spec fn Page.byte(self, at: Int) -> u8 { @bytes.get(at - @start) else 0 }
 
 // Whether the byte at this offset has a block.
 pub spec fn Contents.has_block(self, layout: Layout, offset: Int) -> Bool {
@@ -173,4 +197,33 @@ proof fn same_block(layout: Layout, a: Int, b: Int) {
 
   pages_are_whole_blocks(layout, a / layout.page_size, a % layout.page_size)
   pages_are_whole_blocks(layout, b / layout.page_size, b % layout.page_size)
+}
+
+proof fn is_one_page(layout: Layout, index: Int) {
+  require index >= 0
+
+  spec base = index * layout.page_size
+  claim every offset: Int {
+    if offset >= 0 {
+      (offset / layout.page_size == index) == (base <= offset < base + layout.page_size)
+        and (offset / layout.page_size < index) == (offset < base)
+        and (offset / layout.page_size != index or offset % layout.page_size == offset - base)
+    }
+  }
+}
+
+proof fn page_holds_only(shadows: Contents, layout: Layout, written: Spans, index: Int) {
+  require shadows.holds_only(layout, written), index >= 0
+
+  spec base = index * layout.page_size
+  claim if shadows.pages.at(index) is some(page) {
+    every at in 0..layout.page_size {
+      base + at > Size.largest() or written.covers(base + at) or page.byte(at) == 0
+    }
+  }
+
+  is_one_page(layout, index)
+  prove every at in 0..layout.page_size {
+    base + at > Size.largest() or written.covers(base + at) or shadows.byte(layout, base + at) == 0
+  }
 }
