@@ -114,7 +114,7 @@ fn publish_files(
   edit retired: Retired,
 ) {
   spec blocks = (old tree).blocks() + (old retired).blocks()
-  proved require every entry in files { entry.1.is_tail_in_block(tree.layout) }
+  proved require every entry in files { entry.1.is_valid(tree.layout) }
   claim tree.blocks() + retired.blocks() == blocks + files.sum(entry => entry.1.shadow_count())
 
   for done, (file, draft) in take files {

@@ -4,8 +4,10 @@
 // latest version and not from the snapshot, so runs can change different bytes of the same block.
 // That needs no further block, so a commit never runs out of space.
 
+part proofs/draft
+
 import ./changes { Changes }
-import ./contents { Contents, Layout, Version }
+import ./contents { Contents, Layout, Part, Version }
 import ./history { Change }
 import ./names { Id }
 import ./space { Retired }
@@ -13,9 +15,9 @@ import ./spans { Span, Spans }
 import ./tree { Tree }
 
 pub type Draft {
-  file: Id,
+  pub readonly file: Id,
   pub readonly is_size_read: Bool = false,
-  is_removed: Bool = false,
+  pub readonly is_removed: Bool = false,
   edits: Box<Edits>? = none,
 
   // How far `read_ahead` has got.
@@ -44,47 +46,6 @@ type Edits {
 const read_ahead_step = 2 << 10
 const most_read_ahead = 64 * read_ahead_step
 
-// Whether the appends that are waiting, and any more that there's room for, need no further block.
-pub spec fn Draft.is_tail_in_block(self, layout: Layout) -> Bool {
-  edits = @edits else return true
-  size = edits.shadows.size
-  @is_flushed()
-    or (edits.tail_room >= 0
-      and size > 0
-      and edits.shadows.has_block(layout, size - 1)
-      and size + edits.tail.size + edits.tail_room <= size.round_up(layout.block_size))
-}
-
-pub spec fn Draft.is_flushed(self) -> Bool {
-  edits = @edits else return true
-  edits.tail.size == 0 and edits.tail_room == 0
-}
-
-// The number of blocks that a write would take, and that resizing would take or return.
-pub spec fn Draft.write_cost(self, layout: Layout, offset: Size, count: Size) -> Int {
-  if count == 0 { return 0 }
-  edits =
-    @edits else return (offset + count).ceil_div(layout.block_size) - offset / layout.block_size
-  edits.shadows.missing(layout, offset, offset + count)
-}
-
-pub spec fn Draft.resize_cost(self, layout: Layout, size: Size) -> Int {
-  Int(@is_cut_bare(layout, size))
-    - if @edits is some(edits) { edits.shadows.past(layout, size) } else { 0 }
-}
-
-spec fn Draft.is_cut_bare(self, layout: Layout, size: Size) -> Bool {
-  size % layout.block_size != 0
-    and not (@edits is some(edits)
-      and (edits.shadows.has_block(layout, size - 1) or (edits.cut is some(cut) and cut <= size)))
-}
-
-pub spec fn Draft.ends_in_block(self, layout: Layout) -> Bool {
-  @edits is some(edits)
-    and edits.shadows.size > 0
-    and edits.shadows.has_block(layout, edits.shadows.size - 1)
-}
-
 pub fn Draft.new(file: Id) -> Draft { Draft { file } }
 
 pub fn Draft.shadow_count(self) -> Int { @edits?.shadows.block_count else 0 }
@@ -104,24 +65,35 @@ fn Edits.surviving(self, committed_size: Int) -> Int {
 // Reading
 
 pub inline fn Draft.size(self, tree: Tree) -> Int {
+  claim if @is_flushed() { result == @size_over(tree, @file) }
+
   edits = @edits else return tree.contents(@file).size
   if edits.cut is none { edits.size_over(tree.contents(@file).size) } else { edits.shadows.size }
 }
 
 pub fn Draft.read_size(edit self, tree: Tree) -> Int {
+  claim if @is_flushed() { result == @size_over(tree, @file) }
+  claim @is_size_read == (old @is_size_read or not @has_own_size())
+
   if @edits?.cut is none { @is_size_read = true }
   @size(tree)
 }
 
-// Calls `visit` with each stretch between `start` and `end` that the run hasn't decided for itself.
-// That goes past the end of the file too, since finding nothing there is an answer.
-pub inline fn Draft.each_dependency(self, start: Int, end: Int, visit: fn(Int, Int)) {
-  edits = @edits else return visit(start, end)
-  var at = start
-  while edits.written.first_gap(at, edits.surviving(end)) is some(gap) {
-    visit(gap.start, gap.end)
-    at = gap.end
+// Returns the first stretch between `start` and `end` that the run hasn't decided for itself. That
+// goes past the end of the file too, since finding nothing there is an answer.
+pub inline fn Draft.first_dependency(self, start: Int, end: Int) -> Span? {
+  proved require @is_flushed()
+  claim every layout: Layout {
+    every offset in start..(result?.end else end) {
+      (@own_byte(layout, offset) is none) == (result is some(span) and offset >= span.start)
+    }
   }
+
+  claim if result is some(span) { start <= span.start < span.end <= end }
+
+  if start >= end { return none }
+  edits = @edits else return Span { start, end }
+  edits.written.first_gap(start, edits.surviving(end))
 }
 
 // A small read spends nearly all of its time waiting for memory. So each one also fetches the next
@@ -139,20 +111,31 @@ pub inline fn Draft.read_ahead(edit self, tree: Tree, offset: Int, count: Int) {
   }
 }
 
-// Like `Contents.each_part`, for the file as the run sees it.
-pub inline fn Draft.each_part(self, tree: Tree, start: Int, end: Int, visit: fn(Int, [u8])) {
-  edits = @edits else return tree.contents(@file).each_part(tree.layout, start, end, visit)
-  if edits.cut == 0 {
-    return edits.shadows.each_part(tree.layout, start, end, visit)
+// Like `Contents.first_part`, for the file as the run sees it.
+pub inline fn Draft.first_part(self, tree: Tree, start: Size, end: Size) -> Part? {
+  proved require @is_flushed() and @is_valid(tree.layout)
+  claim every offset in start..(result?.start else end) { @byte_over(tree, @file, offset) == 0 }
+  claim if result is some(part) {
+    start <= part.start < part.start + part.bytes.size <= end
+      and every at, byte in part.bytes { byte == @byte_over(tree, @file, part.start + at) }
   }
+
+  edits = @edits else return tree.contents(@file).first_part(tree.layout, start, end)
+  if edits.cut == 0 { return edits.shadows.first_part(tree.layout, start, end) }
 
   var at = start
   while at < end {
+    invariant at >= start and every offset in start..at { @byte_over(tree, @file, offset) == 0 }
+
     own = edits.written.first_in(at, end) else Span { start: end, end }
-    tree.contents(@file).each_part(tree.layout, at, edits.surviving(own.start), visit)
-    edits.shadows.each_part(tree.layout, own.start, own.end, visit)
+    found = tree.contents(@file).first_part(tree.layout, at, edits.surviving(own.start))
+      else edits.shadows.first_part(tree.layout, own.start, own.end)
+
+    if found is not none { return found }
     at = own.end
   }
+
+  none
 }
 
 // Changing. The caller first takes the blocks that a change needs.
@@ -173,6 +156,12 @@ pub fn Draft.blocks_to_write(self, layout: Layout, offset: Size, count: Size) ->
 }
 
 pub fn Draft.write(edit self, layout: Layout, offset: Size, bytes: [u8]) {
+  proved require @is_flushed() and @is_valid(layout)
+  claim @is_valid(layout)
+  claim every at: Size {
+    @own_byte(layout, at) == (bytes.get(at - offset) else (old self).own_byte(layout, at))
+  }
+
   claim @shadow_count()
     == (old self).shadow_count() + (old self).write_cost(layout, offset, bytes.size)
   claim @is_flushed() == (old self).is_flushed()
@@ -198,8 +187,8 @@ fn Edits.write(edit self, layout: Layout, offset: Size, bytes: [u8]) {
 // Call this after writing at the file's end, so that the next appends can use the rest of that
 // block.
 pub fn Draft.open_tail(edit self, layout: Layout) {
-  proved require @is_flushed() and @ends_in_block(layout)
-  claim @is_tail_in_block(layout) and @shadow_count() == (old self).shadow_count()
+  proved require @is_flushed() and @is_valid(layout) and @ends_in_block(layout)
+  claim @is_valid(layout) and @shadow_count() == (old self).shadow_count()
 
   edit edits = @edits_to_change()
   edits.tail_room = edits.shadows.size.round_up(layout.block_size) - edits.shadows.size
@@ -215,8 +204,16 @@ pub inline fn Draft.append_to_tail(edit self, bytes: [u8]) -> Bool {
 }
 
 pub inline fn Draft.flush(edit self, layout: Layout) {
-  proved require @is_tail_in_block(layout)
-  claim @is_flushed() and @shadow_count() == (old self).shadow_count()
+  proved require @is_valid(layout)
+  claim @is_flushed() and @is_valid(layout) and @shadow_count() == (old self).shadow_count()
+  claim (@edits is none) == (old @edits is none)
+  claim every offset: Size {
+    @own_byte(layout, offset) == (old self).own_byte(layout, offset)
+  }
+
+  claim every tree: Tree {
+    every file: Id { @size_over(tree, file) == (old self).size_over(tree, file) }
+  }
 
   edit edits = @edits else return
   edits.tail_room = 0
@@ -253,6 +250,12 @@ pub fn Draft.blocks_to_resize(self, layout: Layout, size: Size) -> Int {
 }
 
 pub fn Draft.resize(edit self, layout: Layout, size: Size) {
+  proved require @is_flushed() and @is_valid(layout)
+  claim @is_valid(layout)
+  claim every offset: Size {
+    @own_byte(layout, offset) == if offset < size { (old self).own_byte(layout, offset) } else { 0 }
+  }
+
   claim @shadow_count() == (old self).shadow_count() + (old self).resize_cost(layout, size)
   claim @is_flushed() == (old self).is_flushed()
 
@@ -267,6 +270,8 @@ pub fn Draft.resize(edit self, layout: Layout, size: Size) {
 // Replaces the file's contents, and drops its shadow blocks. What the run has read still counts.
 pub fn Draft.rewrite(edit self, layout: Layout, bytes: [u8]) {
   claim @shadow_count() == bytes.size.ceil_div(layout.block_size) and @is_flushed()
+  claim @is_valid(layout)
+  claim every offset: Size { @own_byte(layout, offset) == (bytes.get(offset) else 0) }
 
   var shadows = Contents.new()
   proof if not bytes.is_empty() { contents.blank_misses_all(shadows, layout, 0, bytes.size) }
@@ -291,13 +296,16 @@ pub fn Draft.publish(
   edit retired: Retired,
   oldest_snapshot: Version?,
 ) {
-  proved require @is_tail_in_block(tree.layout)
+  proved require @is_valid(tree.layout)
+  claim tree.has_same_files(old tree, file) and @is_published(old tree, tree, file)
   claim tree.blocks() + retired.blocks()
     == (old tree).blocks() + (old retired).blocks() + @shadow_count()
 
   if @is_removed {
     _ = tree.set_file(file, none, edit retired)
     changes.forget(file)
+    if @edits is not none { panic("a removed file can't be changed") }
+    return
   }
 
   @flush(tree.layout)

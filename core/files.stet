@@ -9,45 +9,122 @@ part of view
 const most_cached_paths = 4096
 
 pub fn View.size(edit self, path: Str) -> Size {
+  claim if succeeds {
+    last View.find_draft returned at
+      and 0 <= at < @files.size
+      and result == @files.value_at(at).size_over(@snapshot, @files.key_at(at))
+      and @has_settled_size(at)
+  }
+
   at = @open_file(path)
   @files.value_at(at).read_size(@snapshot)
 }
 
+// Whether the file's size is either the run's own or noted as read.
+spec fn View.has_settled_size(self, at: Int) -> Bool {
+  0 <= at < @files.size
+    and (@files.value_at(at).has_own_size() or @has_read_size(@files.key_at(at)))
+}
+
 pub fn View.read_at(edit self, path: Str, offset: Size, count: Size) -> List<u8> {
+  claim if succeeds {
+    last View.find_draft returned at and @has_answered(at, offset, count, result)
+  }
+
   at = @open_file(path)
   size = @note_read(at, offset, count)
+  draft = @files.value_at(at)
   var bytes = List<u8>()
   bytes.reserve_exact(size)
-  @files.value_at(at).each_part(@snapshot, offset, offset + size, (start, part) => {
-    bytes.grow_to(start - offset, 0)
-    bytes.extend(part)
-  })
+  while bytes.size < size
+      and draft.first_part(@snapshot, offset + bytes.size, offset + size) is some(part) {
+    invariant bytes.size <= size
+      and every n, byte in bytes { byte == draft.byte_over(@snapshot, draft.file, offset + n) }
+
+    bytes.grow_to(part.start - offset, 0)
+    bytes.extend(part.bytes)
+  }
 
   bytes.grow_to(size, 0)
   bytes
 }
 
 pub fn View.read_into(edit self, path: Str, offset: Size, edit buffer: [u8]) -> Size {
+  claim if succeeds {
+    result <= buffer.size
+      and last View.find_draft returned at
+      and @has_answered(at, offset, buffer.size, buffer[..result])
+  }
+
   at = @open_file(path)
   size = @note_read(at, offset, buffer.size)
+  draft = @files.value_at(at)
   var filled = 0
-  @files.value_at(at).each_part(@snapshot, offset, offset + size, (start, part) => {
-    buffer[filled..start - offset].fill(0)
-    filled = start - offset + part.size
-    buffer[start - offset..filled].copy_from(part)
-  })
+  while filled < size
+      and draft.first_part(@snapshot, offset + filled, offset + size) is some(part) {
+    invariant 0 <= filled <= size and every n in 0..filled {
+      buffer[n] == draft.byte_over(@snapshot, draft.file, offset + n)
+    }
+
+    start = part.start - offset
+    buffer[filled..start].fill(0)
+    filled = start + part.bytes.size
+    buffer[start..filled].copy_from(part.bytes)
+  }
 
   buffer[filled..size].fill(0)
   size
 }
 
+// Whether these bytes are that range of the snapshot's file, with the run's changes laid over it,
+// and each offset in the range is either the run's own or noted as read.
+spec fn View.has_answered(self, at: Int, offset: Size, count: Size, bytes: [u8]) -> Bool {
+  if not 0 <= at < @files.size { return false }
+
+  (file, draft) = (@files.key_at(at), @files.value_at(at))
+  bytes.size == min(max(draft.size_over(@snapshot, file) - offset, 0), count)
+    and (every n, byte in bytes { byte == draft.byte_over(@snapshot, file, offset + n) })
+    and every asked in offset..offset + count {
+      draft.own_byte(@snapshot.layout, asked) is not none or @has_read_byte(file, asked)
+    }
+}
+
 // Returns how many of the bytes the file has.
 inline fn View.note_read(edit self, at: Int, offset: Size, count: Size) -> Size {
+  proved require 0 <= at < @files.size and @files.value_at(at).is_flushed()
+
   edit draft = @files.value_at(at)
-  draft.each_dependency(offset, offset + count, (start, end) => @reads.add(at, start, end))
+  log_dependencies(edit @reads, at, draft, offset, offset + count)
   size = (draft.size(@snapshot) - offset).clamp(0, count)
   draft.read_ahead(@snapshot, offset, size)
   size
+}
+
+inline fn log_dependencies(edit reads: Reads, at: Int, draft: Draft, start: Int, end: Int) {
+  proved require draft.is_flushed()
+  claim has_logged(old reads, reads, at, draft, start, end)
+
+  var next = start
+  while draft.first_dependency(next, end) is some(span) {
+    invariant start <= next <= max(start, end)
+      and has_logged(old reads, reads, at, draft, start, next)
+
+    reads.add(at, span.start, span.end)
+    next = span.end
+  }
+}
+
+// Whether the log has gained just the bytes of this range that aren't the run's own.
+spec fn has_logged(was: Reads, now: Reads, at: Int, draft: Draft, start: Int, end: Int) -> Bool {
+  every layout: contents.Layout {
+    every file: Int {
+      every offset: Int {
+        now.has(file, offset)
+          == (was.has(file, offset)
+            or (file == at and start <= offset < end and draft.own_byte(layout, offset) is none))
+      }
+    }
+  }
 }
 
 pub fn View.write_at(

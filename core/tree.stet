@@ -19,6 +19,9 @@ pub type Tree {
   folders: Trie<Folder> = Trie.new(),
   files: Trie<Contents> = Trie.new(),
 }
+  claim every id: Id {
+    if @files.at(id) is some(file) { id <= @last_file and file.is_clean(@layout) }
+  }
 
 type Folder { names: Names = Names.new(), changed_in: Version = 0 }
 
@@ -48,12 +51,22 @@ pub fn Tree.is_listing_changed(self, folder: Id, snapshot: Version) -> Bool {
 
 pub spec fn Tree.file(self, file: Id) -> Contents? { @files.at(file) }
 
+// A file's byte, or none if it has no byte there.
+pub spec fn Tree.byte(self, file: Id, offset: Int) -> u8? {
+  found = try @file(file)
+  if offset < found.size { found.byte(@layout, offset) } else { none }
+}
+
+pub spec fn Tree.has_same_files(self, other: Tree, but: Id) -> Bool {
+  every id: Id { id == but or identical(@file(id), other.file(id)) }
+}
+
 pub inline fn Tree.contents(self, file: Id) -> read Contents {
   @files.get(file) else panic("a name leads only to a file that exists")
 }
 
 // Starts a commit that makes this many folders and files. The calls below belong to its version.
-pub fn Tree.next_version(edit self, new_folders: Int, new_files: Int) {
+pub fn Tree.next_version(edit self, new_folders: Size, new_files: Size) {
   @version += 1
   @last_folder += new_folders
   @last_file += new_files
@@ -74,6 +87,14 @@ pub fn Tree.remove_folder(edit self, folder: Id) { @folders.remove(folder) }
 
 // Makes, replaces or removes a whole file, and returns the size that it had.
 pub fn Tree.set_file(edit self, file: Id, take contents: Contents?, edit retired: Retired) -> Int {
+  require file <= @last_file
+  proved require contents is none or (contents is some(whole) and whole.is_clean(@layout))
+  claim result == ((old self).file(file)?.size else 0) and @has_same_files(old self, file)
+  claim @file(file)?.size == contents?.size
+  claim if contents is some(whole) {
+    every offset in 0..whole.size { @byte(file, offset) == whole.byte(@layout, offset) }
+  }
+
   claim @blocks() + retired.blocks()
     == (old self).blocks() + (old retired).blocks() + (contents?.block_count else 0)
 
@@ -91,12 +112,28 @@ pub fn Tree.set_file(edit self, file: Id, take contents: Contents?, edit retired
 pub fn Tree.patch_file(
   edit self,
   file: Id,
-  surviving: Int,
-  size: Int,
+  surviving: Size,
+  size: Size,
   take shadows: Contents,
   written: Spans,
   edit retired: Retired,
 ) {
+  proved require surviving <= size and shadows.holds_only(@layout, written)
+  proved require every offset: Size { offset < size or not written.covers(offset) }
+  claim @has_same_files(old self, file)
+    and (old self).file(file) is not none
+    and @file(file)?.size == size
+  claim every offset in 0..size {
+    @byte(file, offset)
+      == if written.covers(offset) {
+        shadows.byte(@layout, offset)
+      } else if offset < surviving {
+        (old self).byte(file, offset) else 0
+      } else {
+        0
+      }
+  }
+
   claim @blocks() + retired.blocks()
     == (old self).blocks() + (old retired).blocks() + shadows.block_count
 

@@ -27,13 +27,13 @@ pub type View {
   reads: Reads = Reads.new(),
   paths: Lookups<Int> = Lookups.new(),
   last_path: Int = 0,
-  new_folders: Int = 0,
-  new_files: Int = 0,
+  new_folders: Size = 0,
+  new_files: Size = 0,
   pub readonly shadow_blocks: Int = 0,
 }
   // The count is of the blocks that the run's files really have.
   claim @shadow_blocks == @files.values().sum(draft => draft.shadow_count())
-  claim every _, draft in @files { draft.is_tail_in_block(@snapshot.layout) }
+  claim every file, draft in @files { draft.file == file and draft.is_valid(@snapshot.layout) }
 
   // What the run has noted of a name is what the snapshot says.
   claim every at in 0..@names.count() {

@@ -1,0 +1,89 @@
+// What a draft means, for the claims on it.
+
+part of draft
+
+// The byte that the run has put at this offset, or none if it has left that to the committed file.
+// What the run has cut off is its own too, and is 0.
+pub spec fn Draft.own_byte(self, layout: Layout, offset: Int) -> u8? {
+  edits = try @edits
+  if edits.tail.get(offset - edits.shadows.size) is some(byte) { return byte }
+  is_own = edits.written.covers(offset) or (edits.cut is some(cut) and offset >= cut)
+  if is_own { edits.shadows.byte(layout, offset) } else { none }
+}
+
+// The file's bytes and size, with the run's changes laid over a version in which it has this id.
+pub spec fn Draft.byte_over(self, tree: Tree, file: Id, offset: Int) -> u8 {
+  @own_byte(tree.layout, offset) else (tree.byte(file, offset) else 0)
+}
+
+pub spec fn Draft.size_over(self, tree: Tree, file: Id) -> Int {
+  committed = tree.file(file)?.size else 0
+  edits = @edits else return committed
+  own = edits.shadows.size + edits.tail.size
+  if edits.cut is none { max(committed, own) } else { own }
+}
+
+// Whether the run has given the file a size, and so doesn't depend on the one it had.
+pub spec fn Draft.has_own_size(self) -> Bool { @edits?.cut is not none }
+
+pub spec fn Draft.is_valid(self, layout: Layout) -> Bool {
+  edits = @edits else return true
+  @is_tail_in_block(layout)
+    and edits.shadows.is_clean(layout)
+    and 0 <= (edits.cut else 0) <= edits.shadows.size
+    and (edits.cut == 0 or edits.shadows.holds_only(layout, edits.written))
+    and every offset: Size {
+      offset < edits.shadows.size or not edits.written.covers(offset)
+    }
+}
+
+// Whether the appends that are waiting, and any more that there's room for, need no further block.
+spec fn Draft.is_tail_in_block(self, layout: Layout) -> Bool {
+  edits = @edits else return true
+  size = edits.shadows.size
+  @is_flushed()
+    or (edits.tail_room >= 0
+      and size > 0
+      and edits.shadows.has_block(layout, size - 1)
+      and size + edits.tail.size + edits.tail_room <= size.round_up(layout.block_size))
+}
+
+pub spec fn Draft.is_flushed(self) -> Bool {
+  edits = @edits else return true
+  edits.tail.size == 0 and edits.tail_room == 0
+}
+
+// The number of blocks that a write would take, and that resizing would take or return.
+pub spec fn Draft.write_cost(self, layout: Layout, offset: Size, count: Size) -> Int {
+  if count == 0 { return 0 }
+  edits =
+    @edits else return (offset + count).ceil_div(layout.block_size) - offset / layout.block_size
+  edits.shadows.missing(layout, offset, offset + count)
+}
+
+pub spec fn Draft.resize_cost(self, layout: Layout, size: Size) -> Int {
+  Int(@is_cut_bare(layout, size))
+    - if @edits is some(edits) { edits.shadows.past(layout, size) } else { 0 }
+}
+
+spec fn Draft.is_cut_bare(self, layout: Layout, size: Size) -> Bool {
+  size % layout.block_size != 0
+    and not (@edits is some(edits)
+      and (edits.shadows.has_block(layout, size - 1) or (edits.cut is some(cut) and cut <= size)))
+}
+
+pub spec fn Draft.ends_in_block(self, layout: Layout) -> Bool {
+  @edits is some(edits)
+    and edits.shadows.size > 0
+    and edits.shadows.has_block(layout, edits.shadows.size - 1)
+}
+
+// Whether the file that has this id is now just what the run's changes make of what it was.
+pub spec fn Draft.is_published(self, was: Tree, now: Tree, file: Id) -> Bool {
+  if @is_removed { return now.file(file) is none }
+  if @edits is none { return identical(now.file(file), was.file(file)) }
+
+  size = @size_over(was, file)
+  now.file(file)?.size == size
+    and every offset in 0..size { now.byte(file, offset) == @byte_over(was, file, offset) }
+}
