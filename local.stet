@@ -13,7 +13,7 @@ pub unique type LocalRun { run: Run, view: View } must finish
 
 // What a volume knows of a LocalRun: the version that it keeps for it, and the blocks that it has
 // given it.
-type Loan { version: Int, blocks: Int = 0 }
+type Loan { version: Int, blocks: Int = 0, snapshot: ProofOnly<Tree> }
 
 // End the run with `commit` or `abandon`, since the volume keeps its version till then.
 pub fn LocalRun.begin(volume: port Volume) -> LocalRun {
@@ -105,9 +105,10 @@ pub fn LocalRun.resize(edit self, volume: port Volume, path: Str, size: Size)
 internal fn Volume.lend_view(edit self) -> (Run, View) uses Random {
   claim not (old @loans).has(result.0) and @has_left_others(old self, result.0)
   claim identical(result.1.snapshot, @store.latest) and result.1.shadow_blocks == 0
+  claim @loans.get(result.0) is some(loan) and identical(loan.snapshot, result.1.snapshot.value)
 
   run = @next_run()
-  @loans[run] = Loan { version: @version() }
+  @loans[run] = Loan { version: @version(), snapshot: proof_only(@store.latest.value) }
   (run, View.open(edit @store))
 }
 
@@ -125,10 +126,21 @@ internal fn Volume.charge(edit self, run: Run, blocks: Int) -> Bool fails RunEnd
 internal fn Volume.commit_view(edit self, run: Run, take ended: View) -> Int
     fails Conflict | RunEnded {
   claim @has_left_others(old self, run)
-  claim if fails Conflict(_) { view.has_left_no_trace(ended, old @store, @store) }
+  claim if succeeds
+      and (old @loans).get(run) is some(loan)
+      and identical(loan.snapshot, ended.snapshot.value) {
+    view.has_committed(ended, old @store, @store)
+  }
+
+  claim if fails Conflict(conflict) {
+    ended.is_stale_in(old @store, conflict.changed)
+      and view.has_left_no_trace(ended, old @store, @store)
+  }
+
   claim if fails RunEnded(_) { identical(self, old self) }
 
   end_loan(edit @loans, run, ended)
+  proof others_stay_open(@views, @loans)
   ended.commit(edit @store)
 }
 
@@ -146,7 +158,8 @@ internal fn Volume.abandon_view(edit self, run: Run, take ended: View) fails Run
 
 // A view has to come back with just what was lent for it.
 fn end_loan(edit loans: Map<Run, Loan>, run: Run, ended: View) fails RunEnded {
-  if loans.get(run) != Loan { version: ended.snapshot.version, blocks: ended.shadow_blocks } {
+  loan = loans.get(run) else fail RunEnded {}
+  if loan.version != ended.snapshot.version or loan.blocks != ended.shadow_blocks {
     fail RunEnded {}
   }
 

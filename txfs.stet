@@ -14,6 +14,7 @@ import ./core/contents
 import ./core/failures
 import ./core/space
 import ./core/store { Store }
+import ./core/tree { Tree }
 import ./core/view { View }
 
 pub type BlockCount = space.BlockCount
@@ -40,9 +41,7 @@ pub port type Volume {
 
   // A version is kept for just the runs that are open on it.
   claim every version: Int {
-    @store.space.runs_on(version)
-      == @views.values().count(open => open.snapshot.version == version)
-        + @loans.values().count(loan => loan.version == version)
+    @store.space.runs_on(version) == runs_on(@views, @loans, version)
   }
 
   // Only a commit changes the committed tree, and nothing changes the version that a run sees.
@@ -53,6 +52,12 @@ pub port type Volume {
     every run, open in old @views {
       if @views.get(run) is some(now) { identical(now.snapshot, open.snapshot) }
     }
+  }
+
+  // The store has a record of every change that an open run hasn't seen.
+  claim every _, open in @views { @store.accounts_for(open.snapshot) }
+  claim every _, loan in @loans {
+    loan.snapshot.version == loan.version and @store.accounts_for(loan.snapshot)
   }
 
   claim @store.is_in_order()
@@ -68,8 +73,18 @@ spec fn Volume.has_left_others(self, was: Volume, run: Run) -> Bool {
   every other: Run {
     other == run
       or (identical(@views.get(other), was.views.get(other))
-        and @loans.get(other) == was.loans.get(other))
+        and identical(@loans.get(other), was.loans.get(other)))
   }
+}
+
+spec fn runs_on(views: Map<Run, View>, loans: Map<Run, Loan>, version: Int) -> Int {
+  views.values().count(open => open.snapshot.version == version)
+    + loans.values().count(loan => loan.version == version)
+}
+
+proof fn others_stay_open(views: Map<Run, View>, loans: Map<Run, Loan>) {
+  claim every _, open in views { runs_on(views, loans, open.snapshot.version) > 0 }
+  claim every _, loan in loans { runs_on(views, loans, loan.version) > 0 }
 }
 
 // Returns a volume with an empty root folder.
@@ -124,12 +139,18 @@ fn Volume.next_run(edit self) -> Run {
 pub fn Volume.commit(edit self, run: Run) -> Int fails Conflict | RunEnded {
   claim not @views.has(run) and @has_left_others(old self, run)
   claim match (old @views).get(run) {
-    some(open) =>
-      succeeds or (fails Conflict(_) and view.has_left_no_trace(open, old @store, @store))
+    some(open) => if succeeds {
+      view.has_committed(open, old @store, @store)
+    } else {
+      fails Conflict(conflict)
+        and open.is_stale_in(old @store, conflict.changed)
+        and view.has_left_no_trace(open, old @store, @store)
+    }
     none => fails RunEnded(_) and identical(self, old self)
   }
 
   ended = @views.swap_remove(run) else fail RunEnded {}
+  proof others_stay_open(@views, @loans)
   ended.commit(edit @store)
 }
 

@@ -4,11 +4,24 @@
 import ./contents { Version }
 import ./history { Change, History }
 import ./names { Id }
+import ./tree { Tree }
 
 pub type Changes { files: Map<Id, History> = Map() }
 
 pub spec fn Changes.has_changed(self, file: Id, at: Int, snapshot: Version) -> Bool {
   @files.get(file) is some(history) and history.has_changed(at, snapshot)
+}
+
+// Whether it has a change to every byte that differs between two versions of a file, or that only
+// one of them has.
+pub spec fn Changes.has_all_between(self, earlier: Tree, latest: Tree) -> Bool {
+  every file: Id {
+    if earlier.file(file) is not none and latest.file(file) is not none {
+      every at: Size {
+        earlier.byte(file, at) == latest.byte(file, at) or @has_changed(file, at, earlier.version)
+      }
+    }
+  }
 }
 
 pub fn Changes.new() -> Changes { Changes {} }

@@ -13,6 +13,10 @@ pub fn View.commit(take self, edit store: Store) -> Version fails Conflict {
   claim if fails { Tree.next_version never called }
   claim has_ended(self, old store, store)
   claim if fails { has_left_no_trace(self, old store, store) }
+  claim if fails conflict { @is_stale_in(old store, conflict.changed) }
+  claim if succeeds and (old store).accounts_for(@snapshot) {
+    has_committed(self, old store, store)
+  }
 
   // A run that only read saw one whole version, which was right at the time.
   version = @snapshot.version
@@ -26,6 +30,7 @@ pub fn View.commit(take self, edit store: Store) -> Version fails Conflict {
     fail conflict
   }
 
+  proof if store.accounts_for(@snapshot) { validation_is_enough(self, store) }
   @publish(edit store)
   store.latest.version
 }
@@ -42,6 +47,11 @@ pub fn View.abandon(take self, edit store: Store) {
 pub spec fn has_ended(view: View, was: Store, now: Store) -> Bool {
   now.lent() == was.lent() - view.shadow_blocks
     and (now.is_in_order() or not was.is_in_order())
+    and (every earlier: Tree {
+      if now.space.runs_on(earlier.version) > 0 and was.accounts_for(earlier) {
+        now.accounts_for(earlier)
+      }
+    })
     and now.space.capacity == was.space.capacity
     and every version: Version {
       now.space.runs_on(version)
@@ -64,10 +74,62 @@ pub spec fn has_left_no_trace(view: View, was: Store, now: Store) -> Bool {
     }
 }
 
+// Whether a run that wasn't refused had changed no file, or else has made the next version from a
+// tree in which all that it read was as it had seen it.
+pub spec fn has_committed(view: View, was: Store, now: Store) -> Bool {
+  if now.latest.version == was.latest.version {
+    return has_left_no_trace(view, was, now)
+      and every _, draft in view.files { not draft.has_changes() }
+  }
+
+  now.latest.version == was.latest.version + 1
+    and view.is_current(was.latest)
+    and view.is_published(was.latest, now.latest)
+}
+
+// Whether each name, listing, size and byte that the run read is the same in `latest` as in its
+// snapshot. This leaves out the files and the folders that have been removed, since those are
+// found by the name that led the run to them.
+spec fn View.is_current(self, latest: Tree) -> Bool {
+  (every folder: Id {
+    latest.has_lost_folder(@snapshot, folder)
+      or ((not @has_listed(folder) or latest.has_same_names(@snapshot, folder))
+        and every name: Text {
+          not @has_looked_up(folder, name)
+            or latest.node_named(folder, name) == @snapshot.node_named(folder, name)
+        })
+  })
+    and every file: Id {
+      if @snapshot.file(file) is some(was) and latest.file(file) is some(now) {
+        (not @has_read_size(file) or now.size == was.size) and every offset: Size {
+          not @has_read_byte(file, offset)
+            or latest.byte(file, offset) == @snapshot.byte(file, offset)
+        }
+      }
+    }
+}
+
+// Whether every one of the run's files now has its changes, and every other file is as it was.
+spec fn View.is_published(self, was: Tree, now: Tree) -> Bool {
+  (every file, draft in @files { draft.is_published(was, now, new_id(file, was.last_file)) })
+    and every other: Id {
+      identical(now.file(other), was.file(other))
+        or any file, _ in @files { new_id(file, was.last_file) == other }
+    }
+}
+
+spec fn new_id(id: Id, last: Id) -> Id {
+  if id < 0 { last - id } else { id }
+}
+
 // Nothing here can fail.
 fn View.publish(take self, edit store: Store) {
   proved require @snapshot.layout == store.latest.layout
   claim has_ended(self, old store, store)
+  claim store.latest.version == old store.latest.version + 1
+  claim if @snapshot.last_file <= old store.latest.last_file {
+    @is_published(old store.latest, store.latest)
+  }
 
   // The snapshot goes first, so that nothing is kept or copied for it.
   store.space.close_snapshot(@snapshot.version)
@@ -91,10 +153,14 @@ fn publish_names(
   ids: NewIds,
   edit tree: Tree,
 ) {
-  claim tree.blocks() == (old tree).blocks()
+  claim tree.blocks() == (old tree).blocks() and keeps_marks(old tree, tree)
 
   for folder, draft in folders {
+    invariant keeps_marks(old tree, tree)
+
     for at in draft.bound {
+      invariant keeps_marks(old tree, tree)
+
       binding = names.value_at(at)
       if binding.now == binding.before { continue }
       node = binding.now.map(own => ids.node(own))
@@ -114,12 +180,18 @@ fn publish_files(
   edit retired: Retired,
 ) {
   spec blocks = (old tree).blocks() + (old retired).blocks()
-  proved require every entry in files { entry.1.is_valid(tree.layout) }
+  proved require every entry in files { entry.1.file == entry.0 and entry.1.is_valid(tree.layout) }
+  claim keeps_record(old changes, old tree, changes, tree, ids, oldest_snapshot)
+  claim if are_apart(files, ids) { are_published(files, ids, old tree, tree) }
   claim tree.blocks() + retired.blocks() == blocks + files.sum(entry => entry.1.shadow_count())
 
   for done, (file, draft) in take files {
     invariant tree.blocks() + retired.blocks()
       == blocks + (old files)[..done].sum(entry => entry.1.shadow_count())
+    invariant keeps_record(old changes, old tree, changes, tree, ids, oldest_snapshot)
+    invariant if are_apart(old files, ids) {
+      are_published((old files)[..done], ids, old tree, tree)
+    }
 
     draft.publish(ids.file(file), edit tree, edit changes, edit retired, oldest_snapshot)
   }

@@ -297,6 +297,14 @@ pub fn Draft.publish(
   oldest_snapshot: Version?,
 ) {
   proved require @is_valid(tree.layout)
+  claim every earlier: Tree {
+    if is_open_on(earlier, old tree, oldest_snapshot)
+        and (@file >= 0 or earlier.file(file) is none)
+        and (old changes).has_all_between(earlier, old tree) {
+      changes.has_all_between(earlier, tree)
+    }
+  }
+
   claim tree.has_same_files(old tree, file) and @is_published(old tree, tree, file)
   claim tree.blocks() + retired.blocks()
     == (old tree).blocks() + (old retired).blocks() + @shadow_count()
@@ -312,6 +320,7 @@ pub fn Draft.publish(
   var edits = @edits.take() else return
   version = tree.version
   if edits.cut == 0 {
+    if @file >= 0 and not tree.has_file(file) { panic("a run's names were validated") }
     size = edits.shadows.size
     size_before = tree.set_file(file, take edits.shadows, edit retired)
     changes.record(file, Change { start: 0, end: max(size_before, size), version }, oldest_snapshot)
@@ -325,8 +334,23 @@ pub fn Draft.publish(
 
   // A byte that comes or goes has changed too, even if it's only a zero in a gap.
   edits.written.add(Span { start: surviving, end: max(size_before, size) })
+  record_all(edit changes, file, edits.written, version, oldest_snapshot)
+}
+
+fn record_all(
+  edit changes: Changes,
+  file: Id,
+  spans: Spans,
+  version: Version,
+  oldest_snapshot: Version?,
+) {
+  claim has_recorded(old changes, changes, file, spans, Size.largest(), version, oldest_snapshot)
+
   var at = 0
-  while edits.written.first_in(at, Size.largest()) is some(span) {
+  while spans.first_in(at, Size.largest()) is some(span) {
+    invariant 0 <= at <= Size.largest()
+      and has_recorded(old changes, changes, file, spans, at, version, oldest_snapshot)
+
     changes.record(file, Change { start: span.start, end: span.end, version }, oldest_snapshot)
     at = span.end
   }

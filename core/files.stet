@@ -266,4 +266,8 @@ fn View.cache_path(edit self, path: Str) -> Int {
   @paths.add(0, key, @draft_of(file))
 }
 
-fn View.draft_of(edit self, file: Id) -> Int { @files.position_or_insert(file, Draft.new(file)) }
+fn View.draft_of(edit self, file: Id) -> Int {
+  require file <= @snapshot.last_file
+
+  @files.position_or_insert(file, Draft.new(file))
+}

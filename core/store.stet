@@ -18,6 +18,17 @@ pub spec fn Store.is_in_order(self) -> Bool {
     and every version: Version { version <= @latest.version or @space.runs_on(version) == 0 }
 }
 
+// Whether it has a record of everything that has changed since this snapshot.
+pub spec fn Store.accounts_for(self, snapshot: Tree) -> Bool {
+  opaque
+
+  (snapshot.version < @latest.version or identical(snapshot, @latest.value))
+    and snapshot.layout == @latest.layout
+    and snapshot.last_file <= @latest.last_file
+    and @latest.has_marked_since(snapshot)
+    and @changes.has_all_between(snapshot, @latest)
+}
+
 pub fn Store.new(blocks: BlockCount, block_size: BlockSize) -> Store {
   Store {
     latest: Frozen.of(Tree.new(Layout.new(block_size), blocks * block_size)),

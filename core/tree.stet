@@ -49,7 +49,27 @@ pub fn Tree.is_listing_changed(self, folder: Id, snapshot: Version) -> Bool {
   @folders.get(folder) is some(found) and found.changed_in > snapshot
 }
 
+// Whether each folder is either just as it was in an earlier version, or marked as changed since.
+pub spec fn Tree.has_marked_since(self, earlier: Tree) -> Bool {
+  every id: Id {
+    if @folders.at(id) is some(folder) {
+      folder.changed_in > earlier.version or identical(earlier.folders.at(id), some(folder))
+    }
+  }
+}
+
+// Whether a folder that has had names has been removed since an earlier version.
+pub spec fn Tree.has_lost_folder(self, earlier: Tree, folder: Id) -> Bool {
+  @folders.at(folder) is none and earlier.folders.at(folder) is not none
+}
+
+pub spec fn Tree.has_same_names(self, earlier: Tree, folder: Id) -> Bool {
+  identical(@folders.at(folder)?.names, earlier.folders.at(folder)?.names)
+}
+
 pub spec fn Tree.file(self, file: Id) -> Contents? { @files.at(file) }
+
+pub fn Tree.has_file(self, file: Id) -> Bool { @files.get(file) is not none }
 
 // A file's byte, or none if it has no byte there.
 pub spec fn Tree.byte(self, file: Id, offset: Int) -> u8? {
@@ -73,6 +93,8 @@ pub fn Tree.next_version(edit self, new_folders: Size, new_files: Size) {
 }
 
 pub fn Tree.set_name(edit self, folder: Id, name: Name, node: Node?) {
+  claim keeps_marks(old self, self)
+
   @folders.update(
     folder,
     () => Folder {},
@@ -83,7 +105,19 @@ pub fn Tree.set_name(edit self, folder: Id, name: Name, node: Node?) {
   )
 }
 
-pub fn Tree.remove_folder(edit self, folder: Id) { @folders.remove(folder) }
+pub fn Tree.remove_folder(edit self, folder: Id) {
+  claim keeps_marks(old self, self)
+
+  @folders.remove(folder)
+}
+
+pub spec fn keeps_marks(was: Tree, now: Tree) -> Bool {
+  every earlier: Tree {
+    if earlier.version < was.version and was.has_marked_since(earlier) {
+      now.has_marked_since(earlier)
+    }
+  }
+}
 
 // Makes, replaces or removes a whole file, and returns the size that it had.
 pub fn Tree.set_file(edit self, file: Id, take contents: Contents?, edit retired: Retired) -> Int {

@@ -4,14 +4,14 @@ part commit, files, proofs/staleness
 
 import ./changes { Changes }
 import ./contents { Version }
-import ./draft { Draft }
+import ./draft { Draft, is_open_on }
 import ./failures { Changed, Conflict, Error, RunEnded }
 import ./lookups { Lookups }
 import ./names { Id, Name, Node }
 import ./reads { Read, Reads }
 import ./space { Retired }
 import ./store { Store }
-import ./tree { Tree, root }
+import ./tree { Tree, keeps_marks, root }
 
 // The folders and the files that the run makes are numbered -1, -2 and so on, until it commits.
 pub type View {
@@ -33,7 +33,9 @@ pub type View {
 }
   // The count is of the blocks that the run's files really have.
   claim @shadow_blocks == @files.values().sum(draft => draft.shadow_count())
-  claim every file, draft in @files { draft.file == file and draft.is_valid(@snapshot.layout) }
+  claim every file, draft in @files {
+    draft.file == file <= @snapshot.last_file and draft.is_valid(@snapshot.layout)
+  }
 
   // What the run has noted of a name is what the snapshot says.
   claim every at in 0..@names.count() {

@@ -87,3 +87,31 @@ pub spec fn Draft.is_published(self, was: Tree, now: Tree, file: Id) -> Bool {
   now.file(file)?.size == size
     and every offset in 0..size { now.byte(file, offset) == @byte_over(was, file, offset) }
 }
+
+// Whether a run could still be open on this earlier version, while `tree` is being committed.
+pub spec fn is_open_on(earlier: Tree, tree: Tree, oldest_snapshot: Version?) -> Bool {
+  oldest_snapshot is some(oldest)
+    and oldest <= earlier.version < tree.version
+    and earlier.layout == tree.layout
+}
+
+// Whether the open snapshots have learned of just the bytes in `spans` that come before `end`.
+spec fn has_recorded(
+  was: Changes,
+  now: Changes,
+  file: Id,
+  spans: Spans,
+  end: Int,
+  version: Version,
+  oldest_snapshot: Version?,
+) -> Bool {
+  oldest = oldest_snapshot else return true
+  every id: Id {
+    every at: Size {
+      every snapshot in oldest..version {
+        now.has_changed(id, at, snapshot)
+          == (was.has_changed(id, at, snapshot) or (id == file and at < end and spans.covers(at)))
+      }
+    }
+  }
+}

@@ -60,3 +60,54 @@ spec fn is_untouched(range: Read, files: Map<Id, Draft>, store: Store, version: 
     not store.changes.has_changed(files.key_at(range.file), offset, version)
   }
 }
+
+// If the store has recorded every change, a run that it finds no conflict for has seen none.
+proof fn validation_is_enough(view: View, store: Store) {
+  require store.accounts_for(view.snapshot)
+  require store.latest.version == view.snapshot.version or not view.is_stale(store)
+  claim view.is_current(store.latest)
+
+  spec (snapshot, latest) = (view.snapshot.value, store.latest.value)
+  prove every file: Id {
+    if snapshot.file(file) is some(was)
+        and latest.file(file) is some(now)
+        and was.size != now.size {
+      snapshot.byte(file, min(was.size, now.size)) != latest.byte(file, min(was.size, now.size))
+        and store.changes.has_changed(file, min(was.size, now.size), snapshot.version)
+    }
+  }
+}
+
+// Whether the record of changes is still complete for each snapshot that's open.
+spec fn keeps_record(
+  old_changes: Changes,
+  was: Tree,
+  changes: Changes,
+  now: Tree,
+  ids: NewIds,
+  oldest_snapshot: Version?,
+) -> Bool {
+  every earlier: Tree {
+    if is_open_on(earlier, was, oldest_snapshot)
+        and earlier.last_file <= ids.last_file
+        and old_changes.has_all_between(earlier, was) {
+      changes.has_all_between(earlier, now)
+    }
+  }
+}
+
+spec fn are_apart(files: [(Id, Draft)], ids: NewIds) -> Bool {
+  every later, entry in files {
+    entry.0 <= ids.last_file and every earlier in 0..later { files[earlier].0 != entry.0 }
+  }
+}
+
+spec fn are_published(files: [(Id, Draft)], ids: NewIds, was: Tree, now: Tree) -> Bool {
+  (every entry in files {
+    entry.1.is_published(was, now, new_id(entry.0, ids.last_file))
+  })
+    and every other: Id {
+      identical(now.file(other), was.file(other))
+        or any entry in files { new_id(entry.0, ids.last_file) == other }
+    }
+}
