@@ -27,6 +27,9 @@ pub type Kind = view.Kind
 pub type Reason = failures.Reason
 pub type RunEnded = failures.RunEnded
 
+// A run learns of names only by the calls that note what it has read.
+claim never uses Tree.names except [View.look_up, View.list, View.is_empty, View.find_conflict]
+
 // One owner can use a Volume as a plain value. For tasks or cores to share one, declare a port from
 // it, as in `locked port Bank = txfs.Volume`.
 pub port type Volume {
@@ -60,6 +63,7 @@ pub port type Volume {
     loan.snapshot.version == loan.version and @store.accounts_for(loan.snapshot)
   }
 
+  claim every method { @store.space.capacity == old @store.space.capacity }
   claim @store.is_in_order()
   claim every run, _ in @views { run.number <= @runs_begun }
   claim every run, _ in @loans { run.number <= @runs_begun }

@@ -36,7 +36,6 @@ pub fn View.commit(take self, edit store: Store) -> Version fails Conflict {
 }
 
 pub fn View.abandon(take self, edit store: Store) {
-  claim Tree.set_name never called and Tree.set_file never called and Tree.patch_file never called
   claim has_ended(self, old store, store) and has_left_no_trace(self, old store, store)
 
   store.space.release(@shadow_blocks)

@@ -188,6 +188,7 @@ fn Edits.write(edit self, layout: Layout, offset: Size, bytes: [u8]) {
 // block.
 pub fn Draft.open_tail(edit self, layout: Layout) {
   proved require @is_flushed() and @is_valid(layout) and @ends_in_block(layout)
+  proved require @has_own_size() or @is_size_read
   claim @is_valid(layout) and @shadow_count() == (old self).shadow_count()
 
   edit edits = @edits_to_change()

@@ -138,6 +138,8 @@ pub fn View.write_at(
 }
 
 pub fn View.append(edit self, path: Str, bytes: [u8], charge: fn(Int) -> Bool fails RunEnded) {
+  claim if succeeds { last View.find_draft returned at and @has_settled_size(at) }
+
   at = @find_draft(path)
   edit draft = @files.value_at(at)
   if draft.append_to_tail(bytes) { return }

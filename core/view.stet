@@ -110,6 +110,10 @@ pub fn View.kind(edit self, path: Str) -> Kind? {
 }
 
 pub fn View.list(edit self, path: Str) -> List<Entry> {
+  claim if succeeds {
+    last View.find returned found and found is :folder(id) and @has_listed(id)
+  }
+
   :folder(folder) = @find(path) else fail Error { path, reason: :not_a_folder }
   edit draft = @folders.get_or_insert(folder, FolderDraft {})
   draft.is_listed = true
@@ -144,6 +148,10 @@ pub fn View.make_folder(edit self, path: Str) {
 }
 
 pub fn View.remove(edit self, path: Str, charge: fn(Int) -> Bool fails RunEnded) {
+  claim if succeeds and last View.locate returned some(found) and found.node is some(:folder(id)) {
+    @has_listed(id)
+  }
+
   location = @locate(path) else fail Error { path, reason: :is_root }
   match location.node else fail Error { path, reason: :missing } {
     :file(file) => @remove_file(file, charge)
@@ -181,6 +189,8 @@ pub fn View.rename(
 
 // This counts as listing the folder, or a run could remove it from under another's new file.
 fn View.is_empty(edit self, folder: Id) -> Bool {
+  claim @has_listed(folder)
+
   edit draft = @folders.get_or_insert(folder, FolderDraft {})
   draft.is_listed = true
   (@snapshot.names(folder)?.count else 0) + draft.names_gained == 0

@@ -29,6 +29,7 @@ pub spec fn Draft.has_own_size(self) -> Bool { @edits?.cut is not none }
 pub spec fn Draft.is_valid(self, layout: Layout) -> Bool {
   edits = @edits else return true
   @is_tail_in_block(layout)
+    and (edits.tail_room == 0 or @has_own_size() or @is_size_read)
     and edits.shadows.is_clean(layout)
     and 0 <= (edits.cut else 0) <= edits.shadows.size
     and (edits.cut == 0 or edits.shadows.holds_only(layout, edits.written))
