@@ -158,8 +158,6 @@ fn publish_names(
     invariant keeps_marks(old tree, tree)
 
     for at in draft.bound {
-      invariant keeps_marks(old tree, tree)
-
       binding = names.value_at(at)
       if binding.now == binding.before { continue }
       node = binding.now.map(own => ids.node(own))
@@ -187,7 +185,6 @@ fn publish_files(
   for done, (file, draft) in take files {
     invariant tree.blocks() + retired.blocks()
       == blocks + (old files)[..done].sum(entry => entry.1.shadow_count())
-    invariant keeps_record(old changes, old tree, changes, tree, ids, oldest_snapshot)
     invariant if are_apart(old files, ids) {
       are_published((old files)[..done], ids, old tree, tree)
     }

@@ -59,9 +59,7 @@ const cache_line = 64
 pub fn Contents.new() -> Contents {
   claim result.size == 0 and result.block_count == 0 and result.is_blank()
 
-  contents = Contents {}
-  proof no_blocks_from(contents.pages, 0)
-  contents
+  Contents {}
 }
 
 // A stretch of stored bytes, and its offset in the file.
@@ -81,7 +79,6 @@ pub inline fn Contents.first_part(self, layout: Layout, start: Size, end: Int) -
 
     index = at / layout.page_size
     base = index * layout.page_size
-    proof is_one_page(layout, index)
     if @pages.get(index) is some(page) {
       first = max(at - base, page.start)
       last = min(min(end - base, layout.page_size), page.start + page.bytes.size)
@@ -318,9 +315,7 @@ fn Contents.retire_pages(self, first: Int, edit retired: Retired) {
 fn retire_blocks(stamps: [Version], rewritten_in: Version, edit retired: Retired) {
   claim retired.blocks() == (old retired).blocks() + held(stamps)
 
-  for done, stamp in stamps {
-    invariant retired.blocks() == (old retired).blocks() + held(stamps[..done])
-
+  for stamp in stamps {
     if stamp != absent { retired.add(max(stamp, rewritten_in), 1) }
   }
 }
@@ -368,33 +363,14 @@ pub fn Contents.patch(
       rest.at(key) is none or identical(rest.at(key), (old shadows).pages.at(key))
     }
 
-    spec was = @pages
     shadow = take_page(edit rest, index)
     var page = take_page(edit @pages, index)
     stamps = page.restamped(shadow, version, @rewritten_in, edit retired)
     @block_count += held(stamps) - held(page.stamps)
-    proof if (old shadows).holds_only(layout, written) {
-      page_holds_only(old shadows, layout, written, index)
-    }
-
     page.lay_over(layout, shadow, written, index * layout.page_size)
     page.stamps = stamps
     put_page(edit @pages, index, page)
-    prove if (old shadows).holds_only(layout, written) {
-      every offset: Size {
-        byte_in(@pages, layout, offset)
-          == if offset / layout.page_size == index and written.covers(offset) {
-            (old shadows).byte(layout, offset)
-          } else {
-            byte_in(was, layout, offset)
-          }
-      }
-    } by {
-      is_one_page(layout, index)
-    }
   }
-
-  proof no_blocks_from(rest, 0)
 }
 
 // Pages

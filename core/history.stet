@@ -107,28 +107,7 @@ fn History.split(low: Int, high: Int, changes: [Change], oldest: Version) -> His
 
   middle = middle_of(low, high)
   var lower = History {}, upper = History {}
-  for done, change in changes {
-    invariant every at in low..middle {
-      every snapshot: Version {
-        if snapshot >= oldest {
-          lower.has_changed(at, snapshot)
-            == any each in changes[..done] { each.is_news(at, snapshot) }
-        }
-      }
-    }
-
-    invariant every at in middle..high {
-      every snapshot: Version {
-        if snapshot >= oldest {
-          upper.has_changed(at, snapshot)
-            == any each in changes[..done] { each.is_news(at, snapshot) }
-        }
-      }
-    }
-
-    invariant lower.newest <= 0 or any each in changes { lower.newest <= each.version }
-    invariant upper.newest <= 0 or any each in changes { upper.newest <= each.version }
-
+  for change in changes {
     lower.add_within(low, middle, change, oldest)
     upper.add_within(middle, high, change, oldest)
   }
@@ -175,15 +154,7 @@ fn History.find(self, start: Int, end: Int, snapshot: Version) -> Change? {
       else split.upper.find(max(start, split.middle), end, snapshot)
     :few(changes) => {
       var found: Change? = none
-      for done, change in changes {
-        invariant every at in start..(found?.start else end) {
-          every each in changes[..done] { not each.is_news(at, snapshot) }
-        }
-
-        invariant if found is some(best) {
-          start <= best.start < min(best.end, end) and @has_changed(best.start, snapshot)
-        }
-
+      for change in changes {
         first = max(change.start, start)
         if change.version <= snapshot or first >= min(change.end, end) { continue }
         if found is some(earlier) and earlier.start < first { continue }

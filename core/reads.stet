@@ -95,10 +95,6 @@ fn merge(edit ranges: List<Read>) {
     }
   }
 
-  prove every file: Int {
-    every at: Int { covers(sorted, file, at) == covers(old ranges, file, at) }
-  }
-
   var count = 0
   for at in 0..ranges.size {
     invariant count <= at and ranges.size == sorted.size and ranges[at..] == sorted[at..]

@@ -161,13 +161,6 @@ fn remove_after(edit kept: Heap<Kept>, version: Version) -> Int {
 
   var blocks = 0
   while kept.peek() is some(newest) and newest.since > version {
-    invariant (old kept).size > 0 or (blocks == 0 and kept.size == 0)
-    invariant kept.items().sum(group => group.blocks) + blocks
-      == (old kept).items().sum(group => group.blocks)
-    invariant every other: Version {
-      other > version or seen_by(kept.items(), other) == seen_by((old kept).items(), other)
-    }
-
     blocks += newest.blocks
     kept.pop(is_newer)
   }

@@ -62,8 +62,6 @@ pub fn Spans.first_gap(self, start: Int, end: Int) -> Span? {
 
   var at = start
   while @first_in(at, end) is some(span) {
-    invariant start <= at and every earlier in start..at { @covers(earlier) }
-
     if at < span.start { return Span { start: at, end: span.start } }
     at = span.end
   }
@@ -135,11 +133,7 @@ fn paint(edit page: List<Span>, span: Span) {
 
   first = page.partition_point(other => other.end < span.start)
   var after = first
-  while after < page.size and page[after].start <= span.end {
-    invariant first <= after <= page.size and (after == first or page[after - 1].start <= span.end)
-
-    after += 1
-  }
+  while after < page.size and page[after].start <= span.end { after += 1 }
 
   if after == first {
     page.insert(first, span)

@@ -72,11 +72,7 @@ pub fn Trie.put(edit self, key: Int, take value: Frozen<T>?) -> ignorable Frozen
   claim identical(@at(key), thawed(value))
   claim every other: Int { other == key or identical(@at(other), (old self).at(other)) }
 
-  while not @has_room_for(key) {
-    invariant every other: Int { identical(@at(other), (old self).at(other)) }
-
-    @add_level()
-  }
+  while not @has_room_for(key) { @add_level() }
 
   @root.swap(key, @shift, edit value)
   value

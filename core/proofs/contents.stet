@@ -128,15 +128,11 @@ proof fn skips_to(pages: Trie<Page>, first: Int, next: Int) {
   require first <= next <= Int.max_value(), every index in first..next { pages.at(index) is none }
   claim blocks_from(pages, first)
     == held_between(pages.at(next), 0, most_blocks_in_page) + blocks_from(pages, next + 1)
-
-  trie.total_skips(pages, first, next, blocks_in)
 }
 
 proof fn no_blocks_from(pages: Trie<Page>, first: Int) {
   require first >= 0, every index: Int { index < first or pages.at(index) is none }
   claim blocks_from(pages, first) == 0
-
-  trie.total_of_none(pages, first, blocks_in)
 }
 
 // Where there are no blocks yet, a range needs one for each position that it reaches.
@@ -209,21 +205,5 @@ proof fn is_one_page(layout: Layout, index: Int) {
         and (offset / layout.page_size < index) == (offset < base)
         and (offset / layout.page_size != index or offset % layout.page_size == offset - base)
     }
-  }
-}
-
-proof fn page_holds_only(shadows: Contents, layout: Layout, written: Spans, index: Int) {
-  require shadows.holds_only(layout, written), index >= 0
-
-  spec base = index * layout.page_size
-  claim if shadows.pages.at(index) is some(page) {
-    every at in 0..layout.page_size {
-      base + at > Size.largest() or written.covers(base + at) or page.byte(at) == 0
-    }
-  }
-
-  is_one_page(layout, index)
-  prove every at in 0..layout.page_size {
-    base + at > Size.largest() or written.covers(base + at) or shadows.byte(layout, base + at) == 0
   }
 }

@@ -35,8 +35,6 @@ proof fn digits_pick_children(key: Int, shift: Int) {
     (is_in_node(other, key, shift)
         and (other >> shift) & (width - 1) == (key >> shift) & (width - 1))
       == if shift == 0 { other == key } else { is_in_node(other, key, shift - bits) }
-  } by {
-    cases shift
   }
 }
 
@@ -45,9 +43,9 @@ proof fn child_ends_at(key: Int, shift: Int, last: Int) {
   require 0 <= key <= Int.max_value(), 0 <= shift < 64, shift % bits == 0
   require last == (((key >> shift) + 1) << shift) - 1
   claim key <= last <= Int.max_value()
-  claim every other in key..=last { other >> shift == key >> shift } by { cases shift }
-  claim (last + 1) >> shift == (key >> shift) + 1 by { cases shift }
-  claim every other: Int { other <= last or other >> shift > key >> shift } by { cases shift }
+  claim every other in key..=last { other >> shift == key >> shift }
+  claim (last + 1) >> shift == (key >> shift) + 1
+  claim every other: Int { other <= last or other >> shift > key >> shift }
 }
 
 // Keys that have no value add nothing to a total.
@@ -68,8 +66,6 @@ pub proof fn total_of_none<T: Owned + Copy>(trie: Trie<T>, first: Int, weight: f
   require every key: Int { key < first or trie.at(key) is none }
   require first >= 0
   claim trie.total_from(first, weight) == 0
-
-  if first <= Int.max_value() { total_skips(trie, first, Int.max_value() + 1, weight) }
 }
 
 // A change to one key's value changes a total by as much as that value's weight.
