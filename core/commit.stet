@@ -77,8 +77,9 @@ pub spec fn has_left_no_trace(view: View, was: Store, now: Store) -> Bool {
 // tree in which all that it read was as it had seen it.
 pub spec fn has_committed(view: View, was: Store, now: Store) -> Bool {
   if now.latest.version == was.latest.version {
-    return has_left_no_trace(view, was, now)
-      and every _, draft in view.files { not draft.has_changes() }
+    return has_left_no_trace(view, was, now) and every file, draft in view.files {
+      draft.is_removed or draft.is_published(was.latest, now.latest, file)
+    }
   }
 
   now.latest.version == was.latest.version + 1
@@ -142,6 +143,15 @@ fn View.publish(take self, edit store: Store) {
     publish_names(@folders, @names, ids, edit tree)
     publish_files(files.take(), ids, oldest, edit tree, edit store.changes, edit retired)
   })
+
+  // Each run that's still open will find all that this commit has changed.
+  prove every earlier: Tree {
+    if store.space.runs_on(earlier.version) > 0 and (old store).accounts_for(earlier) {
+      earlier.version < store.latest.version
+        and store.latest.has_marked_since(earlier)
+        and store.changes.has_all_between(earlier, store.latest)
+    }
+  }
 
   store.space.retire(retired)
 }

@@ -136,6 +136,16 @@ pub fn Space.close_snapshot(edit self, version: Version) {
   }
 
   @release(remove_after(edit kept, previous))
+
+  // What's left in `kept` is all that the earlier runs could see of it.
+  prove every other: Version {
+    if @runs_on(other) > 0 {
+      (other <= previous or other > version)
+        and (old self).kept_for(other)
+          == @kept_for(other) + if other <= previous { seen_by(kept.items(), other) } else { 0 }
+    }
+  }
+
   edit heir = @snapshots.get(previous) else panic("it was just found")
   merge(edit heir.kept, kept)
 }
