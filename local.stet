@@ -10,6 +10,9 @@ part of txfs
 // Nothing else could give back its blocks, so code that drops one without ending it doesn't
 // compile.
 pub unique type LocalRun { run: Run, view: View } must finish
+  claim every method {
+    @run == old @run and identical(@view.snapshot, old @view.snapshot)
+  }
 
 // What a volume knows of a LocalRun: the version that it keeps for it, and the blocks that it has
 // given it.
