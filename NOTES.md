@@ -4,6 +4,7 @@
 - **Does the volume have to outlive the process?** SPEC.md calls it simulated, so it's kept in memory.
 - **Do two runs conflict if both write the same bytes, and neither read them?** SPEC.md compares only what a run read, so both commit, and the later commit's bytes stand.
 - **Can a run that changed nothing be refused?** SPEC.md says that a run can't commit *changes* after a conflict. One that only read saw a consistent tree, so it always commits.
+- **What should a run's call on the wrong volume do?** SPEC.md doesn't say. It fails with `RunEnded`, as for any run that isn't open there, so callers have no new failure to handle.
 
 ## Rules that must always hold
 1. Nobody sees part of another run's changes. A run sees the tree as it was when it began, plus its own changes, and a commit publishes everything or nothing.
@@ -11,7 +12,8 @@
 3. A run that listed a folder can't commit changes if someone has since added or removed a name there.
 4. Runs that read nothing of each other's all commit, and none loses its bytes, even where they share a block.
 5. An abandoned or refused run returns exactly the blocks it took. No block is lost, or has two owners.
-6. Validation time depends only on what the runs touched, and not on the size of the volume.
+6. Validation time depends only on what the runs touched, and not on the size of the volume or on what was changed before a run began.
+7. A run changes no volume but the one that it began on.
 
 ## Other rules
 - Bytes and listings conflict if they were changed at all, even back to what they were. A name conflicts only if it now means a different file or folder, and a size only if it's now different.

@@ -69,20 +69,34 @@ With a single owner, a `Volume` is also a plain value. demo/main.stet uses one t
 
 ## How sure it is
 
-**Proved**
-- A request for blocks succeeds exactly when that many are free, and then lowers the free count by that many. Returning blocks raises it by that many. That the count stays within the volume's size is checked on every call.
-- A commit sets no name, size or block in the tree unless validation has just found no conflict. A refused or abandoned run sets none.
+The rules are numbered in NOTES.md. The claims are on `Volume` in txfs.stet, and `stet prove --list-claims` lists them. They're about calls that return, so none says that a call can't panic.
 
-**Only tested**
-- That runs see a consistent tree, that validation finds every conflict and no false one, and that a commit publishes the right bytes. Random overlapping runs are compared with a plain model (tests/model.tests), which also replays each committed run alone and expects the same answers.
-- That an abandoned or refused run returns exactly the blocks it took, and that none is ever lost.
+**Proved**
+- *No block is lost or has two owners (rule 5).* After every call, the free blocks, those in files, those kept for old versions and those that open runs hold add up to the volume's size. A file's count and a run's count are of the blocks that their pages really have. Once every run has ended, each block is free or in a file.
+- *An abandoned or refused run leaves no trace (rules 1 and 5).* The committed tree is identical afterward, and the run returns exactly the blocks it took. Only the last run on an old version can free more, and then only blocks that were kept, and that aren't dated as part of another open run's version.
+- *A run's view never changes under it (rule 1).* It begins on the latest version, and no call changes that snapshot. No call on one run changes anything of another's, and only a commit changes the committed tree. Reading a file gives the snapshot's bytes and size, with the run's own changes laid over them.
+- *A run commits changes only if what it read is still there (rules 2 and 3).* Each name that it looked up, folder that it listed, and size and byte that it read is the same in the latest version as in its snapshot. That covers bytes past a file's end. It leaves out files and folders that have since been removed. The calls note what they read, and no call makes a run forget it.
+- *A refusal has a cause (rule 2).* The volume has a record of a change to something that the run read, of the kind that the conflict names. For bytes, the first of those named is one that it read.
+- *A commit publishes all of its files (rules 1 and 4).* Each gets just the run's bytes and size over the latest version's, so other runs' bytes in the same block survive. Every other file is identical.
+
+**Checked at run time**
+- That a run is used with its own volume.
+- That a `LocalRun` ends with the blocks and the version that its volume has on record for it. The proofs can't follow a call through a port, so they cover each side of it, and take it that the run brings back the snapshot that it was given.
+- That the free count stays within the volume's size, that a file which a commit changes still exists, and that a new file's number isn't in use.
+
+**Only tested.** Most of this is tested by comparing random overlapping runs with a plain model (tests/model.tests), which also replays each committed run alone and expects the same answers.
+- That a run is refused if a file or a folder that it used has been removed (tests/removing.tests), or if bytes or a listing were changed and then changed back.
+- Names: that a path leads to the right file, with or without the cache of paths, what `list` and `kind` return, and that a commit publishes the run's names. The proofs compare what a folder's table says in two versions, and not whether that's right.
+- That each public call passes the right file, offset and bytes to the proved code beneath it, and fails only when it should.
+- That no change is recorded which wasn't made, so runs that read nothing of each other's all commit. The path in a conflict, and where its range ends.
+- That each block is dated with the right version, and so that an old one is kept for just as long as a run can see it. A slip there would make the count of free blocks wrong for a while, but couldn't change what a run reads.
 - That every answer, conflict and count of blocks is the same as in the plain, untuned version in tests/plain/, for both kinds of run.
-- That tasks and cores can share a volume.
-- That commit time doesn't grow with other files, commits or open runs (test/validation_time.stet).
+- That tasks and cores can share a volume, and that a dropped `LocalRun` doesn't compile (test/dropped_run.sh).
+- Rule 6: that commit time doesn't grow with other files, commits or open runs, or with changes that were over before the run began (test/validation_time.stet).
 
 ## Speed
 
-Validation takes one lookup for each folder and file that the run used. Only if one of those has changed does it go through the run's names or ranges. Each range in a changed file then takes a search of that file's changes, and a step for each change inside the range. A rewritten file is published in one step, and other changes take time for each block and range.
+Validation takes one lookup for each folder and file that the run used. Only if one of those has changed does it go through the run's names or ranges. Each range in a changed file then takes one search of that file's changes, which skips all that were over before the run began. A rewritten file is published in one step, and other changes take time for each block and range.
 
 bench/forecasts.stet plays 10,000 forecasts, 32 open at a time, on a 1 GB volume. Each reads about 1 MB in whole files and 960 scattered cells, and writes about 1 MB. Over half of one core's time is spent waiting for those bytes to move through memory. These are medians on a four-core machine whose speed drifts by about 20%:
 
@@ -100,6 +114,7 @@ These times are from bench/main.stet and test/validation_time.stet, on one core:
 | Commit a forecast that read 48 files of 1 MB and rewrote 36 | 20 µs, besides freeing the old files |
 | Commit a run that read 50 ranges and made 10 files | 5 µs |
 | The same, among 100,000 other files, commits and open runs | 19 µs |
+| Commit a run that read a range with 100,000 earlier revisions | 2 µs |
 | Read 8 bytes of a 256 MB file | 20 ns in order, and 250 ns for each of a million at random |
 | A whole run that revises 8 bytes of that file | 3 µs |
 
