@@ -72,7 +72,7 @@ With a single owner, a `Volume` is also a plain value. demo/main.stet uses one t
 The rules are numbered in NOTES.md. The claims are on `Volume` in txfs.stet, and `stet prove --list-claims` lists them. They're about calls that return, so none says that a call can't panic.
 
 **Proved**
-- *No block is lost or has two owners (rule 5).* After every call, the free blocks, those in files, those kept for old versions and those that open runs hold add up to the volume's size. A file's count and a run's count are of the blocks that their pages really have. Once every run has ended, each block is free or in a file.
+- *No block is lost or has two owners (rule 5).* Blocks are counted and not numbered. After every call, the free blocks, those in files, those kept for old versions and those that open runs hold add up to the volume's size. A file's count and a run's count are of the blocks that their pages really have. Once every run has ended, each block is free or in a file.
 - *An abandoned or refused run leaves no trace (rules 1 and 5).* The committed tree is identical afterward, and the run returns exactly the blocks it took. Only the last run on an old version can free more, and then only blocks that were kept, and that aren't dated as part of another open run's version.
 - *A run's view never changes under it (rule 1).* It begins on the latest version, and no call changes that snapshot. No call on one run changes anything of another's, and only a commit changes the committed tree. Reading a file gives the snapshot's bytes and size, with the run's own changes laid over them.
 - *A run commits changes only if what it read is still there (rules 2 and 3).* Each name that it looked up, folder that it listed, and size and byte that it read is the same in the latest version as in its snapshot. That covers bytes past a file's end. It leaves out files and folders that have since been removed. The calls note what they read, and no call makes a run forget it.
