@@ -3,7 +3,7 @@
 
 import sim
 import tasks
-import txfs { Volume }
+import txfs { Conflict, Volume }
 
 locked port Bank = Volume
 
@@ -26,4 +26,86 @@ test "a forecast that panics doesn't keep the next one from having the volume"
 
   expect txfs.transact(Bank, run => Bank.write_file(run, "/second", whole)) == 1
   expect Bank.open_runs() == 0
+}
+
+type Ending = returns | gives_up | panics | exceeds_memory
+type Job { is_local: Bool, starts: u8, lasts: u8, ending: Ending }
+type GaveUp {}
+
+// Each job makes a file of its own, and reads one that they all rewrite, so some are refused.
+test "however overlapping work ends, only what was committed has blocks" (drawn: List<Job>)
+    with Bank = Volume.new(100, 4) {
+  jobs = drawn.first_items(12)
+  sim.allow_panics(jobs.size)
+  _ = txfs.transact(Bank, run => Bank.write_file(run, "/shared", "1234"))
+  has_committed = tasks.map_index(jobs.size, number => {
+    tasks.isolated(
+      limits: tasks.Limits { memory: 8 << 20 },
+      () => play(number, jobs[number]),
+    ) catch tasks.StopReport(_) {
+      false
+    }
+  })
+
+  _ = txfs.transact(Bank, run => {
+    for number, job in jobs {
+      expect (Bank.kind(run, "/{number}") is not none) == has_committed[number]
+      expect job.ending == :returns or not has_committed[number]
+    }
+  })
+
+  expect Bank.open_runs() == 0
+  expect Bank.free_blocks() == 99 - 2 * has_committed.count(each => each)
+}
+
+// Returns whether the job committed. A job that's still running must never lose its run.
+fn play(number: Int, job: Job) -> Bool {
+  _ = tasks.sleep(1ms * (job.starts % 8))
+  _ = forecast(number, job) catch failure {
+    expect failure is Conflict(_) | GaveUp(_)
+    return false
+  }
+
+  true
+}
+
+fn forecast(number: Int, job: Job) -> Int {
+  if job.is_local {
+    txfs.transact_local(Bank, (edit run) => {
+      run.write_file(Bank, "/{number}", "12345")
+      run.write_file(Bank, "/shared", run.read_file("/shared"))
+      finish(job)
+    })
+  } else {
+    txfs.transact(Bank, run => {
+      Bank.write_file(run, "/{number}", "12345")
+      Bank.write_file(run, "/shared", Bank.read_file(run, "/shared"))
+      finish(job)
+    })
+  }
+}
+
+fn finish(job: Job) {
+  _ = tasks.sleep(1ms * (job.lasts % 8))
+  match job.ending {
+    :returns => {}
+    :gives_up => fail GaveUp {}
+    :panics => panic("the model has a bug")
+    :exceeds_memory => {
+      var hoard = List<List<u8>>()
+      while tasks.yield_now() { hoard.push(List.filled(16 << 20, u8(1))) }
+    }
+  }
+}
+
+test "a run from begin outlives the request that began it" with Bank = Volume.new(10, 4) {
+  sim.allow_panics(1)
+  run = tasks.isolated(() => Bank.begin())
+  expect tasks.isolated(
+    () => txfs.transact(Bank, _ => panic("the model has a bug"))
+  ) fails tasks.StopReport { .. }
+
+  _ = txfs.transact(Bank, _ => {})
+  Bank.write_file(run, "/a", "1234")
+  expect Bank.commit(run) == 1
 }
