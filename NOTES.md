@@ -5,6 +5,7 @@
 - **Do two runs conflict if both write the same bytes, and neither read them?** SPEC.md compares only what a run read, so both commit, and the later commit's bytes stand.
 - **Can a run that changed nothing be refused?** SPEC.md says that a run can't commit *changes* after a conflict. One that only read saw a consistent tree, so it always commits.
 - **What should a run's call on the wrong volume do?** SPEC.md doesn't say. It fails with `RunEnded`, as for any run that isn't open there, so callers have no new failure to handle.
+- **Should a run that the caller began itself be abandoned when its request is stopped?** SPEC.md doesn't say. It stays open, because it may have been handed to another request or core, and a lost `LocalRun` then keeps its blocks for good. That includes one that panics by ending on the wrong volume. The alternative is to tie every run to its request, as `transact` does, and give up handing runs over.
 
 ## Rules that must always hold
 1. Nobody sees part of another run's changes. A run sees the tree as it was when it began, plus its own changes, and a commit publishes everything or nothing.

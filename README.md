@@ -47,6 +47,7 @@ With a single owner, a `Volume` is also a plain value. demo/main.stet uses one t
 | `begin()` | Starts a run | |
 | `commit(run)` | Ends it, and returns the version or fails with a `Conflict` | |
 | `abandon(run)` | Ends it, and returns its blocks | |
+| `abandon_stopped()` | Abandons the runs whose work was stopped, without waiting for the next `transact` | |
 | `read_file(run, path)` | Returns a whole file | Every byte, and that there are no more |
 | `read_at(run, path, offset, count)`, `read_into(run, path, offset, edit buffer)` | Reads a range | That range, even past the end |
 | `size(run, path)` | Returns a file's size | The size |
@@ -63,7 +64,8 @@ With a single owner, a `Volume` is also a plain value. demo/main.stet uses one t
 
 - A `Conflict` has a path and what changed there: `:name`, `:listing`, `:size` or `:bytes(start, end)`. An `Error` has a path and a reason, such as `:missing` or `:full`. It changes nothing, and the run can carry on.
 - Runs that change different bytes of a file both commit, even within one block. A run that changed nothing always commits, and no commit fails for lack of space.
-- A rewritten file takes room twice until the commit, and until the runs that can see its old blocks have ended. So end every run. `transact` and `transact_local` do, unless the work panics. Code that could drop a `LocalRun` without ending it, even when a call fails, doesn't compile.
+- A rewritten file takes room twice until the commit, and until the runs that can see its old blocks have ended. So end every run, as `transact` and `transact_local` do. Code that could drop a `LocalRun` without ending it, even when a call fails, doesn't compile.
+- If a panic or a limit stops the work of `transact` or `transact_local`, its run is abandoned when either is next called. A run that you began yourself stays open, and nothing can end such a `LocalRun`. So use those two wherever the program carries on after a panic, as a server does.
 - A `LocalRun` has the calls above as its own methods, as in `run.list(path)`, and starts with `LocalRun.begin(Bank)`. `commit`, `abandon`, `write_file`, `write_at`, `append`, `resize`, `remove` and `rename` take the port first. Both kinds of run can be open on one volume.
 - A run belongs to the volume that it began on. Another volume fails with `RunEnded` and changes nothing, and its `abandon` does nothing. A `LocalRun` finds that out when it takes or returns blocks, and panics if it's committed or abandoned there. Runs are told apart by a random 63-bit number, so beginning one uses the `Random` port.
 
@@ -91,6 +93,7 @@ The rules are numbered in NOTES.md. The claims are on `Volume` in txfs.stet, and
 - That no change is recorded which wasn't made, so runs that read nothing of each other's all commit. The path in a conflict, and where its range ends.
 - That each block is dated with the right version, and so that an old one is kept for just as long as a run can see it. A slip there would make the count of free blocks wrong for a while, but couldn't change what a run reads.
 - That every answer, conflict and count of blocks is the same as in the plain, untuned version in tests/plain/, for both kinds of run.
+- That the run of stopped work is abandoned, and that of running work never is (tests/stopping.tests).
 - That tasks and cores can share a volume, and that a dropped `LocalRun` doesn't compile (test/dropped_run.sh).
 - Rule 6: that commit time doesn't grow with other files, commits or open runs, or with changes that were over before the run began (test/validation_time.stet).
 

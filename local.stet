@@ -42,13 +42,25 @@ fn wrong_volume() -> never {
 // Like `transact`, with a LocalRun.
 pub fn transact_local<E>(volume: port Volume, work: fn(edit LocalRun) fails E) -> Int
     fails E | Conflict {
-  var run = LocalRun.begin(volume)
-  work(edit run) catch failure {
-    run.abandon(volume)
+  (run, view) = volume.lend_watched_view()
+  version = LocalRun { run, view }.finish(volume, work) catch failure {
+    volume.unwatch(run)
     fail failure
   }
 
-  run.commit(volume)
+  volume.unwatch(run)
+  version
+}
+
+// Calls `work` and commits the run, or abandons it if `work` fails.
+fn LocalRun.finish<E>(take self, volume: port Volume, work: fn(edit LocalRun) fails E) -> Int
+    fails E | Conflict {
+  work(edit self) catch failure {
+    @abandon(volume)
+    fail failure
+  }
+
+  @commit(volume)
 }
 
 pub fn LocalRun.shadow_blocks(self) -> Int { @view.shadow_blocks }

@@ -8,8 +8,9 @@
 
 pub module
 
-part local
+part local, stopped
 
+import tasks
 import ./core/contents
 import ./core/failures
 import ./core/space
@@ -37,6 +38,8 @@ pub port type Volume {
   views: Map<Run, View> = Map(),
   runs_begun: Int = 0,
   loans: Map<Run, Loan> = Map(),
+  watches: Map<Run, Watch> = Map(),
+  stops_seen: Int = 0,
 }
   // No block is lost or counted twice. Each is free, in a file, kept for a snapshot, or one run's.
   claim @store.lent()
@@ -173,15 +176,21 @@ pub fn Volume.abandon(edit self, run: Run) {
 
 // Calls `work` with a new run on a shared volume, and commits it, or abandons it if `work` fails.
 // Returns what `commit` does. After a Conflict, calling this again starts from the latest version.
+// If a panic or a limit stops `work`, the run is left for `abandon_stopped`.
 pub fn transact<E>(volume: port Volume, work: fn(Run) fails E) -> Int
     fails E | Conflict | RunEnded {
-  run = volume.begin()
-  work(run) catch failure {
+  run = volume.begin_watched()
+  version = {
+    work(run)
+    volume.commit(run)
+  } catch failure {
     volume.abandon(run)
+    volume.unwatch(run)
     fail failure
   }
 
-  volume.commit(run)
+  volume.unwatch(run)
+  version
 }
 
 // Names and folders. Every call that takes a path reads each name on it, even if the call fails.
