@@ -2,7 +2,7 @@
 
 A file system with optimistic transactions, on a simulated volume in memory. Each *run* sees the tree as it was when the run began, plus its own changes, which it holds in shadow blocks. At commit, the byte ranges, sizes, names and listings that it read are compared with what others have since changed. Then everything is published, or the conflict is named and nothing is.
 
-Add it to a program with `stet add PATH_TO_THIS_FOLDER bank/txfs`.
+Add it to a program with `stet add PATH_TO_THIS_FOLDER bank/txfs`, and put `may use Random, tasks` below its entry in package.stet. It uses those to tell runs apart, and to learn that a request was stopped.
 
 ```stet
 import bank/txfs
@@ -67,7 +67,7 @@ With a single owner, a `Volume` is also a plain value. demo/main.stet uses one t
 - A rewritten file takes room twice until the commit, and until the runs that can see its old blocks have ended. So end every run, as `transact` and `transact_local` do. Code that could drop a `LocalRun` without ending it, even when a call fails, doesn't compile.
 - If a panic or a limit stops the work of `transact` or `transact_local`, its run is abandoned when either is next called. A run that you began yourself stays open, and nothing can end such a `LocalRun`. So use those two wherever the program carries on after a panic, as a server does.
 - A `LocalRun` has the calls above as its own methods, as in `run.list(path)`, and starts with `LocalRun.begin(Bank)`. `commit`, `abandon`, `write_file`, `write_at`, `append`, `resize`, `remove` and `rename` take the port first. Both kinds of run can be open on one volume.
-- A run belongs to the volume that it began on. Another volume fails with `RunEnded` and changes nothing, and its `abandon` does nothing. A `LocalRun` finds that out when it takes or returns blocks, and panics if it's committed or abandoned there. Runs are told apart by a random 63-bit number, so beginning one uses the `Random` port.
+- A run belongs to the volume that it began on. Another volume fails with `RunEnded` and changes nothing, and its `abandon` does nothing. A `LocalRun` finds that out when it takes or returns blocks, and panics if it's committed or abandoned there. Runs are told apart by a random 63-bit number.
 
 ## How sure it is
 
