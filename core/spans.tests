@@ -59,3 +59,24 @@ fn spans_of(flags: [Bool]) -> List<Span> {
 
   spans
 }
+
+// An add can move all of one page, and when a page comes or goes, the whole list of them.
+test "in any order, neither a page nor the list of pages grows in step with the spans" {
+  (cube_root, order) = (60, each("rising", "falling", "outward", "scattered"))
+  count = cube_root.pow(3)
+  var spans = Spans.new()
+  for n in 0..count {
+    at = match order {
+      "rising" => n
+      "falling" => -n
+      "outward" => if n % 2 == 0 { n } else { -n }
+      else => n * 7919 % count
+    }
+
+    spans.add(Span { start: 2 * at, end: 2 * at + 1 })
+  }
+
+  expect spans.pages.sum(page => page.size) == count
+  expect spans.pages.size <= cube_root.pow(2)
+  expect spans.pages.all(page => page.size <= 8 * cube_root)
+}
