@@ -1,7 +1,7 @@
 // Sets of byte ranges, which record what a run has written.
 
 // Spans are kept in short sorted pages, so that adding one to a million moves only a few.
-const page_size = 64
+const least_page_size = 64
 
 // The bytes from `start` up to, but not including, `end`.
 pub data Span { start: Int, end: Int }
@@ -97,7 +97,13 @@ pub fn Spans.add(edit self, span: Span) {
 
   paint(edit page, span)
   @pages[first] = page
-  if @pages[first].size > page_size { @split(first) }
+  if is_too_long(@pages[first].size, @pages.size) { @split(first) }
+}
+
+// An add moves part of its page, and a split moves part of the list of pages. Letting pages grow
+// with the square root of their number keeps both costs to the cube root of the number of spans.
+fn is_too_long(page_size: Size, page_count: Size) -> Bool {
+  page_size > least_page_size and page_size * page_size > 16 * page_count
 }
 
 fn Spans.split(edit self, at: Int) {
