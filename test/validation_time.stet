@@ -1,8 +1,10 @@
 // Checks that a small run's commit doesn't slow down with anything that the run didn't touch.
 import txfs { Run, Volume }
+import ../core/names { Name, mix }
 
 const samples = 200
 const crowd = 100_000
+const crowd_with_one_hash = 20_000
 
 // Work for each of the crowd would take thousands of times as long, and cache misses only a few.
 const allowed_ratio = 20.0
@@ -11,6 +13,11 @@ fn main() -> u8 {
   ratios = [
     slowdown("among other files, commits and runs", commit_time(0), commit_time(crowd)),
     slowdown("after earlier revisions", time_after_revisions(0), time_after_revisions(crowd)),
+    slowdown(
+      "among names with one hash",
+      time_among_names(1),
+      time_among_names(crowd_with_one_hash),
+    ),
   ]
 
   if ratios.all(ratio => ratio <= allowed_ratio) { 0 } else { 1 }
@@ -66,20 +73,60 @@ fn time_after_revisions(revisions: Size) -> F64 {
   median_commit_time(edit volume, runs)
 }
 
+// The runs look up the last of these names, in a folder that then gets another.
+fn time_among_names(count: Size) -> F64 {
+  var volume = Volume.new(1 << 20, 64)
+  alike = names_with_one_hash(count)
+  setup = volume.begin()
+  for name in alike { volume.write_file(setup, name, "old") }
+  _ = volume.commit(setup)
+
+  runs = List.filled_by(samples, _ => {
+    run = volume.begin()
+    volume.write_file(run, alike[count - 1], "forecast")
+    run
+  })
+
+  other = volume.begin()
+  volume.make_folder(other, "/other")
+  _ = volume.commit(other)
+  median_commit_time(edit volume, runs)
+}
+
+// Each name's second half cancels what its first half did to the hash.
+fn names_with_one_hash(count: Size) -> List<Text> {
+  var found = List<Text>(), number = 0
+  while found.size < count {
+    number += 1
+    first = number.zero_pad(8)
+    second = mix(16 ^ first.bytes.load_le64(0)).le_bytes()
+    if second[..].is_ascii() and not second[..].has('/') {
+      found.push(first + second[..].utf8_lossy())
+    }
+  }
+
+  if found.any(name => Name.new(name).hash != Name.new(found[0]).hash) {
+    panic("the hash has changed")
+  }
+
+  found
+}
+
 fn revise(edit volume: Volume, offset: Size) {
   run = volume.begin()
   volume.write_at(run, "/revised", offset, "x")
   _ = volume.commit(run)
 }
 
+// Commits are timed in batches, since one can take less than a tick of the clock.
 fn median_commit_time(edit volume: Volume, runs: [Run]) -> F64 {
-  times = runs.map(run => {
+  times = runs.chunks(10).map(batch => {
     start = Clock.monotonic()
-    _ = volume.commit(run)
-    (Clock.monotonic() - start).float_seconds() * 1e9
+    for run in batch { _ = volume.commit(run) }
+    (Clock.monotonic() - start).float_seconds() * 1e9 / F64(batch.size)
   })
 
-  times.sorted_by(time => time)[samples / 2]
+  times.sorted_by(time => time)[times.size / 2]
 }
 
 fn small_run(edit volume: Volume, number: Int) -> Run {
