@@ -19,6 +19,10 @@ pub type Names {
 
 const names_per_bucket = 64
 
+// Only names that were chosen for their hashes fill a bucket past this, and their tags can be the
+// same too. Such a bucket is searched by spelling.
+const most_to_scan = 4 * names_per_bucket
+
 // The names are sorted and packed end to end in `spelling`. `tags` has a byte of each one's hash.
 type Bucket { tags: List<u8> = [], slots: List<Slot> = [], spelling: Text = "" }
 type Slot { end: Int, node: Node }
@@ -103,12 +107,19 @@ fn Bucket.start_of(self, at: Int) -> Int {
 fn Bucket.name_at(self, at: Int) -> Str { @spelling[@start_of(at)..@slots[at].end] }
 
 fn Bucket.find(self, name: Name) -> Int? {
+  if @slots.size > most_to_scan { return @search(name.text) }
+
   var at = 0
   loop {
     at += try @tags[at..].find(name.tag())
     if @spelling.bytes[@start_of(at)..@slots[at].end] == name.text.bytes { return at }
     at += 1
   }
+}
+
+fn Bucket.search(self, text: Str) -> Int? {
+  at = @count_before(text)
+  if at < @slots.size and @name_at(at) == text { at } else { none }
 }
 
 // Returns the change in the number of names.

@@ -29,3 +29,17 @@ test "similar names are spread over the buckets" {
   for n in 0..10_000 { names.set(Name.new("forecast-{n}.dat"), :file(n)) }
   names.buckets.each_from(0, (_, bucket) => { expect bucket.slots.size <= 3 * names_per_bucket })
 }
+
+test "a bucket of any size finds names whose hashes are all the same" {
+  count = each(3, most_to_scan, most_to_scan + 1, 2 * most_to_scan)
+  var bucket = Bucket {}
+  for n in 0..count {
+    expect bucket.set(Name { text: "{2 * n + 1}", hash: 0 }, :file(n)) == 1
+  }
+
+  for text in List.filled_by(2 * count + 1, n => "{n}") + ["", "~"] {
+    is_there = text.to_int() is some(n) and n % 2 == 1
+    found = bucket.find(Name { text, hash: 0 })
+    expect if found is some(at) { is_there and bucket.name_at(at) == text } else { not is_there }
+  }
+}
