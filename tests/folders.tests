@@ -104,3 +104,8 @@ test "a run that has ended can't be used again" {
   expect volume.commit(run) fails RunEnded {}
   expect names_in(edit volume, "/") == ""
 }
+
+test "a path with .. in it is refused, and isn't said to be missing" {
+  var volume = volume_with_folders(["/data"])
+  expect volume.kind(volume.begin(), "/x/y/../../data") fails Error { reason: :bad_path, .. }
+}
