@@ -1,5 +1,5 @@
 import txfs { Conflict, Entry, Error, RunEnded }
-import ./helpers { names_in, volume_with_folders }
+import ./helpers { commit_file, names_in, volume_with_folders }
 
 test "a run's folders are private until it commits, and older runs never see them" {
   var volume = volume_with_folders(["/old"])
@@ -108,4 +108,30 @@ test "a run that has ended can't be used again" {
 test "a path with .. in it is refused, and isn't said to be missing" {
   var volume = volume_with_folders(["/data"])
   expect volume.kind(volume.begin(), "/x/y/../../data") fails Error { reason: :bad_path, .. }
+}
+
+// `d` is a folder, `f` is a file and `x` is missing.
+test "just the paths that have . or .. as a name are bad, whatever is in the tree" (
+  picks: List<u8>,
+) {
+  var volume = volume_with_folders(["/d", "/d/d"])
+  for file in ["/f", "/d/f"] { commit_file(edit volume, file, "1") }
+  choices: List<Text> = ["d", "f", "x", "", "...", ".x", ".", ".."]
+  names = picks.map(pick => choices[pick % choices.size])
+  (run, path) = (volume.begin(), names.join("/"))
+  is_bad = {
+    match each(0..5) {
+      0 => _ = volume.kind(run, path)
+      1 => _ = volume.read_file(run, path)
+      2 => volume.write_file(run, path, "")
+      3 => volume.remove(run, path)
+      else => volume.rename(run, "/f", path)
+    }
+
+    false
+  } catch Error(error) {
+    error.reason == :bad_path
+  }
+
+  expect is_bad == names.any(name => name == "." or name == "..")
 }
