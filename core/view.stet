@@ -218,10 +218,13 @@ fn View.find(edit self, path: Str) -> Node {
 
 // Follows a path to its last name, which needn't exist. Returns none for the root.
 fn View.locate(edit self, path: Str) -> Location? {
+  if path.split('/').any(name => name == "." or name == "..") {
+    fail Error { path, reason: :bad_path }
+  }
+
   var location: Location? = none
   for name in path.split('/') {
     if name.is_empty() { continue }
-    if name == "." or name == ".." { fail Error { path, reason: :bad_path } }
 
     var folder = root
     if location is some(parent) {

@@ -122,10 +122,13 @@ fn View.find(edit self, tree: Tree, path: Str) -> Node {
 fn View.locate(edit self, tree: Tree, path: Str) -> Location? {
   from path
 
+  if path.split('/').any(name => name == "." or name == "..") {
+    fail Error { path, reason: :bad_path }
+  }
+
   var location: Location? = none
   for name in path.split('/') {
     if name.is_empty() { continue }
-    if name == "." or name == ".." { fail Error { path, reason: :bad_path } }
 
     var folder = root
     if location is some(parent) {
