@@ -241,6 +241,8 @@ pub fn Volume.size(edit self, run: Run, path: Str) -> Size fails Error | RunEnde
 }
 
 pub fn Volume.read_file(edit self, run: Run, path: Str) -> List<u8> fails Error | RunEnded {
+  claim @has_left_others(old self, run)
+
   @read_at(run, path, 0, Size.largest())
 }
 
