@@ -97,6 +97,12 @@ spec fn View.remembers(self, was: View) -> Bool {
     }
 }
 
+// Whether a commit will take the file away. One that only lost its name would keep its blocks for
+// good.
+spec fn View.has_removed(self, file: Id) -> Bool {
+  @files.get(file) is some(draft) and draft.is_removed
+}
+
 // Calls
 
 pub fn View.open(edit store: Store) -> View {
@@ -152,6 +158,10 @@ pub fn View.remove(edit self, path: Str, charge: fn(Int) -> Bool fails RunEnded)
     @has_listed(id)
   }
 
+  claim if succeeds and last View.locate returned some(found) and found.node is some(:file(id)) {
+    @has_removed(id)
+  }
+
   location = @locate(path) else fail Error { path, reason: :is_root }
   match location.node else fail Error { path, reason: :missing } {
     :file(file) => @remove_file(file, charge)
@@ -170,6 +180,11 @@ pub fn View.rename(
   new_path: Str,
   charge: fn(Int) -> Bool fails RunEnded,
 ) {
+  // The file at the new path is either the one that's moved, or is removed.
+  claim if succeeds and last View.locate returned some(found) and found.node is some(:file(id)) {
+    View.bind never called or @has_removed(id)
+  }
+
   source = @locate(old_path) else fail Error { path: old_path, reason: :is_root }
   node = source.node else fail Error { path: old_path, reason: :missing }
   target = @locate(new_path) else fail Error { path: new_path, reason: :exists }
