@@ -162,9 +162,13 @@ pub fn Draft.write(edit self, layout: Layout, offset: Size, bytes: [u8]) {
     @own_byte(layout, at) == (bytes.get(at - offset) else (old self).own_byte(layout, at))
   }
 
+  claim bytes.is_empty() or every tree: Tree {
+    @size_over(tree, @file) == max((old self).size_over(tree, @file), offset + bytes.size)
+  }
+
   claim @shadow_count()
     == (old self).shadow_count() + (old self).write_cost(layout, offset, bytes.size)
-  claim @is_flushed() == (old self).is_flushed()
+  claim @is_flushed() and @has_own_size() == (old self).has_own_size()
   claim if not bytes.is_empty() and offset >= (old @edits?.shadows.size else 0) {
     @ends_in_block(layout)
   }
@@ -190,6 +194,7 @@ pub fn Draft.open_tail(edit self, layout: Layout) {
   proved require @is_flushed() and @is_valid(layout) and @ends_in_block(layout)
   proved require @has_own_size() or @is_size_read
   claim @is_valid(layout) and @shadow_count() == (old self).shadow_count()
+  claim @has_own_size() == (old self).has_own_size()
 
   edit edits = @edits_to_change()
   edits.tail_room = edits.shadows.size.round_up(layout.block_size) - edits.shadows.size
@@ -197,6 +202,9 @@ pub fn Draft.open_tail(edit self, layout: Layout) {
 
 // Returns false, and does nothing, if the bytes don't fit in the tail.
 pub inline fn Draft.append_to_tail(edit self, bytes: [u8]) -> Bool {
+  claim result or identical(self, old self)
+  claim if result { @waiting() == (old self).waiting() + bytes }
+
   edit edits = @edits else return false
   if not (0 < bytes.size <= edits.tail_room) { return false }
   edits.tail.extend(bytes)
@@ -257,6 +265,7 @@ pub fn Draft.resize(edit self, layout: Layout, size: Size) {
     @own_byte(layout, offset) == if offset < size { (old self).own_byte(layout, offset) } else { 0 }
   }
 
+  claim every tree: Tree { @size_over(tree, @file) == size }
   claim @shadow_count() == (old self).shadow_count() + (old self).resize_cost(layout, size)
   claim @is_flushed() == (old self).is_flushed()
 
@@ -273,6 +282,7 @@ pub fn Draft.rewrite(edit self, layout: Layout, bytes: [u8]) {
   claim @shadow_count() == bytes.size.ceil_div(layout.block_size) and @is_flushed()
   claim @is_valid(layout)
   claim every offset: Size { @own_byte(layout, offset) == (bytes.get(offset) else 0) }
+  claim every tree: Tree { @size_over(tree, @file) == bytes.size }
 
   var shadows = Contents.new()
   proof if not bytes.is_empty() { contents.blank_misses_all(shadows, layout, 0, bytes.size) }

@@ -159,6 +159,12 @@ fn View.write(
   charge: fn(Int) -> Bool fails RunEnded,
 ) {
   proved require 0 <= at < @files.size and @files.value_at(at).is_flushed()
+  claim @files.size == old @files.size and @has_settled_size(at) == (old self).has_settled_size(at)
+  claim if succeeds and not bytes.is_empty() {
+    @files.value_at(at).is_flushed()
+      and (offset < (old @files).value_at(at).size_over(@snapshot, (old @files).key_at(at))
+        or @files.value_at(at).ends_in_block(@snapshot.layout))
+  }
 
   if bytes.is_empty() { return }
 

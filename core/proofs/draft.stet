@@ -49,6 +49,9 @@ spec fn Draft.is_tail_in_block(self, layout: Layout) -> Bool {
       and size + edits.tail.size + edits.tail_room <= size.round_up(layout.block_size))
 }
 
+// The appended bytes that haven't been flushed.
+pub spec fn Draft.waiting(self) -> [u8] { @edits?.tail else [] }
+
 pub spec fn Draft.is_flushed(self) -> Bool {
   edits = @edits else return true
   edits.tail.size == 0 and edits.tail_room == 0
