@@ -67,16 +67,17 @@ With a single owner, a `Volume` is also a plain value. demo/main.stet uses one t
 - A rewritten file takes room twice until the commit, and until the runs that can see its old blocks have ended. So end every run, as `transact` and `transact_local` do. Code that could drop a `LocalRun` without ending it, even when a call fails, doesn't compile.
 - If a panic or a limit stops the work of `transact` or `transact_local`, its run is abandoned when either is next called. A run that you began yourself stays open, and nothing can end such a `LocalRun`. So use those two wherever the program carries on after a panic, as a server does.
 - A `LocalRun` has the calls above as its own methods, as in `run.list(path)`, and starts with `LocalRun.begin(Bank)`. `commit`, `abandon`, `write_file`, `write_at`, `append`, `resize`, `remove` and `rename` take the port first. Both kinds of run can be open on one volume.
-- A run belongs to the volume that it began on. Another volume fails with `RunEnded` and changes nothing, and its `abandon` does nothing. A `LocalRun` finds that out when it takes or returns blocks, and panics if it's committed or abandoned there. Runs are told apart by a random 63-bit number.
+- A run belongs to the volume that it began on. Another volume fails with `RunEnded` and changes nothing, and its `abandon` does nothing. A `LocalRun` finds that out when it takes or returns blocks, and panics if it's committed or abandoned there. Runs are told apart by a random 63-bit number. A copy of a `Volume` has its own copy of each run that was open, to commit or abandon there.
+- A gap in a file takes no blocks, but `read_file` returns all of its zeros. If a volume is larger than memory, use `read_at` or `read_into` for a file that could be too, since running out of memory under the volume's lock ends the program.
 
 ## How sure it is
 
 The rules are numbered in NOTES.md. The claims are on `Volume` in txfs.stet, and `stet prove --list-claims` lists them. They're about calls that return, so none says that a call can't panic.
 
 **Proved**
-- *No block is lost or has two owners (rule 5).* Blocks are counted and not numbered. After every call, the free blocks, those in files, those kept for old versions and those that open runs hold add up to the volume's size. A file's count and a run's count are of the blocks that their pages really have. Once every run has ended, each block is free or in a file.
+- *No block is lost or has two owners (rule 5).* Blocks are counted and not numbered. After every call, the free blocks, those in files, those kept for old versions and those that open runs hold add up to the volume's size. A file's count and a run's count are of the blocks that their pages really have. Once every run has ended, each block is free or in a file. A file that's removed or renamed over is marked for its commit to take away, but that no file is left without a name is only tested.
 - *An abandoned or refused run leaves no trace (rules 1 and 5).* The committed tree is identical afterward, and the run returns exactly the blocks it took. Only the last run on an old version can free more, and then only blocks that were kept, and that aren't dated as part of another open run's version.
-- *A run's view never changes under it (rule 1).* It begins on the latest version, and no call changes that snapshot. No call on one run changes anything of another's, and only a commit changes the committed tree. Reading a file gives the snapshot's bytes and size, with the run's own changes laid over them.
+- *A run's view never changes under it (rule 1).* It begins on the latest version, and no call changes that snapshot. No call on one run changes anything of another's, and clearing up after stopped work touches only runs of `transact` and `transact_local`. Only a commit changes the committed tree. Reading a file gives the snapshot's bytes and size, with the run's own changes laid over them.
 - *A run commits changes only if what it read is still there (rules 2 and 3).* Each name that it looked up, folder that it listed, and size and byte that it read is the same in the latest version as in its snapshot. That covers bytes past a file's end. It leaves out files and folders that have since been removed. The calls note what they read, and no call makes a run forget it.
 - *A refusal has a cause (rule 2).* The volume has a record of a change to something that the run read, of the kind that the conflict names. For bytes, the first of those named is one that it read.
 - *A commit publishes all of its files (rules 1 and 4).* Each gets just the run's bytes and size over the latest version's, so other runs' bytes in the same block survive. Every other file is identical.
@@ -89,17 +90,20 @@ The rules are numbered in NOTES.md. The claims are on `Volume` in txfs.stet, and
 **Only tested.** Most of this is tested by comparing random overlapping runs with a plain model (tests/model.tests), which also replays each committed run alone and expects the same answers.
 - That a run is refused if a file or a folder that it used has been removed (tests/removing.tests), or if bytes or a listing were changed and then changed back.
 - Names: that a path leads to the right file, with or without the cache of paths, what `list` and `kind` return, and that a commit publishes the run's names. The proofs compare what a folder's table says in two versions, and not whether that's right.
-- That each public call passes the right file, offset and bytes to the proved code beneath it, and fails only when it should.
+- That each public call passes the right file, offset and bytes to the proved code beneath it, fails only when it should, and then changes nothing.
+- That a run keeps its changes from one call to the next. What one write or cut does to a file's bytes and size is proved, and the claims on reads and commits are about the changes that the run has by then.
 - That no change is recorded which wasn't made, so runs that read nothing of each other's all commit. The path in a conflict, and where its range ends.
 - That each block is dated with the right version, and so that an old one is kept for just as long as a run can see it. A slip there would make the count of free blocks wrong for a while, but couldn't change what a run reads.
 - That every answer, conflict and count of blocks is the same as in the plain, untuned version in tests/plain/, for both kinds of run.
-- That the run of stopped work is abandoned, and that of running work never is (tests/stopping.tests).
+- That the run of stopped work is abandoned and returns just its blocks, and that running work never loses its run (tests/stopping.tests).
 - That tasks and cores can share a volume, and that a dropped `LocalRun` doesn't compile (test/dropped_run.sh).
-- Rule 6: that commit time doesn't grow with other files, commits or open runs, or with changes that were over before the run began (test/validation_time.stet).
+- Rule 6: that the median commit time doesn't grow with other files, commits or open runs, with names that have one hash, or with changes that were over before the run began (test/validation_time.stet).
 
 ## Speed
 
 Validation takes one lookup for each folder and file that the run used. Only if one of those has changed does it go through the run's names or ranges. Each range in a changed file then takes one search of that file's changes, which skips all that were over before the run began. A rewritten file is published in one step, and other changes take time for each block and range.
+
+A commit also frees memory, which does depend on other runs. The last run to leave an old version frees all that was kept for it, which took 4 ms after 100,000 other commits. A write to a file drops the record of its changes that no open run needs, which took 0.3 ms for 100,000.
 
 bench/forecasts.stet plays 10,000 forecasts, 32 open at a time, on a 1 GB volume. Each reads about 1 MB in whole files and 960 scattered cells, and writes about 1 MB. Over half of one core's time is spent waiting for those bytes to move through memory. These are medians on a four-core machine whose speed drifts by about 20%:
 
@@ -121,4 +125,4 @@ These times are from bench/main.stet and test/validation_time.stet, on one core:
 | Read 8 bytes of a 256 MB file | 20 ns in order, and 250 ns for each of a million at random |
 | A whole run that revises 8 bytes of that file | 3 µs |
 
-Memory is kept in pages of up to 12 KB, or of one block if that's larger, and a commit that changes part of a page copies it for any older run. So while old runs stay open, scattered changes can take up to four times the memory of the blocks that are counted for them.
+Memory is kept in pages of up to 12 KB, or of one block if that's larger, and a commit that changes part of a page copies it for any older run. So while old runs stay open, scattered changes can take over three times the memory of the 4 KB blocks that are counted for them. With smaller blocks it's more: about 6 times at 512 bytes, and 25 at 64.

@@ -72,7 +72,7 @@ pub port type Volume {
   claim every run, _ in @loans { run.number <= @runs_begun }
 
 // Refers to a transaction. `token` is random, so that no other volume knows the run, even one that
-// has begun as many or that started as a copy of this one.
+// has begun as many or that was copied from this one before the run began.
 pub type Run { number: Int, token: Int }
 
 // Whether every other run is just as it was, with the same snapshot, reads and changes.
@@ -193,7 +193,7 @@ pub fn transact<E>(volume: port Volume, work: fn(Run) fails E) -> Int
   version
 }
 
-// Names and folders. Every call that takes a path reads each name on it, even if the call fails.
+// Names and folders. A call reads each name that it reaches on a path, even if it then fails.
 
 // Says what's at the path, or returns none if nothing is.
 pub fn Volume.kind(edit self, run: Run, path: Str) -> Kind? fails Error | RunEnded {
