@@ -77,7 +77,7 @@ The rules are numbered in NOTES.md. The claims are on `Volume` in txfs.stet, and
 **Proved**
 - *No block is lost or has two owners (rule 5).* Blocks are counted and not numbered. After every call, the free blocks, those in files, those kept for old versions and those that open runs hold add up to the volume's size. A file's count and a run's count are of the blocks that their pages really have. Once every run has ended, each block is free or in a file. A file that's removed or renamed over is marked for its commit to take away, but that no file is left without a name is only tested.
 - *An abandoned or refused run leaves no trace (rules 1 and 5).* The committed tree is identical afterward, and the run returns exactly the blocks it took. Only the last run on an old version can free more, and then only blocks that were kept, and that aren't dated as part of another open run's version.
-- *A run's view never changes under it (rule 1).* It begins on the latest version, and no call changes that snapshot. No call on one run changes anything of another's, and clearing up after stopped work touches only runs of `transact` and `transact_local`. Only a commit changes the committed tree. Reading a file gives the snapshot's bytes and size, with the run's own changes laid over them.
+- *A run's view never changes under it (rule 1).* It begins on the latest version, and no call changes that snapshot. No call on one run changes anything of another's, and `abandon_stopped` changes only runs that the volume is watching for a stop. Only a commit changes the committed tree. Reading a file gives the snapshot's bytes and size, with the run's own changes laid over them.
 - *A run commits changes only if what it read is still there (rules 2 and 3).* Each name that it looked up, folder that it listed, and size and byte that it read is the same in the latest version as in its snapshot. That covers bytes past a file's end. It leaves out files and folders that have since been removed. The calls note what they read, and no call makes a run forget it.
 - *A refusal has a cause (rule 2).* The volume has a record of a change to something that the run read, of the kind that the conflict names. For bytes, the first of those named is one that it read.
 - *A commit publishes all of its files (rules 1 and 4).* Each gets just the run's bytes and size over the latest version's, so other runs' bytes in the same block survive. Every other file is identical.
@@ -95,7 +95,7 @@ The rules are numbered in NOTES.md. The claims are on `Volume` in txfs.stet, and
 - That no change is recorded which wasn't made, so runs that read nothing of each other's all commit. The path in a conflict, and where its range ends.
 - That each block is dated with the right version, and so that an old one is kept for just as long as a run can see it. A slip there would make the count of free blocks wrong for a while, but couldn't change what a run reads.
 - That every answer, conflict and count of blocks is the same as in the plain, untuned version in tests/plain/, for both kinds of run.
-- That the run of stopped work is abandoned and returns just its blocks, and that running work never loses its run (tests/stopping.tests).
+- That the run of stopped work is abandoned and returns just its blocks, and that no other run is taken for one (tests/stopping.tests).
 - That tasks and cores can share a volume, and that a dropped `LocalRun` doesn't compile (test/dropped_run.sh).
 - Rule 6: that the median commit time doesn't grow with other files, commits or open runs, with names that have one hash, or with changes that were over before the run began (test/validation_time.stet).
 
