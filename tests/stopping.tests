@@ -24,8 +24,13 @@ test "a forecast that panics doesn't keep the next one from having the volume"
     })
   }) fails tasks.StopReport { .. }
 
-  expect txfs.transact(Bank, run => Bank.write_file(run, "/second", whole)) == 1
-  expect Bank.open_runs() == 0
+  version = if each(true, false) {
+    txfs.transact_local(Bank, (edit run) => run.write_file(Bank, "/second", whole))
+  } else {
+    txfs.transact(Bank, run => Bank.write_file(run, "/second", whole))
+  }
+
+  expect version == 1 and Bank.open_runs() == 0
 }
 
 type Ending = returns | gives_up | panics | exceeds_memory
