@@ -141,6 +141,20 @@ pub fn View.append(edit self, path: Str, bytes: [u8], charge: fn(Int) -> Bool fa
   claim if succeeds { last View.find_draft returned at and @has_settled_size(at) }
 
   at = @find_draft(path)
+  @append_to(at, path, bytes, charge)
+}
+
+// This is apart from `append` so that its proof needn't follow the path too.
+fn View.append_to(
+  edit self,
+  at: Int,
+  path: Str,
+  bytes: [u8],
+  charge: fn(Int) -> Bool fails RunEnded,
+) {
+  require 0 <= at < @files.size
+  claim if succeeds { @has_settled_size(at) }
+
   edit draft = @files.value_at(at)
   if draft.append_to_tail(bytes) { return }
 
