@@ -90,7 +90,7 @@ The rules are numbered in NOTES.md. The claims are on `Volume` in txfs.stet, and
 **Only tested.** Most of this is tested by comparing random overlapping runs with a plain model (tests/model.tests), which also replays each committed run alone and expects the same answers.
 - That a run is refused if a file or a folder that it used has been removed (tests/removing.tests), or if bytes or a listing were changed and then changed back.
 - Names: that a path leads to the right file, with or without the cache of paths, what `list` and `kind` return, and that a commit publishes the run's names. The proofs compare what a folder's table says in two versions, and not whether that's right.
-- That each public call passes the right file, offset and bytes to the proved code beneath it, fails only when it should, and then changes nothing.
+- That each public call passes the right file, offset and bytes to the proved code beneath it, and returns its answer. That it fails only when it should, and then changes nothing.
 - That a run keeps its changes from one call to the next. What one write or cut does to a file's bytes and size is proved, and the claims on reads and commits are about the changes that the run has by then.
 - That no change is recorded which wasn't made, so runs that read nothing of each other's all commit. The path in a conflict, and where its range ends.
 - That each block is dated with the right version, and so that an old one is kept for just as long as a run can see it. A slip there would make the count of free blocks wrong for a while, but couldn't change what a run reads.
