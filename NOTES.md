@@ -1,33 +1,42 @@
 # Notes
 
 ## Open questions
-- **Does the volume have to outlive the process?** SPEC.md calls it simulated, so it's kept in memory.
-- **Do two runs conflict if both write the same bytes, and neither read them?** SPEC.md compares only what a run read, so both commit, and the later commit's bytes stand.
-- **Can a run that changed nothing be refused?** SPEC.md says that a run can't commit *changes* after a conflict. One that only read saw a consistent tree, so it always commits.
-- **What should a run's call on the wrong volume do?** SPEC.md doesn't say. It fails with `RunEnded`, as for any run that isn't open there, so callers have no new failure to handle.
-- **Should a run that the caller began itself be abandoned when its request is stopped?** SPEC.md doesn't say. It stays open, because it may have been handed to another request or core, and a lost `LocalRun` then keeps its blocks for good. That includes one that panics by ending on the wrong volume. The alternative is to tie every run to its request, as `transact` does, and give up handing runs over.
-- **May a volume be copied while runs are open?** SPEC.md doesn't say. The copy gets those runs as they stand, so committing one there publishes what it had done by then. The alternative is a `Volume` that can't be copied at all.
-- **Can someone hostile choose file names?** SPEC.md has only modelers, so the hash of names has no secret. Names that were made to share one don't slow validation, but making 40,000 takes 3 s and committing them 4 s, under the volume's lock. The alternative is a random seed for each volume, which `Volume.new` would need a port for.
+- **What if a run asks again for a vintage whose name has been taken since it first asked?** The ticket says both that asking twice adds nothing and that asking for a name in use fails. The second request fails, and the first still stands, so the commit is refused unless the name is released by then.
 
 ## Rules that must always hold
-1. Nobody sees part of another run's changes. A run sees the tree as it was when it began, plus its own changes, and a commit publishes everything or nothing.
+1. Nobody sees part of another run's changes. A run sees the tree as it was when it began, or as its vintage has it, plus its own changes, and a commit publishes everything or nothing.
 2. A run can't commit changes if bytes, a size or a name that it read have since changed, and the refusal names one that did.
 3. A run that listed a folder can't commit changes if someone has since added or removed a name there.
 4. Runs that read nothing of each other's all commit, and none loses its bytes, even where they share a block.
 5. An abandoned or refused run returns exactly the blocks it took. No block is lost, or has two owners.
-6. Validation time depends only on what the runs touched, and not on the size of the volume or on what was changed before a run began.
+6. Validation time depends only on what the runs touched, and not on the size of the volume, on the number of vintages, or on what was changed before the version that a run sees.
 7. A run changes no volume but the one that it began on, or a copy of that made while it was open.
+8. A vintage reads the same for as long as it's kept, whatever is committed or released meanwhile.
+9. A commit publishes its changes and keeps all of its vintages, or does neither.
+10. Releasing a vintage frees exactly the number of blocks listed for it, and none that a file, a run or another vintage needs.
 
 ## Other rules
 - Bytes and listings conflict if they were changed at all, even back to what they were. A name conflicts only if it now means a different file or folder, and a size only if it's now different.
+- If two runs write the same bytes and neither read them, both commit, and the later commit's bytes stand.
+- A run that changed nothing is refused only if the name of a vintage that it asked for is in use when it commits.
 - A name that a run makes and removes again is no change. Putting a new file in an old one's place, by `rename` or by `remove` and `write_file`, changes the name and the listing. Rewriting a file changes neither.
 - A run doesn't depend on bytes that it wrote before reading them, or on a size that it set.
 - A call that fails has still read what it looked at, so finding a name missing can lead to a conflict.
-- A conflict's path is the one from when the refused run began. If there are several, names come first, then listings, then files.
+- A conflict's path is the one in the version that the refused run saw. If there are several, names come first, then listings, then files, then vintages in the order they were asked for.
 - Removing or renaming a file doesn't read its bytes, so it doesn't conflict with an earlier commit's write to it.
-- The last run to leave an old version frees the blocks that were kept for it, as well as its own.
+- The last run to leave an old version that no vintage has frees the blocks that were kept for it, as well as its own.
 - Names are compared byte for byte. Extra slashes are ignored, and a path with `.` or `..` is refused before any of its names is read.
 - A gap in a file takes no blocks, but no file can be larger than its volume. Names and sizes take no blocks.
 - `resize` to the middle of a block can need one free block, even to shrink a file.
 - `rename` replaces only a file with a file. `write_at`, `append` and `resize` don't make a missing file, and no call makes missing folders.
 - A volume has up to 2^32 blocks of up to 16 MB, which is the most that an offset can address.
+- A run that the caller began itself stays open when its request is stopped, since it may have been handed on.
+- The hash of file names has no secret, since nobody hostile chooses them. Names that were made to share one don't slow validation, but making 40,000 takes 3 s and committing them 4 s, under the volume's lock.
+- A commit gives the names that its run asked for to the version that it returns. That takes no blocks and makes no version, and a vintage isn't an open run.
+- A vintage's name is any text but the empty one, and has nothing to do with paths. Asking doesn't reserve it, and only whether it's in use at the request and at the commit matters.
+- A run at a vintage is just like one that has been open and idle since that version was the latest. It carries on if the vintage is released.
+- A vintage is never released to make room. It's listed with no blocks while a run or another vintage is on its version.
+- Comparing counts only paths and contents, and spends no time on gaps or on the bytes of files that no commit between the two versions touched. It can go from a later version to an earlier one.
+- Listing, comparing and releasing vintages aren't part of any run, so they can't lead to a conflict, and abandoning a run doesn't undo a release.
+- Starting at, releasing or comparing an unknown name changes nothing, so such a `transact_at` doesn't even abandon stopped runs.
+- A copy of a volume has its own copy of each vintage.
