@@ -47,7 +47,7 @@ pub port type Volume {
 
   // A version is kept for just the runs that are open on it.
   claim every version: Int {
-    @store.space.runs_on(version) == runs_on(@views, @loans, version)
+    @store.space.holds_on(version) == runs_on(@views, @loans, version)
   }
 
   // Only a commit changes the committed tree, and nothing changes the version that a run sees.
@@ -110,7 +110,7 @@ pub fn Volume.open_runs(self) -> Size { @views.size + @loans.size }
 pub fn Volume.free_blocks(self) -> Int {
   // Once every run has ended, each block is free or in a file.
   claim if @open_runs() == 0 { result == @store.space.capacity - @store.latest.blocks() } by {
-    space.nothing_is_kept_without_runs(@store.space)
+    space.nothing_is_kept_without_holds(@store.space)
   }
 
   @store.space.free

@@ -47,14 +47,14 @@ pub spec fn has_ended(view: View, was: Store, now: Store) -> Bool {
   now.lent() == was.lent() - view.shadow_blocks
     and (now.is_in_order() or not was.is_in_order())
     and (every earlier: Tree {
-      if now.space.runs_on(earlier.version) > 0 and was.accounts_for(earlier) {
+      if now.space.holds_on(earlier.version) > 0 and was.accounts_for(earlier) {
         now.accounts_for(earlier)
       }
     })
     and now.space.capacity == was.space.capacity
     and every version: Version {
-      now.space.runs_on(version)
-        == was.space.runs_on(version) - Int(version == view.snapshot.version)
+      now.space.holds_on(version)
+        == was.space.holds_on(version) - Int(version == view.snapshot.version)
     }
 }
 
@@ -63,13 +63,13 @@ pub spec fn has_ended(view: View, was: Store, now: Store) -> Bool {
 // open run can see.
 pub spec fn has_left_no_trace(view: View, was: Store, now: Store) -> Bool {
   version = view.snapshot.version
-  is_last_on_old_version = was.space.runs_on(version) == 1 and was.space.keeps_any_from(version)
+  is_last_on_old_version = was.space.holds_on(version) == 1 and was.space.keeps_any_from(version)
   identical(now.latest, was.latest)
     and identical(now.changes, was.changes)
     and now.space.free == was.space.free + view.shadow_blocks + was.space.kept() - now.space.kept()
     and (is_last_on_old_version or now.space.free == was.space.free + view.shadow_blocks)
     and every open: Version {
-      now.space.runs_on(open) == 0 or now.space.kept_for(open) == was.space.kept_for(open)
+      now.space.holds_on(open) == 0 or now.space.kept_for(open) == was.space.kept_for(open)
     }
 }
 
@@ -146,7 +146,7 @@ fn View.publish(take self, edit store: Store) {
 
   // Each run that's still open will find all that this commit has changed.
   prove every earlier: Tree {
-    if store.space.runs_on(earlier.version) > 0 and (old store).accounts_for(earlier) {
+    if store.space.holds_on(earlier.version) > 0 and (old store).accounts_for(earlier) {
       earlier.version < store.latest.version
         and store.latest.has_marked_since(earlier)
         and store.changes.has_all_between(earlier, store.latest)

@@ -16,16 +16,16 @@ pub type Space {
   snapshots: SortedMap<Version, Snapshot> = SortedMap.new(),
 } where free <= capacity
   claim @snapshots.is_valid()
-  claim every entry in @snapshots.entries() { entry.value.runs > 0 }
+  claim every entry in @snapshots.entries() { entry.value.holds > 0 }
 
-type Snapshot { runs: Int = 0, kept: Heap<Kept> = Heap() }
+type Snapshot { holds: Int = 0, kept: Heap<Kept> = Heap() }
 pub data Kept { since: Version, blocks: Int }
 
-// The number of open runs that began on this version.
-pub spec fn Space.runs_on(self, version: Version) -> Int {
+// How many times this version has been opened and not closed. Each open run has one hold.
+pub spec fn Space.holds_on(self, version: Version) -> Int {
   claim result >= 0
 
-  @snapshots.get(version)?.runs else 0
+  @snapshots.get(version)?.holds else 0
 }
 
 // The number of old blocks that are kept.
@@ -48,17 +48,17 @@ pub spec fn seen_by(groups: [Kept], version: Version) -> Int {
   groups.sum(group => if group.since <= version { group.blocks } else { 0 })
 }
 
-pub proof fn nothing_is_kept_without_runs(space: Space) {
-  require every version: Version { space.runs_on(version) == 0 }
+pub proof fn nothing_is_kept_without_holds(space: Space) {
+  require every version: Version { space.holds_on(version) == 0 }
   claim space.kept() == 0
 
-  if space.snapshots.entries().first() is some(entry) { prove space.runs_on(entry.key) > 0 }
+  if space.snapshots.entries().first() is some(entry) { prove space.holds_on(entry.key) > 0 }
 }
 
 pub fn Space.new(capacity: BlockCount) -> Space {
   claim result.capacity == capacity and result.free == capacity and result.kept() == 0
   claim every version: Version {
-    result.runs_on(version) == 0 and not result.keeps_any_from(version)
+    result.holds_on(version) == 0 and not result.keeps_any_from(version)
   }
 
   Space { capacity, free: capacity }
@@ -83,7 +83,7 @@ pub fn Space.release(edit self, blocks: Int) {
 
 pub fn Space.oldest_snapshot(self) -> Version? {
   claim every version: Version {
-    if @runs_on(version) > 0 { result is some(oldest) and oldest <= version }
+    if @holds_on(version) > 0 { result is some(oldest) and oldest <= version }
   }
 
   @snapshots.first()?.key
@@ -92,7 +92,7 @@ pub fn Space.oldest_snapshot(self) -> Version? {
 pub fn Space.open_snapshot(edit self, version: Version) {
   claim @free == old @free and @kept() == (old self).kept()
   claim every other: Version {
-    @runs_on(other) == (old self).runs_on(other) + Int(other == version)
+    @holds_on(other) == (old self).holds_on(other) + Int(other == version)
   }
 
   claim every other: Version { @kept_for(other) == (old self).kept_for(other) }
@@ -100,12 +100,12 @@ pub fn Space.open_snapshot(edit self, version: Version) {
     (old self).keeps_any_from(other) or not @keeps_any_from(other)
   }
 
-  @snapshots.get_or_insert(version, Snapshot {}).runs += 1
+  @snapshots.get_or_insert(version, Snapshot {}).holds += 1
 }
 
 pub fn Space.close_snapshot(edit self, version: Version) {
   claim @free + @kept() == old @free + (old self).kept()
-  claim if (old self).runs_on(version) > 1 or not (old self).keeps_any_from(version) {
+  claim if (old self).holds_on(version) > 1 or not (old self).keeps_any_from(version) {
     @free == old @free
   }
 
@@ -113,19 +113,19 @@ pub fn Space.close_snapshot(edit self, version: Version) {
     other < version or (old self).keeps_any_from(other) or not @keeps_any_from(other)
   }
 
-  claim (old self).runs_on(version) > 0
+  claim (old self).holds_on(version) > 0
   claim every other: Version {
-    @runs_on(other) == (old self).runs_on(other) - Int(other == version)
+    @holds_on(other) == (old self).holds_on(other) - Int(other == version)
   }
 
-  // No block is freed while an open run can see it.
+  // No block is freed while a version that has it is held.
   claim every other: Version {
-    if @runs_on(other) > 0 { @kept_for(other) == (old self).kept_for(other) }
+    if @holds_on(other) > 0 { @kept_for(other) == (old self).kept_for(other) }
   }
 
-  edit snapshot = @snapshots.get(version) else panic("a run's snapshot is open")
-  if snapshot.runs > 1 {
-    snapshot.runs -= 1
+  edit snapshot = @snapshots.get(version) else panic("only an open snapshot is closed")
+  if snapshot.holds > 1 {
+    snapshot.holds -= 1
     return
   }
 
@@ -137,9 +137,9 @@ pub fn Space.close_snapshot(edit self, version: Version) {
 
   @release(remove_after(edit kept, previous))
 
-  // What's left in `kept` is all that the earlier runs could see of it.
+  // What's left in `kept` is all that the earlier snapshots could see of it.
   prove every other: Version {
-    if @runs_on(other) > 0 {
+    if @holds_on(other) > 0 {
       (other <= previous or other > version)
         and (old self).kept_for(other)
           == @kept_for(other) + if other <= previous { seen_by(kept.items(), other) } else { 0 }
@@ -151,9 +151,9 @@ pub fn Space.close_snapshot(edit self, version: Version) {
 }
 
 fn Space.snapshot_before(self, version: Version) -> Version? {
-  claim if result is some(previous) { previous < version and @runs_on(previous) > 0 }
+  claim if result is some(previous) { previous < version and @holds_on(previous) > 0 }
   claim every other: Version {
-    if other < version and @runs_on(other) > 0 { result is some(previous) and other <= previous }
+    if other < version and @holds_on(other) > 0 { result is some(previous) and other <= previous }
   }
 
   @snapshots.iter().less_than(version).descending().first()?.key
@@ -217,39 +217,40 @@ pub fn Retired.add(edit self, since: Version, blocks: Int) {
 // If the newest snapshot can't see a block, no other can.
 pub fn Space.retire(edit self, retired: Retired) {
   claim @free + @kept() == old @free + (old self).kept() + retired.blocks()
-  claim every version: Version { @runs_on(version) == (old self).runs_on(version) }
+  claim every version: Version { @holds_on(version) == (old self).holds_on(version) }
 
   claim every version: Version {
     (old self).keeps_any_from(version)
       or not @keeps_any_from(version)
-      or any open: Version { open >= version and @runs_on(open) > 0 }
+      or any open: Version { open >= version and @holds_on(open) > 0 }
   }
 
-  // Every block that an open run can see is kept.
+  // Every block of a version that's held is kept.
   claim every version: Version {
-    if @runs_on(version) > 0 {
+    if @holds_on(version) > 0 {
       @kept_for(version) == (old self).kept_for(version) + seen_by(retired.groups, version)
     }
   }
 
   newest = @snapshots.last()?.key
   prove every version: Version {
-    if @runs_on(version) > 0 { newest is some(last) and version <= last }
+    if @holds_on(version) > 0 { newest is some(last) and version <= last }
   }
 
   for done, group in retired.groups {
-    invariant @snapshots.is_valid() and every entry in @snapshots.entries() { entry.value.runs > 0 }
+    invariant @snapshots.is_valid()
+      and every entry in @snapshots.entries() { entry.value.holds > 0 }
     invariant @free + @kept()
       == old @free + (old self).kept() + retired.groups[..done].sum(each => each.blocks)
-    invariant every version: Version { @runs_on(version) == (old self).runs_on(version) }
+    invariant every version: Version { @holds_on(version) == (old self).holds_on(version) }
     invariant every version: Version {
       (old self).keeps_any_from(version)
         or not @keeps_any_from(version)
-        or (newest is some(last) and last >= version and @runs_on(last) > 0)
+        or (newest is some(last) and last >= version and @holds_on(last) > 0)
     }
 
     invariant every version: Version {
-      if @runs_on(version) > 0 {
+      if @holds_on(version) > 0 {
         @kept_for(version)
           == (old self).kept_for(version) + seen_by(retired.groups[..done], version)
       }

@@ -15,7 +15,7 @@ pub spec fn Store.lent(self) -> Int {
 // No run is on a version that's still to come, and no block of the latest one is old.
 pub spec fn Store.is_in_order(self) -> Bool {
   not @space.keeps_any_from(@latest.version)
-    and every version: Version { version <= @latest.version or @space.runs_on(version) == 0 }
+    and every version: Version { version <= @latest.version or @space.holds_on(version) == 0 }
 }
 
 // Whether it has a record of everything that has changed since this snapshot.
