@@ -8,7 +8,7 @@
 
 pub module
 
-part local, stopped
+part local, stopped, vintages
 
 import tasks
 import ./core/contents
@@ -27,6 +27,7 @@ pub type Error = failures.Error
 pub type Kind = view.Kind
 pub type Reason = failures.Reason
 pub type RunEnded = failures.RunEnded
+pub type Vintage = store.Vintage
 
 // A run learns of names only by the calls that note what it has read.
 claim never uses Tree.names except [View.look_up, View.list, View.is_empty, View.find_conflict]
@@ -106,10 +107,13 @@ pub fn Volume.version(self) -> Int { @store.latest.version }
 
 pub fn Volume.open_runs(self) -> Size { @views.size + @loans.size }
 
-// Counts the blocks that aren't in a file, in a run's changes, or kept for a run that can see them.
+// Counts the blocks that aren't in a file, in a run's changes, or kept for a run or a vintage that
+// can see them.
 pub fn Volume.free_blocks(self) -> Int {
-  // Once every run has ended, each block is free or in a file.
-  claim if @open_runs() == 0 { result == @store.space.capacity - @store.latest.blocks() } by {
+  // Once every run has ended and every vintage is released, each block is free or in a file.
+  claim if @open_runs() == 0 and @store.vintages.is_empty() {
+    result == @store.space.capacity - @store.latest.blocks()
+  } by {
     space.nothing_is_kept_without_holds(@store.space)
   }
 
@@ -141,8 +145,8 @@ fn Volume.next_run(edit self) -> Run {
 }
 
 // Publishes all of the run's changes and returns the new version, or fails with a Conflict and
-// publishes none. Either way the run has ended. A run that changed nothing never conflicts, and
-// returns the version that it saw.
+// publishes none. Either way the run has ended. A run that changed nothing returns the version that
+// it saw, and conflicts only over a vintage's name.
 pub fn Volume.commit(edit self, run: Run) -> Int fails Conflict | RunEnded {
   claim not @views.has(run) and @has_left_others(old self, run)
   claim match (old @views).get(run) {

@@ -2,7 +2,8 @@
 
 part of view
 
-// Publishes all of the run's changes, or none of them, and returns the version that has them.
+// Publishes all of the run's changes and keeps its vintages, or does neither. Returns the version
+// that has them.
 pub fn View.commit(take self, edit store: Store) -> Version fails Conflict {
   require @snapshot.layout == store.latest.layout
   claim before Tree.next_version(_, _, _) { last View.find_conflict(_, _) returned none }
@@ -19,19 +20,25 @@ pub fn View.commit(take self, edit store: Store) -> Version fails Conflict {
   }
 
   // A run that only read saw one whole version, which was right at the time.
-  version = @snapshot.version
-  if not @has_changes() {
-    @abandon(edit store)
-    return version
-  }
-
-  if @find_conflict(store) is some(conflict) {
+  has_changes = @has_changes()
+  stale: Conflict? = if has_changes { @find_conflict(store) } else { none }
+  if (stale else @find_vintage_conflict(store)) is some(conflict) {
     @abandon(edit store)
     fail conflict
   }
 
+  // The vintages take hold first, or the run's end could free their blocks.
+  if not has_changes {
+    version = @snapshot.version
+    store.keep(@vintage_names, @snapshot)
+    @abandon(edit store)
+    return version
+  }
+
   proof if store.accounts_for(@snapshot) { validation_is_enough(self, store) }
+  vintage_names = @vintage_names
   @publish(edit store)
+  store.keep(vintage_names, store.latest)
   store.latest.version
 }
 
@@ -326,6 +333,14 @@ fn View.find_file_conflict(self, store: Store) -> Conflict? {
         and store.latest.contents(file).size != @snapshot.contents(file).size {
       return @conflict(:file(file), :size)
     }
+  }
+
+  none
+}
+
+fn View.find_vintage_conflict(self, store: Store) -> Conflict? {
+  for name in @vintage_names {
+    if store.vintages.has(name) { return Conflict { path: name, changed: :vintage } }
   }
 
   none

@@ -1,6 +1,7 @@
 // The ways in which a call can be refused.
 
-// A call that was refused. It changed nothing, and its run can carry on.
+// A call that was refused. It changed nothing, and its run can carry on. If it's about a
+// vintage, `path` is that vintage's name.
 pub data Error { path: Text, reason: Reason }
 
 pub table Reason | message: Str {
@@ -14,6 +15,9 @@ pub table Reason | message: Str {
   bad_path       | "a path can't have . or .. in it"
   too_large      | "a file can't be larger than its volume"
   full           | "the volume has too few free blocks"
+  empty_name     | "a vintage's name can't be empty"
+  name_in_use    | "a vintage already has that name"
+  no_vintage     | "there's no such vintage"
 }
 
 Error is Shown {
@@ -21,11 +25,12 @@ Error is Shown {
 }
 
 // Something that a run read, and that another run has since changed. The path is the one that it
-// had when the refused run began.
+// has in the version that the refused run saw. With `:vintage`, it's instead a name that the run
+// asked to keep, and that has come to be in use.
 pub data Conflict { path: Text, changed: Changed }
 
 // `bytes` has the start and the end of a range that one run read and another changed.
-pub type Changed = name | listing | size | bytes(Int, Int)
+pub type Changed = name | listing | size | bytes(Int, Int) | vintage
 
 Conflict is Shown {
   fn text(self) -> Text {
@@ -34,6 +39,7 @@ Conflict is Shown {
       :listing => "another run has added or removed a name in {@path}"
       :size => "another run has changed the size of {@path}"
       :bytes(start, end) => "another run has changed bytes {start}..{end} of {@path}"
+      :vintage => "another run has kept a vintage named {@path}"
     }
   }
 }

@@ -21,7 +21,8 @@ pub type Space {
 type Snapshot { holds: Int = 0, kept: Heap<Kept> = Heap() }
 pub data Kept { since: Version, blocks: Int }
 
-// How many times this version has been opened and not closed. Each open run has one hold.
+// How many times this version has been opened and not closed. Each run and each vintage has
+// one hold.
 pub spec fn Space.holds_on(self, version: Version) -> Int {
   claim result >= 0
 
@@ -148,6 +149,16 @@ pub fn Space.close_snapshot(edit self, version: Version) {
 
   edit heir = @snapshots.get(previous) else panic("it was just found")
   merge(edit heir.kept, kept)
+}
+
+// Counts the blocks that `close_snapshot` would free.
+pub fn Space.freed_by_closing(self, version: Version) -> Int {
+  snapshot = @snapshots.get(version) else panic("only an open snapshot is closed")
+  if snapshot.holds > 1 { return 0 }
+
+  kept = snapshot.kept.unordered()
+  previous = @snapshot_before(version) else return kept.sum(group => group.blocks)
+  kept.sum(group => if group.since > previous { group.blocks } else { 0 })
 }
 
 fn Space.snapshot_before(self, version: Version) -> Version? {

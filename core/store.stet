@@ -2,10 +2,21 @@
 
 import ./changes { Changes }
 import ./contents { BlockSize, Layout, Version }
+import ./failures { Error }
 import ./space { BlockCount, Space }
 import ./tree { Tree }
 
-pub data Store { latest: Frozen<Tree>, space: Space, changes: Changes = Changes.new() }
+// A vintage holds its snapshot open just as an idle run would. So its blocks are kept, and so is
+// the record of what has changed since.
+pub data Store {
+  latest: Frozen<Tree>,
+  space: Space,
+  changes: Changes = Changes.new(),
+  vintages: Map<Text, Frozen<Tree>> = Map(),
+}
+
+// `blocks` is how many would be freed by releasing just this vintage now.
+pub data Vintage { name: Text, version: Int, blocks: Int }
 
 // The number of blocks that open runs have: all that aren't free, in a file or kept for a snapshot.
 pub spec fn Store.lent(self) -> Int {
@@ -34,4 +45,33 @@ pub fn Store.new(blocks: BlockCount, block_size: BlockSize) -> Store {
     latest: Frozen.of(Tree.new(Layout.new(block_size), blocks * block_size)),
     space: Space.new(blocks),
   }
+}
+
+// Vintages
+
+pub fn Store.check_new_name(self, name: Str) fails Error {
+  if name.is_empty() { fail Error { path: name, reason: :empty_name } }
+  if @vintages.has(name) { fail Error { path: name, reason: :name_in_use } }
+}
+
+// Gives each of these unused names to a snapshot, which is the latest or is still open.
+pub fn Store.keep(edit self, names: Set<Text>, snapshot: Frozen<Tree>) {
+  for name in names {
+    @space.open_snapshot(snapshot.version)
+    @vintages[name] = snapshot
+  }
+}
+
+pub fn Store.release(edit self, name: Str) fails Error {
+  released = @vintages.swap_remove(name) else fail Error { path: name, reason: :no_vintage }
+  @space.close_snapshot(released.version)
+}
+
+pub fn Store.list_vintages(self) -> List<Vintage> {
+  var listed = @vintages.map((name, snapshot) => {
+    Vintage { name, version: snapshot.version, blocks: @space.freed_by_closing(snapshot.version) }
+  })
+
+  listed.sort_by(vintage => (vintage.version, vintage.name[..]))
+  listed
 }

@@ -30,6 +30,9 @@ pub type View {
   new_folders: Size = 0,
   new_files: Size = 0,
   pub readonly shadow_blocks: Int = 0,
+
+  // The vintages that a commit is to keep, in the order in which they were first asked for.
+  pub readonly vintage_names: Set<Text> = Set(),
 }
   // The count is of the blocks that the run's files really have.
   claim @shadow_blocks == @files.values().sum(draft => draft.shadow_count())
@@ -109,6 +112,8 @@ pub fn View.open(edit store: Store) -> View {
   store.space.open_snapshot(store.latest.version)
   View { snapshot: store.latest }
 }
+
+pub fn View.keep(edit self, name: Str) { @vintage_names.add(name) }
 
 pub fn View.kind(edit self, path: Str) -> Kind? {
   node = @find(path) catch Error { reason: :missing | :not_a_folder, .. } { return none }

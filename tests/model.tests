@@ -219,6 +219,7 @@ pub fn Model.confirms(self, run: ModelRun, path: Str, changed: Changed) -> Bool 
     :listing => [:listing(start.find(path.trim_suffix("/")))]
     :size => [:size(start.find(path))]
     :bytes(low, high) => List.filled_by(high - low, n => Fact.byte(start.find(path), low + n))
+    :vintage => []
   }
 
   not facts.is_empty() and facts.all(fact => run.facts_read.has(fact) and @is_stale(run, fact))

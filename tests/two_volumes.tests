@@ -16,6 +16,7 @@ test "a volume refuses another's run, even if it started as a copy of that one" 
   expect away.commit(ours) fails RunEnded {}
   expect away.read_file(ours, "/half") fails RunEnded {}
   expect away.write_file(ours, "/b", "stray") fails RunEnded {}
+  expect away.keep(ours, "stray") fails RunEnded {}
   expect away.shadow_blocks(ours) fails RunEnded {}
   away.abandon(ours)
   expect names_in(edit away, "/") == "a" and away.free_blocks() == 98
@@ -36,11 +37,13 @@ test "a local run takes no blocks from another volume, and gives it none"
     expect run.resize(Away, "/a", 0) fails RunEnded {}
     expect run.remove(Away, "/a") fails RunEnded {}
     expect run.rename(Away, "/b", "/a") fails RunEnded {}
+    expect run.keep(Away, "stray") fails RunEnded {}
     expect run.read_file("/a") == "12345".bytes and run.list("/").size == 2
   })
 
   Away.abandon(theirs)
   expect Home.free_blocks() == 7 and Away.free_blocks() == 10
+  expect Home.vintages().is_empty() and Away.vintages().is_empty()
 }
 
 test "a local run can't end on another volume"

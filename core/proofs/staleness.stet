@@ -17,6 +17,7 @@ pub spec fn View.is_stale_in(self, store: Store, changed: Changed) -> Bool {
     :size => any at in 0..@files.size { @is_size_stale(store, at) }
     :bytes(start, end) => start < end
       and any at in 0..@files.size { @is_byte_stale(store, at, start) }
+    :vintage => any name in @vintage_names { store.vintages.has(name) }
   }
 }
 

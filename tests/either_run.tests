@@ -1,0 +1,105 @@
+// Lets one test serve for both kinds of run. A LocalRun can't be dropped when a call fails, so
+// these calls return what happened, and never fail.
+
+import txfs { Conflict, Error, LocalRun, Reason, Run, Volume }
+
+pub locked port Bank = Volume
+
+pub type RunKind = shared | local
+pub unique type EitherRun = shared(Run) | local(LocalRun)
+pub type Ending = committed(Int) | refused(Conflict)
+
+pub fn RunKind.begin(self) -> EitherRun {
+  match self {
+    :shared => :shared(Bank.begin())
+    :local => :local(LocalRun.begin(Bank))
+  }
+}
+
+// Commits a run that only writes this file, and returns the version.
+pub fn RunKind.commit_file(self, path: Str, text: Str) -> ignorable Int {
+  var run = @begin()
+  expect run.write_file(path, text) is none
+  run.commit().version()
+}
+
+pub fn Ending.version(self) -> Int {
+  match self {
+    :committed(version) => version
+    :refused(conflict) => panic("{conflict}")
+  }
+}
+
+pub fn EitherRun.commit(take self) -> Ending {
+  version = match take self {
+    :shared(run) => Bank.commit(run)
+    :local(run) => run.commit(Bank)
+  } catch failure {
+    Conflict(conflict) = failure else panic("{failure}")
+    return :refused(conflict)
+  }
+
+  :committed(version)
+}
+
+pub fn EitherRun.abandon(take self) {
+  match take self {
+    :shared(run) => Bank.abandon(run)
+    :local(run) => run.abandon(Bank)
+  }
+}
+
+pub fn EitherRun.read_at(edit self, path: Str, offset: Size, count: Size) -> Text {
+  bytes = match edit self {
+    :shared(run) => Bank.read_at(run, path, offset, count)
+    :local(run) => run.read_at(path, offset, count)
+  } catch failure {
+    panic("{failure}")
+  }
+
+  bytes.utf8_lossy()
+}
+
+pub fn EitherRun.read_file(edit self, path: Str) -> Text { @read_at(path, 0, Size.largest()) }
+
+// The calls below return the reason if they're refused.
+
+pub fn EitherRun.keep(edit self, name: Str) -> Reason? {
+  reason_of(() => match edit self {
+    :shared(run) => Bank.keep(run, name)
+    :local(run) => run.keep(Bank, name)
+  })
+}
+
+pub fn EitherRun.write_file(edit self, path: Str, text: Str) -> Reason? {
+  reason_of(() => match edit self {
+    :shared(run) => Bank.write_file(run, path, text)
+    :local(run) => run.write_file(Bank, path, text)
+  })
+}
+
+fn reason_of(call: fn() fails Error | txfs.RunEnded) -> Reason? {
+  call() catch failure {
+    Error(error) = failure else panic("{failure}")
+    return error.reason
+  }
+
+  none
+}
+
+pub fn release(name: Str) {
+  Bank.release(name) catch failure { panic("{failure}") }
+}
+
+pub fn listing() -> List<(Text, Int, Int)> {
+  Bank.vintages().map(vintage => (vintage.name, vintage.version, vintage.blocks))
+}
+
+// Commits /cpi as version 1, keeps that as "jan", and returns each kind of run in turn.
+pub fn keep_january() -> RunKind {
+  kind = each(RunKind.all)
+  var run = kind.begin()
+  expect run.write_file("/cpi", "AAAABBBBCCCC") is none and run.keep("jan") is none
+  expect run.commit() == :committed(1) and Bank.free_blocks() == 17 and Bank.open_runs() == 0
+  kind
+}
