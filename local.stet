@@ -25,6 +25,11 @@ pub fn LocalRun.begin(volume: port Volume) -> LocalRun {
   LocalRun { run, view }
 }
 
+pub fn LocalRun.begin_at(volume: port Volume, vintage: Str) -> LocalRun fails Error {
+  (run, view) = volume.lend_view_at(vintage)
+  LocalRun { run, view }
+}
+
 pub fn LocalRun.commit(take self, volume: port Volume) -> Int fails Conflict {
   LocalRun { run, view } = take self
   volume.commit_view(run, view) catch RunEnded(_) { wrong_volume() }
@@ -44,7 +49,26 @@ fn wrong_volume() -> never {
 pub fn transact_local<E>(volume: port Volume, work: fn(edit LocalRun) fails E) -> Int
     fails E | Conflict {
   (run, view) = volume.lend_watched_view()
-  version = LocalRun { run, view }.finish(volume, work) catch failure {
+  LocalRun { run, view }.finish_watched(volume, work)
+}
+
+// Like `transact_at`, with a LocalRun.
+pub fn transact_local_at<E>(
+  volume: port Volume,
+  vintage: Str,
+  work: fn(edit LocalRun) fails E,
+) -> Int fails E | Error | Conflict {
+  (run, view) = volume.lend_watched_view_at(vintage)
+  LocalRun { run, view }.finish_watched(volume, work)
+}
+
+fn LocalRun.finish_watched<E>(
+  take self,
+  volume: port Volume,
+  work: fn(edit LocalRun) fails E,
+) -> Int fails E | Conflict {
+  run = @run
+  version = @finish(volume, work) catch failure {
     volume.unwatch(run)
     fail failure
   }
@@ -128,9 +152,17 @@ internal fn Volume.lend_view(edit self) -> (Run, View) uses Random {
   claim identical(result.1.snapshot, @store.latest) and result.1.shadow_blocks == 0
   claim @loans.get(result.0) is some(loan) and identical(loan.snapshot, result.1.snapshot.value)
 
+  @lend_view_on(@store.latest)
+}
+
+internal fn Volume.lend_view_at(edit self, vintage: Str) -> (Run, View) fails Error uses Random {
+  @lend_view_on(@store.vintage(vintage))
+}
+
+fn Volume.lend_view_on(edit self, take snapshot: Frozen<Tree>) -> (Run, View) {
   run = @next_run()
-  @loans[run] = Loan { version: @version(), snapshot: proof_only(@store.latest.value) }
-  (run, View.open(edit @store))
+  @loans[run] = Loan { version: snapshot.version, snapshot: proof_only(snapshot.value) }
+  (run, View.open(edit @store, snapshot))
 }
 
 internal fn Volume.charge(edit self, run: Run, blocks: Int) -> Bool fails RunEnded {

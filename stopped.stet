@@ -56,6 +56,22 @@ internal fn Volume.lend_watched_view(edit self) -> (Run, View) uses Random, task
   (run, view)
 }
 
+// These two begin first, so that an unknown name changes nothing.
+internal fn Volume.begin_watched_at(edit self, vintage: Str) -> Run fails Error uses Random, tasks {
+  run = @begin_at(vintage)
+  @abandon_stopped()
+  @watch(run)
+  run
+}
+
+internal fn Volume.lend_watched_view_at(edit self, vintage: Str) -> (Run, View) fails Error
+    uses Random, tasks {
+  (run, view) = @lend_view_at(vintage)
+  @abandon_stopped()
+  @watch(run)
+  (run, view)
+}
+
 fn Volume.watch(edit self, run: Run) {
   @watches[run] = Watch { unit: tasks.current_unit(), wake: tasks.Notify.new().wake_one_at_end() }
 }

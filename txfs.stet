@@ -134,8 +134,18 @@ pub fn Volume.begin(edit self) -> Run uses Random {
     and identical(open.snapshot, @store.latest)
     and open.shadow_blocks == 0
 
+  @begin_on(@store.latest)
+}
+
+// Starts a run that's just as if it had been open, and idle, since the vintage's version was the
+// latest. So its changes are refused if something that it reads has changed since then.
+pub fn Volume.begin_at(edit self, vintage: Str) -> Run fails Error uses Random {
+  @begin_on(@store.vintage(vintage))
+}
+
+fn Volume.begin_on(edit self, take snapshot: Frozen<Tree>) -> Run {
   run = @next_run()
-  @views[run] = View.open(edit @store)
+  @views[run] = View.open(edit @store, snapshot)
   run
 }
 
@@ -183,7 +193,17 @@ pub fn Volume.abandon(edit self, run: Run) {
 // If a panic or a limit stops `work`, the run is left for `abandon_stopped`.
 pub fn transact<E>(volume: port Volume, work: fn(Run) fails E) -> Int
     fails E | Conflict | RunEnded {
-  run = volume.begin_watched()
+  finish_watched(volume, volume.begin_watched(), work)
+}
+
+// Like `transact`, with a run that starts at a vintage.
+pub fn transact_at<E>(volume: port Volume, vintage: Str, work: fn(Run) fails E) -> Int
+    fails E | Error | Conflict | RunEnded {
+  finish_watched(volume, volume.begin_watched_at(vintage), work)
+}
+
+fn finish_watched<E>(volume: port Volume, run: Run, work: fn(Run) fails E) -> Int
+    fails E | Conflict | RunEnded {
   version = {
     work(run)
     volume.commit(run)

@@ -49,6 +49,10 @@ pub fn Store.new(blocks: BlockCount, block_size: BlockSize) -> Store {
 
 // Vintages
 
+pub fn Store.vintage(self, name: Str) -> Frozen<Tree> fails Error {
+  @vintages.get(name) else fail Error { path: name, reason: :no_vintage }
+}
+
 pub fn Store.check_new_name(self, name: Str) fails Error {
   if name.is_empty() { fail Error { path: name, reason: :empty_name } }
   if @vintages.has(name) { fail Error { path: name, reason: :name_in_use } }

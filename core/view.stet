@@ -108,9 +108,10 @@ spec fn View.has_removed(self, file: Id) -> Bool {
 
 // Calls
 
-pub fn View.open(edit store: Store) -> View {
-  store.space.open_snapshot(store.latest.version)
-  View { snapshot: store.latest }
+// The snapshot is the latest version or a vintage.
+pub fn View.open(edit store: Store, take snapshot: Frozen<Tree>) -> View {
+  store.space.open_snapshot(snapshot.version)
+  View { snapshot }
 }
 
 pub fn View.keep(edit self, name: Str) { @vintage_names.add(name) }

@@ -16,11 +16,32 @@ pub fn RunKind.begin(self) -> EitherRun {
   }
 }
 
+pub fn RunKind.begin_at(self, vintage: Str) -> EitherRun {
+  match self {
+    :shared => :shared(Bank.begin_at(vintage) catch failure { panic("{failure}") })
+    :local => :local(LocalRun.begin_at(Bank, vintage) catch failure { panic("{failure}") })
+  }
+}
+
 // Commits a run that only writes this file, and returns the version.
 pub fn RunKind.commit_file(self, path: Str, text: Str) -> ignorable Int {
   var run = @begin()
   expect run.write_file(path, text) is none
   run.commit().version()
+}
+
+pub fn RunKind.commit_write(self, path: Str, offset: Size, text: Str) -> ignorable Int {
+  var run = @begin()
+  expect run.write_at(path, offset, text) is none
+  run.commit().version()
+}
+
+// Returns what a new run sees in a file.
+pub fn RunKind.latest(self, path: Str) -> Text {
+  var run = @begin()
+  text = run.read_file(path)
+  run.abandon()
+  text
 }
 
 pub fn Ending.version(self) -> Int {
@@ -75,6 +96,13 @@ pub fn EitherRun.write_file(edit self, path: Str, text: Str) -> Reason? {
   reason_of(() => match edit self {
     :shared(run) => Bank.write_file(run, path, text)
     :local(run) => run.write_file(Bank, path, text)
+  })
+}
+
+pub fn EitherRun.write_at(edit self, path: Str, offset: Size, text: Str) -> Reason? {
+  reason_of(() => match edit self {
+    :shared(run) => Bank.write_at(run, path, offset, text)
+    :local(run) => run.write_at(Bank, path, offset, text)
   })
 }
 

@@ -3,7 +3,7 @@
 
 import sim
 import tasks
-import txfs { Conflict, Volume }
+import txfs { Conflict, Error, Volume }
 
 locked port Bank = Volume
 
@@ -113,4 +113,38 @@ test "a run from begin outlives the request that began it" with Bank = Volume.ne
   _ = txfs.transact(Bank, _ => {})
   Bank.write_file(run, "/a", "1234")
   expect Bank.commit(run) == 1
+}
+
+test "stopped work at a vintage keeps nothing, and an unknown name doesn't clear it up"
+    with Bank = Volume.new(10, 4) {
+  sim.allow_panics(1)
+  _ = txfs.transact(Bank, run => Bank.keep(run, "jan"))
+  expect tasks.isolated(() => if each(true, false) {
+    txfs.transact_local_at(Bank, "jan", (edit run) => {
+      run.write_file(Bank, "/a", "1")
+      run.keep(Bank, "feb")
+      panic("the model has a bug")
+    })
+  } else {
+    txfs.transact_at(Bank, "jan", run => {
+      Bank.write_file(run, "/a", "1")
+      Bank.keep(run, "feb")
+      panic("the model has a bug")
+    })
+  }) fails tasks.StopReport { .. }
+
+  is_local = each(true, false)
+  expect idle_at("feb", is_local) fails Error { path: "feb", reason: :no_vintage }
+  expect Bank.open_runs() == 1 and Bank.free_blocks() == 9
+  expect idle_at("jan", is_local) == 0
+  expect Bank.open_runs() == 0 and Bank.free_blocks() == 10
+  expect Bank.vintages().map(vintage => vintage.name) == ["jan"]
+}
+
+fn idle_at(vintage: Str, is_local: Bool) -> Int {
+  if is_local {
+    txfs.transact_local_at(Bank, vintage, (edit _run) => {})
+  } else {
+    txfs.transact_at(Bank, vintage, _ => {})
+  }
 }
