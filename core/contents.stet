@@ -35,9 +35,9 @@ pub type Contents {
   pub readonly size: Size = 0,
   pub readonly block_count: Int = 0,
 
-  // The version that last replaced the whole file, and whether any has changed a block since.
+  // The version that last replaced the whole file, and the last one to change part of it since.
   rewritten_in: Version = 0,
-  is_patched: Bool = false,
+  patched_in: Version = unpatched,
   pages: Trie<Page> = Trie.new(),
 }
   // The count is of the blocks that the pages really have.
@@ -155,6 +155,58 @@ pub fn Contents.blocks_past(self, layout: Layout, offset: Size) -> Int {
 
   proof no_blocks_from(@pages, index + 1)
   count
+}
+
+// Comparing
+
+// The last version that wrote to the file or resized it, even if that left the same bytes.
+pub fn Contents.touched_in(self) -> Version { max(@rewritten_in, @patched_in) }
+
+// Returns the first offset at which two files differ, or that only one of them has. It looks only
+// at the pages that are stored, so a gap in both takes no time.
+pub fn Contents.first_difference(self, other: Contents, layout: Layout) -> Int? {
+  end = min(@size, other.size)
+  var at = 0
+  while at < end {
+    index = at / layout.page_size
+    next = lower(@pages.next_key(index), other.pages.next_key(index)) else break
+    start = min(next * layout.page_size, end)
+    at = min(start + layout.page_size, end)
+    if @first_difference_in(other, layout, start, at) is some(offset) { return offset }
+  }
+
+  if @size == other.size { none } else { end }
+}
+
+fn lower(a: Int?, b: Int?) -> Int? {
+  if a is some(first) and b is some(second) { min(first, second) } else { a else b }
+}
+
+// A stored zero is the same as a byte that isn't stored.
+fn Contents.first_difference_in(
+  self,
+  other: Contents,
+  layout: Layout,
+  start: Size,
+  end: Size,
+) -> Int? {
+  var at = start
+  while at < end {
+    ours = @first_part(layout, at, end) else Part { start: end, bytes: [] }
+    theirs = other.first_part(layout, at, end) else Part { start: end, bytes: [] }
+    if ours.start == theirs.start {
+      same = ours.bytes.common_prefix(theirs.bytes).size
+      at = ours.start + same
+      if same < min(ours.bytes.size, theirs.bytes.size) { return at }
+    } else {
+      (earlier, later) = if ours.start < theirs.start { (ours, theirs) } else { (theirs, ours) }
+      alone = earlier.bytes.first_items(later.start - earlier.start)
+      if alone.find_where(byte => byte != 0) is some(zeros) { return earlier.start + zeros }
+      at = earlier.start + alone.size
+    }
+  }
+
+  none
 }
 
 // Changes that a run makes to its shadow blocks
@@ -276,7 +328,7 @@ pub fn Contents.date(edit self, version: Version) { @rewritten_in = version }
 pub fn Contents.retire(self, edit retired: Retired) {
   claim retired.blocks() == (old retired).blocks() + @block_count
 
-  if @is_patched {
+  if @patched_in != unpatched {
     @retire_pages(0, edit retired)
   } else if @block_count != 0 {
     retired.add(@rewritten_in, @block_count)
@@ -343,7 +395,7 @@ pub fn Contents.patch(
     }
   }
 
-  @is_patched = true
+  @patched_in = version
   var rest = take shadows.pages
   while rest.next_key(0) is some(index) {
     invariant @block_count == blocks_from(@pages, 0)

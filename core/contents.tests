@@ -57,3 +57,37 @@ test "a file and each of its copies agree with a list of bytes" (seed: u32) {
 
   for (kept, expected) in copies { expect kept.agrees_with(layout, expected) }
 }
+
+// Most bytes are zeros, so that stored ones often lie against a gap in the other file.
+test "the first difference is the one between two lists of bytes" (seed: u32) {
+  var rng = random.new(seed), contents = Contents.new(), flat = Flat {}
+  var copies = List<(Contents, List<u8>)>()
+  block_size = 1 + rng.below(5)
+  layout = Layout.new(block_size)
+  reach = [30, 400][rng.below(2)]
+  for _ in 0..20 {
+    offset = rng.below(reach)
+    if rng.below(5) == 0 {
+      contents.resize(layout, offset)
+      flat.bytes.truncate(offset)
+      flat.bytes.grow_to(offset, 0)
+    } else {
+      bytes = List.filled_by(1 + rng.below(25), _ => u8(Int(rng.below(20) == 0)))
+      contents.write(layout, offset, bytes)
+      flat.write(block_size, offset, bytes, 1)
+    }
+
+    copies.push((contents, flat.bytes))
+  }
+
+  for (ours, our_bytes) in copies {
+    for (theirs, their_bytes) in copies {
+      expect ours.first_difference(theirs, layout)
+        == if our_bytes == their_bytes {
+          none
+        } else {
+          some(our_bytes.common_prefix(their_bytes).size)
+        }
+    }
+  }
+}
