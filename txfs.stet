@@ -11,6 +11,7 @@ pub module
 part local, stopped, vintages
 
 import tasks
+import ./core/compare
 import ./core/contents
 import ./core/failures
 import ./core/space
@@ -22,15 +23,23 @@ pub type BlockCount = space.BlockCount
 pub type BlockSize = contents.BlockSize
 pub type Changed = failures.Changed
 pub type Conflict = failures.Conflict
+pub type Difference = compare.Difference
 pub type Entry = view.Entry
 pub type Error = failures.Error
 pub type Kind = view.Kind
 pub type Reason = failures.Reason
+pub type Revision = compare.Revision
 pub type RunEnded = failures.RunEnded
 pub type Vintage = store.Vintage
 
-// A run learns of names only by the calls that note what it has read.
-claim never uses Tree.names except [View.look_up, View.list, View.is_empty, View.find_conflict]
+// A run learns of names only by the calls that note what it has read. Comparing isn't a run's call.
+claim never uses Tree.names except [
+  View.look_up,
+  View.list,
+  View.is_empty,
+  View.find_conflict,
+  Volume.compare,
+]
 
 // One owner can use a Volume as a plain value. For tasks or cores to share one, declare a port from
 // it, as in `locked port Bank = txfs.Volume`.

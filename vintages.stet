@@ -17,3 +17,11 @@ pub fn Volume.release(edit self, name: Str) fails Error { @store.release(name) }
 
 // Lists the vintages by version, and then by the bytes of their names.
 pub fn Volume.vintages(self) -> List<Vintage> { @store.list_vintages() }
+
+// Lists each path that differs in going from one vintage to another, or to the latest version if
+// `second` is none. The order is by the bytes of the whole path, with a removal before an addition.
+pub fn Volume.compare(self, first: Str, second: Str?) -> List<Difference> fails Error {
+  before = @store.vintage(first)
+  after = if second is some(name) { @store.vintage(name) } else { @store.latest }
+  compare.differences(before, after)
+}

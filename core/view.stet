@@ -217,7 +217,7 @@ fn View.is_empty(edit self, folder: Id) -> Bool {
   (@snapshot.names(folder)?.count else 0) + draft.names_gained == 0
 }
 
-fn kind_of(node: Node) -> Kind {
+pub fn kind_of(node: Node) -> Kind {
   match node {
     :file(_) => :file
     :folder(_) => :folder
