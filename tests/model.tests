@@ -1,7 +1,7 @@
 // A plain model of the volume, which calls none of its code. A run copies the whole tree, notes
 // each byte and name that it reads, and is played again on the latest tree when it commits.
 
-import txfs { Changed, Entry, Kind, Reason }
+import txfs { Changed, Difference, Entry, Kind, Reason }
 
 // The size of the modeled volume, and so of its largest file.
 pub const volume_bytes = 96
@@ -39,6 +39,9 @@ pub type Model {
 
   // The bytes and listings that each commit changed.
   commits: List<Set<Fact>> = [],
+
+  // A vintage is a run that began on its version, and has been idle since.
+  vintages: Map<Text, ModelRun> = Map(),
 }
 
 pub type ModelRun {
@@ -50,6 +53,7 @@ pub type ModelRun {
 
   // The facts that the run has set for itself, and so can't learn from anyone else.
   own: Set<Fact> = Set(),
+  vintage_names: List<Text> = [],
 }
 
 pub fn Model.new() -> Model { Model {} }
@@ -245,4 +249,73 @@ pub fn Model.commit(edit self, run: ModelRun) -> Bool {
   @items = alone.items
   @commits.push(changed)
   true
+}
+
+// Vintages
+
+pub fn Model.ask_to_keep(self, edit run: ModelRun, name: Str) -> Answer {
+  if name == "" { return :refused(:empty_name) }
+  if @vintages.has(name) { return :refused(:name_in_use) }
+  run.vintage_names.push(name)
+  :done
+}
+
+pub fn Model.first_taken_name(self, run: ModelRun) -> Text? {
+  run.vintage_names.first_where(name => @vintages.has(name))
+}
+
+// Call this once the run has committed.
+pub fn Model.keep_vintages(edit self, run: ModelRun) {
+  idle = if run.has_changes() {
+    @begin()
+  } else {
+    ModelRun { version: run.version, snapshot: run.snapshot, items: run.snapshot }
+  }
+
+  for name in run.vintage_names { @vintages[name] = idle }
+}
+
+pub fn Model.begin_at(self, name: Str) -> ModelRun? { @vintages.get(name) }
+
+pub fn Model.release(edit self, name: Str) -> Bool { @vintages.swap_remove(name) is not none }
+
+// Returns each vintage's version and name.
+pub fn Model.listing(self) -> List<(Int, Text)> {
+  @vintages.map((name, idle) => (idle.version, copy name)).sorted()
+}
+
+pub fn Model.compare(self, first: Str, second: Str?) -> List<Difference>? {
+  before = paths_in((try @vintages.get(first)).items, 0, "")
+  after =
+    paths_in(if second is some(name) { (try @vintages.get(name)).items } else { @items }, 0, "")
+  var found = List<Difference>()
+  for path in Set.of(before.keys() + after.keys()).keys().sorted() {
+    if before.get(path) is some(was) and after.get(path) is some(now) and was.kind == now.kind {
+      for at in 0..volume_bytes {
+        if was.bytes.get(at)?.value == now.bytes.get(at)?.value { continue }
+        found.push(Difference { path, revision: :changed(at) })
+        break
+      }
+    } else {
+      if before.get(path) is some(was) {
+        found.push(Difference { path, revision: :removed(was.kind) })
+      }
+
+      if after.get(path) is some(now) {
+        found.push(Difference { path, revision: :added(now.kind) })
+      }
+    }
+  }
+
+  found
+}
+
+fn paths_in(items: Items, folder: Int, folder_path: Str) -> Map<Text, Item> {
+  var found = Map<Text, Item>()
+  for name, id in items[folder].names {
+    found["{folder_path}/{name}"] = items[id]
+    for path, item in paths_in(items, id, "{folder_path}/{name}") { found[path] = item }
+  }
+
+  found
 }

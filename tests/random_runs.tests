@@ -22,7 +22,22 @@ test "the random runs reach every way that a commit can end, and a full volume" 
     == Set<Text>.of(["read", "alone", "merged", "name", "listing", "size", "bytes", "full"])
 }
 
-fn play(seed: Int, block_size: Int) -> Set<Text> {
+test "runs that keep, use and release vintages agree with the model" (seed: u32, size: u8) {
+  _ = play(seed, [1, 3, 4, 8, 16][size % 5], has_vintages: true)
+}
+
+test "the random runs reach a taken name, a release that frees blocks, and each kind of revision" {
+  var outcomes = Set<Text>()
+  for seed in 0..12 {
+    outcomes.add_all(play(seed, [4, 16][seed % 2], has_vintages: true))
+  }
+
+  expect outcomes.has_all(Set<Text>.of(["vintage", "freed", "added", "removed", "changed"]))
+}
+
+const vintage_names: List<Text> = ["", "a", "b", "/a", "B"]
+
+fn play(seed: Int, block_size: Int, has_vintages: Bool = false) -> Set<Text> {
   blocks = volume_bytes / block_size
   var trial = Trial { volume: Volume.new(blocks, block_size), rng: random.new(seed) }
 
@@ -34,14 +49,23 @@ fn play(seed: Int, block_size: Int) -> Set<Text> {
     }
 
     at = trial.rng.below(trial.runs.size)
-    match trial.rng.below(24) {
+    match trial.rng.below(if has_vintages { 32 } else { 24 }) {
+      24..=26 => trial.keep(at, trial.random_name())
+      27 | 28 => trial.begin_at(trial.random_name())
+      29 => trial.release(trial.random_name())
+      30 => trial.compare(trial.random_name(), trial.random_name())
+      31 => trial.compare(trial.random_name(), none)
       0 => trial.end(at, is_commit: false)
       1..=5 => trial.end(at, is_commit: true)
       else => trial.call(at, number, random_call(edit trial.rng, names_in_ten), block_size)
     }
+
+    expect trial.volume.vintages().map(each => (each.version, copy each.name))
+      == trial.model.listing()
   }
 
   while not trial.runs.is_empty() { trial.end(0, is_commit: true) }
+  for name in vintage_names { trial.release(name) }
   trial.runs.push((trial.volume.begin(), trial.model.begin()))
   trial.check_and_remove_all("", block_size)
   trial.end(0, is_commit: true)
@@ -120,6 +144,7 @@ fn Trial.end(edit self, at: Int, is_commit: Bool) {
   free_without_it = @volume.free_blocks() + @volume.shadow_blocks(run)
   is_last_on_old_version = modeled.version < @model.version()
     and not @runs.any(((_, other)) => other.version == modeled.version)
+    and not @model.listing().any(((version, _)) => version == modeled.version)
 
   if not is_commit {
     @volume.abandon(run)
@@ -127,14 +152,19 @@ fn Trial.end(edit self, at: Int, is_commit: Bool) {
     conflict = refusal(edit @volume, run)
     expect conflict is some(named) and @model.confirms(modeled, named.path, named.changed)
     @outcomes.add("{conflict?.changed else panic("expected above")}".trim_chars(not_letters))
+  } else if @model.first_taken_name(modeled) is some(name) {
+    expect refusal(edit @volume, run) == Conflict { path: name, changed: :vintage }
+    @outcomes.add("vintage")
   } else if modeled.has_changes() {
     @outcomes.add(if modeled.version == @model.version() { "alone" } else { "merged" })
     expect @model.commit(modeled)
     expect @volume.commit(run) == @model.version()
+    @model.keep_vintages(modeled)
     return
   } else {
     @outcomes.add("read")
     expect @volume.commit(run) == modeled.version
+    @model.keep_vintages(modeled)
   }
 
   // The last run on an old version also frees the blocks that were kept for it.
@@ -142,6 +172,51 @@ fn Trial.end(edit self, at: Int, is_commit: Bool) {
     or (is_last_on_old_version and @volume.free_blocks() > free_without_it)
 
   expect @volume.version() == @model.version()
+}
+
+fn Trial.random_name(edit self) -> Text { vintage_names[@rng.below(vintage_names.size)] }
+
+fn Trial.keep(edit self, at: Int, name: Str) {
+  expected = @model.ask_to_keep(edit @runs[at].1, name)
+  @volume.keep(@runs[at].0, name) catch Error(error) {
+    expect expected == :refused(error.reason)
+    return
+  }
+
+  expect expected == :done
+}
+
+fn Trial.begin_at(edit self, name: Str) {
+  if @model.begin_at(name) is some(modeled) {
+    @runs.push((@volume.begin_at(name), modeled))
+  } else {
+    expect @volume.begin_at(name) fails Error { reason: :no_vintage, .. }
+  }
+}
+
+fn Trial.release(edit self, name: Str) {
+  free = @volume.free_blocks()
+  listed = @volume.vintages().sum(vintage => if vintage.name == name { vintage.blocks } else { 0 })
+  if @model.release(name) {
+    @volume.release(name)
+  } else {
+    expect @volume.release(name) fails Error { reason: :no_vintage, .. }
+  }
+
+  expect @volume.free_blocks() == free + listed
+  if listed > 0 { @outcomes.add("freed") }
+}
+
+fn Trial.compare(edit self, first: Str, second: Str?) {
+  expected = @model.compare(first, second) else {
+    expect @volume.compare(first, second) fails Error { reason: :no_vintage, .. }
+    return
+  }
+
+  expect @volume.compare(first, second) == expected
+  for difference in expected {
+    @outcomes.add("{difference.revision}".cut('(').0.trim_chars(not_letters))
+  }
 }
 
 const not_letters = ascii_set_where(c => c is not 'a'..='z')
