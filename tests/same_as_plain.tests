@@ -21,7 +21,13 @@ type Pair {
 // What a trial's calls are like. `reach` is the usual limit on an offset or a size.
 type Style { block_size: Int, blocks: Int, reach: Int, names: Int, names_in_ten: Int }
 
-test "random runs get the plain version's answers" (seed: u32) {
+test "random runs get the plain version's answers" (seed: u32) { play(seed, has_vintages: false) }
+
+test "random runs with vintages get the plain version's answers" (seed: u32) {
+  play(seed, has_vintages: true)
+}
+
+fn play(seed: Int, has_vintages: Bool) {
   var rng = random.new(seed)
   block_size = [1, 3, 4, 64, 4096, 6000, 20_000][rng.below(7)]
   style = Style {
@@ -45,7 +51,11 @@ test "random runs get the plain version's answers" (seed: u32) {
   for _ in 0..400 {
     if pair.runs.is_empty() or (pair.runs.size < 6 and rng.below(6) == 0) { _ = pair.begin() }
     at = rng.below(pair.runs.size)
-    match rng.below(32) {
+    match rng.below(if has_vintages { 38 } else { 32 }) {
+      32..=34 => pair.keep(at, random_name(edit rng))
+      35 => pair.begin_at(random_name(edit rng))
+      36 => pair.release(random_name(edit rng))
+      37 => pair.compare(random_name(edit rng), [none, some(random_name(edit rng))][rng.below(2)])
       0 => pair.abandon(at)
       1..=4 => pair.commit(at)
       else => pair.call(at, random_call(edit rng, style, noise))
@@ -56,14 +66,40 @@ test "random runs get the plain version's answers" (seed: u32) {
 }
 
 test "local runs get the plain version's answers" (seed: u32) with Bank = Volume.new(30, 4) {
+  has_vintages = each(false, true)
   var rng = random.new(seed), volume = plain.Volume.new(30, 4)
   var runs = List<(LocalRun, plain.Run)>()
   style = Style { block_size: 4, blocks: 30, reach: 24, names: 3, names_in_ten: 3 }
   noise = List.filled_by(50, _ => u8(1 + rng.below(255)))
   for _ in 0..300 {
-    if runs.size < 3 { runs.push((LocalRun.begin(Bank), volume.begin())) }
+    if runs.size < 3 {
+      vintages = volume.vintages()
+      if vintages.is_empty() or rng.below(2) == 0 {
+        runs.push((LocalRun.begin(Bank), volume.begin()))
+      } else {
+        name = vintages[rng.below(vintages.size)].name
+        slow = volume.begin_at(name) catch e { panic("{e}") }
+        runs.push((LocalRun.begin_at(Bank, name) catch e { panic("{e}") }, slow))
+      }
+    }
+
     var (local, slow) = runs.remove(rng.below(runs.size))
-    match rng.below(24) {
+    match rng.below(if has_vintages { 28 } else { 24 }) {
+      24..=26 => {
+        name = random_name(edit rng)
+        outcome = outcome_of_change(() => local.keep(Bank, name))
+        expected = outcome_of_change(() => volume.keep(slow, name))
+        expect outcome == expected
+        runs.push((local, slow))
+      }
+      27 => {
+        name = random_name(edit rng)
+        expect Bank.vintages() == volume.vintages()
+        outcome = outcome_of_change(() => Bank.release(name))
+        expected = outcome_of_change(() => volume.release(name))
+        expect outcome == expected
+        runs.push((local, slow))
+      }
       0 => {
         local.abandon(Bank)
         volume.abandon(slow)
@@ -107,6 +143,13 @@ fn outcome_of(work: fn() -> Outcome fails Error | Conflict | RunEnded) -> Outcom
       RunEnded(_) => panic("the test uses only open runs")
     }
   }
+}
+
+fn outcome_of_change(change: fn() fails Error | RunEnded) -> Outcome {
+  outcome_of(() => {
+    change()
+    :answered(:done)
+  })
 }
 
 // This is bench/forecasts.stet, with fewer files and runs.
@@ -203,6 +246,8 @@ fn random_path(edit rng: random.Rng, style: Style) -> Text {
   }
 }
 
+fn random_name(edit rng: random.Rng) -> Text { "v".repeat(rng.below(7)) }
+
 fn Pair.new(blocks: Int, block_size: Int) -> Pair {
   Pair { fast: Volume.new(blocks, block_size), plain: plain.Volume.new(blocks, block_size) }
 }
@@ -236,6 +281,37 @@ fn Pair.abandon(edit self, at: Int) {
   @fast.abandon(fast)
   @plain.abandon(slow)
   @compare_counts()
+}
+
+fn Pair.keep(edit self, at: Int, name: Str) {
+  (fast, slow) = @runs[at]
+  outcome = outcome_of_change(() => @fast.keep(fast, name))
+  expect outcome == outcome_of_change(() => @plain.keep(slow, name))
+}
+
+fn Pair.begin_at(edit self, name: Str) {
+  slow = @plain.begin_at(name) catch error {
+    expect outcome_of_change(() => _ = @fast.begin_at(name)) == :refused(error)
+    return
+  }
+
+  @runs.push((@fast.begin_at(name), slow))
+}
+
+fn Pair.release(edit self, name: Str) {
+  expect @fast.vintages() == @plain.vintages()
+  outcome = outcome_of_change(() => @fast.release(name))
+  expect outcome == outcome_of_change(() => @plain.release(name))
+  @compare_counts()
+}
+
+fn Pair.compare(self, first: Str, second: Text?) {
+  expected = @plain.compare(first, second) catch error {
+    expect outcome_of_change(() => _ = @fast.compare(first, second)) == :refused(error)
+    return
+  }
+
+  expect @fast.compare(first, second) == expected
 }
 
 fn Pair.compare_counts(self) {

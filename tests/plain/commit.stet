@@ -6,14 +6,21 @@ part of view
 pub fn View.commit(take self, edit tree: Tree) -> Version fails Conflict {
   // A run that only read saw one whole version, which was right at the time.
   snapshot = @snapshot
-  if not @has_changes() {
-    @abandon(edit tree)
-    return snapshot
-  }
-
-  if @find_conflict(tree) is some(conflict) {
+  if @has_changes() and @find_conflict(tree) is some(conflict) {
     @abandon(edit tree)
     fail conflict
+  }
+
+  if @vintage_names.first_where(name => tree.vintages.has(name)) is some(name) {
+    conflict = Conflict { path: name, changed: :vintage }
+    @abandon(edit tree)
+    fail conflict
+  }
+
+  if not @has_changes() {
+    tree.keep_vintages(@vintage_names, snapshot)
+    @abandon(edit tree)
+    return snapshot
   }
 
   // Nothing from here on can fail. The snapshot closes first, so that nothing is kept for it.
@@ -28,6 +35,7 @@ pub fn View.commit(take self, edit tree: Tree) -> Version fails Conflict {
   }
 
   for (_, draft) in take @files.into_list() { draft.publish(edit tree) }
+  tree.keep_vintages(@vintage_names, tree.version)
   tree.version
 }
 

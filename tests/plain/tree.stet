@@ -20,6 +20,7 @@ pub const root: Id = 0
 pub type Tree {
   pub pool: Pool,
   pub readonly version: Version = 0,
+  pub vintages: Map<Text, Version> = Map(),
   last_id: Id = root,
   folders: Map<Id, Folder> = Map(),
   files: Map<Id, File> = Map(),
@@ -52,9 +53,16 @@ pub fn Tree.new_id(edit self) -> Id {
 
 // Snapshots
 
-pub fn Tree.open_snapshot(edit self) -> Version {
-  @snapshots.get_or_insert(@version, Snapshot {}).runs += 1
-  @version
+pub fn Tree.open_snapshot(edit self, version: Version) {
+  @snapshots.get_or_insert(version, Snapshot {}).runs += 1
+}
+
+// A vintage counts as one of its snapshot's runs.
+pub fn Tree.keep_vintages(edit self, names: [Text], version: Version) {
+  for name in names {
+    @open_snapshot(version)
+    @vintages[name] = version
+  }
 }
 
 pub fn Tree.close_snapshot(edit self, version: Version) {
@@ -157,6 +165,25 @@ pub fn Tree.size_at(self, file: Id, snapshot: Version) -> Int { @sizes.at(file, 
 
 pub fn Tree.block_at(self, file: Id, index: Int, snapshot: Version) -> Block? {
   (try @files.get(file)).blocks.at(index, snapshot)
+}
+
+// Returns the positions at which a file has blocks.
+pub fn Tree.indexes_at(self, file: Id, snapshot: Version) -> List<Int> {
+  var indexes = List<Int>()
+  if @files.get(file) is some(found) {
+    found.blocks.each_at(snapshot, (index, _) => indexes.push(index))
+  }
+
+  indexes
+}
+
+pub fn Tree.blocks_at(self, snapshot: Version) -> Set<Block> {
+  var blocks = Set<Block>()
+  for _, file in @files {
+    file.blocks.each_at(snapshot, (_, block) => _ = blocks.add(block))
+  }
+
+  blocks
 }
 
 pub fn Tree.set_size(edit self, file: Id, size: Int?) {

@@ -9,7 +9,8 @@ import ./tree { Id, Node, Tree, root }
 import ./versions { Version }
 
 pub type View {
-  snapshot: Version,
+  pub readonly snapshot: Version,
+  pub vintage_names: List<Text> = [],
   folders: Map<Id, FolderDraft> = Map(),
   files: Map<Id, Draft> = Map(),
 }
@@ -28,7 +29,10 @@ type Binding { before: Node?, now: Node? }
 // The last name of a path, the folder that it's in, and what it means to the run now.
 type Location { folder: Id, name: Str, node: Node? }
 
-pub fn View.open(edit tree: Tree) -> View { View { snapshot: tree.open_snapshot() } }
+pub fn View.open(edit tree: Tree, snapshot: Version) -> View {
+  tree.open_snapshot(snapshot)
+  View { snapshot }
+}
 
 pub fn View.kind(edit self, tree: Tree, path: Str) -> Kind? {
   node = @find(tree, path) catch Error { reason: :missing | :not_a_folder, .. } { return none }
@@ -98,7 +102,7 @@ fn View.is_empty(edit self, tree: Tree, folder: Id) -> Bool {
     and not tree.any_name(folder, @snapshot, name => not draft.names.has(name))
 }
 
-fn kind_of(node: Node) -> Kind {
+pub fn kind_of(node: Node) -> Kind {
   match node {
     :file(_) => :file
     :folder(_) => :folder

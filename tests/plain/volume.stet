@@ -1,11 +1,13 @@
 // The package as it was before it was tuned: a pool of numbered blocks, and a tree that's changed
 // in place. It's only here for same_as_plain.tests, so change it only when a rule changes.
 
-import txfs { Entry, Kind }
+part vintages
+
+import txfs { Difference, Entry, Kind, Vintage }
 import ../../core/failures { Conflict, Error, RunEnded }
 import ./pool { BlockCount, BlockSize, Pool }
-import ./tree { Tree }
-import ./view { View }
+import ./tree { Id, Node, Tree, root }
+import ./view { View, kind_of }
 
 pub type Volume { tree: Tree, views: Map<Run, View> = Map(), runs_begun: Int = 0 }
 
@@ -25,10 +27,12 @@ pub fn Volume.shadow_blocks(self, run: Run) -> Int fails RunEnded {
   (@views.get(run) else fail RunEnded {}).shadow_blocks()
 }
 
-pub fn Volume.begin(edit self) -> Run {
+pub fn Volume.begin(edit self) -> Run { @begin_on(@tree.version) }
+
+fn Volume.begin_on(edit self, version: Int) -> Run {
   @runs_begun += 1
   run = Run { number: @runs_begun }
-  @views[run] = View.open(edit @tree)
+  @views[run] = View.open(edit @tree, version)
   run
 }
 
