@@ -13,6 +13,7 @@ fn main() -> u8 {
   ratios = [
     slowdown("among other files, commits and runs", commit_time(0), commit_time(crowd)),
     slowdown("after earlier revisions", time_after_revisions(0), time_after_revisions(crowd)),
+    slowdown("among vintages", time_among_vintages(0), time_among_vintages(crowd)),
     slowdown(
       "among names with one hash",
       time_among_names(1),
@@ -70,6 +71,33 @@ fn time_after_revisions(revisions: Size) -> F64 {
   })
 
   revise(edit volume, crowd)
+  median_commit_time(edit volume, runs)
+}
+
+// Each of the other vintages has a version of its own, which revised a file that the runs read. The
+// runs start at a vintage from before those, and each keeps another.
+fn time_among_vintages(others: Size) -> F64 {
+  var volume = Volume.new(1 << 20, 64)
+  setup = volume.begin()
+  volume.write_file(setup, "/revised", List.filled(1000 + 2 * others, u8(1)))
+  volume.keep(setup, "first")
+  _ = volume.commit(setup)
+
+  for n in 0..=others {
+    other = volume.begin()
+    volume.write_at(other, "/revised", 1000 + 2 * n, "x")
+    volume.keep(other, "other{n}")
+    _ = volume.commit(other)
+  }
+
+  runs = List.filled_by(samples, n => {
+    run = volume.begin_at("first")
+    _ = volume.read_at(run, "/revised", 0, 1000)
+    volume.write_file(run, "/result{n}", "forecast")
+    volume.keep(run, "result{n}")
+    run
+  })
+
   median_commit_time(edit volume, runs)
 }
 

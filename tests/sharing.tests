@@ -136,3 +136,74 @@ test "local work that fails is abandoned" with Bank = Volume.new(40, 4) {
 
   expect Bank.open_runs() == 0 and Bank.free_blocks() == 40 and Bank.version() == 0
 }
+
+// Publishes a file of its own as the round's vintage.
+fn publish_round(job: Int) {
+  _ = (if job % 2 == 0 {
+    txfs.transact(Bank, run => {
+      Bank.write_file(run, "/forecast{job}", "1")
+      for name in ["job {job}", "round"] { Bank.keep(run, name) }
+      _ = tasks.sleep(1ms)
+    })
+  } else {
+    txfs.transact_local(Bank, (edit run) => {
+      run.write_file(Bank, "/forecast{job}", "1")
+      for name in ["job {job}", "round"] { run.keep(Bank, name) }
+      _ = tasks.sleep(1ms)
+    })
+  })
+}
+
+fn tries_to_publish(job: Int) -> Bool {
+  publish_round(job) catch failure {
+    expect failure is Conflict { path: "round", changed: :vintage }
+      | Error { reason: :name_in_use, .. }
+    return false
+  }
+
+  true
+}
+
+test "of the cores that race for a name, just one publishes" with Bank = Volume.new(40, 4) {
+  simulate(only: [], () => {
+    has_won = cores.map([0, 1, 2, 3], job => tries_to_publish(job))
+    expect has_won.count(each => each) == 1
+    winner = has_won.find(true) else panic("expected above")
+    expect Bank.vintages().map(vintage => vintage.name) == ["job {winner}", "round"]
+    _ = txfs.transact_at(Bank, "round", run => {
+      expect Bank.list(run, "/").map(entry => entry.name) == ["forecast{winner}"]
+    })
+  })
+
+  expect Bank.version() == 1 and Bank.open_runs() == 0 and Bank.free_blocks() == 39
+}
+
+// It may come too late to start, but then sees nothing.
+fn audit_opening() {
+  _ = txfs.transact_local_at(Bank, "opening", (edit run) => {
+    for account in 0..accounts {
+      expect run.read_file("/{account}") == [100]
+      _ = tasks.sleep(1ms)
+    }
+  }) catch Error { reason: :no_vintage, .. } {
+    return
+  }
+}
+
+test "a vintage reads the same while others commit and release it" with Bank = Volume.new(40, 4) {
+  open_accounts()
+  _ = txfs.transact(Bank, run => Bank.keep(run, "opening"))
+  simulate(only: [], () => {
+    _ = cores.map([0, 1, 2, 3, 4], job => match job {
+      0 => _ = transfer(0)
+      1 => _ = local_transfer(1)
+      2 | 3 => audit_opening()
+      else => {
+        _ = tasks.sleep(1ms)
+        Bank.release("opening")
+      }
+    })
+  })
+
+  expect Bank.open_runs() == 0 and Bank.free_blocks() == 36
+}
