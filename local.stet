@@ -56,7 +56,7 @@ pub fn transact_local<E>(volume: port Volume, work: fn(edit LocalRun) fails E) -
 pub fn transact_local_at<E>(
   volume: port Volume,
   vintage: Str,
-  work: fn(edit LocalRun) fails E,
+  work: fn(edit LocalRun) fails E | Error,
 ) -> Int fails E | Error | Conflict {
   (run, view) = volume.lend_watched_view_at(vintage)
   LocalRun { run, view }.finish_watched(volume, work)

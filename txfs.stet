@@ -206,8 +206,11 @@ pub fn transact<E>(volume: port Volume, work: fn(Run) fails E) -> Int
 }
 
 // Like `transact`, with a run that starts at a vintage.
-pub fn transact_at<E>(volume: port Volume, vintage: Str, work: fn(Run) fails E) -> Int
-    fails E | Error | Conflict | RunEnded {
+pub fn transact_at<E>(
+  volume: port Volume,
+  vintage: Str,
+  work: fn(Run) fails E | Error | RunEnded,
+) -> Int fails E | Error | Conflict | RunEnded {
   finish_watched(volume, volume.begin_watched_at(vintage), work)
 }
 

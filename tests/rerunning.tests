@@ -1,6 +1,6 @@
 // Runs that start at a vintage.
 
-import txfs { Conflict, Error, LocalRun, Volume }
+import txfs { Conflict, Error, LocalRun, Reason, Volume }
 import ./either_run { Bank, keep_january, listing, release }
 
 with Bank = Volume.new(20, 4)
@@ -95,4 +95,24 @@ fn copy_quarter(is_local: Bool, vintage: Str, offset: Size, path: Str) -> Int {
       Bank.write_file(run, path, Bank.read_at(run, "/cpi", offset, 4))
     })
   }
+}
+
+// Such a catch compiles only if the type of `work` names Error too.
+test "an unknown name can be caught at the call, even if the work could fail in the same way" {
+  var reasons = List<Reason>()
+  _ = txfs.transact_at(Bank, "jan", run => Bank.write_file(run, "/a", "1")) catch Error(error) {
+    reasons.push(error.reason)
+    0
+  }
+
+  _ = txfs.transact_local_at(
+    Bank,
+    "jan",
+    (edit run) => run.write_file(Bank, "/a", "1"),
+  ) catch Error(error) {
+    reasons.push(error.reason)
+    0
+  }
+
+  expect reasons == [:no_vintage, :no_vintage]
 }
