@@ -17,7 +17,7 @@ pub unique type LocalRun { run: Run, view: View } must finish
 
 // What a volume knows of a LocalRun: the version that it keeps for it, and the blocks that it has
 // given it.
-type Loan { version: Int, blocks: Int = 0, snapshot: ProofOnly<Tree> }
+type Loan { snapshot: Frozen<Tree>, blocks: Int = 0 }
 
 // End the run with `commit` or `abandon`, since the volume keeps its version till then.
 pub fn LocalRun.begin(volume: port Volume) -> LocalRun {
@@ -147,21 +147,37 @@ pub fn LocalRun.resize(edit self, volume: port Volume, path: Str, size: Size)
 
 // The steps that hold the volume's lock
 
+// Like `has_begun`, for a LocalRun.
+spec fn Volume.has_lent(self, was: Volume, run: Run, lent: View, snapshot: Frozen<Tree>) -> Bool {
+  not was.loans.has(run)
+    and @has_left_others(was, run)
+    and identical(lent.snapshot, snapshot)
+    and lent.shadow_blocks == 0
+    and @loans.get(run) is some(loan)
+    and identical(loan.snapshot, snapshot)
+}
+
 internal fn Volume.lend_view(edit self) -> (Run, View) uses Random {
-  claim not (old @loans).has(result.0) and @has_left_others(old self, result.0)
-  claim identical(result.1.snapshot, @store.latest) and result.1.shadow_blocks == 0
-  claim @loans.get(result.0) is some(loan) and identical(loan.snapshot, result.1.snapshot.value)
+  claim @has_lent(old self, result.0, result.1, @store.latest)
 
   @lend_view_on(@store.latest)
 }
 
 internal fn Volume.lend_view_at(edit self, vintage: Str) -> (Run, View) fails Error uses Random {
+  claim match (old @store.vintages).get(vintage) {
+    some(snapshot) => succeeds and @has_lent(old self, result.0, result.1, snapshot)
+    none => fails and identical(self, old self)
+  }
+
   @lend_view_on(@store.vintage(vintage))
 }
 
 fn Volume.lend_view_on(edit self, take snapshot: Frozen<Tree>) -> (Run, View) {
+  proved require @store.accounts_for(snapshot)
+  claim @has_lent(old self, result.0, result.1, snapshot)
+
   run = @next_run()
-  @loans[run] = Loan { version: snapshot.version, snapshot: proof_only(snapshot.value) }
+  @loans[run] = Loan { snapshot }
   (run, View.open(edit @store, snapshot))
 }
 
@@ -186,8 +202,15 @@ internal fn Volume.commit_view(edit self, run: Run, take ended: View) -> Int
   claim @has_left_others(old self, run)
   claim if succeeds
       and (old @loans).get(run) is some(loan)
-      and identical(loan.snapshot, ended.snapshot.value) {
+      and identical(loan.snapshot, ended.snapshot) {
     view.has_committed(ended, old @store, @store)
+  }
+
+  claim if succeeds {
+    (old @loans).get(run) is some(loan)
+      and view.has_kept_vintages(ended.vintage_names, loan.snapshot, old @store, @store, result)
+  } else {
+    identical(@store.vintages, old @store.vintages)
   }
 
   claim if fails Conflict(conflict) {
@@ -197,9 +220,14 @@ internal fn Volume.commit_view(edit self, run: Run, take ended: View) -> Int
 
   claim if fails RunEnded(_) { identical(self, old self) }
 
-  end_loan(edit @loans, run, ended)
   proof others_stay_open(@views, @loans)
-  ended.commit(edit @store)
+  seen = end_loan(edit @loans, run, ended)
+  proof {
+    others_stay_open(@views, @loans)
+    store.vintages_are_held(@store)
+  }
+
+  ended.commit(edit @store, seen)
 }
 
 internal fn Volume.abandon_view(edit self, run: Run, take ended: View) fails RunEnded {
@@ -210,16 +238,16 @@ internal fn Volume.abandon_view(edit self, run: Run, take ended: View) fails Run
     identical(self, old self)
   }
 
-  end_loan(edit @loans, run, ended)
+  _ = end_loan(edit @loans, run, ended)
   ended.abandon(edit @store)
 }
 
-// A view has to come back with just what was lent for it.
-fn end_loan(edit loans: Map<Run, Loan>, run: Run, ended: View) fails RunEnded {
+// A view has to come back with just what was lent for it. Returns the snapshot that was lent.
+fn end_loan(edit loans: Map<Run, Loan>, run: Run, ended: View) -> Frozen<Tree> fails RunEnded {
   loan = loans.get(run) else fail RunEnded {}
-  if loan.version != ended.snapshot.version or loan.blocks != ended.shadow_blocks {
+  if loan.snapshot.version != ended.snapshot.version or loan.blocks != ended.shadow_blocks {
     fail RunEnded {}
   }
 
-  loans.swap_remove(run)
+  (loans.swap_remove(run) else panic("it was just found")).snapshot
 }

@@ -38,7 +38,7 @@ fn Volume.abandon_loan(edit self, run: Run) {
 
   loan = @loans.swap_remove(run) else return
   @store.space.release(loan.blocks)
-  @store.space.close_snapshot(loan.version)
+  @store.space.close_snapshot(loan.snapshot.version)
 }
 
 // A run is begun and watched in one step, since its work could be stopped between two.

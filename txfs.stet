@@ -55,10 +55,8 @@ pub port type Volume {
   claim @store.lent()
     == @views.values().sum(open => open.shadow_blocks) + @loans.values().sum(loan => loan.blocks)
 
-  // A version is kept for just the runs that are open on it.
-  claim every version: Int {
-    @store.space.holds_on(version) == runs_on(@views, @loans, version)
-  }
+  // A version is kept for just the runs that are open on it, and for its vintages.
+  claim every version: Int { @store.runs_on(version) == runs_on(@views, @loans, version) }
 
   // Only a commit changes the committed tree, and nothing changes the version that a run sees.
   claim every method except [commit, commit_view] {
@@ -70,11 +68,20 @@ pub port type Volume {
     }
   }
 
-  // The store has a record of every change that an open run hasn't seen.
-  claim every _, open in @views { @store.accounts_for(open.snapshot) }
-  claim every _, loan in @loans {
-    loan.snapshot.version == loan.version and @store.accounts_for(loan.snapshot)
+  // Only a commit makes a vintage, and nothing changes one until it's released.
+  claim every method except [commit, commit_view, release] {
+    identical(@store.vintages, old @store.vintages)
   }
+  claim every method except [release] {
+    every name, vintage in old @store.vintages {
+      identical(@store.vintages.get(name), some(vintage))
+    }
+  }
+
+  // The store has a record of every change that an open run or a vintage hasn't seen.
+  claim every _, vintage in @store.vintages { @store.accounts_for(vintage) }
+  claim every _, open in @views { @store.accounts_for(open.snapshot) }
+  claim every _, loan in @loans { @store.accounts_for(loan.snapshot) }
 
   claim every method { @store.space.capacity == old @store.space.capacity }
   claim @store.is_in_order()
@@ -94,14 +101,24 @@ spec fn Volume.has_left_others(self, was: Volume, run: Run) -> Bool {
   }
 }
 
+// Whether the run is new, sees this snapshot and has no blocks, and every other is as it was.
+spec fn Volume.has_begun(self, was: Volume, run: Run, snapshot: Frozen<Tree>) -> Bool {
+  run.number > was.runs_begun
+    and not was.views.has(run)
+    and @has_left_others(was, run)
+    and @views.get(run) is some(open)
+    and identical(open.snapshot, snapshot)
+    and open.shadow_blocks == 0
+}
+
 spec fn runs_on(views: Map<Run, View>, loans: Map<Run, Loan>, version: Int) -> Int {
   views.values().count(open => open.snapshot.version == version)
-    + loans.values().count(loan => loan.version == version)
+    + loans.values().count(loan => loan.snapshot.version == version)
 }
 
 proof fn others_stay_open(views: Map<Run, View>, loans: Map<Run, Loan>) {
   claim every _, open in views { runs_on(views, loans, open.snapshot.version) > 0 }
-  claim every _, loan in loans { runs_on(views, loans, loan.version) > 0 }
+  claim every _, loan in loans { runs_on(views, loans, loan.snapshot.version) > 0 }
 }
 
 // Returns a volume with an empty root folder.
@@ -138,10 +155,7 @@ pub fn Volume.shadow_blocks(self, run: Run) -> Int fails RunEnded {
 
 // Starts a run. End it with `commit` or `abandon`, since the volume keeps its version till then.
 pub fn Volume.begin(edit self) -> Run uses Random {
-  claim not (old @views).has(result) and @has_left_others(old self, result)
-  claim @views.get(result) is some(open)
-    and identical(open.snapshot, @store.latest)
-    and open.shadow_blocks == 0
+  claim @has_begun(old self, result, @store.latest)
 
   @begin_on(@store.latest)
 }
@@ -149,10 +163,18 @@ pub fn Volume.begin(edit self) -> Run uses Random {
 // Starts a run that's just as if it had been open, and idle, since the vintage's version was the
 // latest. So its changes are refused if something that it reads has changed since then.
 pub fn Volume.begin_at(edit self, vintage: Str) -> Run fails Error uses Random {
+  claim match (old @store.vintages).get(vintage) {
+    some(snapshot) => succeeds and @has_begun(old self, result, snapshot)
+    none => fails and identical(self, old self)
+  }
+
   @begin_on(@store.vintage(vintage))
 }
 
 fn Volume.begin_on(edit self, take snapshot: Frozen<Tree>) -> Run {
+  proved require @store.accounts_for(snapshot)
+  claim @has_begun(old self, result, snapshot)
+
   run = @next_run()
   @views[run] = View.open(edit @store, snapshot)
   run
@@ -171,17 +193,24 @@ pub fn Volume.commit(edit self, run: Run) -> Int fails Conflict | RunEnded {
   claim match (old @views).get(run) {
     some(open) => if succeeds {
       view.has_committed(open, old @store, @store)
+        and view.has_kept_vintages(open.vintage_names, open.snapshot, old @store, @store, result)
     } else {
       fails Conflict(conflict)
         and open.is_stale_in(old @store, conflict.changed)
         and view.has_left_no_trace(open, old @store, @store)
+        and identical(@store.vintages, old @store.vintages)
     }
     none => fails RunEnded(_) and identical(self, old self)
   }
 
-  ended = @views.swap_remove(run) else fail RunEnded {}
   proof others_stay_open(@views, @loans)
-  ended.commit(edit @store)
+  ended = @views.swap_remove(run) else fail RunEnded {}
+  proof {
+    others_stay_open(@views, @loans)
+    store.vintages_are_held(@store)
+  }
+
+  ended.commit(edit @store, ended.snapshot)
 }
 
 // Throws away the run's changes. It does nothing if the run isn't open on this volume, so it's safe

@@ -5,7 +5,13 @@ part of txfs
 // Asks for the version that the run's commit returns to be kept under this name, which can be any
 // text that isn't empty or in use. If another run has taken it by then, the commit is refused.
 pub fn Volume.keep(edit self, run: Run, name: Str) fails Error | RunEnded {
-  claim @has_left_others(old self, run)
+  claim @has_left_others(old self, run) and identical(@store, old @store)
+  claim succeeds == ((old @views).has(run) and name != "" and not @store.vintages.has(name))
+  claim if succeeds {
+    @views.get(run) is some(open) and open.vintage_names.has(name)
+  } else {
+    identical(self, old self)
+  }
 
   edit open = view_of(edit @views, run)
   @store.check_new_name(name)
@@ -13,7 +19,39 @@ pub fn Volume.keep(edit self, run: Run, name: Str) fails Error | RunEnded {
 }
 
 // Frees the name, and the blocks that only this vintage needed. Runs that are open on it carry on.
-pub fn Volume.release(edit self, name: Str) fails Error { @store.release(name) }
+pub fn Volume.release(edit self, name: Str) fails Error {
+  claim succeeds == (old @store.vintages).has(name) and not @store.vintages.has(name)
+  claim succeeds or identical(self, old self)
+  claim every listed in (old self).vintages() {
+    listed.name != name or @free_blocks() == (old self).free_blocks() + listed.blocks
+  }
+
+  // No run or other vintage is changed, or loses a block.
+  claim identical(@views, old @views) and identical(@loans, old @loans)
+  claim every other: Text {
+    other == name or identical(@store.vintages.get(other), (old @store.vintages).get(other))
+  }
+
+  claim every _, open in @views {
+    @store.space.kept_for(open.snapshot.version)
+      == (old @store.space).kept_for(open.snapshot.version)
+  }
+
+  claim every _, loan in @loans {
+    @store.space.kept_for(loan.snapshot.version)
+      == (old @store.space).kept_for(loan.snapshot.version)
+  }
+
+  claim every _, vintage in @store.vintages {
+    @store.space.kept_for(vintage.version) == (old @store.space).kept_for(vintage.version)
+  }
+
+  @store.release(name)
+  proof {
+    others_stay_open(@views, @loans)
+    store.vintages_are_held(@store)
+  }
+}
 
 // Lists the vintages by version, and then by the bytes of their names.
 pub fn Volume.vintages(self) -> List<Vintage> { @store.list_vintages() }

@@ -4,8 +4,13 @@ part of view
 
 // Publishes all of the run's changes and keeps its vintages, or does neither. Returns the version
 // that has them.
-pub fn View.commit(take self, edit store: Store) -> Version fails Conflict {
+//
+// `seen` is the run's snapshot as the volume has it on record. A vintage is made from that, so that
+// it doesn't depend on what a LocalRun brings back.
+pub fn View.commit(take self, edit store: Store, take seen: Frozen<Tree>) -> Version
+    fails Conflict {
   require @snapshot.layout == store.latest.layout
+  proved require seen.version == @snapshot.version and store.space.holds_on(seen.version) > 0
   claim before Tree.next_version(_, _, _) { last View.find_conflict(_, _) returned none }
   claim before Tree.set_name(_, _, _, _) { Tree.next_version(_, _, _) returned _ }
   claim before Tree.remove_folder(_, _) { Tree.next_version(_, _, _) returned _ }
@@ -13,7 +18,12 @@ pub fn View.commit(take self, edit store: Store) -> Version fails Conflict {
   claim before Tree.patch_file(_, _, _, _, _, _, _) { Tree.next_version(_, _, _) returned _ }
   claim if fails { Tree.next_version never called }
   claim has_ended(self, old store, store)
-  claim if fails { has_left_no_trace(self, old store, store) }
+  claim if succeeds {
+    has_kept_vintages(@vintage_names, seen, old store, store, result)
+  } else {
+    has_left_no_trace(self, old store, store) and identical(store.vintages, old store.vintages)
+  }
+
   claim if fails conflict { @is_stale_in(old store, conflict.changed) }
   claim if succeeds and (old store).accounts_for(@snapshot) {
     has_committed(self, old store, store)
@@ -29,11 +39,13 @@ pub fn View.commit(take self, edit store: Store) -> Version fails Conflict {
 
   // The vintages take hold first, or the run's end could free their blocks.
   if not has_changes {
-    version = @snapshot.version
-    store.keep(@vintage_names, @snapshot)
+    store.keep(@vintage_names, seen)
     @abandon(edit store)
-    return version
+    return seen.version
   }
+
+  // While anything has the snapshot, publishing has to copy what it changes.
+  _ = take seen
 
   proof if store.accounts_for(@snapshot) { validation_is_enough(self, store) }
   vintage_names = @vintage_names
@@ -60,8 +72,7 @@ pub spec fn has_ended(view: View, was: Store, now: Store) -> Bool {
     })
     and now.space.capacity == was.space.capacity
     and every version: Version {
-      now.space.holds_on(version)
-        == was.space.holds_on(version) - Int(version == view.snapshot.version)
+      now.runs_on(version) == was.runs_on(version) - Int(version == view.snapshot.version)
     }
 }
 
@@ -92,6 +103,19 @@ pub spec fn has_committed(view: View, was: Store, now: Store) -> Bool {
   now.latest.version == was.latest.version + 1
     and view.is_current(was.latest)
     and view.is_published(was.latest, now.latest)
+}
+
+// Whether just these vintages have been added, for the version that a commit returned: the new one,
+// or the one that the run saw if it made none.
+pub spec fn has_kept_vintages(
+  names: Set<Text>,
+  seen: Frozen<Tree>,
+  was: Store,
+  now: Store,
+  version: Version,
+) -> Bool {
+  kept = if now.latest.version == was.latest.version { seen } else { now.latest }
+  version == kept.version and now.has_kept(was, names, kept)
 }
 
 // Whether each name, listing, size and byte that the run read is the same in `latest` as in its
@@ -339,6 +363,13 @@ fn View.find_file_conflict(self, store: Store) -> Conflict? {
 }
 
 fn View.find_vintage_conflict(self, store: Store) -> Conflict? {
+  claim match result {
+    some(conflict) => conflict.changed == :vintage
+      and @vintage_names.has(conflict.path)
+      and store.vintages.has(conflict.path)
+    none => every name in @vintage_names { not store.vintages.has(name) }
+  }
+
   for name in @vintage_names {
     if store.vintages.has(name) { return Conflict { path: name, changed: :vintage } }
   }

@@ -165,9 +165,23 @@ pub fn Contents.touched_in(self) -> Version { max(@rewritten_in, @patched_in) }
 // Returns the first offset at which two files differ, or that only one of them has. It looks only
 // at the pages that are stored, so a gap in both takes no time.
 pub fn Contents.first_difference(self, other: Contents, layout: Layout) -> Int? {
+  claim every offset in 0..(result else @size) {
+    offset < min(@size, other.size) and @byte(layout, offset) == other.byte(layout, offset)
+  }
+
+  claim match result {
+    some(offset) if offset < min(@size, other.size) =>
+      offset >= 0 and @byte(layout, offset) != other.byte(layout, offset)
+    some(offset) => offset == min(@size, other.size) and @size != other.size
+    none => @size == other.size
+  }
+
   end = min(@size, other.size)
   var at = 0
   while at < end {
+    invariant at >= 0
+      and every offset in 0..min(at, end) { @byte(layout, offset) == other.byte(layout, offset) }
+
     index = at / layout.page_size
     next = lower(@pages.next_key(index), other.pages.next_key(index)) else break
     start = min(next * layout.page_size, end)
@@ -190,8 +204,19 @@ fn Contents.first_difference_in(
   start: Size,
   end: Size,
 ) -> Int? {
+  claim every offset in start..(result else end) {
+    @byte(layout, offset) == other.byte(layout, offset)
+  }
+
+  claim if result is some(offset) {
+    start <= offset < end and @byte(layout, offset) != other.byte(layout, offset)
+  }
+
   var at = start
   while at < end {
+    invariant at >= start
+      and every offset in start..at { @byte(layout, offset) == other.byte(layout, offset) }
+
     ours = @first_part(layout, at, end) else Part { start: end, bytes: [] }
     theirs = other.first_part(layout, at, end) else Part { start: end, bytes: [] }
     if ours.start == theirs.start {

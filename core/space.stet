@@ -19,6 +19,8 @@ pub type Space {
   claim every entry in @snapshots.entries() { entry.value.holds > 0 }
 
 type Snapshot { holds: Int = 0, kept: Heap<Kept> = Heap() }
+  claim is_heap(@kept.items(), is_newer)
+
 pub data Kept { since: Version, blocks: Int }
 
 // How many times this version has been opened and not closed. Each run and each vintage has
@@ -43,6 +45,27 @@ pub spec fn Space.kept_for(self, version: Version) -> Int {
 // Whether anything is kept for this version or a later one.
 pub spec fn Space.keeps_any_from(self, version: Version) -> Bool {
   any entry in @snapshots.entries() { entry.key >= version and entry.value.kept.size > 0 }
+}
+
+// The number of those that only one hold on this version needs.
+pub spec fn Space.kept_just_for(self, version: Version) -> Int {
+  snapshot = @snapshots.get(version) else return 0
+  if snapshot.holds > 1 { return 0 }
+
+  groups = snapshot.kept.items()
+  groups.sum(group => group.blocks)
+    - if @snapshot_before(version) is some(previous) { seen_by(groups, previous) } else { 0 }
+}
+
+// Whether it has the same blocks free, and keeps the same ones for each version.
+pub spec fn Space.is_as_full_as(self, was: Space) -> Bool {
+  @capacity == was.capacity
+    and @free == was.free
+    and @kept() == was.kept()
+    and every version: Version {
+      @kept_for(version) == was.kept_for(version)
+        and (was.keeps_any_from(version) or not @keeps_any_from(version))
+    }
 }
 
 pub spec fn seen_by(groups: [Kept], version: Version) -> Int {
@@ -105,6 +128,7 @@ pub fn Space.open_snapshot(edit self, version: Version) {
 }
 
 pub fn Space.close_snapshot(edit self, version: Version) {
+  claim @free == old @free + (old self).kept_just_for(version)
   claim @free + @kept() == old @free + (old self).kept()
   claim if (old self).holds_on(version) > 1 or not (old self).keeps_any_from(version) {
     @free == old @free
@@ -153,6 +177,8 @@ pub fn Space.close_snapshot(edit self, version: Version) {
 
 // Counts the blocks that `close_snapshot` would free.
 pub fn Space.freed_by_closing(self, version: Version) -> Int {
+  claim result == @kept_just_for(version)
+
   snapshot = @snapshots.get(version) else panic("only an open snapshot is closed")
   if snapshot.holds > 1 { return 0 }
 
@@ -172,6 +198,9 @@ fn Space.snapshot_before(self, version: Version) -> Version? {
 
 // Removes the blocks that are too new for this version, and returns how many there were.
 fn remove_after(edit kept: Heap<Kept>, version: Version) -> Int {
+  proved require is_heap(kept.items(), is_newer)
+  claim is_heap(kept.items(), is_newer)
+  claim kept.items().sum(group => group.blocks) == seen_by(kept.items(), version)
   claim kept.items().sum(group => group.blocks) + result
     == (old kept).items().sum(group => group.blocks)
   claim every other: Version {
@@ -192,6 +221,8 @@ fn remove_after(edit kept: Heap<Kept>, version: Version) -> Int {
 // Moving the smaller heap into the larger keeps a value from being moved once for each snapshot.
 fn merge(edit kept: Heap<Kept>, take more: Heap<Kept>) {
   spec both = (old kept).items() + (old more).items()
+  proved require is_heap(kept.items(), is_newer) and is_heap(more.items(), is_newer)
+  claim is_heap(kept.items(), is_newer)
   claim kept.items().sum(group => group.blocks) == both.sum(group => group.blocks)
   claim every version: Version { seen_by(kept.items(), version) == seen_by(both, version) }
 
@@ -249,8 +280,6 @@ pub fn Space.retire(edit self, retired: Retired) {
   }
 
   for done, group in retired.groups {
-    invariant @snapshots.is_valid()
-      and every entry in @snapshots.entries() { entry.value.holds > 0 }
     invariant @free + @kept()
       == old @free + (old self).kept() + retired.groups[..done].sum(each => each.blocks)
     invariant every version: Version { @holds_on(version) == (old self).holds_on(version) }
@@ -268,12 +297,28 @@ pub fn Space.retire(edit self, retired: Retired) {
     }
 
     if newest is some(version) and version >= group.since {
-      edit snapshot = @snapshots.get(version) else panic("it was just found")
-      snapshot.kept.push(group, is_newer)
+      @leave_with(version, group)
     } else {
       @release(group.blocks)
     }
   }
+}
+
+fn Space.leave_with(edit self, keeper: Version, group: Kept) {
+  claim @free == old @free and @kept() == (old self).kept() + group.blocks
+  claim every version: Version { @holds_on(version) == (old self).holds_on(version) }
+  claim every version: Version {
+    version <= keeper or (old self).keeps_any_from(version) or not @keeps_any_from(version)
+  }
+
+  claim every version: Version {
+    @kept_for(version)
+      == (old self).kept_for(version)
+        + if group.since <= version <= keeper { group.blocks } else { 0 }
+  }
+
+  edit snapshot = @snapshots.get(keeper) else panic("it was just found")
+  snapshot.kept.push(group, is_newer)
 }
 
 fn is_newer(a: Kept, b: Kept) -> Bool { a.since > b.since }

@@ -23,7 +23,30 @@ pub spec fn Store.lent(self) -> Int {
   @space.capacity - @space.free - @latest.blocks() - @space.kept()
 }
 
-// No run is on a version that's still to come, and no block of the latest one is old.
+// The number of holds on this version that aren't a vintage's.
+pub spec fn Store.runs_on(self, version: Version) -> Int {
+  @space.holds_on(version) - @vintages.values().count(vintage => vintage.version == version)
+}
+
+// Whether each of these names was unused and is now the snapshot's, and every other is as it was.
+pub spec fn Store.has_kept(self, was: Store, names: Set<Text>, snapshot: Frozen<Tree>) -> Bool {
+  every name: Text {
+    if names.has(name) {
+      not was.vintages.has(name) and identical(@vintages.get(name), some(snapshot))
+    } else {
+      identical(@vintages.get(name), was.vintages.get(name))
+    }
+  }
+}
+
+pub proof fn vintages_are_held(store: Store) {
+  claim every version: Version { store.space.holds_on(version) >= store.runs_on(version) }
+  claim every _, vintage in store.vintages {
+    store.space.holds_on(vintage.version) > store.runs_on(vintage.version)
+  }
+}
+
+// Nothing is on a version that's still to come, and no block of the latest one is old.
 pub spec fn Store.is_in_order(self) -> Bool {
   not @space.keeps_any_from(@latest.version)
     and every version: Version { version <= @latest.version or @space.holds_on(version) == 0 }
@@ -60,6 +83,14 @@ pub fn Store.check_new_name(self, name: Str) fails Error {
 
 // Gives each of these unused names to a snapshot, which is the latest or is still open.
 pub fn Store.keep(edit self, names: Set<Text>, snapshot: Frozen<Tree>) {
+  proved require every name in names { not @vintages.has(name) }
+  claim @has_kept(old self, names, snapshot)
+  claim @space.is_as_full_as(old @space) and every version: Version {
+    @runs_on(version) == (old self).runs_on(version)
+      and @space.holds_on(version)
+        == (old @space).holds_on(version) + if version == snapshot.version { names.size } else { 0 }
+  }
+
   for name in names {
     @space.open_snapshot(snapshot.version)
     @vintages[name] = snapshot
@@ -72,6 +103,15 @@ pub fn Store.release(edit self, name: Str) fails Error {
 }
 
 pub fn Store.list_vintages(self) -> List<Vintage> {
+  claim every name, _ in @vintages {
+    any vintage in result { vintage.name == name }
+  }
+
+  claim result.size == @vintages.size and every vintage in result {
+    @vintages.get(vintage.name)?.version == vintage.version
+      and vintage.blocks == @space.kept_just_for(vintage.version)
+  }
+
   var listed = @vintages.map((name, snapshot) => {
     Vintage { name, version: snapshot.version, blocks: @space.freed_by_closing(snapshot.version) }
   })

@@ -62,6 +62,7 @@ pub fn Volume.compare(self, first: Str, second: Str?) -> List<Difference> fails 
   found
 }
 
+// allow(may-not-terminate): no folder is inside itself, and the tests' trees are shallow
 fn Volume.paths_in(self, folder: Id, folder_path: Str, version: Int) -> Map<Text, Node> {
   var found = Map<Text, Node>()
   @tree.each_name(folder, version, (name, node) => {
