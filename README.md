@@ -29,7 +29,7 @@ fn main() {
 }
 ```
 
-Each of those calls holds the volume's lock, so cores take turns at them. To have cores work at the same time, use a `LocalRun`. It has the same calls and rules, and takes the lock only to begin, to take or return blocks, and to end. The calls that may do so are given the port.
+Each of those calls holds the volume's lock, so cores take turns at them. To have cores work at the same time, use a `LocalRun`. It has the same calls and rules, and takes the lock only to begin, to take or return blocks, to ask for a vintage, and to end. The calls that may do so are given the port.
 
 ```stet
 versions = cores.map(["growth", "inflation"], model => txfs.transact_local(Bank, (edit run) => {
@@ -40,11 +40,34 @@ versions = cores.map(["growth", "inflation"], model => txfs.transact_local(Bank,
 
 With a single owner, a `Volume` is also a plain value. demo/main.stet uses one that way, with forecasts that overlap and conflict. To run it, use `stet build demo/main.stet -o tmp/demo && tmp/demo`.
 
+## Vintages
+
+A run can keep the version that its commit returns under a name, as a *vintage*. That copies nothing, but the version's blocks stay in use until the vintage is released.
+
+```stet
+_ = txfs.transact(Bank, run => {
+  Bank.write_file(run, "/forecast", Bank.read_at(run, "/cpi", 8, 3))
+  Bank.keep(run, "january")
+})
+
+// Later, this reads the data as it was then, whatever has been revised.
+_ = txfs.transact_at(Bank, "january", run => Console.print(Bank.read_file(run, "/cpi").utf8_lossy()))
+
+for difference in Bank.compare("january", none) {
+  Console.print("{difference.path}: {difference.revision}")
+}
+
+Bank.release("january")
+```
+
+A run at a vintage can write too. Its changes are published onto the latest version, unless something that it read has changed since the vintage.
+
 ## Calls
 
 | Call | What it does | What it reads, besides the names on its path |
 |-|-|-|
 | `begin()` | Starts a run | |
+| `begin_at(vintage)` | Starts a run at a vintage, as do `transact_at`, `transact_local_at` and `LocalRun.begin_at` | |
 | `commit(run)` | Ends it, and returns the version or fails with a `Conflict` | |
 | `abandon(run)` | Ends it, and returns its blocks | |
 | `abandon_stopped()` | Abandons the runs whose work was stopped, without waiting for the next `transact` | |
@@ -60,50 +83,63 @@ With a single owner, a `Volume` is also a plain value. demo/main.stet uses one t
 | `make_folder(run, path)` | Makes a folder | Nothing |
 | `remove(run, path)` | Removes a file or an empty folder | A folder's listing |
 | `rename(run, old_path, new_path)` | Moves a file or a folder | Nothing |
+| `keep(run, name)` | Asks for the commit's version to be kept as a vintage | |
+| `release(name)` | Frees a vintage's name, and the blocks that only it needed | |
+| `vintages()` | Lists each one's name, its version and the blocks that releasing it would free, by version and then name | |
+| `compare(first, second)` | Lists the paths that differ from one vintage to another, or to the latest version if `second` is none | |
 | `version()`, `open_runs()`, `free_blocks()`, `shadow_blocks(run)` | Count things | |
 
 - A `Conflict` has a path and what changed there: `:name`, `:listing`, `:size` or `:bytes(start, end)`. An `Error` has a path and a reason, such as `:missing` or `:full`. It changes nothing, and the run can carry on.
-- Runs that change different bytes of a file both commit, even within one block. A run that changed nothing always commits, and no commit fails for lack of space.
-- A rewritten file takes room twice until the commit, and until the runs that can see its old blocks have ended. So end every run, as `transact` and `transact_local` do. Code that could drop a `LocalRun` without ending it, even when a call fails, doesn't compile.
-- If a panic or a limit stops the work of `transact` or `transact_local`, its run is abandoned when either is next called. A run that you began yourself stays open, and nothing can end such a `LocalRun`. So use those two wherever the program carries on after a panic, as a server does.
-- A `LocalRun` has the calls above as its own methods, as in `run.list(path)`, and starts with `LocalRun.begin(Bank)`. `commit`, `abandon`, `write_file`, `write_at`, `append`, `resize`, `remove` and `rename` take the port first. Both kinds of run can be open on one volume.
-- A run belongs to the volume that it began on. Another volume fails with `RunEnded` and changes nothing, and its `abandon` does nothing. A `LocalRun` finds that out when it takes or returns blocks, and panics if it's committed or abandoned there. Runs are told apart by a random 63-bit number. A copy of a `Volume` has its own copy of each run that was open, to commit or abandon there.
+- If either is about a vintage, its `path` is the vintage's name. The conflict is `:vintage`, when a name that the run asked for is in use at its commit. The reasons are `:empty_name`, `:name_in_use` and `:no_vintage`.
+- A `Difference` has a path and a revision: `:added(kind)`, `:removed(kind)` or `:changed(offset)`, with the first offset at which the contents differ. Everything in an added or removed folder is listed too. They're in order of the bytes of the whole path, with a removal before an addition.
+- Runs that change different bytes of a file both commit, even within one block. A run that changed nothing commits unless a vintage's name was taken, and no commit fails for lack of space.
+- A rewritten file takes room twice until the commit, and until the runs that can see its old blocks have ended and the vintages that can are released. So end every run, as `transact` and `transact_local` do. Code that could drop a `LocalRun` without ending it, even when a call fails, doesn't compile.
+- If a panic or a limit stops the work of `transact` or `transact_local`, its run is abandoned when either is next called. Their `_at` forms are the same. A run that you began yourself stays open, and nothing can end such a `LocalRun`. So use those two wherever the program carries on after a panic, as a server does.
+- A `LocalRun` has the calls above as its own methods, as in `run.list(path)`, and starts with `LocalRun.begin(Bank)`. `commit`, `abandon`, `keep`, `write_file`, `write_at`, `append`, `resize`, `remove` and `rename` take the port first. Both kinds of run can be open on one volume.
+- A run belongs to the volume that it began on. Another volume fails with `RunEnded` and changes nothing, and its `abandon` does nothing. A `LocalRun` finds that out when it takes or returns blocks or asks for a vintage, and panics if it's committed or abandoned there. Runs are told apart by a random 63-bit number. A copy of a `Volume` has its own copy of each run that was open, to commit or abandon there.
 - A gap in a file takes no blocks, but `read_file` returns all of its zeros. If a volume is larger than memory, use `read_at` or `read_into` for a file that could be too, since running out of memory under the volume's lock ends the program.
 
 ## How sure it is
 
-The rules are numbered in NOTES.md. The claims are on `Volume` in txfs.stet, and `stet prove --list-claims` lists them. They're about calls that return, so none says that a call can't panic.
+The rules are numbered in NOTES.md. The claims are on `Volume` in txfs.stet and its parts, and `stet prove --list-claims` lists them. They're about calls that return, so none says that a call can't panic.
 
 **Proved**
-- *No block is lost or has two owners (rule 5).* Blocks are counted and not numbered. After every call, the free blocks, those in files, those kept for old versions and those that open runs hold add up to the volume's size. A file's count and a run's count are of the blocks that their pages really have. Once every run has ended, each block is free or in a file. A file that's removed or renamed over is marked for its commit to take away, but that no file is left without a name is only tested.
-- *An abandoned or refused run leaves no trace (rules 1 and 5).* The committed tree is identical afterward, and the run returns exactly the blocks it took. Only the last run on an old version can free more, and then only blocks that were kept, and that aren't dated as part of another open run's version.
-- *A run's view never changes under it (rule 1).* It begins on the latest version, and no call changes that snapshot. No call on one run changes anything of another's, and `abandon_stopped` changes only runs that the volume is watching for a stop. Only a commit changes the committed tree. Reading a file gives the snapshot's bytes and size, with the run's own changes laid over them.
+- *No block is lost or has two owners (rule 5).* Blocks are counted and not numbered. After every call, the free blocks, those in files, those kept for old versions and those that open runs hold add up to the volume's size. A file's count and a run's count are of the blocks that their pages really have. Once every run has ended and every vintage is released, each block is free or in a file. A file that's removed or renamed over is marked for its commit to take away, but that no file is left without a name is only tested.
+- *An abandoned or refused run leaves no trace (rules 1 and 5).* The committed tree is identical afterward, and the run returns exactly the blocks it took. Only the last run on an old version that no vintage has can free more, and then only blocks that were kept, and that aren't dated as part of a vintage's or another open run's version.
+- *A run's view never changes under it (rule 1).* It begins on the latest version or on the vintage that it named, and no call changes that snapshot. No call on one run changes anything of another's, and `abandon_stopped` changes only runs that the volume is watching for a stop. Only a commit changes the committed tree. Reading a file gives the snapshot's bytes and size, with the run's own changes laid over them.
 - *A run commits changes only if what it read is still there (rules 2 and 3).* Each name that it looked up, folder that it listed, and size and byte that it read is the same in the latest version as in its snapshot. That covers bytes past a file's end. It leaves out files and folders that have since been removed. The calls note what they read, and no call makes a run forget it.
-- *A refusal has a cause (rule 2).* The volume has a record of a change to something that the run read, of the kind that the conflict names. For bytes, the first of those named is one that it read.
+- *A refusal has a cause (rule 2).* The volume has a record of a change to something that the run read, of the kind that the conflict names. For bytes, the first of those named is one that it read. For a vintage, a name that it asked for is in use.
 - *A commit publishes all of its files (rules 1 and 4).* Each gets just the run's bytes and size over the latest version's, so other runs' bytes in the same block survive. Every other file is identical.
+- *A vintage never changes (rule 8).* Until it's released, every call leaves its tree identical. A run that starts at it gets that tree, and the claims above on reads and conflicts cover such a run too.
+- *A commit keeps all of its vintages or none (rule 9).* If it succeeds, each name that the run has asked for was unused, and is now that of the version returned. If it fails, the vintages are identical, and no other call makes one.
+- *Releasing frees what's listed (rule 10).* Each vintage is listed once, with its version, and releasing it frees exactly the blocks listed. None of those is in a file or in a run's changes, or is dated as part of an open run's or another vintage's version. Starting at an unknown name with `begin_at`, or releasing one, fails and changes nothing.
+- *Two files that are compared differ first where it says,* or not at all. Choosing which files to compare is only tested.
 
 **Checked at run time**
 - That a run is used with its own volume.
-- That a `LocalRun` ends with the blocks and the version that its volume has on record for it. The proofs can't follow a call through a port, so they cover each side of it, and take it that the run brings back the snapshot that it was given.
+- That a `LocalRun` ends with the blocks and the version that its volume has on record for it. The proofs can't follow a call through a port, so they cover each side of it, and take it that the run brings back the snapshot that it was given. A vintage is made from the volume's own record of that.
 - That the free count stays within the volume's size, that a file which a commit changes still exists, and that a new file's number isn't in use.
 
 **Only tested.** Most of this is tested by comparing random overlapping runs with a plain model (tests/model.tests), which also replays each committed run alone and expects the same answers.
 - That a run is refused if a file or a folder that it used has been removed (tests/removing.tests), or if bytes or a listing were changed and then changed back.
 - Names: that a path leads to the right file, with or without the cache of paths, what `list` and `kind` return, and that a commit publishes the run's names. The proofs compare what a folder's table says in two versions, and not whether that's right.
 - That each public call passes the right file, offset and bytes to the proved code beneath it, and returns its answer. That it fails only when it should, and then changes nothing.
-- That a run keeps its changes from one call to the next. What one write or cut does to a file's bytes and size is proved, and the claims on reads and commits are about the changes that the run has by then.
+- That a run keeps its changes, and the vintages that it asked for, from one call to the next. What one write or cut does to a file's bytes and size is proved, and the claims on reads and commits are about the changes that the run has by then.
 - That no change is recorded which wasn't made, so runs that read nothing of each other's all commit. The path in a conflict, and where its range ends.
-- That each block is dated with the right version, and so that an old one is kept for just as long as a run can see it. A slip there would make the count of free blocks wrong for a while, but couldn't change what a run reads.
+- That each block is dated with the right version, and so that an old one is kept for just as long as a run or a vintage can see it. A slip there would make the count of free blocks wrong for a while, but couldn't change what a run reads. The blocks listed for a vintage are compared with those that only it has in tests/plain/, where they're numbered.
+- Which paths `compare` lists, the order of those and of `vintages()`, which taken name a conflict gives, and that other conflicts come first. That comparing skips gaps and untouched files (test/compare_time.stet).
 - That every answer, conflict and count of blocks is the same as in the plain, untuned version in tests/plain/, for both kinds of run.
 - That the run of stopped work is abandoned and returns just its blocks, and that no other run is taken for one (tests/stopping.tests).
 - That tasks and cores can share a volume, and that a dropped `LocalRun` doesn't compile (test/dropped_run.sh).
-- Rule 6: that the median commit time doesn't grow with other files, commits or open runs, with names that have one hash, or with changes that were over before the run began (test/validation_time.stet).
+- Rule 6: that the median commit time doesn't grow with other files, commits, vintages or open runs, with names that have one hash, or with changes that were over before the run began (test/validation_time.stet).
 
 ## Speed
 
 Validation takes one lookup for each folder and file that the run used. Only if one of those has changed does it go through the run's names or ranges. Each range in a changed file then takes one search of that file's changes, which skips all that were over before the run began. A rewritten file is published in one step, and other changes take time for each block and range.
 
-A commit also frees memory, which does depend on other runs. The last run to leave an old version frees all that was kept for it, which took 4 ms after 100,000 other commits. A write to a file drops the record of its changes that no open run needs, which took 0.3 ms for 100,000.
+A commit also frees memory, which does depend on other runs. The last run to leave an old version frees all that was kept for it, which took 4 ms after 100,000 other commits. Releasing a vintage does the same. A write to a file drops the record of its changes that no open run or vintage needs, which took 0.3 ms for 100,000.
+
+Comparing goes through every name in both versions, and holds the volume's lock meanwhile. It reads a file's stored bytes, up to the first difference, only if a commit between the two touched it or put another file at its path. It took 0.4 s for a million files, and 0.2 s for a file of 1 GB whose last byte had changed. Listing 300,000 vintages took 70 ms.
 
 bench/forecasts.stet plays 10,000 forecasts, 32 open at a time, on a 1 GB volume. Each reads about 1 MB in whole files and 960 scattered cells, and writes about 1 MB. Over half of one core's time is spent waiting for those bytes to move through memory. These are medians on a four-core machine whose speed drifts by about 20%:
 
@@ -125,4 +161,4 @@ These times are from bench/main.stet and test/validation_time.stet, on one core:
 | Read 8 bytes of a 256 MB file | 20 ns in order, and 250 ns for each of a million at random |
 | A whole run that revises 8 bytes of that file | 3 µs |
 
-Memory is kept in pages of up to 12 KB, or of one block if that's larger, and a commit that changes part of a page copies it for any older run. So while old runs stay open, scattered changes can take over three times the memory of the 4 KB blocks that are counted for them. With smaller blocks it's more: about 6 times at 512 bytes, and 25 at 64.
+Memory is kept in pages of up to 12 KB, or of one block if that's larger, and a commit that changes part of a page copies it for any older run. So while old runs stay open or vintages are kept, scattered changes can take over three times the memory of the 4 KB blocks that are counted for them. With smaller blocks it's more: about 6 times at 512 bytes, and 25 at 64. Names take memory but no blocks, and so does the record of which ranges have changed since the oldest vintage.
