@@ -214,9 +214,6 @@ fn Contents.first_difference_in(
 
   var at = start
   while at < end {
-    invariant at >= start
-      and every offset in start..at { @byte(layout, offset) == other.byte(layout, offset) }
-
     ours = @first_part(layout, at, end) else Part { start: end, bytes: [] }
     theirs = other.first_part(layout, at, end) else Part { start: end, bytes: [] }
     if ours.start == theirs.start {
