@@ -1,7 +1,7 @@
 # Notes
 
 ## Open questions
-- **What if a run asks again for a vintage whose name has been taken since it first asked?** The ticket says both that asking twice adds nothing and that asking for a name in use fails. The second request fails, and the first still stands, so the commit is refused unless the name is released by then.
+- **Does a run that asks what was revised depend on the answer?** The ticket doesn't say. A model that's told that an input is as it was, and skips a table, would publish a stale one if the input were revised before its commit. So I took rules 2 and 3 to cover it: asking is a read, and can lead to a conflict. "Other rules" says just what it reads.
 
 ## Rules that must always hold
 1. Nobody sees part of another run's changes. A run sees the tree as it was when it began, or as its vintage has it, plus its own changes, and a commit publishes everything or nothing.
@@ -14,6 +14,8 @@
 8. A vintage reads the same for as long as it's kept, whatever is committed or released meanwhile.
 9. A commit publishes its changes and keeps all of its vintages, or does neither.
 10. Releasing a vintage frees exactly the number of blocks listed for it, and none that a file, a run or another vintage needs.
+11. A run that asks what was revised since a vintage gets just what comparing would list at and beneath that path, if the tree that it sees were a version.
+12. Asking what was revised takes no blocks, and alters no file or vintage.
 
 ## Other rules
 - Bytes and listings conflict if they were changed at all, even back to what they were. A name conflicts only if it now means a different file or folder, and a size only if it's now different.
@@ -34,9 +36,14 @@
 - The hash of file names has no secret, since nobody hostile chooses them. Names that were made to share one don't slow validation, but making 40,000 takes 3 s and committing them 4 s, under the volume's lock.
 - A commit gives the names that its run asked for to the version that it returns. That takes no blocks and makes no version, and a vintage isn't an open run.
 - A vintage's name is any text but the empty one, and has nothing to do with paths. Asking doesn't reserve it, and only whether it's in use at the request and at the commit matters.
+- If a run asks again to keep a name that has been taken since it first did, the second request fails and the first still stands.
 - A run at a vintage is just like one that has been open and idle since that version was the latest. It carries on if the vintage is released.
 - A vintage is never released to make room. It's listed with no blocks while a run or another vintage is on its version.
 - Comparing counts only paths and contents, and spends no time on gaps or on the bytes of files that no commit between the two versions touched. It can go from a later version to an earlier one.
 - Listing, comparing and releasing vintages aren't part of any run, so they can't lead to a conflict, and abandoning a run doesn't undo a release.
 - Starting at, releasing or comparing an unknown name changes nothing, so such a `transact_at` doesn't even abandon stopped runs.
 - A copy of a volume has its own copy of each vintage.
+- Asking what was revised reads the names on its path, and each listing and name beneath it, as the run sees them. Of a file that the vintage has there too, it reads the bytes up to and including the first that differs, or the whole file if none does. It reads no bytes of an added file.
+- A run can ask about any vintage that's kept at that moment, even a later one than its own version. It doesn't hold the vintage or depend on it, so releasing it or using its name again does nothing to the run.
+- Asking about an unknown vintage fails before the path is looked at, and reads nothing. A path that's missing on both sides gets an empty answer, even if a file is in a folder's place on the way.
+- Asking what was revised spends no time on the rest of the volume, on gaps, or on the bytes of files that neither the run nor a commit between the two versions has touched.
