@@ -177,19 +177,40 @@ pub fn Contents.first_difference(self, other: Contents, layout: Layout) -> Int? 
   }
 
   end = min(@size, other.size)
-  var at = 0
+  if @first_difference_between(other, layout, 0, end) is some(offset) { return offset }
+  if @size == other.size { none } else { end }
+}
+
+// The same for a range, in which a byte past a file's end counts as a zero.
+pub fn Contents.first_difference_between(
+  self,
+  other: Contents,
+  layout: Layout,
+  start: Size,
+  end: Size,
+) -> Int? {
+  claim every offset in start..(result else end) {
+    @byte(layout, offset) == other.byte(layout, offset)
+  }
+
+  claim if result is some(offset) {
+    start <= offset < end and @byte(layout, offset) != other.byte(layout, offset)
+  }
+
+  var at: Int = start
   while at < end {
-    invariant at >= 0
-      and every offset in 0..min(at, end) { @byte(layout, offset) == other.byte(layout, offset) }
+    invariant at >= start and every offset in start..min(at, end) {
+      @byte(layout, offset) == other.byte(layout, offset)
+    }
 
     index = at / layout.page_size
     next = lower(@pages.next_key(index), other.pages.next_key(index)) else break
-    start = min(next * layout.page_size, end)
-    at = min(start + layout.page_size, end)
-    if @first_difference_in(other, layout, start, at) is some(offset) { return offset }
+    first = (next * layout.page_size).clamp(at, end)
+    at = min((next + 1) * layout.page_size, end)
+    if @first_difference_in(other, layout, first, at) is some(offset) { return offset }
   }
 
-  if @size == other.size { none } else { end }
+  none
 }
 
 fn lower(a: Int?, b: Int?) -> Int? {

@@ -138,6 +138,33 @@ pub inline fn Draft.first_part(self, tree: Tree, start: Size, end: Size) -> Part
   none
 }
 
+// Like `Contents.first_difference`, for the file as the run sees it. If `other` is the very file
+// that the run started from, only the run's own bytes have to be looked at.
+pub fn Draft.first_difference(self, tree: Tree, other: Contents, started_from_it: Bool) -> Int? {
+  proved require @is_flushed() and @is_valid(tree.layout)
+
+  (layout, size) = (tree.layout, @size(tree))
+  end = min(size, other.size)
+  var at = 0
+  while at < end {
+    committed = @first_dependency(at, end) else Span { start: end, end }
+    if @edits is some(edits) {
+      own = edits.shadows.first_difference_between(other, layout, at, committed.start)
+      if own is not none { return own }
+    }
+
+    if committed.start < end and not started_from_it {
+      found =
+        tree.contents(@file).first_difference_between(other, layout, committed.start, committed.end)
+      if found is not none { return found }
+    }
+
+    at = committed.end
+  }
+
+  if size == other.size { none } else { end }
+}
+
 // Changing. The caller first takes the blocks that a change needs.
 
 fn Draft.edits_to_change(edit self) -> edit Edits {
