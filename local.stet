@@ -3,10 +3,10 @@
 part of txfs
 
 // A run with the same calls, answers and rules as a Run. It holds its own snapshot and shadow
-// blocks, so it locks the volume only to begin, to take or return blocks, to ask for a vintage, and
-// to end. The calls that may do so are given the port. If that's another volume's, a call that
-// would lock it fails with RunEnded. `commit` and `abandon` panic, since they can't hand the run
-// back.
+// blocks, so it locks the volume only to begin, to take or return blocks, to ask for or about a
+// vintage, and to end. The calls that may do so are given the port. If that's another volume's, a
+// call that would lock it fails with RunEnded. `commit` and `abandon` panic, since they can't hand
+// the run back.
 //
 // Nothing else could give back its blocks, so code that drops one without ending it doesn't
 // compile.
@@ -93,6 +93,16 @@ pub fn LocalRun.shadow_blocks(self) -> Int { @view.shadow_blocks }
 pub fn LocalRun.keep(edit self, volume: port Volume, name: Str) fails Error | RunEnded {
   volume.check_new_name(@run, name)
   @view.keep(name)
+}
+
+// This locks the volume only to find the vintage.
+pub fn LocalRun.revised_since(
+  edit self,
+  volume: port Volume,
+  vintage: Str,
+  path: Str,
+) -> List<Difference> fails Error | RunEnded {
+  compare.revisions(volume.find_vintage(@run, vintage), edit @view, path)
 }
 
 pub fn LocalRun.kind(edit self, path: Str) -> Kind? fails Error { @view.kind(path) }
@@ -195,6 +205,11 @@ internal fn Volume.charge(edit self, run: Run, blocks: Int) -> Bool fails RunEnd
 internal fn Volume.check_new_name(self, run: Run, name: Str) fails Error | RunEnded {
   if not @loans.has(run) { fail RunEnded {} }
   @store.check_new_name(name)
+}
+
+internal fn Volume.find_vintage(self, run: Run, name: Str) -> Frozen<Tree> fails Error | RunEnded {
+  if not @loans.has(run) { fail RunEnded {} }
+  @store.vintage(name)
 }
 
 internal fn Volume.commit_view(edit self, run: Run, take ended: View) -> Int

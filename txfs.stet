@@ -32,13 +32,14 @@ pub type Revision = compare.Revision
 pub type RunEnded = failures.RunEnded
 pub type Vintage = store.Vintage
 
-// A run learns of names only by the calls that note what it has read. Comparing isn't a run's call.
+// A run learns of names only by the calls that note what it has read. Comparing reads the names of
+// vintages and of the latest version, and never those of a run's snapshot.
 claim never uses Tree.names except [
   View.look_up,
-  View.list,
+  View.entries_in,
   View.is_empty,
   View.find_conflict,
-  Volume.compare,
+  compare.names_in,
 ]
 
 // One owner can use a Volume as a plain value. For tasks or cores to share one, declare a port from

@@ -63,3 +63,14 @@ pub fn Volume.compare(self, first: Str, second: Str?) -> List<Difference> fails 
   after = if second is some(name) { @store.vintage(name) } else { @store.latest }
   compare.differences(before, after)
 }
+
+// Like `compare`, from a vintage to the tree as the run sees it, for just this path and all that's
+// beneath it. The run depends on the answer as it would on a read: on the names and listings there,
+// and on the bytes of each file that both sides have, as far as the first that differs.
+pub fn Volume.revised_since(edit self, run: Run, vintage: Str, path: Str) -> List<Difference>
+    fails Error | RunEnded {
+  claim @has_left_others(old self, run)
+
+  edit open = view_of(edit @views, run)
+  compare.revisions(@store.vintage(vintage), edit open, path)
+}

@@ -127,6 +127,19 @@ spec fn has_logged(was: Reads, now: Reads, at: Int, draft: Draft, start: Int, en
   }
 }
 
+// Returns the first offset at which a file that the run has reached differs from `other`. That
+// depends on each byte up to and including that one, or on the whole file if there is none, so they
+// count as read even where they needn't be looked at.
+pub fn View.first_difference(edit self, file: Id, other: Contents, is_in_snapshot: Bool) -> Int? {
+  at = @draft_of(file)
+  edit draft = @files.value_at(at)
+  draft.flush(@snapshot.layout)
+  found = draft.first_difference(@snapshot, other, is_in_snapshot)
+  end = if found is some(offset) { offset + 1 } else { Size.largest() }
+  log_dependencies(edit @reads, at, draft, 0, end)
+  found
+}
+
 pub fn View.write_at(
   edit self,
   path: Str,

@@ -3,7 +3,7 @@
 part commit, files, proofs/staleness
 
 import ./changes { Changes }
-import ./contents { Version }
+import ./contents { Contents, Version }
 import ./draft { Draft, is_open_on }
 import ./failures { Changed, Conflict, Error, RunEnded }
 import ./lookups { Lookups }
@@ -116,9 +116,11 @@ pub fn View.open(edit store: Store, take snapshot: Frozen<Tree>) -> View {
 
 pub fn View.keep(edit self, name: Str) { @vintage_names.add(name) }
 
-pub fn View.kind(edit self, path: Str) -> Kind? {
+pub fn View.kind(edit self, path: Str) -> Kind? { kind_of(try @node_at(path)) }
+
+pub fn View.node_at(edit self, path: Str) -> Node? {
   node = @find(path) catch Error { reason: :missing | :not_a_folder, .. } { return none }
-  kind_of(node)
+  node
 }
 
 pub fn View.list(edit self, path: Str) -> List<Entry> {
@@ -127,6 +129,24 @@ pub fn View.list(edit self, path: Str) -> List<Entry> {
   }
 
   :folder(folder) = @find(path) else fail Error { path, reason: :not_a_folder }
+  @entries_in(folder)
+}
+
+// Lists a folder that the run has reached, and looks up each of its names, in order. A conflict
+// further down needs those lookups to find its path.
+pub fn View.children(edit self, folder: Id) -> List<(Text, Node)> {
+  var found = List<(Text, Node)>()
+  for entry in take @entries_in(folder) {
+    node = @look_up(folder, entry.name).node else panic("it was just listed")
+    found.push((entry.name, node))
+  }
+
+  found
+}
+
+fn View.entries_in(edit self, folder: Id) -> List<Entry> {
+  claim @has_listed(folder)
+
   edit draft = @folders.get_or_insert(folder, FolderDraft {})
   draft.is_listed = true
 

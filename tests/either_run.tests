@@ -1,7 +1,7 @@
 // Lets one test serve for both kinds of run. A LocalRun can't be dropped when a call fails, so
 // these calls return what happened, and never fail.
 
-import txfs { Conflict, Error, LocalRun, Reason, Run, Volume }
+import txfs { Conflict, Error, LocalRun, Reason, Revision, Run, Volume }
 
 pub locked port Bank = Volume
 
@@ -83,6 +83,20 @@ pub fn EitherRun.read_at(edit self, path: Str, offset: Size, count: Size) -> Tex
 
 pub fn EitherRun.read_file(edit self, path: Str) -> Text { @read_at(path, 0, Size.largest()) }
 
+pub type Revised = found(List<(Text, Revision)>) | refused(Error)
+
+pub fn EitherRun.revised_since(edit self, vintage: Str, path: Str) -> Revised {
+  found = match edit self {
+    :shared(run) => Bank.revised_since(run, vintage, path)
+    :local(run) => run.revised_since(Bank, vintage, path)
+  } catch failure {
+    Error(error) = failure else panic("{failure}")
+    return :refused(error)
+  }
+
+  :found(found.map(difference => (difference.path, difference.revision)))
+}
+
 // The calls below return the reason if they're refused.
 
 pub fn EitherRun.keep(edit self, name: Str) -> Reason? {
@@ -103,6 +117,41 @@ pub fn EitherRun.write_at(edit self, path: Str, offset: Size, text: Str) -> Reas
   reason_of(() => match edit self {
     :shared(run) => Bank.write_at(run, path, offset, text)
     :local(run) => run.write_at(Bank, path, offset, text)
+  })
+}
+
+pub fn EitherRun.append(edit self, path: Str, text: Str) -> Reason? {
+  reason_of(() => match edit self {
+    :shared(run) => Bank.append(run, path, text)
+    :local(run) => run.append(Bank, path, text)
+  })
+}
+
+pub fn EitherRun.resize(edit self, path: Str, size: Size) -> Reason? {
+  reason_of(() => match edit self {
+    :shared(run) => Bank.resize(run, path, size)
+    :local(run) => run.resize(Bank, path, size)
+  })
+}
+
+pub fn EitherRun.make_folder(edit self, path: Str) -> Reason? {
+  reason_of(() => match edit self {
+    :shared(run) => Bank.make_folder(run, path)
+    :local(run) => run.make_folder(path)
+  })
+}
+
+pub fn EitherRun.remove(edit self, path: Str) -> Reason? {
+  reason_of(() => match edit self {
+    :shared(run) => Bank.remove(run, path)
+    :local(run) => run.remove(Bank, path)
+  })
+}
+
+pub fn EitherRun.rename(edit self, old_path: Str, new_path: Str) -> Reason? {
+  reason_of(() => match edit self {
+    :shared(run) => Bank.rename(run, old_path, new_path)
+    :local(run) => run.rename(Bank, old_path, new_path)
   })
 }
 

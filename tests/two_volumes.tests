@@ -17,6 +17,7 @@ test "a volume refuses another's run, even if it started as a copy of that one" 
   expect away.read_file(ours, "/half") fails RunEnded {}
   expect away.write_file(ours, "/b", "stray") fails RunEnded {}
   expect away.keep(ours, "stray") fails RunEnded {}
+  expect away.revised_since(ours, "stray", "/") fails RunEnded {}
   expect away.shadow_blocks(ours) fails RunEnded {}
   away.abandon(ours)
   expect names_in(edit away, "/") == "a" and away.free_blocks() == 98
@@ -38,6 +39,7 @@ test "a local run takes no blocks from another volume, and gives it none"
     expect run.remove(Away, "/a") fails RunEnded {}
     expect run.rename(Away, "/b", "/a") fails RunEnded {}
     expect run.keep(Away, "stray") fails RunEnded {}
+    expect run.revised_since(Away, "stray", "/") fails RunEnded {}
     expect run.read_file("/a") == "12345".bytes and run.list("/").size == 2
   })
 

@@ -1,0 +1,128 @@
+import txfs { Error, Revision, Volume }
+import ./either_run { Bank, RunKind, listing, release }
+
+with Bank = Volume.new(20, 4)
+
+// Commits the inputs as version 1, keeps that as "jan", and returns each kind of run in turn.
+fn keep_inputs() -> RunKind {
+  kind = each(RunKind.all)
+  var run = kind.begin()
+  expect run.make_folder("/in") is none and run.keep("jan") is none
+  for (path, text) in [("/in/cpi", "AAAABBBB"), ("/in/gdp", "GGGG"), ("/index", "i")] {
+    expect run.write_file(path, text) is none
+  }
+
+  expect run.commit() == :committed(1) and Bank.free_blocks() == 16
+  kind
+}
+
+test "nothing is revised at first, and a run carries on after a bad path or vintage" {
+  var run = keep_inputs().begin()
+  for path in ["/", "/in", "/none", "/index/x"] {
+    expect run.revised_since("jan", path) == :found([])
+  }
+
+  expect run.revised_since("jan", "/in/..") == :refused(Error { path: "/in/..", reason: :bad_path })
+  expect run.revised_since("feb", "/in/..") == :refused(Error { path: "feb", reason: :no_vintage })
+  expect run.read_file("/in/gdp") == "GGGG" and Bank.free_blocks() == 16
+  run.abandon()
+}
+
+test "the answer covers just the path and what's beneath it" {
+  kind = keep_inputs()
+  var desk = kind.begin()
+  expect desk.write_at("/in/cpi", 5, "x") is none and desk.remove("/in/gdp") is none
+  expect desk.write_file("/in/rate", "r") is none and desk.write_file("/index", "j") is none
+  expect desk.commit() == :committed(2)
+
+  var run = kind.begin()
+  inputs: List<(Text, Revision)> = [
+    ("/in/cpi", :changed(5)),
+    ("/in/gdp", :removed(:file)),
+    ("/in/rate", :added(:file)),
+  ]
+  index: List<(Text, Revision)> = [("/index", :changed(0))]
+  expect run.revised_since("jan", "/in") == :found(inputs)
+  expect run.revised_since("jan", "in//cpi/") == :found([("/in/cpi", :changed(5))])
+  for root in ["/", "", "//"] {
+    expect run.revised_since("jan", root) == :found(inputs + index)
+  }
+
+  run.abandon()
+}
+
+test "the run's own changes count, even one that undoes a commit's" {
+  kind = keep_inputs()
+  kind.commit_write("/in/cpi", 5, "x")
+  var run = kind.begin()
+  expect run.write_at("/in/cpi", 5, "B") is none and run.append("/in/gdp", "H") is none
+  expect Bank.free_blocks() == 13
+  expect run.revised_since("jan", "/in") == :found([("/in/gdp", :changed(4))])
+  expect Bank.free_blocks() == 13
+  expect run.commit() == :committed(3)
+}
+
+test "a path can be a folder on one side, and a file or missing on the other" {
+  var run = keep_inputs().begin()
+  expect run.rename("/in", "/old") is none and run.write_file("/in", "f") is none
+  expect run.revised_since("jan", "/in") == :found([
+    ("/in", :removed(:folder)),
+    ("/in", :added(:file)),
+    ("/in/cpi", :removed(:file)),
+    ("/in/gdp", :removed(:file)),
+  ])
+
+  expect run.revised_since("jan", "/in/cpi") == :found([("/in/cpi", :removed(:file))])
+  expect run.revised_since("jan", "/old/cpi") == :found([("/old/cpi", :added(:file))])
+  run.abandon()
+}
+
+test "the vintage can be later than the run's version" {
+  kind = keep_inputs()
+  var first = kind.begin(), desk = kind.begin()
+  expect desk.append("/in/cpi", "C") is none and desk.keep("feb") is none
+  expect desk.commit() == :committed(2)
+
+  for run in take [first, kind.begin_at("jan")] {
+    var asker = run
+    expect asker.revised_since("jan", "/in") == :found([])
+    expect asker.revised_since("feb", "/in") == :found([("/in/cpi", :changed(8))])
+    asker.abandon()
+  }
+
+  expect Bank.free_blocks() == 15
+}
+
+test "asking doesn't hold the vintage, and releasing it does nothing to the run" {
+  kind = keep_inputs()
+  kind.commit_write("/in/cpi", 5, "x")
+  var run = kind.begin()
+  expect run.revised_since("jan", "/in") == :found([("/in/cpi", :changed(5))])
+  expect run.write_file("/out", "o") is none and listing() == [("jan", 1, 1)]
+  release("jan")
+  expect Bank.free_blocks() == 15
+  expect run.revised_since("jan", "/in") == :refused(Error { path: "jan", reason: :no_vintage })
+  expect run.commit() == :committed(3)
+}
+
+test "a file that's rewritten as it was is the same, and one that's cut and extended isn't" {
+  var run = keep_inputs().begin()
+  expect run.write_file("/in/gdp", "GGGG") is none
+  expect run.resize("/in/cpi", 4) is none and run.resize("/in/cpi", 8) is none
+  expect run.revised_since("jan", "/in") == :found([("/in/cpi", :changed(4))])
+  run.abandon()
+}
+
+test "a run's change at the far end of a gap is found at once"
+    with Bank = Volume.new(1 << 32, 4096) {
+  (kind, far) = (each(RunKind.all), 1_000_000_000_000)
+  var first = kind.begin()
+  expect first.write_file("/f", "") is none and first.write_at("/f", far, "a") is none
+  expect first.keep("one") is none
+  expect first.commit() == :committed(1)
+
+  var run = kind.begin()
+  expect run.write_at("/f", far, "b") is none
+  expect run.revised_since("one", "/f") == :found([("/f", :changed(far))])
+  run.abandon()
+}
