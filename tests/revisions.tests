@@ -1,5 +1,5 @@
-import txfs { Error, Revision, Volume }
-import ./either_run { Bank, RunKind, listing, release }
+import txfs { Conflict, Error, Revision, Volume }
+import ./either_run { Bank, EitherRun, RunKind, listing, release }
 
 with Bank = Volume.new(20, 4)
 
@@ -125,4 +125,117 @@ test "a run's change at the far end of a gap is found at once"
   expect run.write_at("/f", far, "b") is none
   expect run.revised_since("one", "/f") == :found([("/f", :changed(far))])
   run.abandon()
+}
+
+// What a run depends on once it has asked
+
+// Begins a run that asks about a path, and then writes a file.
+fn ask(kind: RunKind, path: Str) -> EitherRun {
+  var run = kind.begin()
+  expect run.revised_since("jan", path) is :found(_) and run.write_file("/out", "o") is none
+  run
+}
+
+test "a run that was told a file is unchanged is refused if it's then revised or extended" {
+  kind = keep_inputs()
+  run = ask(kind, each("/", "/in", "/in/cpi"))
+  offset = each(0, 7, 8)
+  kind.commit_write("/in/cpi", offset, "x")
+  expect run.commit() == :refused(Conflict { path: "/in/cpi", changed: :bytes(offset, offset + 1) })
+  expect Bank.open_runs() == 0 and Bank.version() == 2
+}
+
+test "a run that was told where a file differs depends on its bytes up to there, and no others" {
+  kind = keep_inputs()
+  kind.commit_write("/in/cpi", 5, "x")
+  run = ask(kind, "/in")
+  offset = each(4, 5, 6, 8)
+  kind.commit_write("/in/cpi", offset, "B")
+  expect run.commit()
+    == if offset <= 5 {
+      :refused(Conflict { path: "/in/cpi", changed: :bytes(offset, offset + 1) })
+    } else {
+      :committed(4)
+    }
+}
+
+test "a run that asked about a folder is refused if a name is added at any depth beneath it" {
+  kind = keep_inputs()
+  var desk = kind.begin()
+  expect desk.make_folder("/in/new") is none
+  expect desk.commit() == :committed(2)
+
+  run = ask(kind, "/in")
+  folder = each("/in", "/in/new")
+  kind.commit_file("{folder}/rate", "r")
+  expect run.commit() == :refused(Conflict { path: folder, changed: :listing })
+}
+
+test "a run that asked about a folder is refused if a file there is removed" {
+  kind = keep_inputs()
+  run = ask(kind, "/in")
+  var desk = kind.begin()
+  expect desk.remove("/in/gdp") is none
+  expect desk.commit() == :committed(2)
+  expect run.commit() == :refused(Conflict { path: "/in/gdp", changed: :name })
+}
+
+test "a run that asked about a missing path is refused if it's then made" {
+  kind = keep_inputs()
+  run = ask(kind, "/in/rate")
+  kind.commit_file("/in/rate", "r")
+  expect run.commit() == :refused(Conflict { path: "/in/rate", changed: :name })
+}
+
+test "a conflict in a folder that the run has moved is named by its old path" {
+  kind = keep_inputs()
+  var run = kind.begin()
+  expect run.rename("/in", "/old") is none and run.make_folder("/in") is none
+  expect run.rename("/old/gdp", "/in/cpi") is none
+  expect run.revised_since("jan", "/in/cpi") == :found([("/in/cpi", :changed(0))])
+  kind.commit_write("/in/gdp", 0, "A")
+  expect run.commit() == :refused(Conflict { path: "/in/gdp", changed: :bytes(0, 1) })
+}
+
+test "a run doesn't depend on other paths, an added file's bytes, or bytes that it wrote first" {
+  kind = keep_inputs()
+  kind.commit_file("/in/rate", "r")
+  var run = kind.begin()
+  expect run.write_at("/in/gdp", 0, "GG") is none
+  expect run.revised_since("jan", "/in") == :found([("/in/rate", :added(:file))])
+  for path in ["/index", "/in/rate", "/in/gdp"] { kind.commit_write(path, 0, "x") }
+  kind.commit_file("/other", "o")
+  expect run.commit() == :committed(7)
+}
+
+test "a question that fails reads nothing, and a run that only asked is never refused" {
+  kind = keep_inputs()
+  var failed = kind.begin(), asker = kind.begin()
+  expect failed.revised_since("feb", "/in") is :refused(_)
+  expect failed.revised_since("jan", "/in/.") is :refused(_)
+  expect failed.write_file("/out", "o") is none and asker.revised_since("jan", "/") == :found([])
+
+  var desk = kind.begin()
+  expect desk.rename("/in", "/old") is none
+  expect desk.commit() == :committed(2)
+  expect asker.commit() == :committed(1)
+  expect failed.commit() == :committed(3)
+}
+
+test "a run can ask about a very deep tree, and a conflict at its bottom is named" {
+  (kind, depth) = (each(RunKind.all), 20_000)
+  path = "/d".repeat(depth) + "/a"
+  var setup = kind.begin()
+  expect setup.make_folder("/d") is none
+  for _ in 1..depth {
+    expect setup.make_folder("/top") is none and setup.rename("/d", "/top/d") is none
+    expect setup.rename("/top", "/d") is none
+  }
+
+  expect setup.write_file(path, "a") is none and setup.keep("jan") is none
+  expect setup.commit() == :committed(1)
+
+  run = ask(kind, "/")
+  kind.commit_write(path, 0, "b")
+  expect run.commit() == :refused(Conflict { path, changed: :bytes(0, 1) })
 }
