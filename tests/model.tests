@@ -32,6 +32,10 @@ type Byte { value: u8, call: Int }
 type Item { kind: Kind, names: Map<Text, Int> = Map(), bytes: List<Byte> = [] }
 type Items = Map<Int, Item>
 
+// What a run did, and what it was told. A question has the vintage's tree, since that may be gone
+// by the time that the run is played again.
+type Step = call(Int, Call, Answer) | question(Items, Text, List<Difference>)
+
 type Fact = name(Int, Text) | listing(Int) | size(Int) | byte(Int, Int)
 
 pub type Model {
@@ -48,7 +52,7 @@ pub type ModelRun {
   pub readonly version: Int,
   snapshot: Items,
   items: Items,
-  calls: List<(Int, Call, Answer)> = [],
+  steps: List<Step> = [],
   facts_read: Set<Fact> = Set(),
 
   // The facts that the run has set for itself, and so can't learn from anyone else.
@@ -66,7 +70,7 @@ pub fn Model.begin(self) -> ModelRun {
 
 pub fn ModelRun.call(edit self, number: Int, call: Call) -> Answer {
   answer = @answer(number, call) catch reason { Answer.refused(reason) }
-  @calls.push((number, call, answer))
+  @steps.push(:call(number, call, answer))
   answer
 }
 
@@ -233,8 +237,13 @@ pub fn Model.confirms(self, run: ModelRun, path: Str, changed: Changed) -> Bool 
 // among the others. That's the point of validating, and it's checked here without the rules above.
 pub fn Model.commit(edit self, run: ModelRun) -> Bool {
   var alone = @begin()
-  for (number, call, answer) in run.calls {
-    if alone.call(number, call) != answer { return false }
+  for step in run.steps {
+    is_same = match step {
+      :call(number, call, answer) => alone.call(number, call) == answer
+      :question(vintage, path, answer) => alone.ask(vintage, path) == answer
+    }
+
+    if not is_same { return false }
   }
 
   var changed = Set<Fact>()
@@ -285,9 +294,39 @@ pub fn Model.listing(self) -> List<(Int, Text)> {
 }
 
 pub fn Model.compare(self, first: Str, second: Str?) -> List<Difference>? {
-  before = paths_in((try @vintages.get(first)).items, 0, "")
-  after =
-    paths_in(if second is some(name) { (try @vintages.get(name)).items } else { @items }, 0, "")
+  before = (try @vintages.get(first)).items
+  differences(before, if second is some(name) { (try @vintages.get(name)).items } else { @items })
+}
+
+pub fn Model.revised_since(self, edit run: ModelRun, name: Str, path: Str) -> List<Difference>? {
+  run.ask((try @vintages.get(name)).items, path)
+}
+
+fn ModelRun.ask(edit self, vintage: Items, path: Str) -> List<Difference> {
+  answer = differences(vintage, @items).filter(each => is_within(each.path, path))
+  @steps.push(:question(vintage, path, answer))
+
+  _ = @find(path) catch _ { return answer }
+  before = paths_in(vintage, 0, "")
+  for seen in (paths_in(@items, 0, "").keys() + [""]).filter(each => is_within(each, path)) {
+    id = @find(seen) catch _ { panic("it was just listed") }
+    if @items[id].kind == :folder {
+      @note(:listing(id))
+    } else if before.get(seen)?.kind == :file {
+      for at in 0..volume_bytes {
+        @note(:byte(id, at))
+        if answer.has(Difference { path: seen, revision: :changed(at) }) { break }
+      }
+    }
+  }
+
+  answer
+}
+
+fn is_within(path: Str, top: Str) -> Bool { path == top or path.starts_with("{top}/") }
+
+fn differences(first: Items, second: Items) -> List<Difference> {
+  (before, after) = (paths_in(first, 0, ""), paths_in(second, 0, ""))
   var found = List<Difference>()
   for path in Set.of(before.keys() + after.keys()).keys().sorted() {
     if before.get(path) is some(was) and after.get(path) is some(now) and was.kind == now.kind {

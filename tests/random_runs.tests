@@ -1,5 +1,5 @@
 import random
-import txfs { Conflict, Error, Run, Volume }
+import txfs { Conflict, Error, Revision, Run, Volume }
 import ./model { Answer, Call, Model, ModelRun, volume_bytes }
 
 type Trial {
@@ -35,9 +35,27 @@ test "the random runs reach a taken name, a release that frees blocks, and each 
   expect outcomes.has_all(Set<Text>.of(["vintage", "freed", "added", "removed", "changed"]))
 }
 
+test "runs that ask what was revised agree with the model" (seed: u32, size: u8) {
+  _ = play(seed, [1, 3, 4, 8, 16][size % 5], has_vintages: true, has_questions: true)
+}
+
+test "the random runs are told of each kind of revision, and of none" {
+  var outcomes = Set<Text>()
+  for seed in 0..12 {
+    outcomes.add_all(play(seed, [4, 16][seed % 2], has_vintages: true, has_questions: true))
+  }
+
+  expect ["added", "removed", "changed", "nothing"].all(told => outcomes.has("told {told}"))
+}
+
 const vintage_names: List<Text> = ["", "a", "b", "/a", "B"]
 
-fn play(seed: Int, block_size: Int, has_vintages: Bool = false) -> Set<Text> {
+fn play(
+  seed: Int,
+  block_size: Int,
+  has_vintages: Bool = false,
+  has_questions: Bool = false,
+) -> Set<Text> {
   blocks = volume_bytes / block_size
   var trial = Trial { volume: Volume.new(blocks, block_size), rng: random.new(seed) }
 
@@ -49,7 +67,8 @@ fn play(seed: Int, block_size: Int, has_vintages: Bool = false) -> Set<Text> {
     }
 
     at = trial.rng.below(trial.runs.size)
-    match trial.rng.below(if has_vintages { 32 } else { 24 }) {
+    match trial.rng.below(if has_questions { 40 } else if has_vintages { 32 } else { 24 }) {
+      32..=39 => trial.revised_since(at, trial.random_name())
       24..=26 => trial.keep(at, trial.random_name())
       27 | 28 => trial.begin_at(trial.random_name())
       29 => trial.release(trial.random_name())
@@ -214,10 +233,23 @@ fn Trial.compare(edit self, first: Str, second: Str?) {
   }
 
   expect @volume.compare(first, second) == expected
-  for difference in expected {
-    @outcomes.add("{difference.revision}".cut('(').0.trim_chars(not_letters))
-  }
+  for difference in expected { @outcomes.add(name_of(difference.revision)) }
 }
+
+fn Trial.revised_since(edit self, at: Int, name: Str) {
+  path: Text = if @rng.below(5) == 0 { "" } else { random_path(edit @rng) }
+  (run, free) = (@runs[at].0, @volume.free_blocks())
+  expected = @model.revised_since(edit @runs[at].1, name, path) else {
+    expect @volume.revised_since(run, name, path) fails Error { reason: :no_vintage, .. }
+    return
+  }
+
+  expect @volume.revised_since(run, name, path) == expected and @volume.free_blocks() == free
+  if expected.is_empty() { @outcomes.add("told nothing") }
+  for difference in expected { @outcomes.add("told {name_of(difference.revision)}") }
+}
+
+fn name_of(revision: Revision) -> Text { "{revision}".cut('(').0.trim_chars(not_letters) }
 
 const not_letters = ascii_set_where(c => c is not 'a'..='z')
 
