@@ -3,13 +3,18 @@
 // on everything.
 
 import random
-import txfs { Conflict, Error, LocalRun, Run, RunEnded, Volume }
+import txfs { Conflict, Difference, Error, LocalRun, Run, RunEnded, Volume }
 import ./model { Answer, Call }
 import ./plain/volume as plain
 
 locked port Bank = Volume
 
-type Outcome = answered(Answer) | refused(Error) | committed(Int) | conflicted(Conflict)
+type Outcome =
+  | answered(Answer)
+  | told(List<Difference>)
+  | refused(Error)
+  | committed(Int)
+  | conflicted(Conflict)
 
 type Pair {
   fast: Volume,
@@ -27,7 +32,11 @@ test "random runs with vintages get the plain version's answers" (seed: u32) {
   play(seed, has_vintages: true)
 }
 
-fn play(seed: Int, has_vintages: Bool) {
+test "random runs that ask what was revised get the plain version's answers" (seed: u32) {
+  play(seed, has_vintages: true, has_questions: true)
+}
+
+fn play(seed: Int, has_vintages: Bool, has_questions: Bool = false) {
   var rng = random.new(seed)
   block_size = [1, 3, 4, 64, 4096, 6000, 20_000][rng.below(7)]
   style = Style {
@@ -51,7 +60,8 @@ fn play(seed: Int, has_vintages: Bool) {
   for _ in 0..400 {
     if pair.runs.is_empty() or (pair.runs.size < 6 and rng.below(6) == 0) { _ = pair.begin() }
     at = rng.below(pair.runs.size)
-    match rng.below(if has_vintages { 38 } else { 32 }) {
+    match rng.below(if has_questions { 44 } else if has_vintages { 38 } else { 32 }) {
+      38..=43 => pair.revised_since(at, random_name(edit rng), random_top(edit rng, style))
       32..=34 => pair.keep(at, random_name(edit rng))
       35 => pair.begin_at(random_name(edit rng))
       36 => pair.release(random_name(edit rng))
@@ -66,7 +76,7 @@ fn play(seed: Int, has_vintages: Bool) {
 }
 
 test "local runs get the plain version's answers" (seed: u32) with Bank = Volume.new(30, 4) {
-  has_vintages = each(false, true)
+  (has_vintages, has_questions) = each((false, false), (true, false), (true, true))
   var rng = random.new(seed), volume = plain.Volume.new(30, 4)
   var runs = List<(LocalRun, plain.Run)>()
   style = Style { block_size: 4, blocks: 30, reach: 24, names: 3, names_in_ten: 3 }
@@ -84,7 +94,14 @@ test "local runs get the plain version's answers" (seed: u32) with Bank = Volume
     }
 
     var (local, slow) = runs.remove(rng.below(runs.size))
-    match rng.below(if has_vintages { 28 } else { 24 }) {
+    match rng.below(if has_questions { 34 } else if has_vintages { 28 } else { 24 }) {
+      28..=33 => {
+        (name, path) = (random_name(edit rng), random_top(edit rng, style))
+        outcome = outcome_of(() => :told(local.revised_since(Bank, name, path)))
+        expected = outcome_of(() => :told(volume.revised_since(slow, name, path)))
+        expect outcome == expected
+        runs.push((local, slow))
+      }
       24..=26 => {
         name = random_name(edit rng)
         outcome = outcome_of_change(() => local.keep(Bank, name))
@@ -246,6 +263,10 @@ fn random_path(edit rng: random.Rng, style: Style) -> Text {
   }
 }
 
+fn random_top(edit rng: random.Rng, style: Style) -> Text {
+  if rng.below(4) == 0 { "/" } else { random_path(edit rng, style) }
+}
+
 fn random_name(edit rng: random.Rng) -> Text { "v".repeat(rng.below(7)) }
 
 fn Pair.new(blocks: Int, block_size: Int) -> Pair {
@@ -312,6 +333,13 @@ fn Pair.compare(self, first: Str, second: Text?) {
   }
 
   expect @fast.compare(first, second) == expected
+}
+
+fn Pair.revised_since(edit self, at: Int, name: Str, path: Str) {
+  (fast, slow) = @runs[at]
+  outcome = outcome_of(() => :told(@fast.revised_since(fast, name, path)))
+  expect outcome == outcome_of(() => :told(@plain.revised_since(slow, name, path)))
+  @compare_counts()
 }
 
 fn Pair.compare_counts(self) {

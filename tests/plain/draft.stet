@@ -84,6 +84,13 @@ pub fn Draft.copy_out(self, tree: Tree, offset: Int, edit out: [u8]) {
   @copy_committed(tree, at, edit out[at - offset..])
 }
 
+// Returns the positions at which the file may have a block, in no order.
+pub fn Draft.indexes(self, tree: Tree) -> List<Int> {
+  tree.indexes_at(@file, @snapshot) + @shadows.keys()
+}
+
+pub fn Draft.size(self) -> Int { @size_over(@snapshot_size) }
+
 fn Draft.copy_committed(self, tree: Tree, offset: Int, edit out: [u8]) {
   end = @surviving(@snapshot_size).clamp(offset, offset + out.size)
   each_piece(offset, end, tree.pool.block_size, piece => {

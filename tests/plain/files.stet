@@ -24,6 +24,38 @@ pub fn View.read_into(edit self, tree: Tree, path: Str, offset: Size, edit buffe
   count
 }
 
+// Finds where a file first differs from one in some version, and reads it as far as that.
+pub fn View.first_difference(
+  edit self,
+  tree: Tree,
+  path: Str,
+  other: Id,
+  version: Version,
+) -> Int? {
+  edit draft = @open_file(tree, path)
+  (block_size, other_size) = (tree.pool.block_size, tree.size_at(other, version))
+  end = min(draft.size(), other_size)
+  var found: Int? = if draft.size() == other_size { none } else { end }
+  for index in (draft.indexes(tree) + tree.indexes_at(other, version)).sorted() {
+    start = index * block_size
+    if start >= end { break }
+
+    var ours = List.filled(min(block_size, end - start), u8(0)), theirs = copy ours
+    draft.copy_out(tree, start, edit ours)
+    if tree.block_at(other, index, version) is some(block) {
+      theirs.copy_from(tree.pool.load(block, 0, ours.size))
+    }
+
+    if ours != theirs {
+      found = start + ours.common_prefix(theirs).size
+      break
+    }
+  }
+
+  _ = draft.note_read(0, if found is some(offset) { offset + 1 } else { Size.largest() })
+  found
+}
+
 pub fn View.write_at(edit self, edit tree: Tree, path: Str, offset: Size, bytes: [u8]) {
   edit draft = @open_file(tree, path)
   if bytes.is_empty() { return }

@@ -62,6 +62,49 @@ pub fn Volume.compare(self, first: Str, second: Str?) -> List<Difference> fails 
   found
 }
 
+pub fn Volume.revised_since(edit self, run: Run, name: Str, path: Str) -> List<Difference>
+    fails Error | RunEnded {
+  version = @version_of(name)
+  kind = @kind(run, path)
+  top = path.split('/').filter(step => step != "").map(step => "/{step}").join("")
+  var before = @paths_in(root, "", version), found = List<Difference>()
+  before[""] = :folder(root)
+  before.retain((each, _) => each == top or each.starts_with("{top}/"))
+
+  var after = Map<Text, Kind>()
+  if kind is some(seen) { @add_paths_seen(run, top, seen, edit after) }
+  for each, node in before {
+    if after.get(each) != kind_of(node) {
+      found.push(Difference { path: each, revision: :removed(kind_of(node)) })
+    }
+  }
+
+  for each, seen in after {
+    if before.get(each).map(node => kind_of(node)) != seen {
+      found.push(Difference { path: each, revision: :added(seen) })
+    } else if before.get(each) is some(:file(was)) {
+      offset = view_of(edit @views, run).first_difference(@tree, each, was, version) else continue
+      found.push(Difference { path: each, revision: :changed(offset) })
+    }
+  }
+
+  found.sorted_by(difference => difference.path[..])
+}
+
+// Goes through the run's tree by the calls that a caller would make.
+// allow(may-not-terminate): no folder is inside itself, and the tests' trees are shallow
+fn Volume.add_paths_seen(edit self, run: Run, path: Str, kind: Kind, edit paths: Map<Text, Kind>)
+    fails Error | RunEnded {
+  paths[path] = kind
+  if kind == :file { return }
+
+  entries = @list(run, path)
+  for entry in entries { _ = @kind(run, "{path}/{entry.name}") }
+  for entry in entries {
+    @add_paths_seen(run, "{path}/{entry.name}", entry.kind, edit paths)
+  }
+}
+
 // allow(may-not-terminate): no folder is inside itself, and the tests' trees are shallow
 fn Volume.paths_in(self, folder: Id, folder_path: Str, version: Int) -> Map<Text, Node> {
   var found = Map<Text, Node>()
