@@ -207,3 +207,51 @@ test "a vintage reads the same while others commit and release it" with Bank = V
 
   expect Bank.open_runs() == 0 and Bank.free_blocks() == 36
 }
+
+// Publishes how many files at /log have been revised. Returns its version and that count, or none
+// if it's refused.
+fn report(job: Int) -> (Int, Int)? {
+  var count = 0
+  version = (if job % 2 == 0 {
+    txfs.transact(Bank, run => {
+      count = Bank.revised_since(run, "opening", "/log").size
+      _ = tasks.sleep(1ms)
+      Bank.write_file(run, "/report{job}", "{count}")
+    })
+  } else {
+    txfs.transact_local(Bank, (edit run) => {
+      count = run.revised_since(Bank, "opening", "/log").size
+      _ = tasks.sleep(1ms)
+      run.write_file(Bank, "/report{job}", "{count}")
+    })
+  }) catch Conflict(_) {
+    return none
+  }
+
+  (version, count)
+}
+
+// Returns the version, and that one file has been revised as of then.
+fn revise_log() -> (Int, Int)? {
+  version = txfs.transact(Bank, run => {
+    _ = tasks.sleep(1ms)
+    Bank.append(run, "/log", "x")
+  })
+
+  (version, 1)
+}
+
+test "no core publishes an answer that a revision has overtaken" with Bank = Volume.new(40, 4) {
+  open_accounts()
+  _ = txfs.transact(Bank, run => Bank.keep(run, "opening"))
+  simulate(only: [], () => {
+    results = cores.map([0, 1, 2, 3, 4], job => if job == 2 { revise_log() } else { report(job) })
+    (revised_in, _) = results[2] else panic("it always commits")
+    for result in results {
+      if result is some((version, count)) { expect count == Int(version >= revised_in) }
+    }
+  })
+
+  Bank.release("opening")
+  expect Bank.open_runs() == 0 and Bank.free_blocks() == 37 - (Bank.version() - 1)
+}
