@@ -109,7 +109,8 @@ fn Walk.add_seen_names(edit self, vintage: Tree, before: Id?, edit view: View, a
   seen: List<(Text, Node)> = if after is some(folder) { view.children(folder) } else { [] }
   folder_end = @path.size
   if old_names is some(names) {
-    names.each((name, node) => if not has_name(seen, name) {
+    new_names = Set.of(seen.map(child => child.0))
+    names.each((name, node) => if not new_names.has(name) {
       @pending.push(Pending { name, before: node, after: none, folder_end })
     })
   }
@@ -117,10 +118,6 @@ fn Walk.add_seen_names(edit self, vintage: Tree, before: Id?, edit view: View, a
   for (name, node) in reverse seen {
     @pending.push(Pending { name, before: meaning(old_names, name), after: node, folder_end })
   }
-}
-
-fn has_name(children: [(Text, Node)], name: Str) -> Bool {
-  children.get(children.partition_point(child => child.0 < name)) is some(child) and child.0 == name
 }
 
 fn follow(tree: Tree, steps: [Str]) -> Node? {
