@@ -102,6 +102,8 @@ pub fn LocalRun.revised_since(
   vintage: Str,
   path: Str,
 ) -> List<Difference> fails Error | RunEnded {
+  claim @shadow_blocks() == (old self).shadow_blocks()
+
   compare.revisions(volume.find_vintage(@run, vintage), edit @view, path)
 }
 
@@ -208,6 +210,9 @@ internal fn Volume.check_new_name(self, run: Run, name: Str) fails Error | RunEn
 }
 
 internal fn Volume.find_vintage(self, run: Run, name: Str) -> Frozen<Tree> fails Error | RunEnded {
+  claim succeeds == (@loans.has(run) and @store.vintages.has(name))
+  claim if succeeds { identical(@store.vintages.get(name), some(result)) }
+
   if not @loans.has(run) { fail RunEnded {} }
   @store.vintage(name)
 }

@@ -69,7 +69,9 @@ pub fn Volume.compare(self, first: Str, second: Str?) -> List<Difference> fails 
 // and on the bytes of each file that both sides have, as far as the first that differs.
 pub fn Volume.revised_since(edit self, run: Run, vintage: Str, path: Str) -> List<Difference>
     fails Error | RunEnded {
-  claim @has_left_others(old self, run)
+  claim @has_left_others(old self, run) and identical(@store, old @store)
+  claim @views.get(run)?.shadow_blocks == (old @views).get(run)?.shadow_blocks
+  claim (old @store.vintages).has(vintage) or (fails and identical(self, old self))
 
   edit open = view_of(edit @views, run)
   compare.revisions(@store.vintage(vintage), edit open, path)

@@ -34,6 +34,9 @@ pub fn differences(first: Tree, second: Tree) -> List<Difference> {
 // The same, from a vintage to the tree as a run sees it, at and beneath one path. The run's side is
 // reached only by calls that note what it has read.
 pub fn revisions(vintage: Tree, edit view: View, path: Str) -> List<Difference> {
+  claim before names_in(tree, _) { identical(tree, vintage) }
+  claim view.shadow_blocks == old view.shadow_blocks and identical(view.snapshot, old view.snapshot)
+
   seen = view.node_at(path)
   steps = path.split('/').filter(name => not name.is_empty())
   var walk = Walk {}

@@ -141,12 +141,22 @@ pub inline fn Draft.first_part(self, tree: Tree, start: Size, end: Size) -> Part
 // Like `Contents.first_difference`, for the file as the run sees it. If `other` is the very file
 // that the run started from, only the run's own bytes have to be looked at.
 pub fn Draft.first_difference(self, tree: Tree, other: Contents, started_from_it: Bool) -> Int? {
+  spec is_sound = not started_from_it or identical(tree.file(@file), some(other))
   proved require @is_flushed() and @is_valid(tree.layout)
+  claim if is_sound { @first_differs_at(tree, other, result) }
+  claim if result is some(offset) { 0 <= offset <= other.size }
 
   (layout, size) = (tree.layout, @size(tree))
   end = min(size, other.size)
   var at = 0
   while at < end {
+    invariant 0 <= at <= end
+      and if is_sound {
+        every offset in 0..at {
+          @byte_over(tree, @file, offset) == other.byte(layout, offset)
+        }
+      }
+
     committed = @first_dependency(at, end) else Span { start: end, end }
     if @edits is some(edits) {
       own = edits.shadows.first_difference_between(other, layout, at, committed.start)

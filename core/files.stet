@@ -131,6 +131,18 @@ spec fn has_logged(was: Reads, now: Reads, at: Int, draft: Draft, start: Int, en
 // depends on each byte up to and including that one, or on the whole file if there is none, so they
 // count as read even where they needn't be looked at.
 pub fn View.first_difference(edit self, file: Id, other: Contents, is_in_snapshot: Bool) -> Int? {
+  claim @shadow_blocks == old @shadow_blocks
+  claim if not is_in_snapshot or identical(@snapshot.file(file), some(other)) {
+    @files.get(file) is some(draft) and draft.first_differs_at(@snapshot, other, result)
+  }
+
+  // No byte that the answer rests on can change without the run being refused.
+  claim @files.get(file) is some(draft) and every offset in 0..Size.largest() {
+    (result is some(first) and offset > first)
+      or draft.own_byte(@snapshot.layout, offset) is not none
+      or @has_read_byte(file, offset)
+  }
+
   at = @draft_of(file)
   edit draft = @files.value_at(at)
   draft.flush(@snapshot.layout)

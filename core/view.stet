@@ -135,6 +135,8 @@ pub fn View.list(edit self, path: Str) -> List<Entry> {
 // Lists a folder that the run has reached, and looks up each of its names, in order. A conflict
 // further down needs those lookups to find its path.
 pub fn View.children(edit self, folder: Id) -> List<(Text, Node)> {
+  claim @has_listed(folder) and every child in result { @has_looked_up(folder, child.0) }
+
   var found = List<(Text, Node)>()
   for entry in take @entries_in(folder) {
     node = @look_up(folder, entry.name).node else panic("it was just listed")

@@ -23,6 +23,23 @@ pub spec fn Draft.size_over(self, tree: Tree, file: Id) -> Int {
   if edits.cut is none { max(committed, own) } else { own }
 }
 
+// Whether `found` is the first offset at which the run's file differs from another, or that only
+// one of them has, and is none only if they're the same.
+pub spec fn Draft.first_differs_at(self, tree: Tree, other: Contents, found: Int?) -> Bool {
+  size = @size_over(tree, @file)
+  shorter = min(size, other.size)
+  is_same_before = every offset in 0..(found else size) {
+    @byte_over(tree, @file, offset) == other.byte(tree.layout, offset)
+  }
+
+  is_same_before and match found {
+    some(offset) if 0 <= offset < shorter =>
+      @byte_over(tree, @file, offset) != other.byte(tree.layout, offset)
+    some(offset) => offset == shorter and size != other.size
+    none => size == other.size
+  }
+}
+
 // Whether the run has given the file a size, and so doesn't depend on the one it had.
 pub spec fn Draft.has_own_size(self) -> Bool { @edits?.cut is not none }
 
