@@ -29,7 +29,7 @@ fn main() {
 }
 ```
 
-Each of those calls holds the volume's lock, so cores take turns at them. To have cores work at the same time, use a `LocalRun`. It has the same calls and rules, and takes the lock only to begin, to take or return blocks, to ask for a vintage, and to end. The calls that may do so are given the port.
+Each of those calls holds the volume's lock, so cores take turns at them. To have cores work at the same time, use a `LocalRun`. It has the same calls and rules, and takes the lock only to begin, to take or return blocks, to ask for or about a vintage, and to end. The calls that may do so are given the port.
 
 ```stet
 versions = cores.map(["growth", "inflation"], model => txfs.transact_local(Bank, (edit run) => {
@@ -62,6 +62,18 @@ Bank.release("january")
 
 A run at a vintage can write too. Its changes are published onto the latest version, unless something that it read has changed since the vintage.
 
+Any run can ask what was revised since a vintage, at and beneath one path. The answer is what `compare` would list there if the tree that the run sees, with its own changes, were a version.
+
+```stet
+_ = txfs.transact(Bank, run => {
+  if not Bank.revised_since(run, "january", "/cpi").is_empty() {
+    Bank.write_file(run, "/forecast", Bank.read_at(run, "/cpi", 8, 3))
+  }
+})
+```
+
+Asking counts as reading. If another run's commit changes the answer, this one can't commit changes, so ask about the narrowest path that will do. The vintage can be a later one than the run's version, and the run doesn't hold it or depend on its being kept.
+
 ## Calls
 
 | Call | What it does | What it reads, besides the names on its path |
@@ -84,6 +96,7 @@ A run at a vintage can write too. Its changes are published onto the latest vers
 | `remove(run, path)` | Removes a file or an empty folder | A folder's listing |
 | `rename(run, old_path, new_path)` | Moves a file or a folder | Nothing |
 | `keep(run, name)` | Asks for the commit's version to be kept as a vintage | |
+| `revised_since(run, vintage, path)` | Lists the paths at and beneath this one that differ from a vintage to the run's tree. The path needn't exist | Each listing and name beneath it. Of each file that both sides have, the bytes up to and including the first that differs, or all of it if none does |
 | `release(name)` | Frees a vintage's name, and the blocks that only it needed | |
 | `vintages()` | Lists each one's name, its version and the blocks that releasing it would free, by version and then name | |
 | `compare(first, second)` | Lists the paths that differ from one vintage to another, or to the latest version if `second` is none | |
@@ -95,8 +108,8 @@ A run at a vintage can write too. Its changes are published onto the latest vers
 - Runs that change different bytes of a file both commit, even within one block. A run that changed nothing commits unless a vintage's name was taken, and no commit fails for lack of space.
 - A rewritten file takes room twice until the commit, and until the runs that can see its old blocks have ended and the vintages that can are released. So end every run, as `transact` and `transact_local` do. Code that could drop a `LocalRun` without ending it, even when a call fails, doesn't compile.
 - If a panic or a limit stops the work of `transact` or `transact_local`, its run is abandoned when either is next called. Their `_at` forms are the same. A run that you began yourself stays open, and nothing can end such a `LocalRun`. So use those two wherever the program carries on after a panic, as a server does.
-- A `LocalRun` has the calls above as its own methods, as in `run.list(path)`, and starts with `LocalRun.begin(Bank)`. `commit`, `abandon`, `keep`, `write_file`, `write_at`, `append`, `resize`, `remove` and `rename` take the port first. Both kinds of run can be open on one volume.
-- A run belongs to the volume that it began on. Another volume fails with `RunEnded` and changes nothing, and its `abandon` does nothing. A `LocalRun` finds that out when it takes or returns blocks or asks for a vintage, and panics if it's committed or abandoned there. Runs are told apart by a random 63-bit number. A copy of a `Volume` has its own copy of each run that was open, to commit or abandon there.
+- A `LocalRun` has the calls above as its own methods, as in `run.list(path)`, and starts with `LocalRun.begin(Bank)`. `commit`, `abandon`, `keep`, `revised_since`, `write_file`, `write_at`, `append`, `resize`, `remove` and `rename` take the port first. Both kinds of run can be open on one volume.
+- A run belongs to the volume that it began on. Another volume fails with `RunEnded` and changes nothing, and its `abandon` does nothing. A `LocalRun` finds that out when it takes or returns blocks or asks for or about a vintage, and panics if it's committed or abandoned there. Runs are told apart by a random 63-bit number. A copy of a `Volume` has its own copy of each run that was open, to commit or abandon there.
 - A gap in a file takes no blocks, but `read_file` returns all of its zeros. If a volume is larger than memory, use `read_at` or `read_into` for a file that could be too, since running out of memory under the volume's lock ends the program.
 
 ## How sure it is
@@ -114,6 +127,8 @@ The rules are numbered in NOTES.md. The claims are on `Volume` in txfs.stet and 
 - *A commit keeps all of its vintages or none (rule 9).* If it succeeds, each name that the run has asked for was unused, and is now that of the version returned. If it fails, the vintages are identical, and no other call makes one.
 - *Releasing frees what's listed (rule 10).* Each vintage is listed once, with its version, and releasing it frees exactly the blocks listed. None of those is in a file or in a run's changes, or is dated as part of an open run's or another vintage's version. Starting at an unknown name with `begin_at`, or releasing one, fails and changes nothing.
 - *Two files that are compared differ first where it says,* or not at all. Choosing which files to compare is only tested.
+- *The same goes for a file that a run asks about (rules 2 and 11),* with its own changes laid over it. Each byte up to and including that offset, or every byte if there is none, is the run's own or is noted as read, so the claims on conflicts cover it. Where the vintage's file is taken to be the very one in the run's snapshot, the proof assumes that it is. Telling that from their dates is only tested.
+- *Asking what was revised takes no blocks, and alters no committed file or vintage (rule 12).* That it leaves the run's own changes as they were is only tested.
 
 **Checked at run time**
 - That a run is used with its own volume.
@@ -128,6 +143,7 @@ The rules are numbered in NOTES.md. The claims are on `Volume` in txfs.stet and 
 - That no change is recorded which wasn't made, so runs that read nothing of each other's all commit. The path in a conflict, and where its range ends.
 - That each block is dated with the right version, and so that an old one is kept for just as long as a run or a vintage can see it. A slip there would make the count of free blocks wrong for a while, but couldn't change what a run reads. The blocks listed for a vintage are compared with those that only it has in tests/plain/, where they're numbered.
 - Which paths `compare` lists, the order of those and of `vintages()`, which taken name a conflict gives, and that other conflicts come first. That comparing skips gaps and untouched files (test/compare_time.stet).
+- Which paths `revised_since` lists and their order, that it reads every folder and file that it should and no others, and that it fails only when it should (tests/revisions.tests, and the model). That it skips the rest of the volume, gaps and untouched files (test/revisions_time.stet).
 - That every answer, conflict and count of blocks is the same as in the plain, untuned version in tests/plain/, for both kinds of run.
 - That the run of stopped work is abandoned and returns just its blocks, and that no other run is taken for one (tests/stopping.tests).
 - That tasks and cores can share a volume, and that a dropped `LocalRun` doesn't compile (test/dropped_run.sh).
@@ -140,6 +156,8 @@ Validation takes one lookup for each folder and file that the run used. Only if 
 A commit also frees memory, which does depend on other runs. The last run to leave an old version frees all that was kept for it, which took 4 ms after 100,000 other commits. Releasing a vintage does the same. A write to a file drops the record of its changes that no open run or vintage needs, which took 0.3 ms for 100,000.
 
 Comparing goes through every name in both versions, and holds the volume's lock meanwhile. It reads a file's stored bytes, up to the first difference, only if a commit between the two touched it or put another file at its path. It took 0.4 s for a million files, and 0.2 s for a file of 1 GB whose last byte had changed. Listing 300,000 vintages took 70 ms.
+
+Asking what was revised goes through the names at and beneath its path, and the run keeps a note of each for its commit. It reads stored bytes as comparing does, but of a file that only the run has touched, just those that the run wrote or cut off. It took 17 µs for a folder of 50 files, 0.4 ms for 1,000 and 2 s for a million, and under 20 µs for a file of 1 GB whose last byte the run had changed. A `Run` holds the volume's lock meanwhile, and a `LocalRun` only while it finds the vintage.
 
 bench/forecasts.stet plays 10,000 forecasts, 32 open at a time, on a 1 GB volume. Each reads about 1 MB in whole files and 960 scattered cells, and writes about 1 MB. Over half of one core's time is spent waiting for those bytes to move through memory. These are medians on a four-core machine whose speed drifts by about 20%:
 
