@@ -40,7 +40,8 @@ pub fn View.first_difference(
     start = index * block_size
     if start >= end { break }
 
-    var ours = List.filled(min(block_size, end - start), u8(0)), theirs = copy ours
+    var ours = List.filled(min(block_size, end - start), u8(0))
+    var theirs = List.filled(ours.size, u8(0))
     draft.copy_out(tree, start, edit ours)
     if tree.block_at(other, index, version) is some(block) {
       theirs.copy_from(tree.pool.load(block, 0, ours.size))
