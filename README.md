@@ -114,20 +114,23 @@ Asking counts as reading. If another run's commit changes the answer, this one c
 
 ## How sure it is
 
-The rules are numbered in NOTES.md. The claims are on `Volume` in txfs.stet and its parts, and `stet prove --list-claims` lists them. They're about calls that return, so none says that a call can't panic.
+The rules are numbered in NOTES.md. The claims are on `Volume` in txfs.stet and its parts, and `stet prove --list-claims` lists them. Three things are left out of all of them:
+- They're about calls that return, so none says that a call can't panic.
+- They cover the steps of a run, such as beginning, committing and abandoning. That `transact`, its other forms and a `LocalRun` take the right steps is only tested. That includes starting at the vintage that you named, and abandoning work that fails.
+- They know a file by its number. That a path leads to the right file is only tested.
 
 **Proved**
-- *No block is lost or has two owners (rule 5).* Blocks are counted and not numbered. After every call, the free blocks, those in files, those kept for old versions and those that open runs hold add up to the volume's size. A file's count and a run's count are of the blocks that their pages really have. Once every run has ended and every vintage is released, each block is free or in a file. A file that's removed or renamed over is marked for its commit to take away, but that no file is left without a name is only tested.
-- *An abandoned or refused run leaves no trace (rules 1 and 5).* The committed tree is identical afterward, and the run returns exactly the blocks it took. Only the last run on an old version that no vintage has can free more, and then only blocks that were kept, and that aren't dated as part of a vintage's or another open run's version.
-- *A run's view never changes under it (rule 1).* It begins on the latest version or on the vintage that it named, and no call changes that snapshot. No call on one run changes anything of another's, and `abandon_stopped` changes only runs that the volume is watching for a stop. Only a commit changes the committed tree. Reading a file gives the snapshot's bytes and size, with the run's own changes laid over them.
-- *A run commits changes only if what it read is still there (rules 2 and 3).* Each name that it looked up, folder that it listed, and size and byte that it read is the same in the latest version as in its snapshot. That covers bytes past a file's end. It leaves out files and folders that have since been removed. The calls note what they read, and no call makes a run forget it.
+- *No block is lost or counted twice (rule 5).* After every call, the free blocks, those in files, those kept for old versions and those that open runs hold add up to the volume's size. Each file and each run is counted for the blocks that it really has. Once every run has ended and every vintage is released, each block is free or in a file. A file that's removed or renamed over is marked for the commit to take away. That no other file is left without a name is only tested.
+- *An abandoned or refused run leaves no trace (rules 1 and 5).* The committed tree is identical afterward, and the run returns exactly the blocks it took. If it was the last run on an old version that no vintage has, it can also free old blocks, but none that's being kept for another run or a vintage.
+- *A run's view never changes under it (rule 1).* It begins on the latest version or on the vintage that it named, and no call changes that version. Reading a file gives that version's bytes and size, with the run's own changes laid over them. No call on one run changes another, and `abandon_stopped` never touches a run that the volume isn't watching for a stop. Only a commit changes the committed tree.
+- *A run commits changes only if what it read is still there (rules 2 and 3).* Each name that it looked up, folder that it listed, and size and byte that it read is the same in the latest version as in the one that it saw. So is the lack of a byte past a file's end. The calls note what they read, and no call makes a run forget it. That it's refused if the file or the folder has since been removed is only tested.
 - *A refusal has a cause (rule 2).* The volume has a record of a change to something that the run read, of the kind that the conflict names. For bytes, the first of those named is one that it read. For a vintage, a name that it asked for is in use.
-- *A commit publishes all of its files (rules 1 and 4).* Each gets just the run's bytes and size over the latest version's, so other runs' bytes in the same block survive. Every other file is identical.
-- *A vintage never changes (rule 8).* Until it's released, every call leaves its tree identical. A run that starts at it gets that tree, and the claims above on reads and conflicts cover such a run too.
-- *A commit keeps all of its vintages or none (rule 9).* If it succeeds, each name that the run has asked for was unused, and is now that of the version returned. If it fails, the vintages are identical, and no other call makes one.
-- *Releasing frees what's listed (rule 10).* Each vintage is listed once, with its version, and releasing it frees exactly the blocks listed. None of those is in a file or in a run's changes, or is dated as part of an open run's or another vintage's version. Starting at an unknown name with `begin_at`, or releasing one, fails and changes nothing.
-- *Two files that are compared differ first where it says,* or not at all. Choosing which files to compare is only tested.
-- *The same goes for a file that a run asks about (rules 2 and 11),* with its own changes laid over it. Each byte up to and including that offset, or every byte if there is none, is the run's own or is noted as read, so the claims on conflicts cover it. Where the vintage's file is taken to be the very one in the run's snapshot, the proof assumes that it is. Telling that from their dates is only tested.
+- *A commit publishes the contents of all of its files (rules 1 and 4).* Each gets just the run's bytes and size over the latest version's, so other runs' bytes in the same block survive. Every other file is identical. That it also publishes the names that the run made, moved or removed is only tested, even for a new file.
+- *A vintage never changes (rule 8).* Until it's released, every call leaves its tree identical. The claims above on reads and conflicts also cover a run that starts at it.
+- *A commit keeps all of its vintages or none (rule 9).* If it succeeds, each name that the run has asked for was unused, and is now that of the version returned. If it fails, the vintages are identical. No other call makes one.
+- *Releasing frees what's listed (rule 10).* Each vintage is listed once, with its version, and releasing it frees exactly the number of blocks listed. None of those is in a file or in a run's changes, or is being kept for a run or another vintage. Starting at an unknown name with `begin_at`, or releasing one, fails and changes nothing.
+- *When the bytes of two files are compared, the first difference is found (part of rule 11).* That holds for `compare`, and for `revised_since` with the run's own changes. Which files are compared, and which are skipped as untouched, is only tested. So it isn't proved that every revision is listed.
+- *Asking about a file counts as reading it (rule 2).* If the vintage has the file too, the run depends on each byte up to and including the first difference, or on every byte if there is none. Bytes that it wrote itself are left out, as for any read.
 - *Asking what was revised takes no blocks, and alters no committed file or vintage (rule 12).* That it leaves the run's own changes as they were is only tested.
 
 **Checked at run time**
@@ -141,10 +144,11 @@ The rules are numbered in NOTES.md. The claims are on `Volume` in txfs.stet and 
 - That each public call passes the right file, offset and bytes to the proved code beneath it, and returns its answer. That it fails only when it should, and then changes nothing.
 - That a run keeps its changes, and the vintages that it asked for, from one call to the next. What one write or cut does to a file's bytes and size is proved, and the claims on reads and commits are about the changes that the run has by then.
 - That no change is recorded which wasn't made, so runs that read nothing of each other's all commit. The path in a conflict, and where its range ends.
-- That each block is dated with the right version, and so that an old one is kept for just as long as a run or a vintage can see it. A slip there would make the count of free blocks wrong for a while, but couldn't change what a run reads. The blocks listed for a vintage are compared with those that only it has in tests/plain/, where they're numbered.
+- That each block and file is dated with the version that last changed it. Those dates decide how long an old block is kept for a run or a vintage, and which files count as untouched. A wrong one couldn't change the bytes that a run reads. But it could make the count of free blocks wrong for a while, or make `compare` and `revised_since` miss a revision. The blocks listed for a vintage are compared with those that only it has in tests/plain/, where they're numbered.
 - Which paths `compare` lists, the order of those and of `vintages()`, which taken name a conflict gives, and that other conflicts come first. That comparing skips gaps and untouched files (test/compare_time.stet).
 - Which paths `revised_since` lists and their order, that it reads every folder and file that it should and no others, and that it fails only when it should (tests/revisions.tests, and the model). That it skips the rest of the volume, gaps and untouched files (test/revisions_time.stet).
 - That every answer, conflict and count of blocks is the same as in the plain, untuned version in tests/plain/, for both kinds of run.
+- That `transact` and its other forms start at the right version, commit work that returns, and abandon work that fails (tests/sharing.tests, tests/rerunning.tests).
 - That the run of stopped work is abandoned and returns just its blocks, and that no other run is taken for one (tests/stopping.tests).
 - That tasks and cores can share a volume, and that a dropped `LocalRun` doesn't compile (test/dropped_run.sh).
 - Rule 6: that the median commit time doesn't grow with other files, commits, vintages or open runs, with names that have one hash, or with changes that were over before the run began (test/validation_time.stet).
