@@ -35,3 +35,37 @@ README.md or NOTES.md names each of these, so I don't count them as bugs. I saw 
 - A built program on four cores, with 640 jobs of both kinds of run. Of those, 400 were stopped by a panic, a CPU limit, a memory limit or a stack overflow. Just the others' files, blocks and vintages were left. A counter that the cores raised 200,000 times lost nothing.
 - Times for 200,000 vintages of a growing log, 2 million cells written backward, 200,000 overlapping cuts, blocks of 16 MB, renames over 300,000 files, and 3 million calls of `transact`. None took over 3 s.
 - Three slips in a scratch copy, all of which `stet prove` passed: `transact` commits work that failed, `transact_at` starts at the latest version, and a rewritten file gets the wrong date. The last made `compare` and `revised_since` miss a revision. README.md now says that these are only tested.
+
+## 2027-01-07, second review, at ac99416
+
+I found one small bug, which the compiler reports. I saw no wrong answer, wrong conflict, lost block or panic. The code hasn't changed since the review above, so its bug and its four questions are still open.
+
+### Bug: a program can't put `catch e` on `transact`
+
+In a program that has added the package as README.md says:
+
+```stet
+_ = txfs.transact(Bank, run => Bank.write_file(run, "/a", "x")) catch e {
+  Console.print("{e}")
+  return
+}
+```
+
+- **Right:** it compiles, and prints any failure. That's the usual way to log one, and `catch e` compiles on `transact_at`, `transact_local` and `transact_local_at` with the same work. README.md gives no such limit.
+- **Seen:** `stet check` fails with `type-shape`: "the `catch` couldn't tell which one failed". So does `catch txfs.RunEnded(_)`. `catch _`, `catch txfs.Conflict(c)` and `catch txfs.Error(e)` all compile, so a caller can work around it, and no data is at risk.
+
+### For the owner to decide
+
+1. **A small append takes time in proportion to the block size.** Append 100 bytes to one file and commit, 500,000 times, with no other run or vintage. That takes 0.6 s with blocks of 4 KB, 5 s with 1 MB, and 171 s with 16 MB, which NOTES.md allows. I don't count it as a bug, since a shadow block may fairly cost its size. Should it be quicker, or should README.md warn of it?
+
+### What I tried
+
+I called the package from built programs that import it, and looked at long runs, exact refusals and long lives.
+
+- 1,400 random trials, with 46 million calls, against a new model that numbers its blocks. It expected each answer, the free count after every call, each vintage's blocks, and a refusal just when NOTES.md calls for one, with a right path and range. There were 170,000 commits and 19,000 refusals, from both kinds of run, on roomy and full volumes. Runs made 9,000 calls or more, and folders had up to 6,000 names.
+- README.md's later samples, which test/readme.sh doesn't run, and five kinds of `catch` on each form of `transact`.
+- Two cores rewrote or replaced a folder of 24 files, while all four read it and kept, reran and released vintages, 50,000 times each. No run saw part of a commit.
+- 100,000 panics while three other cores called `abandon_stopped`, 10,000 panics among 20,000 open runs, canceled work, and a stack overflow or a memory limit that was reached in a call to the volume. No run was left open.
+- Memory stayed flat over 3 million commits that made and removed folders and vintages, and over 300 stopped runs that each held 10 MB. Ten million revised cells of a 16 MB file took 100 MiB while a vintage was kept.
+- A million folders, a tree 300,000 deep with a conflict at the bottom, names of 100 KB, and 100,000 calls of `transact` open at once. No step took over 4 s.
+- The slow `list` above also happens after a run removes committed names. With 1 left of 100,000, each listing took 3 ms.
