@@ -18,6 +18,7 @@ pub table Reason | message: Str {
   empty_name     | "a vintage's name can't be empty"
   name_in_use    | "a vintage already has that name"
   no_vintage     | "there's no such vintage"
+  read_too_large | "a read can't return more than 2^30 bytes, except into a buffer"
 }
 
 Error is Shown {

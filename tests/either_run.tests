@@ -83,6 +83,23 @@ pub fn EitherRun.read_at(edit self, path: Str, offset: Size, count: Size) -> Tex
 
 pub fn EitherRun.read_file(edit self, path: Str) -> Text { @read_at(path, 0, Size.largest()) }
 
+pub type Reading = bytes(List<u8>) | refused(Error)
+
+// Reads a range, which is an offset and a count, or else the whole file.
+pub fn EitherRun.try_read(edit self, path: Str, range: (Size, Size)? = none) -> Reading {
+  bytes = match edit self {
+    :shared(run) if range is some((offset, count)) => Bank.read_at(run, path, offset, count)
+    :local(run) if range is some((offset, count)) => run.read_at(path, offset, count)
+    :shared(run) => Bank.read_file(run, path)
+    :local(run) => run.read_file(path)
+  } catch failure {
+    Error(error) = failure else panic("{failure}")
+    return :refused(error)
+  }
+
+  :bytes(bytes)
+}
+
 pub type Revised = found(List<(Text, Revision)>) | refused(Error)
 
 pub fn EitherRun.revised_since(edit self, vintage: Str, path: Str) -> Revised {
