@@ -125,10 +125,14 @@ pub fn LocalRun.rename(edit self, volume: port Volume, old_path: Str, new_path: 
 pub fn LocalRun.size(edit self, path: Str) -> Size fails Error { @view.size(path) }
 
 pub fn LocalRun.read_file(edit self, path: Str) -> List<u8> fails Error {
+  claim if succeeds { result.size <= 1 << 30 }
+
   @view.read_at(path, 0, Size.largest())
 }
 
 pub fn LocalRun.read_at(edit self, path: Str, offset: Size, count: Size) -> List<u8> fails Error {
+  claim if succeeds { result.size <= 1 << 30 }
+
   @view.read_at(path, offset, count)
 }
 

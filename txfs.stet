@@ -308,6 +308,7 @@ pub fn Volume.size(edit self, run: Run, path: Str) -> Size fails Error | RunEnde
 
 pub fn Volume.read_file(edit self, run: Run, path: Str) -> List<u8> fails Error | RunEnded {
   claim @has_left_others(old self, run)
+  claim if succeeds { result.size <= 1 << 30 }
 
   @read_at(run, path, 0, Size.largest())
 }
@@ -316,6 +317,7 @@ pub fn Volume.read_file(edit self, run: Run, path: Str) -> List<u8> fails Error 
 pub fn Volume.read_at(edit self, run: Run, path: Str, offset: Size, count: Size) -> List<u8>
     fails Error | RunEnded {
   claim @has_left_others(old self, run)
+  claim if succeeds { result.size <= 1 << 30 }
 
   view_of(edit @views, run).read_at(path, offset, count)
 }

@@ -28,7 +28,17 @@ spec fn View.has_settled_size(self, at: Int) -> Bool {
 
 pub fn View.read_at(edit self, path: Str, offset: Size, count: Size) -> List<u8> {
   claim if succeeds {
-    last View.find_draft returned at and @has_answered(at, offset, count, result)
+    result.size <= 1 << 30
+      and last View.find_draft returned at
+      and @has_answered(at, offset, count, result)
+  }
+
+  // Once the file is found, only too long an answer is refused. That reads the size, and no bytes.
+  claim if fails and last View.find_draft returned at {
+    fails Error { reason: :read_too_large, .. }
+      and @has_settled_size(at)
+      and min(@files.value_at(at).size_over(@snapshot, @files.key_at(at)) - offset, count) > 1 << 30
+      and identical(@reads, old @reads)
   }
 
   at = @open_file(path)
