@@ -16,6 +16,7 @@
 10. Releasing a vintage frees exactly the number of blocks listed for it, and none that a file, a run or another vintage needs.
 11. A run that asks what was revised since a vintage gets just what comparing would list at and beneath that path, if the tree that it sees were a version.
 12. Asking what was revised takes no blocks, and alters no file or vintage.
+13. No read returns more than 2^30 bytes, except into the caller's buffer.
 
 ## Other rules
 - Bytes and listings conflict if they were changed at all, even back to what they were. A name conflicts only if it now means a different file or folder, and a size only if it's now different.

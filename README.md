@@ -110,7 +110,7 @@ Asking counts as reading. If another run's commit changes the answer, this one c
 - If a panic or a limit stops the work of `transact` or `transact_local`, its run is abandoned when either is next called. Their `_at` forms are the same. A run that you began yourself stays open, and nothing can end such a `LocalRun`. So use those two wherever the program carries on after a panic, as a server does.
 - A `LocalRun` has the calls above as its own methods, as in `run.list(path)`, and starts with `LocalRun.begin(Bank)`. `commit`, `abandon`, `keep`, `revised_since`, `write_file`, `write_at`, `append`, `resize`, `remove` and `rename` take the port first. Both kinds of run can be open on one volume.
 - A run belongs to the volume that it began on. Another volume fails with `RunEnded` and changes nothing, and its `abandon` does nothing. A `LocalRun` finds that out when it takes or returns blocks or asks for or about a vintage, and panics if it's committed or abandoned there. Runs are told apart by a random 63-bit number. A copy of a `Volume` has its own copy of each run that was open, to commit or abandon there.
-- A gap in a file takes no blocks, but `read_file` returns all of its zeros. If a volume is larger than memory, use `read_at` or `read_into` for a file that could be too, since running out of memory under the volume's lock ends the program.
+- `read_file` and `read_at` return at most 2^30 bytes (1 GiB). One that would return more, counting the zeros of a gap, fails with `:read_too_large`. The number that you ask for doesn't matter. That failure reads the file's size, and none of its bytes. Read a larger file in ranges, or with `read_into`, which has no limit.
 
 ## How sure it is
 
@@ -123,6 +123,7 @@ The rules are numbered in NOTES.md. The claims are on `Volume` in txfs.stet and 
 - *No block is lost or counted twice (rule 5).* After every call, the free blocks, those in files, those kept for old versions and those that open runs hold add up to the volume's size. Each file and each run is counted for the blocks that it really has. Once every run has ended and every vintage is released, each block is free or in a file. A file that's removed or renamed over is marked for the commit to take away. That no other file is left without a name is only tested.
 - *An abandoned or refused run leaves no trace (rules 1 and 5).* The committed tree is identical afterward, and the run returns exactly the blocks it took. If it was the last run on an old version that no vintage has, it can also free old blocks, but none that's being kept for another run or a vintage.
 - *A run's view never changes under it (rule 1).* It begins on the latest version or on the vintage that it named, and no call changes that version. Reading a file gives that version's bytes and size, with the run's own changes laid over them. No call on one run changes another, and `abandon_stopped` never touches a run that the volume isn't watching for a stop. Only a commit changes the committed tree.
+- *No read returns more than 2^30 bytes, except into the caller's buffer (rule 13).* Once its file is found, a read is refused only if it would return more. The run has then read no more bytes, and depends on the size unless it set that itself.
 - *A run commits changes only if what it read is still there (rules 2 and 3).* Each name that it looked up, folder that it listed, and size and byte that it read is the same in the latest version as in the one that it saw. So is the lack of a byte past a file's end. The calls note what they read, and no call makes a run forget it. That it's refused if the file or the folder has since been removed is only tested.
 - *A refusal has a cause (rule 2).* The volume has a record of a change to something that the run read, of the kind that the conflict names. For bytes, the first of those named is one that it read. For a vintage, a name that it asked for is in use.
 - *A commit publishes the contents of all of its files (rules 1 and 4).* Each gets just the run's bytes and size over the latest version's, so other runs' bytes in the same block survive. Every other file is identical. That it also publishes the names that the run made, moved or removed is only tested, even for a new file.

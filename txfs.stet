@@ -306,6 +306,7 @@ pub fn Volume.size(edit self, run: Run, path: Str) -> Size fails Error | RunEnde
   view_of(edit @views, run).size(path)
 }
 
+// Like `read_at`, for the whole file.
 pub fn Volume.read_file(edit self, run: Run, path: Str) -> List<u8> fails Error | RunEnded {
   claim @has_left_others(old self, run)
   claim if succeeds { result.size <= 1 << 30 }
@@ -313,7 +314,8 @@ pub fn Volume.read_file(edit self, run: Run, path: Str) -> List<u8> fails Error 
   @read_at(run, path, 0, Size.largest())
 }
 
-// Returns `count` bytes, or fewer if the file ends first.
+// Returns `count` bytes, or fewer if the file ends first. If that would be over 2^30, it fails with
+// `:read_too_large`, which reads the file's size and none of its bytes.
 pub fn Volume.read_at(edit self, run: Run, path: Str, offset: Size, count: Size) -> List<u8>
     fails Error | RunEnded {
   claim @has_left_others(old self, run)
@@ -323,6 +325,7 @@ pub fn Volume.read_at(edit self, run: Run, path: Str, offset: Size, count: Size)
 }
 
 // Like `read_at`, but fills the start of the caller's buffer, and returns how many bytes it read.
+// It has no limit.
 pub fn Volume.read_into(edit self, run: Run, path: Str, offset: Size, edit buffer: [u8]) -> Size
     fails Error | RunEnded {
   claim @has_left_others(old self, run)

@@ -8,6 +8,9 @@ part of view
 // The cache of paths starts again at this size, which still fits in the processor's own.
 const most_cached_paths = 4096
 
+// A gap can be far larger than memory, and running out under the volume's lock ends the program.
+const largest_read = 1 << 30
+
 pub fn View.size(edit self, path: Str) -> Size {
   claim if succeeds {
     last View.find_draft returned at
@@ -42,6 +45,11 @@ pub fn View.read_at(edit self, path: Str, offset: Size, count: Size) -> List<u8>
   }
 
   at = @open_file(path)
+  if count > largest_read and @files.value_at(at).size(@snapshot) - offset > largest_read {
+    _ = @files.value_at(at).read_size(@snapshot)
+    fail Error { path, reason: :read_too_large }
+  }
+
   size = @note_read(at, offset, count)
   draft = @files.value_at(at)
   var bytes = List<u8>()
@@ -282,8 +290,8 @@ fn View.remove_file(edit self, file: Id, charge: fn(Int) -> Bool fails RunEnded)
   @shadow_blocks -= blocks
 }
 
-// A sparse file could be larger than its volume, but one write at a wild offset would then make
-// every run that reads the whole file run out of memory.
+// A sparse file could be larger than its volume, but one write at a wild offset would then stop
+// every run from reading the whole file.
 fn View.make_room(
   self,
   path: Str,

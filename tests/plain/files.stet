@@ -12,6 +12,11 @@ pub fn View.size(edit self, tree: Tree, path: Str) -> Size { @open_file(tree, pa
 
 pub fn View.read_at(edit self, tree: Tree, path: Str, offset: Size, count: Size) -> List<u8> {
   edit draft = @open_file(tree, path)
+  if min(draft.size() - offset, count) > 1 << 30 {
+    _ = draft.read_size()
+    fail Error { path, reason: :read_too_large }
+  }
+
   var bytes = List.filled(draft.note_read(offset, count), u8(0))
   draft.copy_out(tree, offset, edit bytes)
   bytes
@@ -92,8 +97,8 @@ pub fn View.resize(edit self, edit tree: Tree, path: Str, size: Size) {
   draft.resize(edit tree, size)
 }
 
-// A sparse file could be larger than its volume, but one write at a wild offset would then make
-// every run that reads the whole file run out of memory.
+// A sparse file could be larger than its volume, but one write at a wild offset would then stop
+// every run from reading the whole file.
 fn check_room(tree: Tree, path: Str, file_size: Int, more_blocks: Int) {
   if file_size > tree.pool.capacity * tree.pool.block_size {
     fail Error { path, reason: :too_large }
