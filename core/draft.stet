@@ -357,6 +357,13 @@ pub fn Draft.publish(
   claim tree.blocks() + retired.blocks()
     == (old tree).blocks() + (old retired).blocks() + @shadow_count()
 
+  // The file gains a block only where the run wrote, so a gap stays a gap however it's resized.
+  claim every offset: Size {
+    if tree.has_block(file, offset) and not (old tree).has_block(file, offset) {
+      @has_written_in_block(tree.layout, offset)
+    }
+  }
+
   if @is_removed {
     _ = tree.set_file(file, none, edit retired)
     changes.forget(file)

@@ -30,6 +30,12 @@ pub spec fn Spans.covers(self, at: Int) -> Bool {
   any page in @pages { page_covers(page, at) }
 }
 
+pub spec fn Spans.covers_any(self, start: Int, end: Int) -> Bool {
+  opaque
+
+  any at in start..end { @covers(at) }
+}
+
 spec fn page_covers(page: [Span], at: Int) -> Bool {
   any span in page { span.start <= at < span.end }
 }

@@ -77,6 +77,11 @@ pub spec fn Tree.byte(self, file: Id, offset: Int) -> u8? {
   if offset < found.size { found.byte(@layout, offset) } else { none }
 }
 
+// Whether a file has a block for the byte at this offset.
+pub spec fn Tree.has_block(self, file: Id, offset: Int) -> Bool {
+  @file(file) is some(found) and found.has_block(@layout, offset)
+}
+
 pub spec fn Tree.has_same_files(self, other: Tree, but: Id) -> Bool {
   every id: Id { id == but or identical(@file(id), other.file(id)) }
 }

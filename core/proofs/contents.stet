@@ -35,6 +35,12 @@ pub spec fn Contents.has_block(self, layout: Layout, offset: Int) -> Bool {
   has_block_in(@pages, layout, offset)
 }
 
+// Whether `written` has any byte of the block that this offset is in.
+pub spec fn Layout.is_block_written(self, written: Spans, offset: Int) -> Bool {
+  start = offset / @block_size * @block_size
+  written.covers_any(start, start + @block_size)
+}
+
 // The number of positions between two offsets that have no block.
 pub spec fn Contents.missing(self, layout: Layout, start: Int, end: Int) -> Int {
   if 0 <= start < end {

@@ -109,6 +109,14 @@ pub spec fn Draft.is_published(self, was: Tree, now: Tree, file: Id) -> Bool {
     and every offset in 0..size { now.byte(file, offset) == @byte_over(was, file, offset) }
 }
 
+// Whether the run has written in the block that this offset is in. Once it has cut the file to
+// nothing, it keeps no list of what it wrote, but only a write can give it a block.
+pub spec fn Draft.has_written_in_block(self, layout: Layout, offset: Int) -> Bool {
+  edits = @edits else return false
+  if edits.cut == 0 { return edits.shadows.has_block(layout, offset) }
+  layout.is_block_written(edits.written, offset)
+}
+
 // Whether a run could still be open on this earlier version, while `tree` is being committed.
 pub spec fn is_open_on(earlier: Tree, tree: Tree, oldest_snapshot: Version?) -> Bool {
   oldest_snapshot is some(oldest)
