@@ -17,6 +17,8 @@
 11. A run that asks what was revised since a vintage gets just what comparing would list at and beneath that path, if the tree that it sees were a version.
 12. Asking what was revised takes no blocks, and alters no file or vintage.
 13. No read returns more than 2^30 bytes, except into the caller's buffer.
+14. Committing a resize never adds a block to a file.
+15. No commit fails for lack of space.
 
 ## Other rules
 - Bytes and listings conflict if they were changed at all, even back to what they were. A name conflicts only if it now means a different file or folder, and a size only if it's now different.
@@ -30,7 +32,8 @@
 - The last run to leave an old version that no vintage has frees the blocks that were kept for it, as well as its own.
 - Names are compared byte for byte. Extra slashes are ignored, and a path with `.` or `..` is refused before any of its names is read.
 - A gap in a file takes no blocks, but no file can be larger than its volume. Names and sizes take no blocks.
-- `resize` to the middle of a block can need one free block, even to shrink a file.
+- `resize` to the middle of a block can need one free block, even to shrink a file. The commit frees it if the run wrote nothing in it, and the latest version has a gap there or ends before it.
+- A block that a run wrote in, and then cut all of those bytes from, counts as one that it wrote nothing in. But it stays in a file that the run made, rewrote or cut to nothing.
 - `rename` replaces only a file with a file. `write_at`, `append` and `resize` don't make a missing file, and no call makes missing folders.
 - A volume has up to 2^32 blocks of up to 16 MB, which is the most that an offset can address.
 - A run that the caller began itself stays open when its request is stopped, since it may have been handed on.

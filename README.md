@@ -110,6 +110,7 @@ Asking counts as reading. If another run's commit changes the answer, this one c
 - If a panic or a limit stops the work of `transact` or `transact_local`, its run is abandoned when either is next called. Their `_at` forms are the same. A run that you began yourself stays open, and nothing can end such a `LocalRun`. So use those two wherever the program carries on after a panic, as a server does.
 - A `LocalRun` has the calls above as its own methods, as in `run.list(path)`, and starts with `LocalRun.begin(Bank)`. `commit`, `abandon`, `keep`, `revised_since`, `write_file`, `write_at`, `append`, `resize`, `remove` and `rename` take the port first. Both kinds of run can be open on one volume.
 - A run belongs to the volume that it began on. Another volume fails with `RunEnded` and changes nothing, and its `abandon` does nothing. A `LocalRun` finds that out when it takes or returns blocks or asks for or about a vintage, and panics if it's committed or abandoned there. Runs are told apart by a random 63-bit number. A copy of a `Volume` has its own copy of each run that was open, to commit or abandon there.
+- A gap in a file takes no blocks. `resize` to the middle of a block can take one while its run is open, which the commit frees if it would only fill a gap.
 - `read_file` and `read_at` return at most 2^30 bytes (1 GiB). One that would return more, counting the zeros of a gap, fails with `:read_too_large`. The number that you ask for doesn't matter. That failure reads the file's size, and none of its bytes. Read a larger file in ranges, or with `read_into`, which has no limit.
 
 ## How sure it is
@@ -127,6 +128,7 @@ The rules are numbered in NOTES.md. The claims are on `Volume` in txfs.stet and 
 - *A run commits changes only if what it read is still there (rules 2 and 3).* Each name that it looked up, folder that it listed, and size and byte that it read is the same in the latest version as in the one that it saw. So is the lack of a byte past a file's end. The calls note what they read, and no call makes a run forget it. That it's refused if the file or the folder has since been removed is only tested.
 - *A refusal has a cause (rule 2).* The volume has a record of a change to something that the run read, of the kind that the conflict names. For bytes, the first of those named is one that it read. For a vintage, a name that it asked for is in use.
 - *A commit publishes the contents of all of its files (rules 1 and 4).* Each gets just the run's bytes and size over the latest version's, so other runs' bytes in the same block survive. Every other file is identical. That it also publishes the names that the run made, moved or removed is only tested, even for a new file.
+- *A commit adds a block to a file only where the run wrote, so a resize adds none (rule 14).* For a file that the run made, rewrote or cut to nothing, that's only tested.
 - *A vintage never changes (rule 8).* Until it's released, every call leaves its tree identical. The claims above on reads and conflicts also cover a run that starts at it.
 - *A commit keeps all of its vintages or none (rule 9).* If it succeeds, each name that the run has asked for was unused, and is now that of the version returned. If it fails, the vintages are identical. No other call makes one.
 - *Releasing frees what's listed (rule 10).* Each vintage is listed once, with its version, and releasing it frees exactly the number of blocks listed. None of those is in a file or in a run's changes, or is being kept for a run or another vintage. Starting at an unknown name with `begin_at`, or releasing one, fails and changes nothing.

@@ -357,7 +357,7 @@ pub fn Volume.append(edit self, run: Run, path: Str, bytes: [u8]) fails Error | 
 }
 
 // Cuts a file short, or extends it with zeros. If the new end is inside a block, that can take one
-// shadow block.
+// shadow block, which the commit frees if it would only fill a gap.
 pub fn Volume.resize(edit self, run: Run, path: Str, size: Size) fails Error | RunEnded {
   claim @has_left_others(old self, run)
 

@@ -320,6 +320,7 @@ pub fn Contents.take_block(edit self, layout: Layout, offset: Size) {
 }
 
 pub fn Contents.resize(edit self, layout: Layout, size: Size) {
+  proved require @is_clean(layout)
   claim @block_count == old @block_count - (old self).past(layout, size) and @size == size
   claim every offset: Size {
     (old self).has_block(layout, offset) or not @has_block(layout, offset)
@@ -342,7 +343,7 @@ pub fn Contents.resize(edit self, layout: Layout, size: Size) {
     } else {
       var page = take_page(edit @pages, last)
       page.cut(layout, size)
-      if held(page.stamps) > 0 or not page.bytes.is_empty() { put_page(edit @pages, last, page) }
+      if held(page.stamps) > 0 { put_page(edit @pages, last, page) }
     }
 
     proof is_one_page(layout, last)
@@ -416,7 +417,8 @@ fn retire_blocks(stamps: [Version], rewritten_in: Version, edit retired: Retired
 }
 
 // Lays the `written` bytes of `shadows` over the file, which already reaches that far. Each shadow
-// block takes the place of the file's, and any that was there is retired.
+// block takes the place of the file's, and any that was there is retired. But one with no written
+// byte doesn't fill a gap, and is retired itself.
 pub fn Contents.patch(
   edit self,
   layout: Layout,
@@ -426,7 +428,14 @@ pub fn Contents.patch(
   edit retired: Retired,
 ) {
   spec blocks = old @block_count + (old retired).blocks() + old shadows.block_count
+  proved require @is_clean(layout)
   claim @block_count + retired.blocks() == blocks and @size == old @size
+  claim every offset: Size {
+    @has_block(layout, offset)
+      == ((old self).has_block(layout, offset)
+        or (shadows.has_block(layout, offset) and layout.is_block_written(written, offset)))
+  }
+
   claim if shadows.holds_only(layout, written) {
     every offset: Size {
       @byte(layout, offset)
@@ -454,18 +463,52 @@ pub fn Contents.patch(
       }
     }
 
+    invariant every offset: Size {
+      has_block_in(@pages, layout, offset)
+        == ((old self).has_block(layout, offset)
+          or (rest.at(offset / layout.page_size) is none
+            and (old shadows).has_block(layout, offset)
+            and layout.is_block_written(written, offset)))
+    }
+
     invariant every key: Int {
       rest.at(key) is none or identical(rest.at(key), (old shadows).pages.at(key))
     }
 
-    shadow = take_page(edit rest, index)
-    var page = take_page(edit @pages, index)
-    stamps = page.restamped(shadow, version, @rewritten_in, edit retired)
-    @block_count += held(stamps) - held(page.stamps)
-    page.lay_over(layout, shadow, written, index * layout.page_size)
-    page.stamps = stamps
-    put_page(edit @pages, index, page)
+    @patch_page(layout, index, take_page(edit rest, index), written, version, edit retired)
   }
+}
+
+fn Contents.patch_page(
+  edit self,
+  layout: Layout,
+  index: Int,
+  take shadow: Page,
+  written: Spans,
+  version: Version,
+  edit retired: Retired,
+) {
+  proved require index >= 0
+  claim @block_count + retired.blocks()
+    == old @block_count + (old retired).blocks() + blocks_in(shadow)
+  claim every other: Int {
+    other == index or identical(@pages.at(other), (old @pages).at(other))
+  }
+
+  claim every offset: Size {
+    if offset / layout.page_size == index {
+      is_patched_at(old self, self, layout, shadow, written, offset)
+    }
+  }
+
+  proof blocks_start_in_page(layout, written, index)
+  var page = take_page(edit @pages, index)
+  base = index * layout.page_size
+  stamps = page.restamped(layout, shadow, written, base, version, @rewritten_in, edit retired)
+  @block_count += held(stamps) - held(page.stamps)
+  page.lay_over(layout, shadow, written, base)
+  page.stamps = stamps
+  if held(stamps) > 0 { put_page(edit @pages, index, page) }
 }
 
 // Pages
@@ -532,10 +575,14 @@ fn Page.take_blocks(edit self, first: Int, last: Int) -> Int {
   count
 }
 
-// Returns the stamps that the page has once the shadow's blocks have taken the place of its own.
+// Returns the stamps that the page has once the shadow's blocks have taken the place of its own,
+// where the page is at the offset `base`.
 fn Page.restamped(
   self,
+  layout: Layout,
   shadow: Page,
+  written: Spans,
+  base: Int,
   version: Version,
   rewritten_in: Version,
   edit retired: Retired,
@@ -543,13 +590,33 @@ fn Page.restamped(
   require version != absent
   spec blocks = held(@stamps) + held(shadow.stamps) + (old retired).blocks()
   claim held(result) + retired.blocks() == blocks
+  claim every at, stamp in result {
+    (stamp != absent)
+      == (@stamps[at] != absent
+        or (shadow.stamps[at] != absent and layout.is_written_in_page(written, base, at)))
+  }
 
   var stamps = @stamps
   for at, stamp in shadow.stamps {
     invariant held(stamps) + held(shadow.stamps[at..]) + retired.blocks() == blocks
+    invariant every n, now in stamps {
+      (now != absent)
+        == (@stamps[n] != absent
+          or (n < at
+            and shadow.stamps[n] != absent
+            and layout.is_written_in_page(written, base, n)))
+    }
 
     if stamp == absent { continue }
-    if stamps[at] != absent { retired.add(max(stamps[at], rewritten_in), 1) }
+    start = base + at * layout.block_size
+    if stamps[at] != absent {
+      retired.add(max(stamps[at], rewritten_in), 1)
+    } else if written.first_in(start, start + layout.block_size) is none {
+      // No snapshot can see a block of this version, so it's freed at once.
+      retired.add(version, 1)
+      continue
+    }
+
     stamps[at] = version
   }
 

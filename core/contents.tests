@@ -91,3 +91,21 @@ test "the first difference is the one between two lists of bytes" (seed: u32) {
     }
   }
 }
+
+// Such a page would hold memory that no block is counted for.
+test "a block that was written in and cut back leaves no page without blocks" {
+  layout = Layout.new(4)
+  var contents = Contents.new(), shadows = Contents.new(), written = Spans.new()
+  var retired = Retired.new()
+  shadows.write(layout, 3, "x")
+  shadows.resize(layout, 2)
+  if each(true, false) {
+    shadows.write(layout, 8, "y")
+    written.add(Span { start: 8, end: 9 })
+  }
+
+  contents.resize(layout, shadows.size)
+  contents.patch(layout, shadows, written, 1, edit retired)
+  contents.resize(layout, 6)
+  expect contents.block_count == 0 and contents.pages.keys_from(0).is_empty()
+}

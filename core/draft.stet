@@ -261,6 +261,10 @@ pub inline fn Draft.flush(edit self, layout: Layout) {
     every file: Id { @size_over(tree, file) == (old self).size_over(tree, file) }
   }
 
+  claim every offset: Size {
+    if @has_written_in_block(layout, offset) { (old self).has_written_in_block(layout, offset) }
+  }
+
   edit edits = @edits else return
   edits.tail_room = 0
   if edits.tail.is_empty() { return }
@@ -276,7 +280,7 @@ fn Edits.write_tail(edit self, layout: Layout) {
 }
 
 // A cut inside a block needs a shadow of it, in which the commit zeroes what was cut off. The run
-// can't tell whether there will be anything there by then.
+// can't tell whether there will be anything there by then. If there isn't, the commit frees it.
 fn Draft.needs_shadow_to_cut(self, layout: Layout, size: Size) -> Bool {
   claim result == @is_cut_bare(layout, size)
 

@@ -173,6 +173,12 @@ pub fn Tree.patch_file(
       }
   }
 
+  claim every offset: Size {
+    if @has_block(file, offset) and not (old self).has_block(file, offset) {
+      @layout.is_block_written(written, offset)
+    }
+  }
+
   claim @blocks() + retired.blocks()
     == (old self).blocks() + (old retired).blocks() + shadows.block_count
 

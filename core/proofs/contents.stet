@@ -11,9 +11,11 @@ pub spec fn Contents.byte(self, layout: Layout, offset: Int) -> u8 {
   byte_in(@pages, layout, offset)
 }
 
-// Whether nothing is stored past the end, where it would show if the file grew.
+// Whether nothing is stored past the end, where it would show if the file grew, or in a gap.
 pub spec fn Contents.is_clean(self, layout: Layout) -> Bool {
-  every offset: Size { offset < @size or @byte(layout, offset) == 0 }
+  every offset: Size {
+    (offset < @size and @has_block(layout, offset)) or @byte(layout, offset) == 0
+  }
 }
 
 // Whether it has a block for every byte in `written`, and stores no other byte.
@@ -37,8 +39,42 @@ pub spec fn Contents.has_block(self, layout: Layout, offset: Int) -> Bool {
 
 // Whether `written` has any byte of the block that this offset is in.
 pub spec fn Layout.is_block_written(self, written: Spans, offset: Int) -> Bool {
+  opaque
+
   start = offset / @block_size * @block_size
   written.covers_any(start, start + @block_size)
+}
+
+// The same, for the block at this position in the page that's at the offset `base`.
+spec fn Layout.is_written_in_page(self, written: Spans, base: Int, at: Int) -> Bool {
+  opaque
+
+  start = base + at * @block_size
+  written.covers_any(start, start + @block_size)
+}
+
+// Whether the block and the byte at this offset are what laying its shadow page over it should
+// give.
+spec fn is_patched_at(
+  was: Contents,
+  now: Contents,
+  layout: Layout,
+  shadow: Page,
+  written: Spans,
+  offset: Size,
+) -> Bool {
+  at = offset % layout.page_size
+  has_shadow = held_between(shadow, at / layout.block_size, at / layout.block_size + 1) == 1
+  (had_block, old_byte) = (was.has_block(layout, offset), was.byte(layout, offset))
+  now.has_block(layout, offset)
+      == (had_block or (has_shadow and layout.is_block_written(written, offset)))
+    and if written.covers(offset) {
+      not has_shadow or now.byte(layout, offset) == shadow.byte(at)
+    } else if shadow.byte(at) == 0 and (had_block or old_byte == 0) {
+      now.byte(layout, offset) == old_byte
+    } else {
+      true
+    }
 }
 
 // The number of positions between two offsets that have no block.
@@ -211,5 +247,24 @@ proof fn is_one_page(layout: Layout, index: Int) {
         and (offset / layout.page_size < index) == (offset < base)
         and (offset / layout.page_size != index or offset % layout.page_size == offset - base)
     }
+  }
+}
+
+proof fn blocks_start_in_page(layout: Layout, written: Spans, index: Int) {
+  require index >= 0
+  claim every offset: Size {
+    if offset / layout.page_size == index {
+      layout.is_block_written(written, offset) == layout.is_written_in_page(
+        written,
+        index * layout.page_size,
+        offset % layout.page_size / layout.block_size,
+      )
+    }
+  } by {
+    pages_are_whole_blocks(layout, index, offset % layout.page_size)
+  }
+
+  claim every offset: Size {
+    if written.covers(offset) { layout.is_block_written(written, offset) }
   }
 }

@@ -109,12 +109,15 @@ pub spec fn Draft.is_published(self, was: Tree, now: Tree, file: Id) -> Bool {
     and every offset in 0..size { now.byte(file, offset) == @byte_over(was, file, offset) }
 }
 
-// Whether the run has written in the block that this offset is in. Once it has cut the file to
-// nothing, it keeps no list of what it wrote, but only a write can give it a block.
+// Whether the run has written or appended in the block that this offset is in. Once it has cut the
+// file to nothing, it keeps no list of what it wrote, so every block counts.
 pub spec fn Draft.has_written_in_block(self, layout: Layout, offset: Int) -> Bool {
   edits = @edits else return false
-  if edits.cut == 0 { return edits.shadows.has_block(layout, offset) }
-  layout.is_block_written(edits.written, offset)
+  start = offset / layout.block_size * layout.block_size
+  size = edits.shadows.size
+  edits.cut == 0
+    or layout.is_block_written(edits.written, offset)
+    or max(start, size) < min(start + layout.block_size, size + edits.tail.size)
 }
 
 // Whether a run could still be open on this earlier version, while `tree` is being committed.

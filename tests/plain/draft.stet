@@ -131,7 +131,7 @@ pub fn Draft.write(edit self, edit tree: Tree, offset: Size, bytes: [u8]) {
 }
 
 // A cut inside a block needs a shadow of it, in which the commit zeroes what was cut off. The run
-// can't tell whether there will be anything there by then.
+// can't tell whether there will be anything there by then. If there isn't, the commit frees it.
 fn Draft.needs_shadow_to_cut(self, size: Size, block_size: Int) -> Bool {
   size % block_size != 0
     and not (@cut is some(cut) and cut <= size)
@@ -199,8 +199,12 @@ pub fn Draft.publish(take self, edit tree: Tree) {
   surviving = @surviving(size_before)
   size = @size_over(size_before)
   for index, shadow in @shadows {
-    @fill_gaps(edit tree, index, shadow, surviving)
-    tree.set_block(@file, index, shadow)
+    if @is_spare(tree, index, surviving) {
+      tree.pool.release(shadow)
+    } else {
+      @fill_gaps(edit tree, index, shadow, surviving)
+      tree.set_block(@file, index, shadow)
+    }
   }
 
   if surviving < size_before { tree.remove_blocks_past(@file, surviving) }
@@ -209,6 +213,15 @@ pub fn Draft.publish(take self, edit tree: Tree) {
   // A byte that comes or goes has changed too, even if it's only a zero in a gap.
   @written.add(Span { start: surviving, end: max(size_before, size) })
   tree.record_changes(@file, @written)
+}
+
+// Whether a shadow block would get no bytes from the run or from the latest version. A file that
+// was cut to nothing gets all of its shadow blocks, each of which was once written in.
+fn Draft.is_spare(self, tree: Tree, index: Int, surviving: Int) -> Bool {
+  base = index * tree.pool.block_size
+  @cut != 0
+    and @written.first_in(base, base + tree.pool.block_size) is none
+    and (base >= surviving or tree.block_at(@file, index, tree.version) is none)
 }
 
 // Completes a shadow block with the latest version's first `surviving` bytes, and then zeros.
