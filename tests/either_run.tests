@@ -83,6 +83,17 @@ pub fn EitherRun.read_at(edit self, path: Str, offset: Size, count: Size) -> Tex
 
 pub fn EitherRun.read_file(edit self, path: Str) -> Text { @read_at(path, 0, Size.largest()) }
 
+pub fn EitherRun.list(edit self, path: Str) -> List<Text> {
+  entries = match edit self {
+    :shared(run) => Bank.list(run, path)
+    :local(run) => run.list(path)
+  } catch failure {
+    panic("{failure}")
+  }
+
+  entries.map(entry => entry.name)
+}
+
 pub type Reading = bytes(List<u8>) | refused(Error)
 
 // Reads a range, which is an offset and a count, or else the whole file.

@@ -1,0 +1,38 @@
+import txfs { Conflict, Volume }
+import ./either_run { Bank, RunKind }
+
+with Bank = Volume.new(1000, 4)
+
+// Commits the folder /scratch, and returns each kind of run in turn.
+fn commit_scratch() -> RunKind {
+  kind = each(RunKind.all)
+  var run = kind.begin()
+  expect run.make_folder("/scratch") is none
+  expect run.commit() == :committed(1)
+  kind
+}
+
+// test/listing_time.stet times this with 300,000 draws.
+test "a run still depends on a name that it made, listed and removed" {
+  kind = commit_scratch()
+  var run = kind.begin()
+  for n in 0..300 {
+    expect run.write_file("/scratch/draw{n}", "x") is none and run.list("/scratch") == ["draw{n}"]
+    expect run.remove("/scratch/draw{n}") is none
+  }
+
+  expect run.write_file("/out", "o") is none
+  kind.commit_file("/scratch/draw7", "y")
+  expect run.commit() == :refused(Conflict { path: "/scratch/draw7", changed: :name })
+}
+
+test "a name that a run has only listed conflicts as part of the listing" {
+  kind = commit_scratch()
+  for name in ["a", "b"] { kind.commit_file("/scratch/{name}", "x") }
+  var run = kind.begin(), other = kind.begin()
+  expect run.remove("/scratch/a") is none
+  for _ in 0..2 { expect run.list("/scratch") == ["b"] }
+  expect other.list("/scratch") == ["a", "b"] and other.remove("/scratch/b") is none
+  expect other.commit() == :committed(4)
+  expect run.commit() == :refused(Conflict { path: "/scratch", changed: :listing })
+}
