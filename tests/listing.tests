@@ -1,3 +1,4 @@
+import random
 import txfs { Conflict, Volume }
 import ./either_run { Bank, RunKind }
 
@@ -35,4 +36,33 @@ test "a name that a run has only listed conflicts as part of the listing" {
   expect other.list("/scratch") == ["a", "b"] and other.remove("/scratch/b") is none
   expect other.commit() == :committed(4)
   expect run.commit() == :refused(Conflict { path: "/scratch", changed: :listing })
+}
+
+test "a long run's listings follow the names that come and go" (seed: u32) {
+  kind = commit_scratch()
+  var rng = random.new(seed), names = Set<Text>()
+  choices = [4, 300][rng.below(2)]
+  for _ in 0..3 {
+    var run = kind.begin()
+    makes_in_ten = rng.below(10)
+    for _ in 0..300 {
+      (name, other) = ("{rng.below(choices)}", "{rng.below(choices)}")
+      if rng.below(10) < makes_in_ten {
+        expect run.write_file("/scratch/{name}", "") is none
+        names.add(name)
+      } else if names.has(name) {
+        names.swap_remove(name)
+        if rng.below(3) == 0 {
+          expect run.rename("/scratch/{name}", "/scratch/{other}") is none
+          names.add(other)
+        } else {
+          expect run.remove("/scratch/{name}") is none
+        }
+      }
+
+      if rng.below(8) == 0 { expect run.list("/scratch") == names.keys().sorted() }
+    }
+
+    expect run.commit() is :committed(_)
+  }
 }
