@@ -154,6 +154,7 @@ The rules are numbered in NOTES.md. The claims are on `Volume` in txfs.stet and 
 - That `transact` and its other forms start at the right version, commit work that returns, and abandon work that fails (tests/sharing.tests, tests/rerunning.tests).
 - That the run of stopped work is abandoned and returns just its blocks, and that no other run is taken for one (tests/stopping.tests).
 - That tasks and cores can share a volume, and that a dropped `LocalRun` doesn't compile (test/dropped_run.sh).
+- That listing and asking don't slow down with the names that a run has removed (test/listing_time.stet).
 - Rule 6: that the median commit time doesn't grow with other files, commits, vintages or open runs, with names that have one hash, or with changes that were over before the run began (test/validation_time.stet).
 
 ## Speed
@@ -161,6 +162,8 @@ The rules are numbered in NOTES.md. The claims are on `Volume` in txfs.stet and 
 Validation takes one lookup for each folder and file that the run used. Only if one of those has changed does it go through the run's names or ranges. Each range in a changed file then takes one search of that file's changes, which skips all that were over before the run began. A rewritten file is published in one step, and other changes take time for each block and range.
 
 A commit also frees memory, which does depend on other runs. The last run to leave an old version frees all that was kept for it, which took 4 ms after 100,000 other commits. Releasing a vintage does the same. A write to a file drops the record of its changes that no open run or vintage needs, which took 0.3 ms for 100,000.
+
+Listing takes time for the names that it returns, and just once for each that the run has removed. After a run had removed all but one of 100,000 names, its first listing took 20 ms, and each later one under 1 µs.
 
 Comparing goes through every name in both versions, and holds the volume's lock meanwhile. It reads a file's stored bytes, up to the first difference, only if a commit between the two touched it or put another file at its path. It took 0.4 s for a million files, and 0.2 s for a file of 1 GB whose last byte had changed. Listing 300,000 vintages took 70 ms.
 

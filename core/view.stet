@@ -7,7 +7,7 @@ import ./contents { Contents, Version }
 import ./draft { Draft, is_open_on }
 import ./failures { Changed, Conflict, Error, RunEnded }
 import ./lookups { Lookups }
-import ./names { Id, Name, Node }
+import ./names { Id, Name, Names, Node }
 import ./reads { Read, Reads }
 import ./space { Retired }
 import ./store { Store }
@@ -57,10 +57,18 @@ type FolderDraft {
   names_gained: Int = 0,
   is_listed: Bool = false,
   is_removed: Bool = false,
+
+  // A listing goes through `own` and `unbound`, and drops the names that are gone, so it pays for
+  // those only once. `own` has the first `sifted` of `bound`, apart from any that were dropped.
+  // `unbound` has the snapshot's other names, or is none if that's all of them.
+  own: List<Int> = [],
+  unbound: Box<Names>? = none,
+  sifted: Size = 0,
 }
 
-// What a name means in the snapshot, and what it means to the run now.
-type Binding { before: Node?, now: Node?, is_bound: Bool = false }
+// What a name means in the snapshot, and what it means to the run now. `is_dropped` says that a
+// listing has found it removed, and it hasn't been set since.
+type Binding { before: Node?, now: Node?, is_bound: Bool = false, is_dropped: Bool = false }
 
 // The last name of a path: its position in `names`, and what it means to the run now.
 type Location { at: Int, node: Node? }
@@ -151,27 +159,45 @@ fn View.entries_in(edit self, folder: Id) -> List<Entry> {
 
   edit draft = @folders.get_or_insert(folder, FolderDraft {})
   draft.is_listed = true
+  draft.sift(@snapshot.names(folder), edit @names)
 
-  var entries = List<Entry>(), is_sorted = draft.bound.is_empty()
+  var entries = List<Entry>(), is_sorted = draft.own.is_empty()
   if @snapshot.names(folder) is some(committed) {
-    is_sorted = is_sorted and committed.is_sorted()
-    entries.reserve_exact(committed.count + draft.names_gained)
-    committed.each((name, node) => {
-      is_bound = not draft.bound.is_empty()
-        and @names.position(folder, Name.new(name)) is some(at)
-        and @names.value_at(at).is_bound
-
-      if not is_bound { entries.push(Entry { name, kind: kind_of(node) }) }
-    })
+    unbound: read Names = if draft.unbound is some(fewer) { fewer.value } else { committed }
+    is_sorted = is_sorted and unbound.is_sorted()
+    entries.reserve_exact(unbound.count + draft.own.size)
+    unbound.each((name, node) => entries.push(Entry { name, kind: kind_of(node) }))
   }
 
-  for at in draft.bound {
-    node = @names.value_at(at).now else continue
+  for at in draft.own {
+    node = @names.value_at(at).now else panic("removed names were just dropped")
     entries.push(Entry { name: @names.name_at(at), kind: kind_of(node) })
   }
 
   if not is_sorted { entries.sort_by(entry => entry.name[..]) }
   entries
+}
+
+// Brings `own` and `unbound` up to date for a listing.
+fn FolderDraft.sift(edit self, committed: read Names?, edit names: Lookups<Binding>) {
+  for at in @bound[@sifted..] {
+    @own.push(at)
+    if names.value_at(at).before is none { continue }
+    if @unbound is none {
+      @unbound = Box.of(committed else panic("the name was found there"))
+    }
+
+    edit unbound = @unbound else panic("it was just made")
+    unbound.value.set(Name.new(names.name_at(at)), none)
+  }
+
+  @sifted = @bound.size
+  for at in @own {
+    edit binding = names.value_at(at)
+    binding.is_dropped = binding.now is none
+  }
+
+  @own.retain(at => not names.value_at(at).is_dropped)
 }
 
 pub fn View.make_folder(edit self, path: Str) {
@@ -302,7 +328,9 @@ fn View.bind(edit self, location: Location, node: Node?) {
   edit draft = @folders[@names.group_at(location.at)]
   edit binding = @names.value_at(location.at)
   if not binding.is_bound { draft.bound.push(location.at) }
+  if binding.is_dropped { draft.own.push(location.at) }
   draft.names_gained += Int(node is not none) - Int(binding.now is not none)
   binding.now = node
   binding.is_bound = true
+  binding.is_dropped = false
 }
