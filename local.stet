@@ -46,7 +46,7 @@ fn wrong_volume() -> never {
 }
 
 // Like `transact`, with a LocalRun.
-pub fn transact_local<E>(volume: port Volume, work: fn(edit LocalRun) fails E) -> Int
+pub fn transact_local<E>(volume: port Volume, work: fn(edit LocalRun) fails E | Conflict) -> Int
     fails E | Conflict {
   (run, view) = volume.lend_watched_view()
   LocalRun { run, view }.finish_watched(volume, work)
@@ -56,7 +56,7 @@ pub fn transact_local<E>(volume: port Volume, work: fn(edit LocalRun) fails E) -
 pub fn transact_local_at<E>(
   volume: port Volume,
   vintage: Str,
-  work: fn(edit LocalRun) fails E | Error,
+  work: fn(edit LocalRun) fails E | Error | Conflict,
 ) -> Int fails E | Error | Conflict {
   (run, view) = volume.lend_watched_view_at(vintage)
   LocalRun { run, view }.finish_watched(volume, work)

@@ -230,7 +230,9 @@ pub fn Volume.abandon(edit self, run: Run) {
 // Calls `work` with a new run on a shared volume, and commits it, or abandons it if `work` fails.
 // Returns what `commit` does. After a Conflict, calling this again starts from the latest version.
 // If a panic or a limit stops `work`, the run is left for `abandon_stopped`.
-pub fn transact<E>(volume: port Volume, work: fn(Run) fails E) -> Int
+//
+// `work` lists each of the call's own failures too, or a caller couldn't catch one that both have.
+pub fn transact<E>(volume: port Volume, work: fn(Run) fails E | Conflict | RunEnded) -> Int
     fails E | Conflict | RunEnded {
   finish_watched(volume, volume.begin_watched(), work)
 }
@@ -239,7 +241,7 @@ pub fn transact<E>(volume: port Volume, work: fn(Run) fails E) -> Int
 pub fn transact_at<E>(
   volume: port Volume,
   vintage: Str,
-  work: fn(Run) fails E | Error | RunEnded,
+  work: fn(Run) fails E | Error | Conflict | RunEnded,
 ) -> Int fails E | Error | Conflict | RunEnded {
   finish_watched(volume, volume.begin_watched_at(vintage), work)
 }
