@@ -161,6 +161,8 @@ The rules are numbered in NOTES.md. The claims are on `Volume` in txfs.stet and 
 
 Validation takes one lookup for each folder and file that the run used. Only if one of those has changed does it go through the run's names or ranges. Each range in a changed file then takes one search of that file's changes, which skips all that were over before the run began. A rewritten file is published in one step, and other changes take time for each block and range.
 
+Large blocks make small commits slow, since a small write or append can take time in proportion to the block size. 100,000 commits that each appended 100 bytes took 0.15 s with blocks of 4 KB, 1.3 s with 1 MB, and 25 s with 16 MB, or a minute on another machine. So keep to the default of 4 KB if you make many small commits.
+
 A commit also frees memory, which does depend on other runs. The last run to leave an old version frees all that was kept for it, which took 4 ms after 100,000 other commits. Releasing a vintage does the same. A write to a file drops the record of its changes that no open run or vintage needs, which took 0.3 ms for 100,000.
 
 Listing takes time for the names that it returns, and just once for each that the run has removed. After a run had removed all but one of 100,000 names, its first listing took 20 ms, and each later one under 1 µs.
