@@ -1,7 +1,7 @@
 # Notes
 
 ## Open questions
-- **Does a run that asks what was revised depend on the answer?** The ticket doesn't say. A model that's told that an input is as it was, and skips a table, would publish a stale one if the input were revised before its commit. So I took rules 2 and 3 to cover it: asking is a read, and can lead to a conflict. "Other rules" says just what it reads.
+None.
 
 ## Rules that must always hold
 1. Nobody sees part of another run's changes. A run sees the tree as it was when it began, or as its vintage has it, plus its own changes, and a commit publishes everything or nothing.
@@ -28,7 +28,7 @@
 - A run doesn't depend on bytes that it wrote before reading them, or on a size that it set.
 - A call that fails has still read what it looked at, so finding a name missing can lead to a conflict.
 - A conflict's path is the one in the version that the refused run saw. If there are several, names come first, then listings, then files, then vintages in the order they were asked for.
-- Removing or renaming a file doesn't read its bytes, so it doesn't conflict with an earlier commit's write to it.
+- Rewriting, resizing, removing, renaming or replacing a file doesn't read its bytes, so it doesn't conflict with an earlier commit's write to it, even in a run at a vintage.
 - The last run to leave an old version that no vintage has frees the blocks that were kept for it, as well as its own.
 - Names are compared byte for byte. Extra slashes are ignored, and a path with `.` or `..` is refused before any of its names is read.
 - A gap in a file takes no blocks, but no file can be larger than its volume. Names and sizes take no blocks.
@@ -36,7 +36,7 @@
 - A block that a run wrote in, and then cut all of those bytes from, counts as one that it wrote nothing in. But it stays in a file that the run made, rewrote or cut to nothing.
 - `rename` replaces only a file with a file. `write_at`, `append` and `resize` don't make a missing file, and no call makes missing folders.
 - A volume has up to 2^32 blocks of up to 16 MB, which is the most that an offset can address.
-- A run that the caller began itself stays open when its request is stopped, since it may have been handed on.
+- A run that the caller began itself stays open after a panic or a limit stops its request, since it may have been handed on.
 - The hash of file names has no secret, since nobody hostile chooses them. Names that were made to share one don't slow validation, but making 40,000 takes 3 s and committing them 4 s, under the volume's lock.
 - A commit gives the names that its run asked for to the version that it returns. That takes no blocks and makes no version, and a vintage isn't an open run.
 - A vintage's name is any text but the empty one, and has nothing to do with paths. Asking doesn't reserve it, and only whether it's in use at the request and at the commit matters.
@@ -47,7 +47,7 @@
 - Listing, comparing and releasing vintages aren't part of any run, so they can't lead to a conflict, and abandoning a run doesn't undo a release.
 - Starting at, releasing or comparing an unknown name changes nothing, so such a `transact_at` doesn't even abandon stopped runs.
 - A copy of a volume has its own copy of each vintage.
-- Asking what was revised reads the names on its path, and each listing and name beneath it, as the run sees them. Of a file that the vintage has there too, it reads the bytes up to and including the first that differs, or the whole file if none does. It reads no bytes of an added file.
+- A run depends on the answer when it asks what was revised. Asking reads the names on its path, and each listing and name beneath it, as the run sees them. Of a file that the vintage has there too, it reads the bytes up to and including the first that differs, or the whole file if none does. It reads no bytes of an added file.
 - A run can ask about any vintage that's kept at that moment, even a later one than its own version. It doesn't hold the vintage or depend on it, so releasing it or using its name again does nothing to the run.
 - Asking about an unknown vintage fails before the path is looked at, and reads nothing. A path that's missing on both sides gets an empty answer, even if a file is in a folder's place on the way.
 - Asking what was revised spends no time on the rest of the volume, on gaps, or on the bytes of files that neither the run nor a commit between the two versions has touched.
