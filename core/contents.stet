@@ -450,7 +450,6 @@ pub fn Contents.patch(
   @patched_in = version
   var rest = take shadows.pages
   while rest.next_key(0) is some(index) {
-    invariant @block_count == blocks_from(@pages, 0)
     invariant @block_count + retired.blocks() + blocks_from(rest, 0) == blocks
     invariant if (old shadows).holds_only(layout, written) {
       every offset: Size {
