@@ -310,6 +310,11 @@ pub fn Draft.resize(edit self, layout: Layout, size: Size) {
   claim @shadow_count() == (old self).shadow_count() + (old self).resize_cost(layout, size)
   claim @is_flushed() == (old self).is_flushed()
 
+  // It isn't a write, so it gives the commit no reason to add a block.
+  claim size == 0 or every offset: Size {
+    if @has_written_in_block(layout, offset) { (old self).has_written_in_block(layout, offset) }
+  }
+
   needs_shadow = @needs_shadow_to_cut(layout, size)
   edit edits = @edits_to_change()
   edits.shadows.resize(layout, size)
