@@ -1,7 +1,7 @@
 // Lets one test serve for both kinds of run. A LocalRun can't be dropped when a call fails, so
 // these calls return what happened, and never fail.
 
-import txfs { Conflict, Error, LocalRun, Reason, Revision, Run, Volume }
+import txfs { Conflict, Error, Kind, LocalRun, Reason, Revision, Run, Volume }
 
 pub locked port Bank = Volume
 
@@ -83,7 +83,25 @@ pub fn EitherRun.read_at(edit self, path: Str, offset: Size, count: Size) -> Tex
 
 pub fn EitherRun.read_file(edit self, path: Str) -> Text { @read_at(path, 0, Size.largest()) }
 
-pub fn EitherRun.list(edit self, path: Str) -> List<Text> {
+pub fn EitherRun.size(edit self, path: Str) -> Size {
+  match edit self {
+    :shared(run) => Bank.size(run, path)
+    :local(run) => run.size(path)
+  } catch failure {
+    panic("{failure}")
+  }
+}
+
+pub fn EitherRun.shadow_blocks(self) -> Int {
+  match self {
+    :shared(run) => Bank.shadow_blocks(run) catch failure { panic("{failure}") }
+    :local(run) => run.shadow_blocks()
+  }
+}
+
+pub fn EitherRun.list(edit self, path: Str) -> List<Text> { @entries(path).map(entry => entry.0) }
+
+pub fn EitherRun.entries(edit self, path: Str) -> List<(Text, Kind)> {
   entries = match edit self {
     :shared(run) => Bank.list(run, path)
     :local(run) => run.list(path)
@@ -91,7 +109,7 @@ pub fn EitherRun.list(edit self, path: Str) -> List<Text> {
     panic("{failure}")
   }
 
-  entries.map(entry => entry.name)
+  entries.map(entry => (entry.name, entry.kind))
 }
 
 pub type Reading = bytes(List<u8>) | refused(Error)
