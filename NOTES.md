@@ -21,33 +21,26 @@ None.
 15. No commit fails for lack of space.
 
 ## Other rules
+These are the ones that neither SPEC.md nor README.md gives.
+
+**Conflicts**
 - Bytes and listings conflict if they were changed at all, even back to what they were. A name conflicts only if it now means a different file or folder, and a size only if it's now different.
-- If two runs write the same bytes and neither read them, both commit, and the later commit's bytes stand.
-- A run that changed nothing is refused only if the name of a vintage that it asked for is in use when it commits.
 - A name that a run makes and removes again is no change. Putting a new file in an old one's place, by `rename` or by `remove` and `write_file`, changes the name and the listing. Rewriting a file changes neither.
-- A run doesn't depend on bytes that it wrote before reading them, or on a size that it set.
-- A call that fails has still read what it looked at, so finding a name missing can lead to a conflict.
+- A run depends on what a call looked at even if the call fails, as when it finds a name missing. It doesn't depend on bytes that it wrote before reading them, or on a size that it set.
+- If a run writes, cuts, removes, moves or replaces bytes without reading them, it doesn't conflict with an earlier commit's write to them, even if it began at a vintage. The later commit's change stands.
 - A conflict's path is the one in the version that the refused run saw. If there are several, names come first, then listings, then files, then vintages in the order they were asked for.
-- Rewriting, resizing, removing, renaming or replacing a file doesn't read its bytes, so it doesn't conflict with an earlier commit's write to it, even in a run at a vintage.
-- The last run to leave an old version that no vintage has frees the blocks that were kept for it, as well as its own.
+
+**Paths, files and blocks**
 - Names are compared byte for byte. Extra slashes are ignored, and a path with `.` or `..` is refused before any of its names is read.
-- A gap in a file takes no blocks, but no file can be larger than its volume. Names and sizes take no blocks.
-- `resize` to the middle of a block can need one free block, even to shrink a file. The commit frees it if the run wrote nothing in it, and the latest version has a gap there or ends before it.
-- A block that a run wrote in, and then cut all of those bytes from, counts as one that it wrote nothing in. But it stays in a file that the run made, rewrote or cut to nothing.
 - `rename` replaces only a file with a file. `write_at`, `append` and `resize` don't make a missing file, and no call makes missing folders.
-- A volume has up to 2^32 blocks of up to 16 MB, which is the most that an offset can address.
-- A run that the caller began itself stays open after a panic or a limit stops its request, since it may have been handed on.
-- The hash of file names has no secret, since nobody hostile chooses them. Names that were made to share one don't slow validation, but making 40,000 takes 3 s and committing them 4 s, under the volume's lock.
-- A commit gives the names that its run asked for to the version that it returns. That takes no blocks and makes no version, and a vintage isn't an open run.
-- A vintage's name is any text but the empty one, and has nothing to do with paths. Asking doesn't reserve it, and only whether it's in use at the request and at the commit matters.
-- If a run asks again to keep a name that has been taken since it first did, the second request fails and the first still stands.
+- A volume has up to 2^32 blocks of up to 16 MB, which is the most that an offset can address. No file can be larger than its volume, even with gaps. A file's size by itself takes no blocks.
+- A shadow block would only fill a gap, and so is freed at commit, if none of the bytes that the run wrote in it are left, and the latest version has a gap there or ends before it. But a block that the run wrote in and cut back stays in a file that the run made, rewrote or cut to nothing.
+- The hash of file names has no secret, since nobody hostile chooses them. Making 40,000 names that were chosen to share one takes 3 s, and committing them 4 s, under the volume's lock.
+
+**Vintages**
+- A vintage's name is any text but the empty one, and has nothing to do with paths. Asking for it doesn't reserve it, and only whether it's in use at the request and at the commit matters. A second request that finds it taken fails, and leaves the first standing.
+- Keeping a vintage takes no blocks and makes no version. A vintage isn't an open run, is never released to make room, and is listed with no blocks while a run or another vintage is on its version.
 - A run at a vintage is just like one that has been open and idle since that version was the latest. It carries on if the vintage is released.
-- A vintage is never released to make room. It's listed with no blocks while a run or another vintage is on its version.
-- Comparing counts only paths and contents, and spends no time on gaps or on the bytes of files that no commit between the two versions touched. It can go from a later version to an earlier one.
 - Listing, comparing and releasing vintages aren't part of any run, so they can't lead to a conflict, and abandoning a run doesn't undo a release.
-- Starting at, releasing or comparing an unknown name changes nothing, so such a `transact_at` doesn't even abandon stopped runs.
-- A copy of a volume has its own copy of each vintage.
-- A run depends on the answer when it asks what was revised. Asking reads the names on its path, and each listing and name beneath it, as the run sees them. Of a file that the vintage has there too, it reads the bytes up to and including the first that differs, or the whole file if none does. It reads no bytes of an added file.
-- A run can ask about any vintage that's kept at that moment, even a later one than its own version. It doesn't hold the vintage or depend on it, so releasing it or using its name again does nothing to the run.
-- Asking about an unknown vintage fails before the path is looked at, and reads nothing. A path that's missing on both sides gets an empty answer, even if a file is in a folder's place on the way.
-- Asking what was revised spends no time on the rest of the volume, on gaps, or on the bytes of files that neither the run nor a commit between the two versions has touched.
+- Comparing counts only paths and contents, and can go from a later version to an earlier one. Asking about a path that's missing on both sides gets an empty answer, even if a file is in a folder's place on the way.
+- A call that names an unknown vintage changes nothing and reads nothing. So `revised_since` fails before it looks at the path, and `transact_at` doesn't even abandon stopped runs.

@@ -72,7 +72,7 @@ _ = txfs.transact(Bank, run => {
 })
 ```
 
-Asking counts as reading. If another run's commit changes the answer, this one can't commit changes, so ask about the narrowest path that will do. The vintage can be a later one than the run's version, and the run doesn't hold it or depend on its being kept.
+Asking counts as reading. If another run's commit changes the answer, this one can't commit changes, so ask about the narrowest path that will do. The vintage can be a later one than the run's version, and the run doesn't hold it, so releasing it or using its name again does nothing to the run.
 
 ## Calls
 
@@ -109,8 +109,8 @@ Asking counts as reading. If another run's commit changes the answer, this one c
 - A rewritten file takes room twice until the commit, and until the runs that can see its old blocks have ended and the vintages that can are released. So end every run, as `transact` and `transact_local` do. Code that could drop a `LocalRun` without ending it, even when a call fails, doesn't compile.
 - If a panic or a limit stops the work of `transact` or `transact_local`, its run is abandoned when either is next called. Their `_at` forms are the same. A run that you began yourself stays open, and nothing can end such a `LocalRun`. So use those two wherever the program carries on after a panic, as a server does.
 - A `LocalRun` has the calls above as its own methods, as in `run.list(path)`, and starts with `LocalRun.begin(Bank)`. `commit`, `abandon`, `keep`, `revised_since`, `write_file`, `write_at`, `append`, `resize`, `remove` and `rename` take the port first. Both kinds of run can be open on one volume.
-- A run belongs to the volume that it began on. Another volume fails with `RunEnded` and changes nothing, and its `abandon` does nothing. A `LocalRun` finds that out when it takes or returns blocks or asks for or about a vintage, and panics if it's committed or abandoned there. Runs are told apart by a random 63-bit number. A copy of a `Volume` has its own copy of each run that was open, to commit or abandon there.
-- A gap in a file takes no blocks. `resize` to the middle of a block can take one while its run is open, which the commit frees if it would only fill a gap.
+- A run belongs to the volume that it began on. Another volume fails with `RunEnded` and changes nothing, and its `abandon` does nothing. A `LocalRun` finds that out when it takes or returns blocks or asks for or about a vintage, and panics if it's committed or abandoned there. Runs are told apart by a random 63-bit number. A copy of a `Volume` has its own copy of each vintage, and of each run that was open, to commit or abandon there.
+- A gap in a file takes no blocks. `resize` to the middle of a block can take one while its run is open, even to shrink a file, which the commit frees if it would only fill a gap.
 - `read_file` and `read_at` return at most 2^30 bytes (1 GiB). One that would return more, counting the zeros of a gap, fails with `:read_too_large`. The number that you ask for doesn't matter. That failure reads the file's size, and none of its bytes. Read a larger file in ranges, or with `read_into`, which has no limit.
 
 ## How sure it is
