@@ -21,12 +21,12 @@ type Loan { snapshot: Frozen<Tree>, blocks: Int = 0 }
 
 // End the run with `commit` or `abandon`, since the volume keeps its version till then.
 pub fn LocalRun.begin(volume: port Volume) -> LocalRun {
-  (run, view) = volume.lend_view()
+  (run, view) = volume.lend_view(none) catch _ { latest_is_missing() }
   LocalRun { run, view }
 }
 
 pub fn LocalRun.begin_at(volume: port Volume, vintage: Str) -> LocalRun fails Error {
-  (run, view) = volume.lend_view_at(vintage)
+  (run, view) = volume.lend_view(vintage)
   LocalRun { run, view }
 }
 
@@ -43,49 +43,6 @@ pub fn LocalRun.abandon(take self, volume: port Volume) {
 // This comes after the lock is released, since a panic under it would end the whole program.
 fn wrong_volume() -> never {
   panic("a local run has to end on the volume that it began on")
-}
-
-// Like `transact`, with a LocalRun.
-pub fn transact_local<E>(volume: port Volume, work: fn(edit LocalRun) fails E | Conflict) -> Int
-    fails E | Conflict {
-  (run, view) = volume.lend_watched_view()
-  LocalRun { run, view }.finish_watched(volume, work)
-}
-
-// Like `transact_at`, with a LocalRun.
-pub fn transact_local_at<E>(
-  volume: port Volume,
-  vintage: Str,
-  work: fn(edit LocalRun) fails E | Error | Conflict,
-) -> Int fails E | Error | Conflict {
-  (run, view) = volume.lend_watched_view_at(vintage)
-  LocalRun { run, view }.finish_watched(volume, work)
-}
-
-fn LocalRun.finish_watched<E>(
-  take self,
-  volume: port Volume,
-  work: fn(edit LocalRun) fails E,
-) -> Int fails E | Conflict {
-  run = @run
-  version = @finish(volume, work) catch failure {
-    volume.unwatch(run)
-    fail failure
-  }
-
-  volume.unwatch(run)
-  version
-}
-
-// Calls `work` and commits the run, or abandons it if `work` fails.
-fn LocalRun.finish<E>(take self, volume: port Volume, work: fn(edit LocalRun) fails E) -> Int
-    fails E | Conflict {
-  work(edit self) catch failure {
-    @abandon(volume)
-    fail failure
-  }
-
-  @commit(volume)
 }
 
 pub fn LocalRun.shadow_blocks(self) -> Int { @view.shadow_blocks }
@@ -173,25 +130,16 @@ spec fn Volume.has_lent(self, was: Volume, run: Run, lent: View, snapshot: Froze
     and identical(loan.snapshot, snapshot)
 }
 
-internal fn Volume.lend_view(edit self) -> (Run, View) uses Random {
-  claim @has_lent(old self, result.0, result.1, @store.latest)
-
-  @lend_view_on(@store.latest)
-}
-
-internal fn Volume.lend_view_at(edit self, vintage: Str) -> (Run, View) fails Error uses Random {
-  claim match (old @store.vintages).get(vintage) {
+// Starts a LocalRun at a vintage, or at the latest version if that's none.
+internal fn Volume.lend_view(edit self, vintage: Str?) -> (Run, View) fails Error uses Random {
+  spec was = old @store
+  spec start = if vintage is some(name) { was.vintages.get(name) } else { some(was.latest) }
+  claim match start {
     some(snapshot) => succeeds and @has_lent(old self, result.0, result.1, snapshot)
     none => fails and identical(self, old self)
   }
 
-  @lend_view_on(@store.vintage(vintage))
-}
-
-fn Volume.lend_view_on(edit self, take snapshot: Frozen<Tree>) -> (Run, View) {
-  proved require @store.accounts_for(snapshot)
-  claim @has_lent(old self, result.0, result.1, snapshot)
-
+  snapshot = @store.vintage_or_latest(vintage)
   run = @next_run()
   @loans[run] = Loan { snapshot }
   (run, View.open(edit @store, snapshot))

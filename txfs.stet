@@ -8,7 +8,7 @@
 
 pub module
 
-part local, stopped, vintages
+part local, transact, vintages
 
 import tasks
 import ./core/compare
@@ -186,6 +186,9 @@ fn Volume.next_run(edit self) -> Run {
   Run { number: @runs_begun, token: Random.below(Int.max_value()) }
 }
 
+// The internal steps that start a run take a vintage or none, and can only fail if given a vintage.
+fn latest_is_missing() -> never { panic("there's always a latest version") }
+
 // Publishes all of the run's changes and returns the new version, or fails with a Conflict and
 // publishes none. Either way the run has ended. A run that changed nothing returns the version that
 // it saw, and conflicts only over a vintage's name.
@@ -225,40 +228,6 @@ pub fn Volume.abandon(edit self, run: Run) {
 
   ended = @views.swap_remove(run) else return
   ended.abandon(edit @store)
-}
-
-// Calls `work` with a new run on a shared volume, and commits it, or abandons it if `work` fails.
-// Returns what `commit` does. After a Conflict, calling this again starts from the latest version.
-// If a panic or a limit stops `work`, the run is left for `abandon_stopped`.
-//
-// `work` lists each of the call's own failures too, or a caller couldn't catch one that both have.
-pub fn transact<E>(volume: port Volume, work: fn(Run) fails E | Conflict | RunEnded) -> Int
-    fails E | Conflict | RunEnded {
-  finish_watched(volume, volume.begin_watched(), work)
-}
-
-// Like `transact`, with a run that starts at a vintage.
-pub fn transact_at<E>(
-  volume: port Volume,
-  vintage: Str,
-  work: fn(Run) fails E | Error | Conflict | RunEnded,
-) -> Int fails E | Error | Conflict | RunEnded {
-  finish_watched(volume, volume.begin_watched_at(vintage), work)
-}
-
-fn finish_watched<E>(volume: port Volume, run: Run, work: fn(Run) fails E) -> Int
-    fails E | Conflict | RunEnded {
-  version = {
-    work(run)
-    volume.commit(run)
-  } catch failure {
-    volume.abandon(run)
-    volume.unwatch(run)
-    fail failure
-  }
-
-  volume.unwatch(run)
-  version
 }
 
 // Names and folders. A call reads each name that it reaches on a path, even if it then fails.

@@ -59,9 +59,7 @@ pub fn Volume.vintages(self) -> List<Vintage> { @store.list_vintages() }
 // Lists each path that differs in going from one vintage to another, or to the latest version if
 // `second` is none. The order is by the bytes of the whole path, with a removal before an addition.
 pub fn Volume.compare(self, first: Str, second: Str?) -> List<Difference> fails Error {
-  before = @store.vintage(first)
-  after = if second is some(name) { @store.vintage(name) } else { @store.latest }
-  compare.differences(before, after)
+  compare.differences(@store.vintage(first), @store.vintage_or_latest(second))
 }
 
 // Like `compare`, from a vintage to the tree as the run sees it, for just this path and all that's

@@ -76,6 +76,10 @@ pub fn Store.vintage(self, name: Str) -> Frozen<Tree> fails Error {
   @vintages.get(name) else fail Error { path: name, reason: :no_vintage }
 }
 
+pub fn Store.vintage_or_latest(self, name: Str?) -> Frozen<Tree> fails Error {
+  if name is some(given) { @vintage(given) } else { @latest }
+}
+
 pub fn Store.check_new_name(self, name: Str) fails Error {
   if name.is_empty() { fail Error { path: name, reason: :empty_name } }
   if @vintages.has(name) { fail Error { path: name, reason: :name_in_use } }
