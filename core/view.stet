@@ -1,6 +1,6 @@
 // A run's private view: a snapshot of the tree, what the run has read of it, and the run's changes.
 
-part commit, files, proofs/staleness
+part commit, files, listing, proofs/staleness
 
 import ./changes { Changes }
 import ./contents { Contents, Version }
@@ -50,25 +50,32 @@ pub type View {
   // No call changes the version that a run sees, or forgets anything that it has read.
   claim every method { identical(@snapshot, old @snapshot) and @remembers(old self) }
 
-// `bound` has the positions of the names in the folder that the run has set, even if it set them
-// back.
+// One folder as one run has it.
 type FolderDraft {
-  bound: List<Int> = [],
-  names_gained: Int = 0,
+  // What the run has read, besides the names that it has looked up.
   is_listed: Bool = false,
+
+  // What the run has changed. `bound` has the position in `names` of each name that the run has set
+  // here, even if it set it back.
+  bound: List<Int> = [],
   is_removed: Bool = false,
 
-  // A listing goes through `own` and `unbound`, and drops the names that are gone, so it pays for
-  // those only once. `own` has the first `sifted` of `bound`, apart from any that were dropped.
-  // `unbound` has the snapshot's other names, or is none if that's all of them.
-  own: List<Int> = [],
-  unbound: Box<Names>? = none,
-  sifted: Size = 0,
+  // This only saves time.
+  listing: Listing = Listing {},
 }
 
-// What a name means in the snapshot, and what it means to the run now. `is_dropped` says that a
-// listing has found it removed, and it hasn't been set since.
-type Binding { before: Node?, now: Node?, is_bound: Bool = false, is_dropped: Bool = false }
+// What a name means in the snapshot, and what it means to the run now.
+type Binding {
+  before: Node?,
+  now: Node?,
+
+  // Whether it's in its folder's `bound`.
+  is_bound: Bool = false,
+
+  // This is the Listing's own mark, for a name that it has found gone and that hasn't been set
+  // since.
+  is_dropped: Bool = false,
+}
 
 // The last name of a path: its position in `names`, and what it means to the run now.
 type Location { at: Int, node: Node? }
@@ -159,45 +166,8 @@ fn View.entries_in(edit self, folder: Id) -> List<Entry> {
 
   edit draft = @folders.get_or_insert(folder, FolderDraft {})
   draft.is_listed = true
-  draft.sift(@snapshot.names(folder), edit @names)
-
-  var entries = List<Entry>(), is_sorted = draft.own.is_empty()
-  if @snapshot.names(folder) is some(committed) {
-    unbound: read Names = if draft.unbound is some(fewer) { fewer.value } else { committed }
-    is_sorted = is_sorted and unbound.is_sorted()
-    entries.reserve_exact(unbound.count + draft.own.size)
-    unbound.each((name, node) => entries.push(Entry { name, kind: kind_of(node) }))
-  }
-
-  for at in draft.own {
-    node = @names.value_at(at).now else panic("removed names were just dropped")
-    entries.push(Entry { name: @names.name_at(at), kind: kind_of(node) })
-  }
-
-  if not is_sorted { entries.sort_by(entry => entry.name[..]) }
-  entries
-}
-
-// Brings `own` and `unbound` up to date for a listing.
-fn FolderDraft.sift(edit self, committed: read Names?, edit names: Lookups<Binding>) {
-  for at in @bound[@sifted..] {
-    @own.push(at)
-    if names.value_at(at).before is none { continue }
-    if @unbound is none {
-      @unbound = Box.of(committed else panic("the name was found there"))
-    }
-
-    edit unbound = @unbound else panic("it was just made")
-    unbound.value.set(Name.new(names.name_at(at)), none)
-  }
-
-  @sifted = @bound.size
-  for at in @own {
-    edit binding = names.value_at(at)
-    binding.is_dropped = binding.now is none
-  }
-
-  @own.retain(at => not names.value_at(at).is_dropped)
+  draft.listing.catch_up(@snapshot.names(folder), draft.bound, edit @names)
+  draft.listing.entries(@snapshot.names(folder), @names)
 }
 
 pub fn View.make_folder(edit self, path: Str) {
@@ -262,7 +232,7 @@ fn View.is_empty(edit self, folder: Id) -> Bool {
 
   edit draft = @folders.get_or_insert(folder, FolderDraft {})
   draft.is_listed = true
-  (@snapshot.names(folder)?.count else 0) + draft.names_gained == 0
+  draft.listing.is_empty(@snapshot.names(folder))
 }
 
 pub fn kind_of(node: Node) -> Kind {
@@ -321,16 +291,15 @@ fn View.look_up(edit self, folder: Id, text: Str) -> Location {
   Location { at: @names.add(folder, name, Binding { before: node, now: node }), node }
 }
 
+// Sets what a name means to the run.
 fn View.bind(edit self, location: Location, node: Node?) {
   // Only a name that meant something can be on a cached path.
   if location.node is not none { @paths = Lookups.new() }
 
   edit draft = @folders[@names.group_at(location.at)]
   edit binding = @names.value_at(location.at)
+  draft.listing.note_change(location.at, edit binding, node)
   if not binding.is_bound { draft.bound.push(location.at) }
-  if binding.is_dropped { draft.own.push(location.at) }
-  draft.names_gained += Int(node is not none) - Int(binding.now is not none)
-  binding.now = node
   binding.is_bound = true
-  binding.is_dropped = false
+  binding.now = node
 }
