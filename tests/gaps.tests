@@ -7,7 +7,7 @@ with Bank = Volume.new(20, 4)
 
 fn commit_resize(kind: RunKind, size: Size) {
   var run = kind.begin()
-  expect run.resize("/f", size) is none
+  expect run.resize("/f", size) == :done
   expect run.commit() is :committed(_)
 }
 
@@ -20,7 +20,7 @@ test "a file that only grows by resizing has no blocks" {
   }
 
   var run = kind.begin()
-  expect run.try_read("/f") == :bytes(List.filled(77, u8(0))) and run.write_file("/g", "x") is none
+  expect run.read_file("/f") == :text("\0".repeat(77)) and run.write_file("/g", "x") == :done
   expect run.commit() == :committed(22) and Bank.free_blocks() == 19
 }
 
@@ -28,7 +28,7 @@ test "a resize keeps its block if another run has since written there" {
   kind = each(RunKind.all)
   kind.commit_file("/f", "")
   var run = kind.begin()
-  expect run.resize("/f", 6) is none
+  expect run.resize("/f", 6) == :done
   kind.commit_write("/f", 4, "wxyz")
   expect run.commit() == :committed(3)
   expect kind.latest("/f") == "\0\0\0\0wx" and Bank.free_blocks() == 19
@@ -40,8 +40,8 @@ test "a resize keeps its block if another run has since written there" {
 test "a cut in a gap is a revision, and keeps its block only if the run writes there" {
   kind = each(RunKind.all)
   var first = kind.begin()
-  expect first.write_file("/f", "abcd") is none and first.resize("/f", 12) is none
-  expect first.keep("jan") is none
+  expect first.write_file("/f", "abcd") == :done and first.resize("/f", 12) == :done
+  expect first.keep("jan") == :done
   expect first.commit() == :committed(1)
 
   commit_resize(kind, 10)
@@ -49,7 +49,7 @@ test "a cut in a gap is a revision, and keeps its block only if the run writes t
   expect Bank.compare("jan", none) == [Difference { path: "/f", revision: :changed(10) }]
 
   var run = kind.begin()
-  expect run.resize("/f", 6) is none and run.write_at("/f", 4, "q") is none
+  expect run.resize("/f", 6) == :done and run.write_at("/f", 4, "q") == :done
   expect run.commit() == :committed(3)
   expect kind.latest("/f") == "abcdq\0" and Bank.free_blocks() == 18
 }

@@ -8,15 +8,16 @@ with Bank = Volume.new(20, 4)
 test "of two runs that ask for a name, the second to commit is refused" {
   kind = keep_january()
   var first = kind.begin(), second = kind.begin()
-  expect first.write_file("/a", "1") is none and first.keep("feb") is none
-  expect second.write_file("/b", "1") is none
-  expect second.keep("mar") is none and second.keep("feb") is none
+  expect first.write_file("/a", "1") == :done and first.keep("feb") == :done
+  expect second.write_file("/b", "1") == :done
+  expect second.keep("mar") == :done and second.keep("feb") == :done
   expect first.commit() == :committed(2)
   expect second.commit() == :refused(Conflict { path: "feb", changed: :vintage })
   expect Bank.free_blocks() == 16
 
   var third = kind.begin()
-  expect third.keep("feb") == :name_in_use and third.keep("mar") is none
+  expect third.keep("feb") == :refused(Error { path: "feb", reason: :name_in_use })
+    and third.keep("mar") == :done
   third.abandon()
   expect listing() == [("jan", 1, 0), ("feb", 2, 0)]
   _ = txfs.transact(Bank, run => expect Bank.kind(run, "/b") is none)
@@ -25,7 +26,7 @@ test "of two runs that ask for a name, the second to commit is refused" {
 test "a run that changed nothing keeps the version that it saw" {
   kind = keep_january()
   var run = kind.begin()
-  expect run.read_file("/cpi") == "AAAABBBBCCCC" and run.keep("inputs") is none
+  expect run.read_file("/cpi") == :text("AAAABBBBCCCC") and run.keep("inputs") == :done
   kind.commit_file("/cpi", "DDDD")
   expect run.commit() == :committed(1) and Bank.version() == 2
   expect listing() == [("inputs", 1, 0), ("jan", 1, 0)] and Bank.free_blocks() == 16
@@ -37,7 +38,7 @@ test "a run that changed nothing keeps the version that it saw" {
 test "a vintage takes over the blocks of a version that only its run had open" {
   kind = keep_january()
   var run = kind.begin()
-  expect run.keep("inputs") is none
+  expect run.keep("inputs") == :done
   release("jan")
   kind.commit_file("/cpi", "DDDD")
   expect run.commit() == :committed(1)
@@ -50,16 +51,16 @@ test "a vintage isn't released to make room" {
   expect Bank.free_blocks() == 7
 
   var run = kind.begin()
-  expect run.write_file("/new", "n".repeat(32)) == :full
+  expect run.write_file("/new", "n".repeat(32)) == :refused(Error { path: "/new", reason: :full })
   release("jan")
-  expect Bank.free_blocks() == 10 and run.write_file("/new", "n".repeat(32)) is none
+  expect Bank.free_blocks() == 10 and run.write_file("/new", "n".repeat(32)) == :done
   expect run.commit() == :committed(3)
 }
 
 test "a block is listed for a vintage only if no other has it" {
   kind = keep_january()
   var run = kind.begin()
-  expect run.write_file("/gdp", "1") is none and run.keep("feb") is none
+  expect run.write_file("/gdp", "1") == :done and run.keep("feb") == :done
   expect run.commit() == :committed(2)
   kind.commit_file("/cpi", "")
   kind.commit_file("/gdp", "")
@@ -76,8 +77,8 @@ test "a block is listed for a vintage only if no other has it" {
 
 test "a name is any text but the empty one, and is listed by its bytes" {
   var run = keep_january().begin()
-  expect run.keep("") == :empty_name
-  for name in ["é", "jan/", "/jan", "Jan", "..", " ", "Jan"] { expect run.keep(name) is none }
+  expect run.keep("") == :refused(Error { path: "", reason: :empty_name })
+  for name in ["é", "jan/", "/jan", "Jan", "..", " ", "Jan"] { expect run.keep(name) == :done }
   expect run.commit() == :committed(1) and Bank.free_blocks() == 17
   expect Bank.vintages().map(vintage => vintage.name)
     == [" ", "..", "/jan", "Jan", "jan", "jan/", "é"]
@@ -86,15 +87,15 @@ test "a name is any text but the empty one, and is listed by its bytes" {
 test "a refusal names the first taken vintage, unless there's another conflict" {
   kind = keep_january()
   var late = kind.begin(), early = kind.begin()
-  for name in ["free", "z", "a", "z"] { expect late.keep(name) is none }
-  for name in ["a", "z"] { expect early.keep(name) is none }
-  expect early.write_file("/cpi", "DDDD") is none
+  for name in ["free", "z", "a", "z"] { expect late.keep(name) == :done }
+  for name in ["a", "z"] { expect early.keep(name) == :done }
+  expect early.write_file("/cpi", "DDDD") == :done
   expect early.commit() == :committed(2)
 
   // A run that changed nothing can have no other conflict.
   (has_read, has_written) = (each(true, false), each(true, false))
-  if has_read { expect late.read_at("/cpi", 0, 1) == "A" }
-  if has_written { expect late.write_file("/out", "1") is none }
+  if has_read { expect late.read_at("/cpi", 0, 1) == :text("A") }
+  if has_written { expect late.write_file("/out", "1") == :done }
   expect late.commit() == :refused(
     if has_read and has_written {
       Conflict { path: "/cpi", changed: :bytes(0, 1) }
@@ -109,12 +110,12 @@ test "a refusal names the first taken vintage, unless there's another conflict" 
 test "a name that was taken can be kept if it has been released by the commit" {
   kind = keep_january()
   var late = kind.begin(), early = kind.begin()
-  expect late.keep("feb") is none and early.keep("feb") is none
-  expect early.write_file("/a", "1") is none
+  expect late.keep("feb") == :done and early.keep("feb") == :done
+  expect early.write_file("/a", "1") == :done
   expect early.commit() == :committed(2)
 
   // Asking again fails, and the first request still stands.
-  expect late.keep("feb") == :name_in_use
+  expect late.keep("feb") == :refused(Error { path: "feb", reason: :name_in_use })
   release("feb")
   expect late.commit() == :committed(1) and listing() == [("feb", 1, 0), ("jan", 1, 0)]
 }

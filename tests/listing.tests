@@ -8,7 +8,7 @@ with Bank = Volume.new(1000, 4)
 fn commit_scratch() -> RunKind {
   kind = each(RunKind.all)
   var run = kind.begin()
-  expect run.make_folder("/scratch") is none
+  expect run.make_folder("/scratch") == :done
   expect run.commit() == :committed(1)
   kind
 }
@@ -18,11 +18,12 @@ test "a run still depends on a name that it made, listed and removed" {
   kind = commit_scratch()
   var run = kind.begin()
   for n in 0..300 {
-    expect run.write_file("/scratch/draw{n}", "x") is none and run.list("/scratch") == ["draw{n}"]
-    expect run.remove("/scratch/draw{n}") is none
+    expect run.write_file("/scratch/draw{n}", "x") == :done
+      and run.list("/scratch") == :names(["draw{n}"])
+    expect run.remove("/scratch/draw{n}") == :done
   }
 
-  expect run.write_file("/out", "o") is none
+  expect run.write_file("/out", "o") == :done
   kind.commit_file("/scratch/draw7", "y")
   expect run.commit() == :refused(Conflict { path: "/scratch/draw7", changed: :name })
 }
@@ -31,9 +32,9 @@ test "a name that a run has only listed conflicts as part of the listing" {
   kind = commit_scratch()
   for name in ["a", "b"] { kind.commit_file("/scratch/{name}", "x") }
   var run = kind.begin(), other = kind.begin()
-  expect run.remove("/scratch/a") is none
-  for _ in 0..2 { expect run.list("/scratch") == ["b"] }
-  expect other.list("/scratch") == ["a", "b"] and other.remove("/scratch/b") is none
+  expect run.remove("/scratch/a") == :done
+  for _ in 0..2 { expect run.list("/scratch") == :names(["b"]) }
+  expect other.list("/scratch") == :names(["a", "b"]) and other.remove("/scratch/b") == :done
   expect other.commit() == :committed(4)
   expect run.commit() == :refused(Conflict { path: "/scratch", changed: :listing })
 }
@@ -48,19 +49,19 @@ test "a long run's listings follow the names that come and go" (seed: u32) {
     for _ in 0..300 {
       (name, other) = ("{rng.below(choices)}", "{rng.below(choices)}")
       if rng.below(10) < makes_in_ten {
-        expect run.write_file("/scratch/{name}", "") is none
+        expect run.write_file("/scratch/{name}", "") == :done
         names.add(name)
       } else if names.has(name) {
         names.swap_remove(name)
         if rng.below(3) == 0 {
-          expect run.rename("/scratch/{name}", "/scratch/{other}") is none
+          expect run.rename("/scratch/{name}", "/scratch/{other}") == :done
           names.add(other)
         } else {
-          expect run.remove("/scratch/{name}") is none
+          expect run.remove("/scratch/{name}") == :done
         }
       }
 
-      if rng.below(8) == 0 { expect run.list("/scratch") == names.keys().sorted() }
+      if rng.below(8) == 0 { expect run.list("/scratch") == :names(names.keys().sorted()) }
     }
 
     expect run.commit() is :committed(_)

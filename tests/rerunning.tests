@@ -12,7 +12,7 @@ test "a vintage reads the same after revisions, until it's released" {
   expect Bank.free_blocks() == 16 and Bank.open_runs() == 0
 
   var run = kind.begin_at("jan")
-  expect run.read_file("/cpi") == "AAAABBBBCCCC" and kind.latest("/cpi") == "AAAABxyBCCCC"
+  expect run.read_file("/cpi") == :text("AAAABBBBCCCC") and kind.latest("/cpi") == "AAAABxyBCCCC"
   run.abandon()
   expect listing() == [("jan", 1, 1)]
 
@@ -31,13 +31,13 @@ test "a run at a vintage commits unless what it read has changed since" {
   kind.commit_write("/cpi", 5, "x")
   var first = kind.begin_at("jan"), second = kind.begin_at("jan"), third = kind.begin_at("jan")
 
-  expect first.read_at("/cpi", 0, 4) == "AAAA" and first.write_at("/cpi", 0, "z") is none
+  expect first.read_at("/cpi", 0, 4) == :text("AAAA") and first.write_at("/cpi", 0, "z") == :done
   expect first.commit() == :committed(3) and kind.latest("/cpi") == "zAAABxBBCCCC"
 
-  expect second.read_at("/cpi", 4, 4) == "BBBB" and second.write_file("/out", "o") is none
+  expect second.read_at("/cpi", 4, 4) == :text("BBBB") and second.write_file("/out", "o") == :done
   expect second.commit() == :refused(Conflict { path: "/cpi", changed: :bytes(5, 6) })
 
-  expect third.read_file("/cpi") == "AAAABBBBCCCC"
+  expect third.read_file("/cpi") == :text("AAAABBBBCCCC")
   expect third.commit() == :committed(1) and Bank.free_blocks() == 15
 }
 
@@ -45,11 +45,11 @@ test "a run carries on when its vintage is released, and frees it at the end" {
   kind = keep_january()
   kind.commit_file("/cpi", "DDDD")
   var run = kind.begin_at("jan")
-  expect run.write_file("/out", "o") is none
+  expect run.write_file("/out", "o") == :done
   expect Bank.free_blocks() == 15 and listing() == [("jan", 1, 0)]
 
   release("jan")
-  expect Bank.free_blocks() == 15 and run.read_file("/cpi") == "AAAABBBBCCCC"
+  expect Bank.free_blocks() == 15 and run.read_file("/cpi") == :text("AAAABBBBCCCC")
   run.abandon()
   expect Bank.free_blocks() == 19
 }
@@ -58,15 +58,16 @@ test "a run at a vintage can keep its version under another name, or a new versi
   kind = keep_january()
   kind.commit_file("/cpi", "DDDD")
   var reader = kind.begin_at("jan"), writer = kind.begin_at("jan")
-  expect reader.keep("jan") == :name_in_use and reader.keep("first") is none
+  expect reader.keep("jan") == :refused(Error { path: "jan", reason: :name_in_use })
+    and reader.keep("first") == :done
   release("jan")
-  expect writer.write_file("/out", "o") is none and writer.keep("jan") is none
+  expect writer.write_file("/out", "o") == :done and writer.keep("jan") == :done
   expect writer.commit() == :committed(3)
   expect reader.commit() == :committed(1)
   expect listing() == [("first", 1, 3), ("jan", 3, 0)]
 
   var again = kind.begin_at("jan")
-  expect again.read_file("/cpi") == "DDDD" and again.read_file("/out") == "o"
+  expect again.read_file("/cpi") == :text("DDDD") and again.read_file("/out") == :text("o")
   again.abandon()
 }
 

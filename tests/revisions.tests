@@ -7,9 +7,9 @@ with Bank = Volume.new(20, 4)
 fn keep_inputs() -> RunKind {
   kind = each(RunKind.all)
   var run = kind.begin()
-  expect run.make_folder("/in") is none and run.keep("jan") is none
+  expect run.make_folder("/in") == :done and run.keep("jan") == :done
   for (path, text) in [("/in/cpi", "AAAABBBB"), ("/in/gdp", "GGGG"), ("/index", "i")] {
-    expect run.write_file(path, text) is none
+    expect run.write_file(path, text) == :done
   }
 
   expect run.commit() == :committed(1) and Bank.free_blocks() == 16
@@ -24,15 +24,15 @@ test "nothing is revised at first, and a run carries on after a bad path or vint
 
   expect run.revised_since("jan", "/in/..") == :refused(Error { path: "/in/..", reason: :bad_path })
   expect run.revised_since("feb", "/in/..") == :refused(Error { path: "feb", reason: :no_vintage })
-  expect run.read_file("/in/gdp") == "GGGG" and Bank.free_blocks() == 16
+  expect run.read_file("/in/gdp") == :text("GGGG") and Bank.free_blocks() == 16
   run.abandon()
 }
 
 test "the answer covers just the path and what's beneath it" {
   kind = keep_inputs()
   var desk = kind.begin()
-  expect desk.write_at("/in/cpi", 5, "x") is none and desk.remove("/in/gdp") is none
-  expect desk.write_file("/in/rate", "r") is none and desk.write_file("/index", "j") is none
+  expect desk.write_at("/in/cpi", 5, "x") == :done and desk.remove("/in/gdp") == :done
+  expect desk.write_file("/in/rate", "r") == :done and desk.write_file("/index", "j") == :done
   expect desk.commit() == :committed(2)
 
   var run = kind.begin()
@@ -55,7 +55,7 @@ test "the run's own changes count, even one that undoes a commit's" {
   kind = keep_inputs()
   kind.commit_write("/in/cpi", 5, "x")
   var run = kind.begin()
-  expect run.write_at("/in/cpi", 5, "B") is none and run.append("/in/gdp", "H") is none
+  expect run.write_at("/in/cpi", 5, "B") == :done and run.append("/in/gdp", "H") == :done
   expect Bank.free_blocks() == 13
   expect run.revised_since("jan", "/in") == :found([("/in/gdp", :changed(4))])
   expect Bank.free_blocks() == 13
@@ -64,7 +64,7 @@ test "the run's own changes count, even one that undoes a commit's" {
 
 test "a path can be a folder on one side, and a file or missing on the other" {
   var run = keep_inputs().begin()
-  expect run.rename("/in", "/old") is none and run.write_file("/in", "f") is none
+  expect run.rename("/in", "/old") == :done and run.write_file("/in", "f") == :done
   expect run.revised_since("jan", "/in") == :found([
     ("/in", :removed(:folder)),
     ("/in", :added(:file)),
@@ -80,7 +80,7 @@ test "a path can be a folder on one side, and a file or missing on the other" {
 test "the vintage can be later than the run's version" {
   kind = keep_inputs()
   var first = kind.begin(), desk = kind.begin()
-  expect desk.append("/in/cpi", "C") is none and desk.keep("feb") is none
+  expect desk.append("/in/cpi", "C") == :done and desk.keep("feb") == :done
   expect desk.commit() == :committed(2)
 
   for run in take [first, kind.begin_at("jan")] {
@@ -98,7 +98,7 @@ test "asking doesn't hold the vintage, and releasing it does nothing to the run"
   kind.commit_write("/in/cpi", 5, "x")
   var run = kind.begin()
   expect run.revised_since("jan", "/in") == :found([("/in/cpi", :changed(5))])
-  expect run.write_file("/out", "o") is none and listing() == [("jan", 1, 1)]
+  expect run.write_file("/out", "o") == :done and listing() == [("jan", 1, 1)]
   release("jan")
   expect Bank.free_blocks() == 15
   expect run.revised_since("jan", "/in") == :refused(Error { path: "jan", reason: :no_vintage })
@@ -107,8 +107,8 @@ test "asking doesn't hold the vintage, and releasing it does nothing to the run"
 
 test "a file that's rewritten as it was is the same, and one that's cut and extended isn't" {
   var run = keep_inputs().begin()
-  expect run.write_file("/in/gdp", "GGGG") is none
-  expect run.resize("/in/cpi", 4) is none and run.resize("/in/cpi", 8) is none
+  expect run.write_file("/in/gdp", "GGGG") == :done
+  expect run.resize("/in/cpi", 4) == :done and run.resize("/in/cpi", 8) == :done
   expect run.revised_since("jan", "/in") == :found([("/in/cpi", :changed(4))])
   run.abandon()
 }
@@ -117,12 +117,12 @@ test "a run's change at the far end of a gap is found at once"
     with Bank = Volume.new(1 << 32, 4096) {
   (kind, far) = (each(RunKind.all), 1_000_000_000_000)
   var first = kind.begin()
-  expect first.write_file("/f", "") is none and first.write_at("/f", far, "a") is none
-  expect first.keep("one") is none
+  expect first.write_file("/f", "") == :done and first.write_at("/f", far, "a") == :done
+  expect first.keep("one") == :done
   expect first.commit() == :committed(1)
 
   var run = kind.begin()
-  expect run.write_at("/f", far, "b") is none
+  expect run.write_at("/f", far, "b") == :done
   expect run.revised_since("one", "/f") == :found([("/f", :changed(far))])
   run.abandon()
 }
@@ -132,7 +132,7 @@ test "a run's change at the far end of a gap is found at once"
 // Begins a run that asks about a path, and then writes a file.
 fn ask(kind: RunKind, path: Str) -> EitherRun {
   var run = kind.begin()
-  expect run.revised_since("jan", path) is :found(_) and run.write_file("/out", "o") is none
+  expect run.revised_since("jan", path) is :found(_) and run.write_file("/out", "o") == :done
   run
 }
 
@@ -162,7 +162,7 @@ test "a run that was told where a file differs depends on its bytes up to there,
 test "a run that asked about a folder is refused if a name is added at any depth beneath it" {
   kind = keep_inputs()
   var desk = kind.begin()
-  expect desk.make_folder("/in/new") is none
+  expect desk.make_folder("/in/new") == :done
   expect desk.commit() == :committed(2)
 
   run = ask(kind, "/in")
@@ -175,7 +175,7 @@ test "a run that asked about a folder is refused if a file there is removed" {
   kind = keep_inputs()
   run = ask(kind, "/in")
   var desk = kind.begin()
-  expect desk.remove("/in/gdp") is none
+  expect desk.remove("/in/gdp") == :done
   expect desk.commit() == :committed(2)
   expect run.commit() == :refused(Conflict { path: "/in/gdp", changed: :name })
 }
@@ -190,8 +190,8 @@ test "a run that asked about a missing path is refused if it's then made" {
 test "a conflict in a folder that the run has moved is named by its old path" {
   kind = keep_inputs()
   var run = kind.begin()
-  expect run.rename("/in", "/old") is none and run.make_folder("/in") is none
-  expect run.rename("/old/gdp", "/in/cpi") is none
+  expect run.rename("/in", "/old") == :done and run.make_folder("/in") == :done
+  expect run.rename("/old/gdp", "/in/cpi") == :done
   expect run.revised_since("jan", "/in/cpi") == :found([("/in/cpi", :changed(0))])
   kind.commit_write("/in/gdp", 0, "A")
   expect run.commit() == :refused(Conflict { path: "/in/gdp", changed: :bytes(0, 1) })
@@ -201,7 +201,7 @@ test "a run doesn't depend on other paths, an added file's bytes, or bytes that 
   kind = keep_inputs()
   kind.commit_file("/in/rate", "r")
   var run = kind.begin()
-  expect run.write_at("/in/gdp", 0, "GG") is none
+  expect run.write_at("/in/gdp", 0, "GG") == :done
   expect run.revised_since("jan", "/in") == :found([("/in/rate", :added(:file))])
   for path in ["/index", "/in/rate", "/in/gdp"] { kind.commit_write(path, 0, "x") }
   kind.commit_file("/other", "o")
@@ -213,10 +213,10 @@ test "a question that fails reads nothing, and a run that only asked is never re
   var failed = kind.begin(), asker = kind.begin()
   expect failed.revised_since("feb", "/in") is :refused(_)
   expect failed.revised_since("jan", "/in/.") is :refused(_)
-  expect failed.write_file("/out", "o") is none and asker.revised_since("jan", "/") == :found([])
+  expect failed.write_file("/out", "o") == :done and asker.revised_since("jan", "/") == :found([])
 
   var desk = kind.begin()
-  expect desk.rename("/in", "/old") is none
+  expect desk.rename("/in", "/old") == :done
   expect desk.commit() == :committed(2)
   expect asker.commit() == :committed(1)
   expect failed.commit() == :committed(3)
@@ -226,13 +226,13 @@ test "a run can ask about a very deep tree, and a conflict at its bottom is name
   (kind, depth) = (each(RunKind.all), 20_000)
   path = "/d".repeat(depth) + "/a"
   var setup = kind.begin()
-  expect setup.make_folder("/d") is none
+  expect setup.make_folder("/d") == :done
   for _ in 1..depth {
-    expect setup.make_folder("/top") is none and setup.rename("/d", "/top/d") is none
-    expect setup.rename("/top", "/d") is none
+    expect setup.make_folder("/top") == :done and setup.rename("/d", "/top/d") == :done
+    expect setup.rename("/top", "/d") == :done
   }
 
-  expect setup.write_file(path, "a") is none and setup.keep("jan") is none
+  expect setup.write_file(path, "a") == :done and setup.keep("jan") == :done
   expect setup.commit() == :committed(1)
 
   run = ask(kind, "/")
