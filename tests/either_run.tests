@@ -2,19 +2,22 @@
 // these calls return what happened, and never fail.
 
 import txfs { Conflict, Difference, Entry, Error, LocalRun, Revision, Run, RunEnded, Volume }
+import ./model { Answer }
 
 pub locked port Bank = Volume
 
 pub type RunKind = shared | local
 pub unique type EitherRun = shared(Run) | local(LocalRun)
 
-// What a call on a run did. In `names`, each folder's ends with a /.
+// What a call on a run did. In `names`, each folder's ends with a /. `answered` is for a drawn
+// call, whose answer is in the model's terms.
 pub type Outcome =
   | done
   | size(Int)
   | text(Text)
   | names(List<Text>)
   | found(List<(Text, Revision)>)
+  | answered(Answer)
   | refused(Error)
 
 pub type Ending = committed(Int) | refused(Conflict)

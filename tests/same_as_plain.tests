@@ -3,40 +3,55 @@
 // on everything.
 
 import random
-import txfs { Conflict, Difference, Error, LocalRun, Run, RunEnded, Volume }
+import txfs { Volume }
+import ./drawn { Scope, Step, draw_step, make_either_call }
+import ./either_run { Bank, EitherRun, Outcome, RunKind, ending_of, outcome_of, outcome_of_change }
 import ./model { Answer, Call }
 import ./plain/volume as plain
 
-locked port Bank = Volume
-
-type Outcome =
-  | answered(Answer)
-  | told(List<Difference>)
-  | refused(Error)
-  | committed(Int)
-  | conflicted(Conflict)
-
+// The plain twin of the Bank's volume, and each open run with its own twin.
 type Pair {
-  fast: Volume,
+  kind: RunKind,
   plain: plain.Volume,
-  runs: List<(Run, plain.Run)> = [],
+  runs: List<(EitherRun, plain.Run)> = [],
   conflicts: Int = 0,
 }
 
 // What a trial's calls are like. `reach` is the usual limit on an offset or a size.
 type Style { block_size: Int, blocks: Int, reach: Int, names: Int, names_in_ten: Int }
 
-test "random runs get the plain version's answers" (seed: u32) { play(seed, has_vintages: false) }
+const weights: List<(Step, Int)> = [
+  (:abandon, 2),
+  (:commit, 8),
+  (:call, 54),
+  (:keep, 6),
+  (:begin_at, 2),
+  (:release, 2),
+  (:compare, 1),
+  (:compare_to_latest, 1),
+  (:ask, 12),
+]
+
+const local_weights: List<(Step, Int)> = [
+  (:abandon, 1),
+  (:commit, 4),
+  (:call, 19),
+  (:keep, 3),
+  (:release, 1),
+  (:ask, 6),
+]
+
+test "random runs get the plain version's answers" (seed: u32) { play(seed, :files) }
 
 test "random runs with vintages get the plain version's answers" (seed: u32) {
-  play(seed, has_vintages: true)
+  play(seed, :vintages)
 }
 
 test "random runs that ask what was revised get the plain version's answers" (seed: u32) {
-  play(seed, has_vintages: true, has_questions: true)
+  play(seed, :questions)
 }
 
-fn play(seed: Int, has_vintages: Bool, has_questions: Bool = false) {
+fn play(seed: Int, scope: Scope) {
   var rng = random.new(seed)
   block_size = [1, 3, 4, 64, 4096, 6000, 20_000][rng.below(7)]
   style = Style {
@@ -51,127 +66,54 @@ fn play(seed: Int, has_vintages: Bool, has_questions: Bool = false) {
     .filled_by(style.reach.clamp(0, 300), _ => u8(1 + rng.below(255)))
     .repeat(style.reach.ceil_div(150) + 1)
 
-  var pair = Pair.new(style.blocks, block_size)
-  setup = pair.begin()
-  for folder in ["/d", "/d/e"] { pair.call(setup, :make_folder(folder)) }
-  for n in 0..style.names { pair.call(setup, :write_file("/d/{n}", noise[..n % 3])) }
-  pair.commit(setup)
+  with Bank = Volume.new(style.blocks, block_size) {
+    var pair = Pair.new(:shared, style.blocks, block_size)
+    setup = pair.begin()
+    for folder in ["/d", "/d/e"] { pair.call(setup, :make_folder(folder)) }
+    for n in 0..style.names { pair.call(setup, :write_file("/d/{n}", noise[..n % 3])) }
+    pair.commit(setup)
 
-  for _ in 0..400 {
-    if pair.runs.is_empty() or (pair.runs.size < 6 and rng.below(6) == 0) { _ = pair.begin() }
-    at = rng.below(pair.runs.size)
-    match rng.below(if has_questions { 44 } else if has_vintages { 38 } else { 32 }) {
-      38..=43 => pair.revised_since(at, random_name(edit rng), random_top(edit rng, style))
-      32..=34 => pair.keep(at, random_name(edit rng))
-      35 => pair.begin_at(random_name(edit rng))
-      36 => pair.release(random_name(edit rng))
-      37 => pair.compare(random_name(edit rng), [none, some(random_name(edit rng))][rng.below(2)])
-      0 => pair.abandon(at)
-      1..=4 => pair.commit(at)
-      else => pair.call(at, random_call(edit rng, style, noise))
+    for _ in 0..400 {
+      if pair.runs.is_empty() or (pair.runs.size < 6 and rng.below(6) == 0) { _ = pair.begin() }
+      step = draw_step(edit rng, weights, scope)
+      pair.take_step(step, edit rng, style, noise)
     }
-  }
 
-  while not pair.runs.is_empty() { pair.commit(0) }
+    while not pair.runs.is_empty() { pair.commit(0) }
+    pair.finish()
+  }
 }
 
+// Three runs are always open on a small volume, which starts empty.
 test "local runs get the plain version's answers" (seed: u32) with Bank = Volume.new(30, 4) {
-  (has_vintages, has_questions) = each((false, false), (true, false), (true, true))
-  var rng = random.new(seed), volume = plain.Volume.new(30, 4)
-  var runs = List<(LocalRun, plain.Run)>()
+  scope = each(Scope.all)
+  var rng = random.new(seed), pair = Pair.new(:local, 30, 4)
   style = Style { block_size: 4, blocks: 30, reach: 24, names: 3, names_in_ten: 3 }
   noise = List.filled_by(50, _ => u8(1 + rng.below(255)))
   for _ in 0..300 {
-    if runs.size < 3 {
-      vintages = volume.vintages()
+    if pair.runs.size < 3 {
+      vintages = pair.plain.vintages()
       if vintages.is_empty() or rng.below(2) == 0 {
-        runs.push((LocalRun.begin(Bank), volume.begin()))
+        _ = pair.begin()
       } else {
-        name = vintages[rng.below(vintages.size)].name
-        slow = volume.begin_at(name) catch e { panic("{e}") }
-        runs.push((LocalRun.begin_at(Bank, name) catch e { panic("{e}") }, slow))
+        pair.begin_at(vintages[rng.below(vintages.size)].name)
       }
     }
 
-    var (local, slow) = runs.remove(rng.below(runs.size))
-    match rng.below(if has_questions { 34 } else if has_vintages { 28 } else { 24 }) {
-      28..=33 => {
-        (name, path) = (random_name(edit rng), random_top(edit rng, style))
-        outcome = outcome_of(() => :told(local.revised_since(Bank, name, path)))
-        expected = outcome_of(() => :told(volume.revised_since(slow, name, path)))
-        expect outcome == expected
-        runs.push((local, slow))
-      }
-      24..=26 => {
-        name = random_name(edit rng)
-        outcome = outcome_of_change(() => local.keep(Bank, name))
-        expected = outcome_of_change(() => volume.keep(slow, name))
-        expect outcome == expected
-        runs.push((local, slow))
-      }
-      27 => {
-        name = random_name(edit rng)
-        expect Bank.vintages() == volume.vintages()
-        outcome = outcome_of_change(() => Bank.release(name))
-        expected = outcome_of_change(() => volume.release(name))
-        expect outcome == expected
-        runs.push((local, slow))
-      }
-      0 => {
-        local.abandon(Bank)
-        volume.abandon(slow)
-      }
-      1..=4 => {
-        outcome = Outcome.committed(local.commit(Bank)) catch c { :conflicted(c) }
-        expected = outcome_of(() => :committed(volume.commit(slow)))
-        expect outcome == expected
-      }
-      else => {
-        call = if rng.below(20) == 0 {
-          Call.make_folder("/d")
-        } else {
-          random_call(edit rng, style, noise)
-        }
-
-        outcome = outcome_of(() => :answered(call_local(edit local, call)))
-        expected = outcome_of(() => :answered(call_plain(edit volume, slow, call)))
-        expect outcome == expected
-        expect local.shadow_blocks() == (volume.shadow_blocks(slow) catch e { panic("{e}") })
-        runs.push((local, slow))
-      }
-    }
-
-    expect Bank.free_blocks() == volume.free_blocks() and Bank.open_runs() == volume.open_runs()
-  }
-
-  for (local, slow) in take runs {
-    local.abandon(Bank)
-    volume.abandon(slow)
-  }
-
-  expect Bank.free_blocks() == volume.free_blocks() and Bank.open_runs() == 0
-}
-
-fn outcome_of(work: fn() -> Outcome fails Error | Conflict | RunEnded) -> Outcome {
-  work() catch failure {
-    match failure {
-      Error(error) => :refused(error)
-      Conflict(conflict) => :conflicted(conflict)
-      RunEnded(_) => panic("the test uses only open runs")
+    step = draw_step(edit rng, local_weights, scope)
+    if step == :call and rng.below(20) == 0 {
+      pair.call(rng.below(pair.runs.size), :make_folder("/d"))
+    } else {
+      pair.take_step(step, edit rng, style, noise)
     }
   }
-}
 
-fn outcome_of_change(change: fn() fails Error | RunEnded) -> Outcome {
-  outcome_of(() => {
-    change()
-    :answered(:done)
-  })
+  pair.finish()
 }
 
 // This is bench/forecasts.stet, with fewer files and runs.
-test "forecasts get the plain version's answers" {
-  var rng = random.new(1), pair = Pair.new(1 << 18, 4096)
+test "forecasts get the plain version's answers" with Bank = Volume.new(1 << 18, 4096) {
+  var rng = random.new(1), pair = Pair.new(:shared, 1 << 18, 4096)
   noise = List.filled_by(1009, _ => u8(rng.below(256))).repeat(1100)
   sizes = List.filled_by(100, n => if n == 99 { 1 << 20 } else { 2048 + rng.below(63_488) })
   paths = List.filled_by(100, n => "/data{n % 2}/series{n}")
@@ -216,6 +158,7 @@ test "forecasts get the plain version's answers" {
 
   while not pair.runs.is_empty() { pair.commit(0) }
   expect pair.conflicts > 0
+  pair.finish()
 }
 
 fn random_call(edit rng: random.Rng, style: Style, noise: [u8]) -> Call {
@@ -269,85 +212,105 @@ fn random_top(edit rng: random.Rng, style: Style) -> Text {
 
 fn random_name(edit rng: random.Rng) -> Text { "v".repeat(rng.below(7)) }
 
-fn Pair.new(blocks: Int, block_size: Int) -> Pair {
-  Pair { fast: Volume.new(blocks, block_size), plain: plain.Volume.new(blocks, block_size) }
+// The Bank has to be a new volume of this size.
+fn Pair.new(kind: RunKind, blocks: Int, block_size: Int) -> Pair {
+  Pair { kind, plain: plain.Volume.new(blocks, block_size) }
+}
+
+// Abandons the runs that are still open.
+fn Pair.finish(take self) {
+  while not @runs.is_empty() { @abandon(0) }
+  expect Bank.open_runs() == 0
+
+  // None is left, but only a loop can finish a list of runs.
+  for (fast, _) in take @runs { fast.abandon() }
+}
+
+// Draws the run and the arguments for a step, and takes it on both sides.
+fn Pair.take_step(edit self, step: Step, edit rng: random.Rng, style: Style, noise: [u8]) {
+  at = rng.below(@runs.size)
+  match step {
+    :abandon => @abandon(at)
+    :commit => @commit(at)
+    :call => @call(at, random_call(edit rng, style, noise))
+    :keep => @keep(at, random_name(edit rng))
+    :begin_at => @begin_at(random_name(edit rng))
+    :release => @release(random_name(edit rng))
+    :compare => @compare(random_name(edit rng), random_name(edit rng))
+    :compare_to_latest => @compare(random_name(edit rng), none)
+    :ask => @revised_since(at, random_name(edit rng), random_top(edit rng, style))
+  }
 }
 
 // Returns the run's position.
 fn Pair.begin(edit self) -> Int {
-  @runs.push((@fast.begin(), @plain.begin()))
+  @runs.push((@kind.begin(), @plain.begin()))
   @runs.size - 1
 }
 
 fn Pair.call(edit self, at: Int, call: Call) {
-  (fast, slow) = @runs[at]
-  outcome = Outcome.answered(call_fast(edit @fast, fast, call)) catch Error(e) { :refused(e) }
-  expected = Outcome.answered(call_plain(edit @plain, slow, call)) catch Error(e) { :refused(e) }
-  expect outcome == expected
-  expect @fast.shadow_blocks(fast) == @plain.shadow_blocks(slow)
+  edit run = @runs[at]
+  outcome = outcome_of(() => :answered(make_either_call(edit run.0, call)))
+  expect outcome == outcome_of(() => :answered(make_plain_call(edit @plain, run.1, call)))
+  expect run.0.shadow_blocks() == (@plain.shadow_blocks(run.1) catch failure { panic("{failure}") })
   @compare_counts()
 }
 
 fn Pair.commit(edit self, at: Int) {
   (fast, slow) = @runs.remove(at)
-  outcome = Outcome.committed(@fast.commit(fast)) catch Conflict(c) { :conflicted(c) }
-  expected = Outcome.committed(@plain.commit(slow)) catch Conflict(c) { :conflicted(c) }
-  expect outcome == expected
-  if outcome is :conflicted(_) { @conflicts += 1 }
+  ending = fast.commit()
+  expect ending == ending_of(() => @plain.commit(slow))
+  if ending is :refused(_) { @conflicts += 1 }
   @compare_counts()
 }
 
 fn Pair.abandon(edit self, at: Int) {
   (fast, slow) = @runs.remove(at)
-  @fast.abandon(fast)
+  fast.abandon()
   @plain.abandon(slow)
   @compare_counts()
 }
 
 fn Pair.keep(edit self, at: Int, name: Str) {
-  (fast, slow) = @runs[at]
-  outcome = outcome_of_change(() => @fast.keep(fast, name))
-  expect outcome == outcome_of_change(() => @plain.keep(slow, name))
+  edit run = @runs[at]
+  expect run.0.keep(name) == outcome_of_change(() => @plain.keep(run.1, name))
+  @compare_counts()
 }
 
 fn Pair.begin_at(edit self, name: Str) {
   slow = @plain.begin_at(name) catch error {
-    expect outcome_of_change(() => _ = @fast.begin_at(name)) == :refused(error)
+    expect outcome_of_change(() => _ = Bank.begin_at(name)) == :refused(error)
     return
   }
 
-  @runs.push((@fast.begin_at(name), slow))
+  @runs.push((@kind.begin_at(name), slow))
 }
 
 fn Pair.release(edit self, name: Str) {
-  expect @fast.vintages() == @plain.vintages()
-  outcome = outcome_of_change(() => @fast.release(name))
+  expect Bank.vintages() == @plain.vintages()
+  outcome = outcome_of_change(() => Bank.release(name))
   expect outcome == outcome_of_change(() => @plain.release(name))
   @compare_counts()
 }
 
-fn Pair.compare(self, first: Str, second: Text?) {
-  expected = @plain.compare(first, second) catch error {
-    expect outcome_of_change(() => _ = @fast.compare(first, second)) == :refused(error)
-    return
-  }
-
-  expect @fast.compare(first, second) == expected
+fn Pair.compare(self, first: Str, second: Str?) {
+  outcome = outcome_of(() => Outcome.of_differences(Bank.compare(first, second)))
+  expect outcome == outcome_of(() => Outcome.of_differences(@plain.compare(first, second)))
 }
 
 fn Pair.revised_since(edit self, at: Int, name: Str, path: Str) {
-  (fast, slow) = @runs[at]
-  outcome = outcome_of(() => :told(@fast.revised_since(fast, name, path)))
-  expect outcome == outcome_of(() => :told(@plain.revised_since(slow, name, path)))
+  edit run = @runs[at]
+  expect run.0.revised_since(name, path)
+    == outcome_of(() => Outcome.of_differences(@plain.revised_since(run.1, name, path)))
   @compare_counts()
 }
 
 fn Pair.compare_counts(self) {
-  expect @fast.free_blocks() == @plain.free_blocks()
-  expect @fast.version() == @plain.version() and @fast.open_runs() == @plain.open_runs()
+  expect Bank.free_blocks() == @plain.free_blocks()
+  expect Bank.version() == @plain.version() and Bank.open_runs() == @plain.open_runs()
 }
 
-fn call_fast(edit volume: Volume, run: Run, call: Call) -> Answer {
+fn make_plain_call(edit volume: plain.Volume, run: plain.Run, call: Call) -> Answer {
   match call {
     :kind(path) => return :kind(volume.kind(run, path))
     :list(path) => return :entries(volume.list(run, path))
@@ -360,48 +323,6 @@ fn call_fast(edit volume: Volume, run: Run, call: Call) -> Answer {
     :write_at(path, offset, bytes) => volume.write_at(run, path, offset, bytes)
     :append(path, bytes) => volume.append(run, path, bytes)
     :resize(path, size) => volume.resize(run, path, size)
-  }
-
-  :done
-}
-
-fn call_plain(edit volume: plain.Volume, run: plain.Run, call: Call) -> Answer {
-  match call {
-    :kind(path) => return :kind(volume.kind(run, path))
-    :list(path) => return :entries(volume.list(run, path))
-    :size(path) => return :size(volume.size(run, path))
-    :read_at(path, offset, count) => return :bytes(volume.read_at(run, path, offset, count))
-    :make_folder(path) => volume.make_folder(run, path)
-    :remove(path) => volume.remove(run, path)
-    :rename(old_path, new_path) => volume.rename(run, old_path, new_path)
-    :write_file(path, bytes) => volume.write_file(run, path, bytes)
-    :write_at(path, offset, bytes) => volume.write_at(run, path, offset, bytes)
-    :append(path, bytes) => volume.append(run, path, bytes)
-    :resize(path, size) => volume.resize(run, path, size)
-  }
-
-  :done
-}
-
-// Half of its reads go into a buffer, to test `read_into` too.
-fn call_local(edit run: LocalRun, call: Call) -> Answer {
-  match call {
-    :kind(path) => return :kind(run.kind(path))
-    :list(path) => return :entries(run.list(path))
-    :size(path) => return :size(run.size(path))
-    :read_at(path, offset, count) => {
-      if count % 2 == 1 { return :bytes(run.read_at(path, offset, count)) }
-      var buffer = List.filled(count, u8(255))
-      buffer.truncate(run.read_into(path, offset, edit buffer))
-      return :bytes(buffer)
-    }
-    :make_folder(path) => run.make_folder(path)
-    :remove(path) => run.remove(Bank, path)
-    :rename(old_path, new_path) => run.rename(Bank, old_path, new_path)
-    :write_file(path, bytes) => run.write_file(Bank, path, bytes)
-    :write_at(path, offset, bytes) => run.write_at(Bank, path, offset, bytes)
-    :append(path, bytes) => run.append(Bank, path, bytes)
-    :resize(path, size) => run.resize(Bank, path, size)
   }
 
   :done
