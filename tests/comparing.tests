@@ -1,5 +1,5 @@
 import txfs { Error, Revision, Run, Volume }
-import ./either_run { Bank, keep_january }
+import ./either_run { Bank, RunKind, keep_january }
 
 with Bank = Volume.new(20, 4)
 
@@ -126,16 +126,10 @@ test "an unknown name can't be compared" {
 }
 
 test "a change is found at the bottom of a very deep tree" {
-  depth = 20_000
-  path = "/d".repeat(depth) + "/a"
-  keep("one", run => {
-    Bank.make_folder(run, "/d")
-    for _ in 1..depth {
-      Bank.make_folder(run, "/top")
-      Bank.rename(run, "/d", "/top/d")
-      Bank.rename(run, "/top", "/d")
-    }
-  })
+  var setup = RunKind.shared.begin()
+  path = setup.make_deep_tree() + "/a"
+  expect setup.keep("one") == :done
+  expect setup.commit() == :committed(1)
 
   keep("two", run => Bank.write_file(run, path, ""))
   expect compared("one", "two") == [(path, :added(:file))]

@@ -183,6 +183,19 @@ pub fn EitherRun.rename(edit self, old_path: Str, new_path: Str) -> Outcome {
   })
 }
 
+// Makes /d/d/d and so on, 20,000 deep, and returns the path of the last. Making each folder at the
+// bottom would follow the whole path each time, so this moves the tree into a new top one instead.
+pub fn EitherRun.make_deep_tree(edit self) -> Text {
+  depth = 20_000
+  expect @make_folder("/d") == :done
+  for _ in 1..depth {
+    expect @make_folder("/top") == :done and @rename("/d", "/top/d") == :done
+    expect @rename("/top", "/d") == :done
+  }
+
+  "/d".repeat(depth)
+}
+
 // Whole runs, and calls that need none
 
 // Commits a run that only writes this file, and returns the version.

@@ -1,4 +1,5 @@
 import txfs { Error, Volume }
+import ./either_run { Bank, RunKind }
 
 test "the last byte of the largest volume can be written, read and cut off" {
   var volume = Volume.new(1 << 32, 1 << 24)
@@ -31,23 +32,15 @@ test "a volume with no blocks holds folders and empty files" {
   expect volume.commit(run) == 1
 }
 
-test "a conflict can be named at the bottom of a very deep tree" {
-  depth = 20_000
-  var volume = Volume.new(0)
-  setup = volume.begin()
-  volume.make_folder(setup, "/d")
-  for _ in 1..depth {
-    volume.make_folder(setup, "/top")
-    volume.rename(setup, "/d", "/top/d")
-    volume.rename(setup, "/top", "/d")
-  }
+test "a conflict can be named at the bottom of a very deep tree" with Bank = Volume.new(0) {
+  var setup = RunKind.shared.begin()
+  path = setup.make_deep_tree() + "/a"
+  expect setup.commit() == :committed(1)
 
-  _ = volume.commit(setup)
-  path = "/d".repeat(depth) + "/a"
-  runs = List.filled_by(2, _ => volume.begin())
-  for run in runs { volume.write_file(run, path, "") }
-  _ = volume.commit(runs[0])
-  expect volume.commit(runs[1]) fails txfs.Conflict { path: path, changed: :name }
+  runs = List.filled_by(2, _ => Bank.begin())
+  for run in runs { Bank.write_file(run, path, "") }
+  _ = Bank.commit(runs[0])
+  expect Bank.commit(runs[1]) fails txfs.Conflict { path: path, changed: :name }
 }
 
 test "a run can go back and forth among thousands of files" {

@@ -223,15 +223,9 @@ test "a question that fails reads nothing, and a run that only asked is never re
 }
 
 test "a run can ask about a very deep tree, and a conflict at its bottom is named" {
-  (kind, depth) = (each(RunKind.all), 20_000)
-  path = "/d".repeat(depth) + "/a"
+  kind = each(RunKind.all)
   var setup = kind.begin()
-  expect setup.make_folder("/d") == :done
-  for _ in 1..depth {
-    expect setup.make_folder("/top") == :done and setup.rename("/d", "/top/d") == :done
-    expect setup.rename("/top", "/d") == :done
-  }
-
+  path = setup.make_deep_tree() + "/a"
   expect setup.write_file(path, "a") == :done and setup.keep("jan") == :done
   expect setup.commit() == :committed(1)
 
