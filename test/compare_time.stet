@@ -1,7 +1,8 @@
 // Checks that comparing spends no time on gaps, or on the bytes of files that weren't touched.
 import txfs { Difference, Volume }
+import ./timing { median_time }
 
-const samples = 21
+const samples = 210
 
 // Going through the gap or the bytes would take thousands of times as long.
 const allowed_ratio = 20.0
@@ -35,17 +36,9 @@ fn compare_time(gap: Size, untouched: Size) -> F64 {
   volume.write_file(third, "/untouched", "")
   _ = volume.commit(third)
 
-  // These are timed in batches, since one can take less than a tick of the clock.
-  times = List.filled_by(samples, _ => {
-    start = Clock.monotonic()
-    for _ in 0..10 {
-      if volume.compare("one", "two") != [Difference { path: "/f", revision: :changed(gap) }] {
-        panic("just /f has changed")
-      }
+  median_time(samples, _ => {
+    if volume.compare("one", "two") != [Difference { path: "/f", revision: :changed(gap) }] {
+      panic("just /f has changed")
     }
-
-    (Clock.monotonic() - start).float_seconds() * 1e9 / 10.0
   })
-
-  times.sorted_by(time => time)[samples / 2]
 }

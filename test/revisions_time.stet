@@ -1,8 +1,9 @@
 // Checks that asking what was revised spends no time on the rest of the volume, on gaps, or on the
 // bytes of files that weren't touched.
 import txfs { Difference, Volume }
+import ./timing { median_time }
 
-const samples = 21
+const samples = 210
 
 // Going through any of those would take thousands of times as long.
 const allowed_ratio = 20.0
@@ -50,18 +51,8 @@ fn asking_time(gap: Size = 0, untouched: Size = 1, others: Size = 0) -> F64 {
   volume.write_file(third, "/in/untouched", "")
   _ = volume.commit(third)
 
-  // These are timed in batches, since one can take less than a tick of the clock.
   expected = ["/in/ours", "/in/theirs"].map(path => Difference { path, revision: :changed(gap) })
-  times = List.filled_by(samples, _ => {
-    start = Clock.monotonic()
-    for _ in 0..10 {
-      if volume.revised_since(run, "one", "/in") != expected {
-        panic("just two files have changed")
-      }
-    }
-
-    (Clock.monotonic() - start).float_seconds() * 1e9 / 10.0
+  median_time(samples, _ => {
+    if volume.revised_since(run, "one", "/in") != expected { panic("just two files have changed") }
   })
-
-  times.sorted_by(time => time)[samples / 2]
 }

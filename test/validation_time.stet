@@ -1,6 +1,7 @@
 // Checks that a small run's commit doesn't slow down with anything that the run didn't touch.
 import txfs { Run, Volume }
 import ../core/names { Name, mix }
+import ./timing { median_time }
 
 const samples = 200
 const crowd = 100_000
@@ -146,15 +147,8 @@ fn revise(edit volume: Volume, offset: Size) {
   _ = volume.commit(run)
 }
 
-// Commits are timed in batches, since one can take less than a tick of the clock.
 fn median_commit_time(edit volume: Volume, runs: [Run]) -> F64 {
-  times = runs.chunks(10).map(batch => {
-    start = Clock.monotonic()
-    for run in batch { _ = volume.commit(run) }
-    (Clock.monotonic() - start).float_seconds() * 1e9 / F64(batch.size)
-  })
-
-  times.sorted_by(time => time)[times.size / 2]
+  median_time(runs.size, n => _ = volume.commit(runs[n]))
 }
 
 fn small_run(edit volume: Volume, number: Int) -> Run {
