@@ -143,5 +143,5 @@ fn Volume.abandon_loan(edit self, run: Run) {
 
   loan = @loans.swap_remove(run) else return
   @store.space.release(loan.blocks)
-  @store.space.close_snapshot(loan.snapshot.version)
+  @store.space.drop_hold(loan.snapshot.version)
 }

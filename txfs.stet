@@ -52,7 +52,7 @@ pub port type Volume {
   watches: Map<Run, Watch> = Map(),
   stops_seen: Int = 0,
 }
-  // No block is lost or counted twice. Each is free, in a file, kept for a snapshot, or one run's.
+  // No block is lost or counted twice. Each is free, in a file, kept for a version, or one run's.
   claim @store.lent()
     == @views.values().sum(open => open.shadow_blocks) + @loans.values().sum(loan => loan.blocks)
 

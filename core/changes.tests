@@ -1,6 +1,6 @@
 import random
 
-test "a snapshot is told only of the changes after it" {
+test "only the changes after a version are found" {
   var changes = Changes.new()
   changes.record(1, Change { start: 0, end: 10, version: 1 }, 0)
   changes.record(1, Change { start: 6, end: 8, version: 2 }, 0)
@@ -11,7 +11,7 @@ test "a snapshot is told only of the changes after it" {
   expect changes.is_changed(1, 1) and not changes.is_changed(1, 2) and not changes.is_changed(2, 0)
 }
 
-test "nothing is recorded if no run is open" {
+test "nothing is recorded if no version is held" {
   var changes = Changes.new()
   changes.record(1, Change { start: 0, end: 10, version: 1 }, 0)
   changes.record(1, Change { start: 0, end: 10, version: 2 }, none)
@@ -28,15 +28,15 @@ test "changes agree with a version for each byte" (seed: u32) {
     changes.record(1, Change { start, end, version: tag }, oldest)
     tags[start..end].fill(tag)
 
-    snapshot = oldest + rng.below(tag - oldest)
+    since = oldest + rng.below(tag - oldest)
     for low in 0..size {
-      expected = tags[low..].find_where(each => each > snapshot).map(skipped => {
+      expected = tags[low..].find_where(each => each > since).map(skipped => {
         first = low + skipped
         length = tags[first..].find_where(each => each != tags[first]) else (size - first)
         Change { start: first, end: first + length, version: tags[first] }
       })
 
-      expect changes.first(1, low, size, snapshot) == expected
+      expect changes.first(1, low, size, since) == expected
     }
   }
 }

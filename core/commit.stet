@@ -58,7 +58,7 @@ pub fn View.abandon(take self, edit store: Store) {
   claim has_ended(self, old store, store) and has_left_no_trace(self, old store, store)
 
   store.space.release(@shadow_blocks)
-  store.space.close_snapshot(@snapshot.version)
+  store.space.drop_hold(@snapshot.version)
 }
 
 // Whether the store now has all of the run's blocks, and no longer keeps a version for it.
@@ -78,7 +78,7 @@ pub spec fn has_ended(view: View, was: Store, now: Store) -> Bool {
 
 // Whether everything that's committed is as it was, and the run has returned exactly the blocks it
 // took. The last run on an old version also frees what was kept for it, but nothing that another
-// open run can see.
+// run or a vintage can see.
 pub spec fn has_left_no_trace(view: View, was: Store, now: Store) -> Bool {
   version = view.snapshot.version
   is_last_on_old_version = was.space.holds_on(version) == 1 and was.space.keeps_any_from(version)
@@ -86,8 +86,8 @@ pub spec fn has_left_no_trace(view: View, was: Store, now: Store) -> Bool {
     and identical(now.changes, was.changes)
     and now.space.free == was.space.free + view.shadow_blocks + was.space.kept() - now.space.kept()
     and (is_last_on_old_version or now.space.free == was.space.free + view.shadow_blocks)
-    and every open: Version {
-      now.space.holds_on(open) == 0 or now.space.kept_for(open) == was.space.kept_for(open)
+    and every held: Version {
+      now.space.holds_on(held) == 0 or now.space.kept_for(held) == was.space.kept_for(held)
     }
 }
 
@@ -163,10 +163,10 @@ fn View.publish(take self, edit store: Store) {
   }
 
   // The snapshot goes first, so that nothing is kept or copied for it.
-  store.space.close_snapshot(@snapshot.version)
+  store.space.drop_hold(@snapshot.version)
   _ = take @snapshot
 
-  oldest = store.space.oldest_snapshot()
+  oldest = store.space.oldest_held()
   ids = NewIds { last_folder: store.latest.last_folder, last_file: store.latest.last_file }
   var retired = Retired.new(), files = @files.into_list()
   store.latest.edit_value(tree => {
@@ -175,7 +175,8 @@ fn View.publish(take self, edit store: Store) {
     publish_files(files.take(), ids, oldest, edit tree, edit store.changes, edit retired)
   })
 
-  // Each run that's still open will find all that this commit has changed.
+  // Each run that's still open, or that starts at a vintage, will find all that this commit has
+  // changed.
   prove every earlier: Tree {
     if store.space.holds_on(earlier.version) > 0 and (old store).accounts_for(earlier) {
       earlier.version < store.latest.version
@@ -212,14 +213,14 @@ fn publish_names(
 fn publish_files(
   take files: List<(Id, Draft)>,
   ids: NewIds,
-  oldest_snapshot: Version?,
+  oldest_held: Version?,
   edit tree: Tree,
   edit changes: Changes,
   edit retired: Retired,
 ) {
   spec blocks = (old tree).blocks() + (old retired).blocks()
   proved require every entry in files { entry.1.file == entry.0 and entry.1.is_valid(tree.layout) }
-  claim keeps_record(old changes, old tree, changes, tree, ids, oldest_snapshot)
+  claim keeps_record(old changes, old tree, changes, tree, ids, oldest_held)
   claim if are_apart(files, ids) { are_published(files, ids, old tree, tree) }
   claim tree.blocks() + retired.blocks() == blocks + files.sum(entry => entry.1.shadow_count())
 
@@ -230,7 +231,7 @@ fn publish_files(
       are_published((old files)[..done], ids, old tree, tree)
     }
 
-    draft.publish(ids.file(file), edit tree, edit changes, edit retired, oldest_snapshot)
+    draft.publish(ids.file(file), edit tree, edit changes, edit retired, oldest_held)
   }
 }
 

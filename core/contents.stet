@@ -611,7 +611,7 @@ fn Page.restamped(
     if stamps[at] != absent {
       retired.add(max(stamps[at], rewritten_in), 1)
     } else if written.first_in(start, start + layout.block_size) is none {
-      // No snapshot can see a block of this version, so it's freed at once.
+      // No held version has a block of this one, so it's freed at once.
       retired.add(version, 1)
       continue
     }

@@ -351,11 +351,11 @@ pub fn Draft.publish(
   edit tree: Tree,
   edit changes: Changes,
   edit retired: Retired,
-  oldest_snapshot: Version?,
+  oldest_held: Version?,
 ) {
   proved require @is_valid(tree.layout)
   claim every earlier: Tree {
-    if is_open_on(earlier, old tree, oldest_snapshot)
+    if could_be_held(earlier, old tree, oldest_held)
         and (@file >= 0 or earlier.file(file) is none)
         and (old changes).has_all_between(earlier, old tree) {
       changes.has_all_between(earlier, tree)
@@ -387,7 +387,7 @@ pub fn Draft.publish(
     if @file >= 0 and not tree.has_file(file) { panic("a run's names were validated") }
     size = edits.shadows.size
     size_before = tree.set_file(file, take edits.shadows, edit retired)
-    changes.record(file, Change { start: 0, end: max(size_before, size), version }, oldest_snapshot)
+    changes.record(file, Change { start: 0, end: max(size_before, size), version }, oldest_held)
     return
   }
 
@@ -398,7 +398,7 @@ pub fn Draft.publish(
 
   // A byte that comes or goes has changed too, even if it's only a zero in a gap.
   edits.written.add(Span { start: surviving, end: max(size_before, size) })
-  record_all(edit changes, file, edits.written, version, oldest_snapshot)
+  record_all(edit changes, file, edits.written, version, oldest_held)
 }
 
 fn record_all(
@@ -406,16 +406,16 @@ fn record_all(
   file: Id,
   spans: Spans,
   version: Version,
-  oldest_snapshot: Version?,
+  oldest_held: Version?,
 ) {
-  claim has_recorded(old changes, changes, file, spans, Size.largest(), version, oldest_snapshot)
+  claim has_recorded(old changes, changes, file, spans, Size.largest(), version, oldest_held)
 
   var at = 0
   while spans.first_in(at, Size.largest()) is some(span) {
     invariant 0 <= at <= Size.largest()
-      and has_recorded(old changes, changes, file, spans, at, version, oldest_snapshot)
+      and has_recorded(old changes, changes, file, spans, at, version, oldest_held)
 
-    changes.record(file, Change { start: span.start, end: span.end, version }, oldest_snapshot)
+    changes.record(file, Change { start: span.start, end: span.end, version }, oldest_held)
     at = span.end
   }
 }

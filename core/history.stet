@@ -1,5 +1,5 @@
 // Which commits have changed which bytes of one file. It's a tree of ranges in which each node
-// knows its newest change, so a search skips all that was over before its snapshot.
+// knows its newest change, so a search skips all that was over by the version that it asks about.
 
 import ./contents { Version }
 
@@ -20,39 +20,38 @@ type Split { middle: Int, lower: History, upper: History }
 // A node is split when it has more changes than this.
 const most_changes = 16
 
-// Whether it has a change to this byte that came after the snapshot.
-pub spec fn History.has_changed(self, at: Int, snapshot: Version) -> Bool {
-  claim if result { @newest > snapshot }
+// Whether it has a change to this byte that came after the version `since`.
+pub spec fn History.has_changed(self, at: Int, since: Version) -> Bool {
+  claim if result { @newest > since }
 
   match @parts {
-    :few(changes) => any change in changes { change.is_news(at, snapshot) }
+    :few(changes) => any change in changes { change.is_news(at, since) }
     :split(split) => if at < split.middle {
-      split.lower.has_changed(at, snapshot)
+      split.lower.has_changed(at, since)
     } else {
-      split.upper.has_changed(at, snapshot)
+      split.upper.has_changed(at, since)
     }
   }
 }
 
-pub spec fn Change.is_news(self, at: Int, snapshot: Version) -> Bool {
-  @start <= at < @end and @version > snapshot
+pub spec fn Change.is_news(self, at: Int, since: Version) -> Bool {
+  @start <= at < @end and @version > since
 }
 
 pub fn History.new() -> History {
   claim every at: Int {
-    every snapshot: Version { not result.has_changed(at, snapshot) }
+    every since: Version { not result.has_changed(at, since) }
   }
 
   History {}
 }
 
-// Adds a change, and may drop those that the `oldest` open snapshot already has.
+// Adds a change, and may drop those that the `oldest` held version already has.
 pub fn History.add(edit self, change: Change, oldest: Version) {
   claim every at: Size {
-    every snapshot: Version {
-      if snapshot >= oldest {
-        @has_changed(at, snapshot)
-          == ((old self).has_changed(at, snapshot) or change.is_news(at, snapshot))
+    every since: Version {
+      if since >= oldest {
+        @has_changed(at, since) == ((old self).has_changed(at, since) or change.is_news(at, since))
       }
     }
   }
@@ -64,10 +63,9 @@ pub fn History.add(edit self, change: Change, oldest: Version) {
 // allow(may-not-terminate): each split narrows the range, and a node of one byte keeps one change
 fn History.add_within(edit self, low: Int, high: Int, change: Change, oldest: Version) {
   claim every at in low..high {
-    every snapshot: Version {
-      if snapshot >= oldest {
-        @has_changed(at, snapshot)
-          == ((old self).has_changed(at, snapshot) or change.is_news(at, snapshot))
+    every since: Version {
+      if since >= oldest {
+        @has_changed(at, since) == ((old self).has_changed(at, since) or change.is_news(at, since))
       }
     }
   }
@@ -96,9 +94,9 @@ fn History.add_within(edit self, low: Int, high: Int, change: Change, oldest: Ve
 
 fn History.split(low: Int, high: Int, changes: [Change], oldest: Version) -> History {
   claim every at in low..high {
-    every snapshot: Version {
-      if snapshot >= oldest {
-        result.has_changed(at, snapshot) == any change in changes { change.is_news(at, snapshot) }
+    every since: Version {
+      if since >= oldest {
+        result.has_changed(at, since) == any change in changes { change.is_news(at, since) }
       }
     }
   }
@@ -127,36 +125,36 @@ fn Change.hides(self, other: Change) -> Bool {
 fn middle_of(low: Int, high: Int) -> Int { min((low + high) / 2, 16 * low + 4096) }
 
 // Returns the first stretch of these bytes that one commit was the last to change, if any has
-// changed since the snapshot.
-pub fn History.first(self, start: Int, end: Int, snapshot: Version) -> Change? {
-  claim every at in start..(result?.start else end) { not @has_changed(at, snapshot) }
+// changed since that version.
+pub fn History.first(self, start: Int, end: Int, since: Version) -> Change? {
+  claim every at in start..(result?.start else end) { not @has_changed(at, since) }
   claim if result is some(change) {
-    start <= change.start < change.end <= end and @has_changed(change.start, snapshot)
+    start <= change.start < change.end <= end and @has_changed(change.start, since)
   }
 
-  found = try @find(start, end, snapshot)
+  found = try @find(start, end, since)
   next = @find(found.start + 1, min(found.end, end), found.version)
   Change { ..found, end: next?.start else min(found.end, end) }
 }
 
-// Finds the first of these bytes that has changed since the snapshot, and returns the last change
+// Finds the first of these bytes that has changed since a version, and returns the last change
 // to it, from that byte on.
-fn History.find(self, start: Int, end: Int, snapshot: Version) -> Change? {
-  claim every at in start..(result?.start else end) { not @has_changed(at, snapshot) }
+fn History.find(self, start: Int, end: Int, since: Version) -> Change? {
+  claim every at in start..(result?.start else end) { not @has_changed(at, since) }
   claim if result is some(change) {
-    start <= change.start < min(change.end, end) and @has_changed(change.start, snapshot)
+    start <= change.start < min(change.end, end) and @has_changed(change.start, since)
   }
 
-  if @newest <= snapshot or start >= end { return none }
+  if @newest <= since or start >= end { return none }
 
   match @parts {
-    :split(split) => split.lower.find(start, min(end, split.middle), snapshot)
-      else split.upper.find(max(start, split.middle), end, snapshot)
+    :split(split) => split.lower.find(start, min(end, split.middle), since)
+      else split.upper.find(max(start, split.middle), end, since)
     :few(changes) => {
       var found: Change? = none
       for change in changes {
         first = max(change.start, start)
-        if change.version <= snapshot or first >= min(change.end, end) { continue }
+        if change.version <= since or first >= min(change.end, end) { continue }
         if found is some(earlier) and earlier.start < first { continue }
         found = Change { ..change, start: first }
       }

@@ -59,16 +59,16 @@ test "a history that has been split agrees with a version for each byte" (seed: 
     versions[start..end].fill(version)
     was_split = was_split or history.parts is :split(_)
 
-    snapshot = oldest + rng.below(version - oldest)
+    since = oldest + rng.below(version - oldest)
     low = rng.below(size)
     high = low + rng.below(size - low + 1)
-    expected = versions[low..high].find_where(each => each > snapshot).map(skipped => {
+    expected = versions[low..high].find_where(each => each > since).map(skipped => {
       first = low + skipped
       length = versions[first..high].find_where(each => each != versions[first]) else (high - first)
       Change { start: first * scale, end: (first + length) * scale, version: versions[first] }
     })
 
-    expect history.first(low * scale, high * scale, snapshot) == expected
+    expect history.first(low * scale, high * scale, since) == expected
   }
 
   expect was_split

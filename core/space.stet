@@ -1,9 +1,10 @@
-// Counts a volume's free blocks, and the old ones that are kept for open snapshots.
+// Counts a volume's free blocks, and the old ones that are kept for the versions that are held.
+// Each open run has a hold on the version that it sees, and each vintage has one on its own.
 //
-// An old block that a snapshot can see is left in the care of the newest snapshot. When that
-// closes, the block passes to the one before if that can see it too, and is otherwise free. So a
-// slow run holds on to its own version of the tree, and to none of those that came and went after
-// it.
+// An old block that a held version has is left in the care of the newest held version. When that
+// loses its last hold, the block passes to the one before if that has it too, and is otherwise
+// free. So a slow run holds on to its own version of the tree, and to none of those that came and
+// went after it.
 
 import sorted { SortedMap }
 import ./contents { Version }
@@ -13,48 +14,48 @@ pub type BlockCount = Int where 0 <= it <= 1 << 32
 pub type Space {
   pub readonly capacity: BlockCount,
   pub readonly free: BlockCount,
-  snapshots: SortedMap<Version, Snapshot> = SortedMap.new(),
+  held_versions: SortedMap<Version, Held> = SortedMap.new(),
 } where free <= capacity
-  claim @snapshots.is_valid()
-  claim every entry in @snapshots.entries() { entry.value.holds > 0 }
+  claim @held_versions.is_valid()
+  claim every entry in @held_versions.entries() { entry.value.holds > 0 }
 
-type Snapshot { holds: Int = 0, kept: Heap<Kept> = Heap() }
+// A version's count of holds, and the old blocks that are in its care.
+type Held { holds: Int = 0, kept: Heap<Kept> = Heap() }
   claim is_heap(@kept.items(), is_newer)
 
 pub data Kept { since: Version, blocks: Int }
 
-// How many times this version has been opened and not closed. Each run and each vintage has
-// one hold.
+// How many runs and vintages hold this version.
 pub spec fn Space.holds_on(self, version: Version) -> Int {
   claim result >= 0
 
-  @snapshots.get(version)?.holds else 0
+  @held_versions.get(version)?.holds else 0
 }
 
 // The number of old blocks that are kept.
 pub spec fn Space.kept(self) -> Int {
-  @snapshots.entries().sum(entry => entry.value.kept.items().sum(group => group.blocks))
+  @held_versions.entries().sum(entry => entry.value.kept.items().sum(group => group.blocks))
 }
 
 // The number of those that this version had: they date from no later, and were still there.
 pub spec fn Space.kept_for(self, version: Version) -> Int {
-  @snapshots.entries()
+  @held_versions.entries()
     .sum(entry => if entry.key >= version { seen_by(entry.value.kept.items(), version) } else { 0 })
 }
 
 // Whether anything is kept for this version or a later one.
 pub spec fn Space.keeps_any_from(self, version: Version) -> Bool {
-  any entry in @snapshots.entries() { entry.key >= version and entry.value.kept.size > 0 }
+  any entry in @held_versions.entries() { entry.key >= version and entry.value.kept.size > 0 }
 }
 
 // The number of those that only one hold on this version needs.
 pub spec fn Space.kept_just_for(self, version: Version) -> Int {
-  snapshot = @snapshots.get(version) else return 0
-  if snapshot.holds > 1 { return 0 }
+  held = @held_versions.get(version) else return 0
+  if held.holds > 1 { return 0 }
 
-  groups = snapshot.kept.items()
+  groups = held.kept.items()
   groups.sum(group => group.blocks)
-    - if @snapshot_before(version) is some(previous) { seen_by(groups, previous) } else { 0 }
+    - if @held_before(version) is some(previous) { seen_by(groups, previous) } else { 0 }
 }
 
 // Whether it has the same blocks free, and keeps the same ones for each version.
@@ -76,7 +77,7 @@ pub proof fn nothing_is_kept_without_holds(space: Space) {
   require every version: Version { space.holds_on(version) == 0 }
   claim space.kept() == 0
 
-  if space.snapshots.entries().first() is some(entry) { prove space.holds_on(entry.key) > 0 }
+  if space.held_versions.entries().first() is some(entry) { prove space.holds_on(entry.key) > 0 }
 }
 
 pub fn Space.new(capacity: BlockCount) -> Space {
@@ -105,15 +106,15 @@ pub fn Space.release(edit self, blocks: Int) {
   @free += blocks
 }
 
-pub fn Space.oldest_snapshot(self) -> Version? {
+pub fn Space.oldest_held(self) -> Version? {
   claim every version: Version {
     if @holds_on(version) > 0 { result is some(oldest) and oldest <= version }
   }
 
-  @snapshots.first()?.key
+  @held_versions.first()?.key
 }
 
-pub fn Space.open_snapshot(edit self, version: Version) {
+pub fn Space.add_hold(edit self, version: Version) {
   claim @free == old @free and @kept() == (old self).kept()
   claim every other: Version {
     @holds_on(other) == (old self).holds_on(other) + Int(other == version)
@@ -124,10 +125,10 @@ pub fn Space.open_snapshot(edit self, version: Version) {
     (old self).keeps_any_from(other) or not @keeps_any_from(other)
   }
 
-  @snapshots.get_or_insert(version, Snapshot {}).holds += 1
+  @held_versions.get_or_insert(version, Held {}).holds += 1
 }
 
-pub fn Space.close_snapshot(edit self, version: Version) {
+pub fn Space.drop_hold(edit self, version: Version) {
   claim @free == old @free + (old self).kept_just_for(version)
   claim @free + @kept() == old @free + (old self).kept()
   claim if (old self).holds_on(version) > 1 or not (old self).keeps_any_from(version) {
@@ -148,21 +149,21 @@ pub fn Space.close_snapshot(edit self, version: Version) {
     if @holds_on(other) > 0 { @kept_for(other) == (old self).kept_for(other) }
   }
 
-  edit snapshot = @snapshots.get(version) else panic("only an open snapshot is closed")
-  if snapshot.holds > 1 {
-    snapshot.holds -= 1
+  edit held = @held_versions.get(version) else panic("only a held version can lose a hold")
+  if held.holds > 1 {
+    held.holds -= 1
     return
   }
 
-  var kept = (@snapshots.remove(version) else panic("it was just found")).kept
-  previous = @snapshot_before(version) else {
+  var kept = (@held_versions.remove(version) else panic("it was just found")).kept
+  previous = @held_before(version) else {
     @release(kept.unordered().sum(group => group.blocks))
     return
   }
 
   @release(remove_after(edit kept, previous))
 
-  // What's left in `kept` is all that the earlier snapshots could see of it.
+  // What's left in `kept` is all that the earlier versions could see of it.
   prove every other: Version {
     if @holds_on(other) > 0 {
       (other <= previous or other > version)
@@ -171,29 +172,29 @@ pub fn Space.close_snapshot(edit self, version: Version) {
     }
   }
 
-  edit heir = @snapshots.get(previous) else panic("it was just found")
+  edit heir = @held_versions.get(previous) else panic("it was just found")
   merge(edit heir.kept, kept)
 }
 
-// Counts the blocks that `close_snapshot` would free.
-pub fn Space.freed_by_closing(self, version: Version) -> Int {
+// Counts the blocks that `drop_hold` would free.
+pub fn Space.freed_by_dropping(self, version: Version) -> Int {
   claim result == @kept_just_for(version)
 
-  snapshot = @snapshots.get(version) else panic("only an open snapshot is closed")
-  if snapshot.holds > 1 { return 0 }
+  held = @held_versions.get(version) else panic("only a held version can lose a hold")
+  if held.holds > 1 { return 0 }
 
-  kept = snapshot.kept.unordered()
-  previous = @snapshot_before(version) else return kept.sum(group => group.blocks)
+  kept = held.kept.unordered()
+  previous = @held_before(version) else return kept.sum(group => group.blocks)
   kept.sum(group => if group.since > previous { group.blocks } else { 0 })
 }
 
-fn Space.snapshot_before(self, version: Version) -> Version? {
+fn Space.held_before(self, version: Version) -> Version? {
   claim if result is some(previous) { previous < version and @holds_on(previous) > 0 }
   claim every other: Version {
     if other < version and @holds_on(other) > 0 { result is some(previous) and other <= previous }
   }
 
-  @snapshots.iter().less_than(version).descending().first()?.key
+  @held_versions.iter().less_than(version).descending().first()?.key
 }
 
 // Removes the blocks that are too new for this version, and returns how many there were.
@@ -218,7 +219,7 @@ fn remove_after(edit kept: Heap<Kept>, version: Version) -> Int {
   blocks
 }
 
-// Moving the smaller heap into the larger keeps a value from being moved once for each snapshot.
+// Moving the smaller heap into the larger keeps a value from being moved once for each version.
 fn merge(edit kept: Heap<Kept>, take more: Heap<Kept>) {
   spec both = (old kept).items() + (old more).items()
   proved require is_heap(kept.items(), is_newer) and is_heap(more.items(), is_newer)
@@ -256,7 +257,7 @@ pub fn Retired.add(edit self, since: Version, blocks: Int) {
   }
 }
 
-// If the newest snapshot can't see a block, no other can.
+// If the newest held version doesn't have a block, no other does.
 pub fn Space.retire(edit self, retired: Retired) {
   claim @free + @kept() == old @free + (old self).kept() + retired.blocks()
   claim every version: Version { @holds_on(version) == (old self).holds_on(version) }
@@ -264,7 +265,7 @@ pub fn Space.retire(edit self, retired: Retired) {
   claim every version: Version {
     (old self).keeps_any_from(version)
       or not @keeps_any_from(version)
-      or any open: Version { open >= version and @holds_on(open) > 0 }
+      or any held: Version { held >= version and @holds_on(held) > 0 }
   }
 
   // Every block of a version that's held is kept.
@@ -274,7 +275,7 @@ pub fn Space.retire(edit self, retired: Retired) {
     }
   }
 
-  newest = @snapshots.last()?.key
+  newest = @held_versions.last()?.key
   prove every version: Version {
     if @holds_on(version) > 0 { newest is some(last) and version <= last }
   }
@@ -317,8 +318,8 @@ fn Space.leave_with(edit self, keeper: Version, group: Kept) {
         + if group.since <= version <= keeper { group.blocks } else { 0 }
   }
 
-  edit snapshot = @snapshots.get(keeper) else panic("it was just found")
-  snapshot.kept.push(group, is_newer)
+  edit held = @held_versions.get(keeper) else panic("it was just found")
+  held.kept.push(group, is_newer)
 }
 
 fn is_newer(a: Kept, b: Kept) -> Bool { a.since > b.since }

@@ -10,43 +10,43 @@ test "blocks are taken all together or not at all" {
   expect space.charge(-2) and space.free == 3
 }
 
-test "snapshots keep their own blocks, whichever closes first" {
-  var space = Space.new(100), open: List<Version> = [1, 2, 3]
+test "held versions keep their own blocks, whichever is let go first" {
+  var space = Space.new(100), held: List<Version> = [1, 2, 3]
 
   // One block is replaced in every version, and ten last through all three.
   expect space.charge(10)
-  for version in open {
+  for version in held {
     expect space.charge(1)
-    space.open_snapshot(version)
+    space.add_hold(version)
     space.retire_one(version, 1)
   }
 
   space.retire_one(1, 10)
   for left in reverse 1..=3 {
     expect space.free == 90 - left
-    space.close_snapshot(open.remove(each(0..left)))
+    space.drop_hold(held.remove(each(0..left)))
   }
 
-  expect space.snapshots.is_empty() and space.free == 100
+  expect space.held_versions.is_empty() and space.free == 100
 }
 
 test "a slow run doesn't keep the versions that came after it" {
   var space = Space.new(3)
   expect space.charge(1)
-  space.open_snapshot(1)
+  space.add_hold(1)
   for version in 1..100 {
-    space.open_snapshot(version)
+    space.add_hold(version)
     expect space.charge(1)
     space.retire_one(version, 1)
-    space.close_snapshot(version)
+    space.drop_hold(version)
   }
 
   expect space.free == 1
 }
 
-test "a block that no snapshot can see is free at once" {
+test "a block that no held version has is free at once" {
   var space = Space.new(3)
-  if each(true, false) { space.open_snapshot(1) }
+  if each(true, false) { space.add_hold(1) }
   expect space.charge(2)
   space.retire_one(2, 2)
   expect space.free == 3

@@ -6,7 +6,7 @@ import ./failures { Error }
 import ./space { BlockCount, Space }
 import ./tree { Tree }
 
-// A vintage holds its snapshot open just as an idle run would. So its blocks are kept, and so is
+// A vintage holds its version just as an idle run would. So its blocks are kept, and so is
 // the record of what has changed since.
 pub data Store {
   latest: Frozen<Tree>,
@@ -18,7 +18,7 @@ pub data Store {
 // `blocks` is how many would be freed by releasing just this vintage now.
 pub data Vintage { name: Text, version: Int, blocks: Int }
 
-// The number of blocks that open runs have: all that aren't free, in a file or kept for a snapshot.
+// The number of blocks that open runs have: all that aren't free, in a file or kept for a version.
 pub spec fn Store.lent(self) -> Int {
   @space.capacity - @space.free - @latest.blocks() - @space.kept()
 }
@@ -85,7 +85,7 @@ pub fn Store.check_new_name(self, name: Str) fails Error {
   if @vintages.has(name) { fail Error { path: name, reason: :name_in_use } }
 }
 
-// Gives each of these unused names to a snapshot, which is the latest or is still open.
+// Gives each of these unused names to a snapshot, which is the latest or is still held.
 pub fn Store.keep(edit self, names: Set<Text>, snapshot: Frozen<Tree>) {
   proved require every name in names { not @vintages.has(name) }
   claim @has_kept(old self, names, snapshot)
@@ -96,14 +96,14 @@ pub fn Store.keep(edit self, names: Set<Text>, snapshot: Frozen<Tree>) {
   }
 
   for name in names {
-    @space.open_snapshot(snapshot.version)
+    @space.add_hold(snapshot.version)
     @vintages[name] = snapshot
   }
 }
 
 pub fn Store.release(edit self, name: Str) fails Error {
   released = @vintages.swap_remove(name) else fail Error { path: name, reason: :no_vintage }
-  @space.close_snapshot(released.version)
+  @space.drop_hold(released.version)
 }
 
 pub fn Store.list_vintages(self) -> List<Vintage> {
@@ -117,7 +117,7 @@ pub fn Store.list_vintages(self) -> List<Vintage> {
   }
 
   var listed = @vintages.map((name, snapshot) => {
-    Vintage { name, version: snapshot.version, blocks: @space.freed_by_closing(snapshot.version) }
+    Vintage { name, version: snapshot.version, blocks: @space.freed_by_dropping(snapshot.version) }
   })
 
   listed.sort_by(vintage => (vintage.version, vintage.name[..]))

@@ -45,8 +45,8 @@ pub fn Tree.node_at(self, folder: Id, name: Name) -> Node? { (try @names(folder)
 pub fn Tree.node_named(self, folder: Id, text: Str) -> Node? { @node_at(folder, Name.new(text)) }
 
 // Whether a name has been added to the folder or removed from it, even if that was later undone.
-pub fn Tree.is_listing_changed(self, folder: Id, snapshot: Version) -> Bool {
-  @folders.get(folder) is some(found) and found.changed_in > snapshot
+pub fn Tree.is_listing_changed(self, folder: Id, since: Version) -> Bool {
+  @folders.get(folder) is some(found) and found.changed_in > since
 }
 
 // Whether each folder is either just as it was in an earlier version, or marked as changed since.

@@ -45,23 +45,23 @@ fn Tree.commit_block(edit self, edit space: Space, index: Int) {
   space.retire(retired)
 }
 
-test "a removed file's blocks come back as its snapshots close, and then nothing is left of it" {
+test "a removed file's blocks come back as its versions are let go, and then nothing is left of it" {
   var tree = Tree.new(Layout.new(4), Size.largest()), space = Space.new(10), retired = Retired.new()
   tree.next_version(0, 1)
   _ = tree.set_file(1, Contents.new(), edit retired)
   tree.commit_block(edit space, 0)
   early = tree
-  space.open_snapshot(2)
+  space.add_hold(2)
   tree.commit_block(edit space, each(1, 1_000_000_000_000))
-  space.open_snapshot(3)
+  space.add_hold(3)
   tree.commit_block(edit space, 2)
   tree.next_version(0, 0)
   _ = tree.set_file(1, none, edit retired)
   space.retire(retired)
   expect space.free == 8 and early.contents(1).size == 4
 
-  space.close_snapshot(3)
+  space.drop_hold(3)
   expect space.free == 9 and early.contents(1).block_count == 1
-  space.close_snapshot(2)
+  space.drop_hold(2)
   expect space.free == 10 and tree.files.keys_from(0).is_empty()
 }

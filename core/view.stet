@@ -4,7 +4,7 @@ part commit, files, listing, proofs/staleness
 
 import ./changes { Changes }
 import ./contents { Contents, Version }
-import ./draft { Draft, is_open_on }
+import ./draft { Draft, could_be_held }
 import ./failures { Changed, Conflict, Error, RunEnded }
 import ./lookups { Lookups }
 import ./names { Id, Name, Names, Node }
@@ -125,7 +125,7 @@ spec fn View.has_removed(self, file: Id) -> Bool {
 
 // The snapshot is the latest version or a vintage.
 pub fn View.open(edit store: Store, take snapshot: Frozen<Tree>) -> View {
-  store.space.open_snapshot(snapshot.version)
+  store.space.add_hold(snapshot.version)
   View { snapshot }
 }
 

@@ -120,14 +120,15 @@ pub spec fn Draft.has_written_in_block(self, layout: Layout, offset: Int) -> Boo
     or max(start, size) < min(start + layout.block_size, size + edits.tail.size)
 }
 
-// Whether a run could still be open on this earlier version, while `tree` is being committed.
-pub spec fn is_open_on(earlier: Tree, tree: Tree, oldest_snapshot: Version?) -> Bool {
-  oldest_snapshot is some(oldest)
+// Whether a run or a vintage could still hold this earlier version, while `tree` is being
+// committed.
+pub spec fn could_be_held(earlier: Tree, tree: Tree, oldest_held: Version?) -> Bool {
+  oldest_held is some(oldest)
     and oldest <= earlier.version < tree.version
     and earlier.layout == tree.layout
 }
 
-// Whether the open snapshots have learned of just the bytes in `spans` that come before `end`.
+// Whether the held versions have learned of just the bytes in `spans` that come before `end`.
 spec fn has_recorded(
   was: Changes,
   now: Changes,
@@ -135,14 +136,14 @@ spec fn has_recorded(
   spans: Spans,
   end: Int,
   version: Version,
-  oldest_snapshot: Version?,
+  oldest_held: Version?,
 ) -> Bool {
-  oldest = oldest_snapshot else return true
+  oldest = oldest_held else return true
   every id: Id {
     every at: Size {
-      every snapshot in oldest..version {
-        now.has_changed(id, at, snapshot)
-          == (was.has_changed(id, at, snapshot) or (id == file and at < end and spans.covers(at)))
+      every since in oldest..version {
+        now.has_changed(id, at, since)
+          == (was.has_changed(id, at, since) or (id == file and at < end and spans.covers(at)))
       }
     }
   }

@@ -79,17 +79,17 @@ proof fn validation_is_enough(view: View, store: Store) {
   }
 }
 
-// Whether the record of changes is still complete for each snapshot that's open.
+// Whether the record of changes is still complete for each version that's held.
 spec fn keeps_record(
   old_changes: Changes,
   was: Tree,
   changes: Changes,
   now: Tree,
   ids: NewIds,
-  oldest_snapshot: Version?,
+  oldest_held: Version?,
 ) -> Bool {
   every earlier: Tree {
-    if is_open_on(earlier, was, oldest_snapshot)
+    if could_be_held(earlier, was, oldest_held)
         and earlier.last_file <= ids.last_file
         and old_changes.has_all_between(earlier, was) {
       changes.has_all_between(earlier, now)
