@@ -31,7 +31,7 @@ type Edits {
   // Their size is the file's if it has been cut, and otherwise the end of the furthest write.
   shadows: Contents = Contents.new(),
 
-  // This stays empty once the file has been cut to nothing, since every byte is then the run's own.
+  // This stays empty once the shadows are the whole file, since every byte is then the run's own.
   written: Spans = Spans.new(),
 
   // Appends that fit in the file's last shadow block wait here until `flush`, which has to come
@@ -51,6 +51,10 @@ pub fn Draft.new(file: Id) -> Draft { Draft { file } }
 pub fn Draft.shadow_count(self) -> Int { @edits?.shadows.block_count else 0 }
 
 pub fn Draft.has_changes(self) -> Bool { @edits is not none and not @is_removed }
+
+// Whether the run has made the file, rewritten it or cut it to nothing. No committed byte survives
+// that, so the shadows are the whole file.
+fn Edits.is_whole_file(self) -> Bool { @cut == 0 }
 
 // The file's size, with the run's changes laid over a version that has `committed_size` bytes.
 fn Edits.size_over(self, committed_size: Int) -> Int {
@@ -121,7 +125,7 @@ pub inline fn Draft.first_part(self, tree: Tree, start: Size, end: Size) -> Part
   }
 
   edits = @edits else return tree.contents(@file).first_part(tree.layout, start, end)
-  if edits.cut == 0 { return edits.shadows.first_part(tree.layout, start, end) }
+  if edits.is_whole_file() { return edits.shadows.first_part(tree.layout, start, end) }
 
   var at = start
   while at < end {
@@ -220,7 +224,7 @@ pub fn Draft.write(edit self, layout: Layout, offset: Size, bytes: [u8]) {
 
 fn Edits.write(edit self, layout: Layout, offset: Size, bytes: [u8]) {
   @shadows.write(layout, offset, bytes)
-  if @cut != 0 {
+  if not @is_whole_file() {
     @written.add(Span { start: offset, end: offset + bytes.size })
   }
 }
@@ -383,7 +387,7 @@ pub fn Draft.publish(
   @flush(tree.layout)
   var edits = @edits.take() else return
   version = tree.version
-  if edits.cut == 0 {
+  if edits.is_whole_file() {
     if @file >= 0 and not tree.has_file(file) { panic("a run's names were validated") }
     size = edits.shadows.size
     size_before = tree.set_file(file, take edits.shadows, edit retired)

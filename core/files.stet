@@ -290,8 +290,8 @@ fn View.remove_file(edit self, file: Id, charge: fn(Int) -> Bool fails RunEnded)
   @shadow_blocks -= blocks
 }
 
-// A sparse file could be larger than its volume, but one write at a wild offset would then stop
-// every run from reading the whole file.
+// Takes the blocks that a change needs, or fails. A gap takes none, so a lack of blocks alone
+// wouldn't keep a file from being larger than its volume.
 fn View.make_room(
   self,
   path: Str,

@@ -43,13 +43,16 @@ pub spec fn Draft.first_differs_at(self, tree: Tree, other: Contents, found: Int
 // Whether the run has given the file a size, and so doesn't depend on the one it had.
 pub spec fn Draft.has_own_size(self) -> Bool { @edits?.cut is not none }
 
+// Whether the run has cut the file to nothing, as making or rewriting it also does.
+spec fn Edits.owns_every_byte(self) -> Bool { @cut == 0 }
+
 pub spec fn Draft.is_valid(self, layout: Layout) -> Bool {
   edits = @edits else return true
   @is_tail_in_block(layout)
     and (edits.tail_room == 0 or @has_own_size() or @is_size_read)
     and edits.shadows.is_clean(layout)
     and 0 <= (edits.cut else 0) <= edits.shadows.size
-    and (edits.cut == 0 or edits.shadows.holds_only(layout, edits.written))
+    and (edits.owns_every_byte() or edits.shadows.holds_only(layout, edits.written))
     and every offset: Size {
       offset < edits.shadows.size or not edits.written.covers(offset)
     }
@@ -109,13 +112,13 @@ pub spec fn Draft.is_published(self, was: Tree, now: Tree, file: Id) -> Bool {
     and every offset in 0..size { now.byte(file, offset) == @byte_over(was, file, offset) }
 }
 
-// Whether the run has written or appended in the block that this offset is in. Once it has cut the
-// file to nothing, it keeps no list of what it wrote, so every block counts.
+// Whether the run has written or appended in the block that this offset is in. Once it owns every
+// byte, it keeps no list of what it wrote, so every block counts.
 pub spec fn Draft.has_written_in_block(self, layout: Layout, offset: Int) -> Bool {
   edits = @edits else return false
   start = offset / layout.block_size * layout.block_size
   size = edits.shadows.size
-  edits.cut == 0
+  edits.owns_every_byte()
     or layout.is_block_written(edits.written, offset)
     or max(start, size) < min(start + layout.block_size, size + edits.tail.size)
 }
