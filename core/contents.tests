@@ -107,5 +107,5 @@ test "a block that was written in and cut back leaves no page without blocks" {
   contents.resize(layout, shadows.size)
   contents.patch(layout, shadows, written, 1, edit retired)
   contents.resize(layout, 6)
-  expect contents.block_count == 0 and contents.pages.keys_from(0).is_empty()
+  expect contents.block_count == 0 and contents.pages.next_key(0) is none
 }

@@ -21,7 +21,7 @@ test "names and each of their copies agree with a map" (seed: u32) {
   }
 
   for text in choices { names.set(Name.new(text), none) }
-  expect names.count == 0 and names.buckets.keys_from(0).is_empty()
+  expect names.count == 0 and names.buckets.next_key(0) is none
 }
 
 test "similar names are spread over the buckets" {

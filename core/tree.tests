@@ -30,7 +30,7 @@ test "only a snapshot can see into a removed folder" {
   snapshot = tree
   tree.commit_name(1, "a", none)
   tree.remove_folder(1)
-  expect snapshot.node_at(1, Name.new("a")) == :file(2) and tree.folders.keys_from(0).is_empty()
+  expect snapshot.node_at(1, Name.new("a")) == :file(2) and tree.folders.next_key(0) is none
 }
 
 // Adds a block to file 1, past its end.
@@ -63,5 +63,5 @@ test "a removed file's blocks come back as its versions are let go, and then not
   space.drop_hold(3)
   expect space.free == 9 and early.contents(1).block_count == 1
   space.drop_hold(2)
-  expect space.free == 10 and tree.files.keys_from(0).is_empty()
+  expect space.free == 10 and tree.files.next_key(0) is none
 }

@@ -124,12 +124,6 @@ pub inline fn Trie.each_from(self, first: Int, visit: fn(Int, T)) {
   }
 }
 
-pub fn Trie.keys_from(self, first: Int) -> List<Int> {
-  var keys = List<Int>()
-  @each_from(first, (key, _) => keys.push(key))
-  keys
-}
-
 fn Trie.has_room_for(self, key: Int) -> Bool { (key >> @shift) >> bits == 0 }
 
 fn Trie.add_level(edit self) {

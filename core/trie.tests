@@ -1,5 +1,11 @@
 import random
 
+fn Trie.keys_from(self, first: Int) -> List<Int> {
+  var keys = List<Int>()
+  @each_from(first, (key, _) => keys.push(key))
+  keys
+}
+
 test "a trie and each of its copies agree with a map" (seed: u32) {
   var rng = random.new(seed), trie = Trie<Int>.new(), map = Map<Int, Int>()
   var copies = List<(Trie<Int>, Map<Int, Int>)>()
