@@ -9,7 +9,7 @@ pub data Difference { path: Text, revision: Revision }
 // `changed` has the first offset at which a file's contents differ, or that only one version has.
 pub type Revision = removed(Kind) | added(Kind) | changed(Int)
 
-// A name that's still to be compared, what it means in each version, and the size of its folder's
+// A name that's still to be compared, what it means on each side, and the size of its folder's
 // path.
 type Pending { name: Text, before: Node?, after: Node?, folder_end: Size }
 
@@ -17,18 +17,8 @@ type Pending { name: Text, before: Node?, after: Node?, folder_end: Size }
 type Walk { found: List<Difference> = [], pending: List<Pending> = [], path: Text = "" }
 
 pub fn differences(first: Tree, second: Tree) -> List<Difference> {
-  var walk = Walk {}
-  walk.add_names(first, root, second, root)
-  while walk.pending.pop() is some(next) {
-    walk.visit(next, (before, after) => {
-      if is_untouched(first, before, second, after) { return none }
-      first.contents(before).first_difference(second.contents(after), first.layout)
-    })
-
-    walk.add_names(first, folder_of(next.before), second, folder_of(next.after))
-  }
-
-  walk.finish()
+  var side = Committed { tree: second }
+  Walk {}.finish(first, edit side, :folder(root), :folder(root))
 }
 
 // The same, from a vintage to the tree as a run sees it, at and beneath one path. The run's side is
@@ -40,87 +30,107 @@ pub fn revisions(vintage: Tree, edit view: View, path: Str) -> List<Difference> 
   seen = view.node_at(path)
   steps = path.split('/').filter(name => not name.is_empty())
   var walk = Walk {}
-  if steps.is_empty() {
-    walk.add_seen_names(vintage, root, edit view, root)
-  } else {
-    walk.pending.push(Pending {
-      name: steps.join("/"),
-      before: follow(vintage, steps),
-      after: seen,
-      folder_end: 0,
-    })
-  }
-
-  while walk.pending.pop() is some(next) {
-    walk.visit(next, (before, after) => {
-      is_in_snapshot = is_untouched(vintage, before, view.snapshot, after)
-      view.first_difference(after, vintage.contents(before), is_in_snapshot)
-    })
-
-    walk.add_seen_names(vintage, folder_of(next.before), edit view, folder_of(next.after))
-  }
-
-  walk.finish()
+  for name in steps { walk.enter(name) }
+  walk.finish(vintage, edit view, follow(vintage, steps), seen)
 }
 
-// Moves to a name, and notes how it differs.
-fn Walk.visit(edit self, next: Pending, first_difference: fn(Id, Id) -> Int?) {
-  @path.truncate(next.folder_end)
-  @path.add("/{next.name}")
-  match (next.before, next.after) {
-    (some(:folder(_)), some(:folder(_))) => {}
-    (some(:file(before)), some(:file(after))) => {
-      if first_difference(before, after) is some(offset) { @note(:changed(offset)) }
-    }
-    (before, after) => {
-      if before is some(node) { @note(:removed(kind_of(node))) }
-      if after is some(node) { @note(:added(kind_of(node))) }
-    }
+// The two things that a version can be compared with
+
+trait Side {
+  // Calls `visit` with each name in a folder. The walk takes up the last of them first.
+  each_name(edit self, folder: Id, visit: fn(Str, Node))
+
+  // Returns the first offset at which one of its files differs from one of the first version's.
+  first_difference(edit self, file: Id, first: Tree, before: Id) -> Int?
+}
+
+type Committed { tree: read Tree }
+
+Committed is Side {
+  fn each_name(edit self, folder: Id, visit: fn(Str, Node)) {
+    if names_in(@tree, folder) is some(names) { names.each(visit) }
+  }
+
+  fn first_difference(edit self, file: Id, first: Tree, before: Id) -> Int? {
+    if is_untouched(first, before, @tree, file) { return none }
+    first.contents(before).first_difference(@tree.contents(file), first.layout)
   }
 }
 
-fn Walk.note(edit self, revision: Revision) { @found.push(Difference { path: @path, revision }) }
+View is Side {
+  // The run's names are taken up in order, so that which conflict is named doesn't depend on their
+  // hashes.
+  fn each_name(edit self, folder: Id, visit: fn(Str, Node)) {
+    for (name, node) in reverse @children(folder) { visit(name, node) }
+  }
 
-// The order is by the bytes of the whole path. The sort is stable, so a removal stays ahead of an
-// addition there.
-fn Walk.finish(take self) -> List<Difference> {
+  fn first_difference(edit self, file: Id, first: Tree, before: Id) -> Int? {
+    is_in_snapshot = is_untouched(first, before, @snapshot, file)
+    @first_difference(file, first.contents(before), is_in_snapshot)
+  }
+}
+
+// The walk
+
+// Lists the differences at and beneath the walk's path, where the two sides have these nodes.
+fn Walk.finish(
+  take self,
+  first: Tree,
+  edit second: any Side,
+  before: Node?,
+  after: Node?,
+) -> List<Difference> {
+  @visit(first, edit second, before, after)
+  while @pending.pop() is some(next) {
+    @path.truncate(next.folder_end)
+    @enter(next.name)
+    @visit(first, edit second, next.before, next.after)
+  }
+
+  // The order is by the bytes of the whole path. The sort is stable, so a removal stays ahead of an
+  // addition there.
   @found.sort_by(difference => difference.path[..])
   @found
 }
 
-// Adds each name that either version has in its folder at this path, if it has a folder here.
-fn Walk.add_names(edit self, first: Tree, before: Id?, second: Tree, after: Id?) {
-  (old_names, new_names) = (names_in(first, before), names_in(second, after))
-  folder_end = @path.size
-  if old_names is some(names) {
-    names.each((name, node) => {
-      @pending.push(Pending { name, before: node, after: meaning(new_names, name), folder_end })
-    })
+fn Walk.enter(edit self, name: Str) { @path.add("/{name}") }
+
+// Notes how the two sides differ at the walk's path, and adds the names beneath it.
+fn Walk.visit(edit self, first: Tree, edit second: any Side, before: Node?, after: Node?) {
+  match (before, after) {
+    (some(:folder(_)), some(:folder(_))) => {}
+    (some(:file(old_file)), some(:file(new_file))) => {
+      if second.first_difference(new_file, first, old_file) is some(at) { @note(:changed(at)) }
+    }
+    else => {
+      if before is some(node) { @note(:removed(kind_of(node))) }
+      if after is some(node) { @note(:added(kind_of(node))) }
+    }
   }
 
-  if new_names is some(names) {
-    names.each((name, node) => if meaning(old_names, name) is none {
-      @pending.push(Pending { name, before: none, after: node, folder_end })
-    })
-  }
+  @add_names(names_in(first, folder_of(before)), edit second, folder_of(after))
 }
 
-// The same, for a vintage and a run. The run's names will be visited in order, so that which
-// conflict is named doesn't depend on their hashes.
-fn Walk.add_seen_names(edit self, vintage: Tree, before: Id?, edit view: View, after: Id?) {
-  old_names = names_in(vintage, before)
-  seen: List<(Text, Node)> = if after is some(folder) { view.children(folder) } else { [] }
-  folder_end = @path.size
-  if old_names is some(names) {
-    new_names = Set.of(seen.map(child => child.0))
-    names.each((name, node) => if not new_names.has(name) {
-      @pending.push(Pending { name, before: node, after: none, folder_end })
+fn Walk.note(edit self, revision: Revision) { @found.push(Difference { path: @path, revision }) }
+
+// Adds each name that either side has in its folder at this path, if it has a folder here.
+fn Walk.add_names(edit self, old_names: read Names?, edit second: any Side, new_folder: Id?) {
+  (folder_end, first_added) = (@path.size, @pending.size)
+  if new_folder is some(folder) {
+    second.each_name(folder, (name, node) => {
+      @pending.push(Pending { name, before: meaning(old_names, name), after: node, folder_end })
     })
   }
 
-  for (name, node) in reverse seen {
-    @pending.push(Pending { name, before: meaning(old_names, name), after: node, folder_end })
-  }
+  // The old names that weren't paired are gone. A node has only one name, so it can stand for that.
+  names = old_names else return
+  paired_nodes = @pending[first_added..].filter_map(pair => pair.before)
+  if paired_nodes.size == names.count { return }
+
+  paired = Set.of(paired_nodes)
+  names.each((name, node) => if not paired.has(node) {
+    @pending.push(Pending { name, before: node, after: none, folder_end })
+  })
 }
 
 fn follow(tree: Tree, steps: [Str]) -> Node? {
