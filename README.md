@@ -1,8 +1,24 @@
 # txfs
 
-A file system with optimistic transactions, on a simulated volume in memory. Each *run* sees the tree as it was when the run began, plus its own changes, which it holds in shadow blocks. At commit, the byte ranges, sizes, names and listings that it read are compared with what others have since changed. Then everything is published, or the conflict is named and nothing is.
+txfs lets many jobs read and rewrite the same files at once, without any of them seeing another's half-finished work. It's a package that Stet programs import, and it keeps its files in memory, on a simulated volume.
 
-Add it to a program with `stet add PATH_TO_THIS_FOLDER bank/txfs`, and put `may use Random, tasks` below its entry in package.stet. It uses those to tell runs apart, and to learn that a request was stopped.
+It was made for a central bank's modelers. Their forecasts overlap, and each reads dozens of data files and rewrites dozens more. Without help, a forecast could mix old figures with revised ones, or publish results from data that changed while it ran.
+
+With txfs, each forecast is a *run*. A run sees the files as they were when it began, plus its own changes, which nobody else can see. When it *commits*, all of its changes are published together. If another run has meanwhile changed something that it read, nothing is published, and it's told what changed so that it can try again.
+
+The main rules about what a run reads and publishes are proved, and the handling of paths and names is only tested. [How sure it is](#how-sure-it-is) says which is which.
+
+## Running a forecast
+
+Make a program, and add this package to it:
+
+```sh
+stet new . tool empty
+stet add PATH_TO_THIS_FOLDER bank/txfs
+echo '  may use Random, tasks' >> package.stet
+```
+
+The last line lets the package tell runs apart, and learn that a request was stopped. Each example below is a whole program, followed by what it prints. Save one as src/main.stet, and run it with `stet run src/main.stet`.
 
 ```stet
 import bank/txfs
@@ -29,58 +45,103 @@ fn main() {
 }
 ```
 
-Each of those calls holds the volume's lock, so cores take turns at them. To have cores work at the same time, use a `LocalRun`. It has the same calls and rules, and takes the lock only to begin, to take or return blocks, to ask for or about a vintage, and to end. The calls that may do so are given the port.
-
-```stet
-versions = cores.map(["growth", "inflation"], model => txfs.transact_local(Bank, (edit run) => {
-  latest = run.read_at("/cpi", 8, 3)
-  run.write_file(Bank, "/{model}", latest)
-}))
+```text
+published version 2
 ```
 
-With a single owner, a `Volume` is also a plain value. demo/main.stet uses one that way, with forecasts that overlap and conflict. To run it, use `stet build demo/main.stet -o tmp/demo && tmp/demo`.
+To see forecasts overlap and conflict, run `stet run demo/main.stet` in this folder. That program has no port, since a `Volume` with a single owner can be a plain value.
 
-## Vintages
+## Using several cores
 
-A run can keep the version that its commit returns under a name, as a *vintage*. That copies nothing, but the version's blocks stay in use until the vintage is released.
+Each call on `Bank` holds the volume's lock, so cores take turns at them. To have cores work at the same time, use a `LocalRun`. It has the same calls and rules, and takes the lock only to begin, to take or return blocks, to ask for or about a vintage, and to end. The calls that may do so are given the port.
 
 ```stet
-_ = txfs.transact(Bank, run => {
-  Bank.write_file(run, "/forecast", Bank.read_at(run, "/cpi", 8, 3))
-  Bank.keep(run, "january")
-})
+import cores
+import bank/txfs
 
-// Later, this reads the data as it was then, whatever has been revised.
-_ = txfs.transact_at(Bank, "january", run => Console.print(Bank.read_file(run, "/cpi").utf8_lossy()))
+locked port Bank = txfs.Volume
 
-for difference in Bank.compare("january", none) {
-  Console.print("{difference.path}: {difference.revision}")
+fn main() {
+  with Bank = txfs.Volume.new(blocks: 1000) {
+    _ = txfs.transact(Bank, run => Bank.write_file(run, "/cpi", "2.1 2.4 2.9"))
+
+    versions = cores.map(["growth", "inflation"], model => txfs.transact_local(Bank, (edit run) => {
+      latest = run.read_at("/cpi", 8, 3)
+      run.write_file(Bank, "/{model}", latest)
+    }))
+
+    Console.print("published versions {versions.sorted()}")
+  }
 }
+```
 
-Bank.release("january")
+```text
+published versions [2, 3]
+```
+
+## Going back to old data
+
+Data gets revised, and a modeler may need to see it as it was. So a run can keep the version that its commit returns under a name, as a *vintage*. That copies nothing, but the version's blocks stay in use until the vintage is released.
+
+```stet
+import bank/txfs
+
+locked port Bank = txfs.Volume
+
+fn main() {
+  with Bank = txfs.Volume.new(blocks: 1000) {
+    _ = txfs.transact(Bank, run => {
+      Bank.write_file(run, "/cpi", "2.1 2.4 2.9")
+      Bank.keep(run, "january")
+    })
+
+    // The last figure is revised.
+    _ = txfs.transact(Bank, run => Bank.write_at(run, "/cpi", 8, "3.1"))
+
+    // A run at the vintage reads the data as it was then.
+    _ = txfs.transact_at(Bank, "january", run => {
+      Console.print("in January: {Bank.read_file(run, "/cpi").utf8_lossy()}")
+    })
+
+    // This lists what differs from the vintage to the latest version.
+    for difference in Bank.compare("january", none) {
+      Console.print("{difference.path}: {difference.revision}")
+    }
+
+    // This run forecasts again only if its data has been revised.
+    _ = txfs.transact(Bank, run => {
+      if not Bank.revised_since(run, "january", "/cpi").is_empty() {
+        Bank.write_file(run, "/forecast", Bank.read_at(run, "/cpi", 8, 3))
+        Console.print("forecast again")
+      }
+    })
+
+    Bank.release("january")
+  }
+}
+```
+
+```text
+in January: 2.1 2.4 2.9
+/cpi: changed(8)
+forecast again
 ```
 
 A run at a vintage can write too. Its changes are published onto the latest version, unless something that it read has changed since the vintage.
 
-Any run can ask what was revised since a vintage, at and beneath one path. The answer is what `compare` would list there if the tree that the run sees, with its own changes, were a version.
-
-```stet
-_ = txfs.transact(Bank, run => {
-  if not Bank.revised_since(run, "january", "/cpi").is_empty() {
-    Bank.write_file(run, "/forecast", Bank.read_at(run, "/cpi", 8, 3))
-  }
-})
-```
+Any run can use `revised_since` to ask what was revised at and beneath one path. The answer is what `compare` would list there if the tree that the run sees, with its own changes, were a version.
 
 Asking counts as reading. If another run's commit changes the answer, this one can't commit changes, so ask about the narrowest path that will do. The vintage can be a later one than the run's version, and the run doesn't hold it, so releasing it or using its name again does nothing to the run.
 
 ## Calls
 
+A volume has a fixed number of *blocks*, of 4 KB unless you choose another size. A run holds its changes in *shadow blocks*, which it takes from the free ones. The last column says what a call makes its run depend on, which is what another run's commit can conflict with.
+
 | Call | What it does | What it reads, besides the names on its path |
 |-|-|-|
 | `begin()` | Starts a run | |
 | `begin_at(vintage)` | Starts a run at a vintage, as do `transact_at`, `transact_local_at` and `LocalRun.begin_at` | |
-| `commit(run)` | Ends it, and returns the version or fails with a `Conflict` | |
+| `commit(run)` | Ends it, and returns the new version, or the one that it saw if it changed nothing. It can fail with a `Conflict` | |
 | `abandon(run)` | Ends it, and returns its blocks | |
 | `abandon_stopped()` | Abandons the runs whose work was stopped, without waiting for the next `transact` | |
 | `read_file(run, path)` | Returns a whole file | Every byte, and that there are no more |
@@ -110,52 +171,79 @@ Asking counts as reading. If another run's commit changes the answer, this one c
 - If a panic or a limit stops the work of `transact` or `transact_local`, its run is abandoned when either is next called. Their `_at` forms are the same. A run that you began yourself stays open, and nothing can end such a `LocalRun`. So use those two wherever the program carries on after a panic, as a server does.
 - A `LocalRun` has the calls above as its own methods, as in `run.list(path)`, and starts with `LocalRun.begin(Bank)`. `commit`, `abandon`, `keep`, `revised_since`, `write_file`, `write_at`, `append`, `resize`, `remove` and `rename` take the port first. Both kinds of run can be open on one volume.
 - A run belongs to the volume that it began on. Another volume fails with `RunEnded` and changes nothing, and its `abandon` does nothing. A `LocalRun` finds that out when it takes or returns blocks or asks for or about a vintage, and panics if it's committed or abandoned there. Runs are told apart by a random 63-bit number. A copy of a `Volume` has its own copy of each vintage, and of each run that was open, to commit or abandon there.
-- A gap in a file takes no blocks. `resize` to the middle of a block can take one while its run is open, even to shrink a file, which the commit frees if it would only fill a gap.
+- A gap in a file takes no blocks. `resize` to the middle of a block can take one while its run is open, even to shrink a file. The commit frees that block if it would only fill a gap.
 - `read_file` and `read_at` return at most 2^30 bytes (1 GiB). One that would return more, counting the zeros of a gap, fails with `:read_too_large`. The number that you ask for doesn't matter. That failure reads the file's size, and none of its bytes. Read a larger file in ranges, or with `read_into`, which has no limit.
 
 ## How sure it is
 
-The rules are numbered in NOTES.md. The claims are on `Volume` in txfs.stet and its parts, and `stet prove --list-claims` lists them. Three things are left out of all of them:
-- They're about calls that return, so none says that a call can't panic.
-- They cover the steps of a run, such as beginning, committing and abandoning. That `transact`, its other forms and a `LocalRun` take the right steps is only tested. That includes starting at the vintage that you named, and abandoning work that fails.
-- They know a file by its number. That a path leads to the right file is only tested.
+In short:
 
-**Proved**
-- *No block is lost or counted twice (rule 5).* After every call, the free blocks, those in files, those kept for old versions and those that open runs hold add up to the volume's size. Each file and each run is counted for the blocks that it really has. Once every run has ended and every vintage is released, each block is free or in a file. A file that's removed or renamed over is marked for the commit to take away. That no other file is left without a name is only tested.
-- *An abandoned or refused run leaves no trace (rules 1 and 5).* The committed tree is identical afterward, and the run returns exactly the blocks it took. If it was the last run on an old version that no vintage has, it can also free old blocks, but none that's being kept for another run or a vintage.
-- *A run's view never changes under it (rule 1).* It begins on the latest version or on the vintage that it named, and no call changes that version. Reading a file gives that version's bytes and size, with the run's own changes laid over them. No call on one run changes another, and `abandon_stopped` never touches a run that the volume isn't watching for a stop. Only a commit changes the committed tree.
-- *No read returns more than 2^30 bytes, except into the caller's buffer (rule 13).* Once its file is found, a read is refused only if it would return more. The run has then read no more bytes, and depends on the size unless it set that itself.
-- *A run commits changes only if what it read is still there (rules 2 and 3).* Each name that it looked up, folder that it listed, and size and byte that it read is the same in the latest version as in the one that it saw. So is the lack of a byte past a file's end. The calls note what they read, and no call makes a run forget it. That it's refused if the file or the folder has since been removed is only tested.
-- *A refusal has a cause (rule 2).* The volume has a record of a change to something that the run read, of the kind that the conflict names. For bytes, the first of those named is one that it read. For a vintage, a name that it asked for is in use.
-- *A commit publishes the contents of all of its files (rules 1 and 4).* Each gets just the run's bytes and size over the latest version's, so other runs' bytes in the same block survive. Every other file is identical. That it also publishes the names that the run made, moved or removed is only tested, even for a new file.
-- *A commit adds a block to a file only where the run wrote, so a resize adds none (rule 14).* For a file that the run made, rewrote or cut to nothing, that's only tested.
-- *A vintage never changes (rule 8).* Until it's released, every call leaves its tree identical. The claims above on reads and conflicts also cover a run that starts at it.
-- *A commit keeps all of its vintages or none (rule 9).* If it succeeds, each name that the run has asked for was unused, and is now that of the version returned. If it fails, the vintages are identical. No other call makes one.
-- *Releasing frees what's listed (rule 10).* Each vintage is listed once, with its version, and releasing it frees exactly the number of blocks listed. None of those is in a file or in a run's changes, or is being kept for a run or another vintage. Starting at an unknown name with `begin_at`, or releasing one, fails and changes nothing.
-- *When the bytes of two files are compared, the first difference is found (part of rule 11).* That holds for `compare`, and for `revised_since` with the run's own changes. Which files are compared, and which are skipped as untouched, is only tested. So it isn't proved that every revision is listed.
-- *Asking about a file counts as reading it (rule 2).* If the vintage has the file too, the run depends on each byte up to and including the first difference, or on every byte if there is none. Bytes that it wrote itself are left out, as for any read.
-- *Asking what was revised takes no blocks, and alters no committed file or vintage (rule 12).* That it leaves the run's own changes as they were is only tested.
+- **It's proved** that a run reads from one unchanging version, and commits changes only if what it read is unchanged. A commit publishes the contents of all of its files or of none, no block is ever lost, and a vintage never changes.
+- **It's only tested** that a path leads to the right file, that names and listings are right, that a run is refused if a file or a folder that it used has been removed, and that runs which read nothing of each other's all commit. So are `transact` and its other forms, the paths that a comparison lists, and everything about speed.
 
-**Checked at run time**
-- That a run is used with its own volume.
-- That a `LocalRun` ends with the blocks and the version that its volume has on record for it. The proofs can't follow a call through a port, so they cover each side of it, and take it that the run brings back the snapshot that it was given. A vintage is made from the volume's own record of that.
-- That the free count stays within the volume's size, that a file which a commit changes still exists, and that a new file's number isn't in use.
+`stet prove --thorough` checks the proofs, and `stet test --thorough --scripts` runs the tests. The rest of this section gives the details, with the rules numbered as they are in NOTES.md.
 
-**Only tested.** Most of this is tested by comparing random overlapping runs with a plain model (tests/model.tests), which also replays each committed run alone and expects the same answers.
-- That a run is refused if a file or a folder that it used has been removed (tests/removing.tests), or if bytes or a listing were changed and then changed back.
-- Names: that a path leads to the right file, with or without the cache of paths, what `list` and `kind` return, and that a commit publishes the run's names. The proofs compare what a folder's table says in two versions, and not whether that's right.
-- That each public call passes the right file, offset and bytes to the proved code beneath it, and returns its answer. That it fails only when it should, and then changes nothing.
-- That a run keeps its changes, and the vintages that it asked for, from one call to the next. What one write or cut does to a file's bytes and size is proved, and the claims on reads and commits are about the changes that the run has by then.
-- That no change is recorded which wasn't made, so runs that read nothing of each other's all commit. The path in a conflict, and where its range ends.
-- That each block and file is dated with the version that last changed it. Those dates decide how long an old block is kept for a run or a vintage, and which files count as untouched. A wrong one couldn't change the bytes that a run reads. But it could make the count of free blocks wrong for a while, or make `compare` and `revised_since` miss a revision. The blocks listed for a vintage are compared with those that only it has in tests/plain/, where they're numbered.
-- Which paths `compare` lists, the order of those and of `vintages()`, which taken name a conflict gives, and that other conflicts come first. That comparing skips gaps and untouched files (test/compare_time.stet).
-- Which paths `revised_since` lists and their order, that it reads every folder and file that it should and no others, and that it fails only when it should (tests/revisions.tests, and the model). That it skips the rest of the volume, gaps and untouched files (test/revisions_time.stet).
-- That every answer, conflict and count of blocks is the same as in the plain, untuned version in tests/plain/, for both kinds of run.
-- That `transact` and its other forms start at the right version, commit work that returns, and abandon work that fails (tests/sharing.tests, tests/rerunning.tests).
-- That the run of stopped work is abandoned and returns just its blocks, and that no other run is taken for one (tests/stopping.tests).
-- That tasks and cores can share a volume, and that a dropped `LocalRun` doesn't compile (test/dropped_run.sh).
-- That listing and asking don't slow down with the names that a run has removed (test/listing_time.stet).
-- Rule 6: that the median commit time doesn't grow with other files, commits, vintages or open runs, with names that have one hash, or with changes that were over before the run began (test/validation_time.stet).
+### What every proof leaves out
+
+The proofs are about calls that return, so none says that a call can't panic. They know a file by its number, and not by its path. They cover the steps of a run, such as beginning, committing and abandoning, but not that `transact`, its other forms or a `LocalRun` take the right steps. `stet prove --list-claims` lists just what they say.
+
+### What a run sees (rules 1 and 13)
+
+**Proved.** A run begins on the latest version or on the vintage that it named, and no call changes that version. Reading a file gives that version's bytes and size, with the run's own changes laid over them. A write changes just the bytes that it's given, and a cut drops just those past the new end. No call on one run changes another, and `abandon_stopped` touches only the runs that the volume is watching for a stop.
+
+No read returns more than 2^30 bytes, except into the caller's buffer. Once its file is found, a read is refused only if it would return more. The run has then read no more bytes, and depends on the size unless it set that itself.
+
+**Only tested.** A path leads to the right file, and `list` and `kind` give the right answers. A run keeps its changes, and the vintages that it asked for, from one call to the next. Each public call passes the right file, offset and bytes to the proved code, and returns its answer. It fails only when it should, and then changes nothing.
+
+### Conflicts (rules 2 and 3)
+
+**Proved.** The calls note what they read, and none makes a run forget it. A run commits changes only if each name, listing, size and byte that it read is the same in the latest version as in the one that it saw. That includes finding no byte past a file's end.
+
+A refusal has a cause. The volume has a record of a change, of the kind that the conflict names, to something that the run read. For bytes, the first of those named is one that it read. For a vintage, a name that it asked for is in use.
+
+**Only tested.** A run is refused if a file or a folder that it used has been removed, or if bytes or a listing were changed and then changed back. No change is recorded that wasn't made, so runs that read nothing of each other's all commit. The right conflict is named, with the right path and the right end to its range.
+
+### Commits (rules 1 and 4)
+
+**Proved.** Only a commit changes the committed tree, and an abandoned or refused run leaves it identical. A commit gives each of its files just the run's bytes and size over the latest version's, so other runs' bytes in the same block survive. Every other file is identical.
+
+**Only tested.** A commit also publishes the names that the run made, moved or removed, including a new file's.
+
+### Blocks (rules 5 and 14)
+
+**Proved.** After every call, the free blocks, those in files, those kept for old versions and those that open runs hold add up to the volume's size. Each file and each run is counted for the blocks that it really has. Once every run has ended and every vintage is released, each block is free or in a file. A file that's removed or renamed over is marked for the commit to take away.
+
+An abandoned or refused run returns exactly the blocks it took. If it was the last run on an old version that no vintage has, it can also free old blocks, but none that's being kept for another run or a vintage. A commit adds a block to a file only where the run wrote, so a resize adds none.
+
+**Only tested.** That last rule also holds for a file that the run made, rewrote or cut to nothing. No other file is left without a name. Each block and file is dated with the version that last changed it. A wrong date couldn't change the bytes that a run reads, but it could make the count of free blocks wrong for a while, or make a comparison miss a revision.
+
+### Vintages (rules 8 to 10)
+
+**Proved.** Only a commit makes a vintage, and its tree stays identical until it's released. The proofs above cover a run that starts at one. If a commit succeeds, each name that the run asked for was unused, and is now that of the version returned. If it fails, the vintages are identical.
+
+Each vintage is listed once, with its version, and releasing it frees exactly the number of blocks listed. None of those is in a file or in a run's changes, or is being kept for a run or another vintage. Releasing an unknown name, or starting at one with `begin_at`, fails and changes nothing.
+
+**Only tested.** The blocks listed for a vintage are all that only it has, and `vintages()` is in order.
+
+### Comparing, and asking what was revised (rules 2, 11 and 12)
+
+**Proved.** When the bytes of two files are compared, the first difference is found, even among a run's own changes. A run that asked then depends on each byte up to and including that one, or on every byte if there is none, apart from those that it wrote itself. Asking takes no blocks, and alters no committed file or vintage.
+
+**Only tested.** The right files are compared or skipped as untouched, so every revision is listed, in order. Asking reads every folder and file that it should and no others, and leaves the run's own changes as they were.
+
+### What's checked at run time
+
+A run has to be used with its own volume (rule 7), and a `LocalRun` has to end with the blocks and the version that the volume has on record for it. The proofs can't follow a call through a port, so they cover each side of it, and assume that the run brings back the snapshot that it was given. A vintage is made from the volume's own record of that.
+
+The code also checks that the free count stays within the volume's size, that a file which a commit changes still exists, and that a new file's number isn't in use.
+
+### How it's tested
+
+Most of the testing plays random overlapping runs. They're compared with a plain model (tests/model.tests), which also replays each committed run alone and expects the same answers. For both kinds of run, every answer, conflict and count of blocks is also compared with the untuned version in tests/plain/.
+
+Other tests in tests/ have tasks and cores share a volume. They check that each form of `transact` starts at the right version, commits work that returns and abandons work that fails, and that just the runs of stopped work are cleared up.
+
+The scripts in test/ run this page's examples, and check that a dropped `LocalRun` doesn't compile. They also time listing, comparing, asking and committing. For rule 6, the median commit mustn't slow down with other files, commits, vintages or open runs, with names that have one hash, or with changes that were over before the run began.
 
 ## Speed
 
@@ -167,9 +255,9 @@ A commit also frees memory, which does depend on other runs. The last run to lea
 
 Listing takes time for the names that it returns, and just once for each that the run has removed. After a run had removed all but one of 100,000 names, its first listing took 20 ms, and each later one under 1 µs.
 
-Comparing goes through every name in both versions, and holds the volume's lock meanwhile. It reads a file's stored bytes, up to the first difference, only if a commit between the two touched it or put another file at its path. It took 0.4 s for a million files, and 0.2 s for a file of 1 GB whose last byte had changed. Listing 300,000 vintages took 70 ms.
+Comparing goes through every name in both versions, and holds the volume's lock meanwhile. It spends no time on gaps, and reads a file's stored bytes, up to the first difference, only if a commit between the two touched it or put another file at its path. It took 0.4 s for a million files, and 0.2 s for a file of 1 GB whose last byte had changed. Listing 300,000 vintages took 70 ms.
 
-Asking what was revised goes through the names at and beneath its path, and the run keeps a note of each for its commit. It reads stored bytes as comparing does, but of a file that only the run has touched, just those that the run wrote or cut off. It took 17 µs for a folder of 50 files, 0.4 ms for 1,000 and 2 s for a million, and under 20 µs for a file of 1 GB whose last byte the run had changed. A `Run` holds the volume's lock meanwhile, and a `LocalRun` only while it finds the vintage.
+Asking what was revised goes through just the names at and beneath its path, and the run keeps a note of each for its commit. It reads stored bytes as comparing does, but of a file that only the run has touched, just those that the run wrote or cut off. It took 17 µs for a folder of 50 files, 0.4 ms for 1,000 and 2 s for a million, and under 20 µs for a file of 1 GB whose last byte the run had changed. A `Run` holds the volume's lock meanwhile, and a `LocalRun` only while it finds the vintage.
 
 bench/forecasts.stet plays 10,000 forecasts, 32 open at a time, on a 1 GB volume. Each reads about 1 MB in whole files and 960 scattered cells, and writes about 1 MB. Over half of one core's time is spent waiting for those bytes to move through memory. These are medians on a four-core machine whose speed drifts by about 20%:
 
