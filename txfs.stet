@@ -8,7 +8,7 @@
 
 pub module
 
-part local, transact, vintages
+part transact, local, vintages
 
 import tasks
 import ./core/compare
